@@ -16,3 +16,7 @@ pub fn GridLine.line(self) -> Line { Line.through(@from.point(), @to.point()) }
 pub fn is_near(a: F64, b: F64) -> Bool { (a - b).abs() < 0.000001 }
 
 pub fn is_same_place(a: Point, b: Point) -> Bool { is_near(distance(a, b), 0.0) }
+
+pub fn rectangle(left: Int, bottom: Int, right: Int, top: Int) -> List<Point> {
+  [at(left, bottom), at(right, bottom), at(right, top), at(left, top)]
+}

@@ -1,0 +1,103 @@
+// Flat regions of any outline, which may have holes or be in several pieces.
+import graph { Graph }
+import ./geometry { Bounds, Line, Placement, Point, Segment }
+import ./tile { Tile, sides }
+
+// The tiles don't overlap, and the seams between them mean nothing.
+pub data Shape { tiles: List<Tile> = [] }
+
+// Two items of a list, by position, and a stretch along which they meet.
+pub data Joint { first: Size, second: Size, along: Segment }
+
+// The region that a polygon encloses. It may be concave, or cross itself.
+pub fn Shape.inside(polygon: [Point]) -> Shape {
+  Shape { tiles: [Tile.filling(Bounds.around(polygon))] }.cut(polygon).1
+}
+
+pub fn Shape.is_empty(self) -> Bool { @tiles.is_empty() }
+
+pub fn Shape.area(self) -> F64 { @tiles.sum(tile => tile.area()) }
+
+pub fn Shape.corners(self) -> List<Point> { @tiles.flat_map(tile => tile.corners) }
+
+pub fn Shape.placed(self, placement: Placement) -> Shape {
+  Shape { tiles: @tiles.map(tile => tile.placed(placement)) }
+}
+
+pub fn Shape.contains(self, at: Point) -> Bool { @tiles.any(tile => tile.contains(at)) }
+
+pub fn Shape.overlaps(self, other: Shape) -> Bool {
+  @tiles.any(mine => other.tiles.any(theirs => mine.overlaps(theirs)))
+}
+
+// Returns the part on the near side of the line, and the part beyond it.
+pub fn Shape.split(self, line: Line) -> (Shape, Shape) {
+  halves = @tiles.map(tile => tile.split(line))
+  near = Shape { tiles: halves.filter_map(pair => pair.0) }
+  beyond = Shape { tiles: halves.filter_map(pair => pair.1) }
+  (near, beyond)
+}
+
+// Returns the part outside the polygon, and the part inside it.
+pub fn Shape.cut(self, polygon: [Point]) -> (Shape, Shape) {
+  blades = sides(polygon)
+  var outside = Shape {}, inside = Shape {}
+  for tile in @tiles {
+    parts = tile.diced(blades)
+    removed = parts.filter(part => encloses(blades, part.center()))
+    if removed.is_empty() {
+      outside.tiles.push(tile)
+    } else {
+      outside.tiles += parts.filter(part => not encloses(blades, part.center()))
+      inside.tiles += removed
+    }
+  }
+
+  (outside, inside)
+}
+
+// Whether the sides of a polygon wind around the point.
+fn encloses(polygon_sides: [Segment], at: Point) -> Bool {
+  var windings = 0
+  for side in polygon_sides {
+    leftward = (side.to - side.from).cross(at - side.from)
+    if side.from.y <= at.y < side.to.y and leftward > 0.0 { windings += 1 }
+    if side.to.y <= at.y < side.from.y and leftward < 0.0 { windings -= 1 }
+  }
+
+  windings != 0
+}
+
+// The parts that hold together. Touching at a point isn't enough.
+pub fn Shape.pieces(self) -> List<Shape> {
+  connected_groups(@tiles.map(tile => Shape { tiles: [tile] }))
+    .map(group => Shape { tiles: group.map(i => @tiles[i]) })
+}
+
+// Every stretch that two of the segments share.
+pub fn shared_stretches(segments: [Segment]) -> List<Joint> {
+  boxes = segments.map(segment => Bounds.around([segment.from, segment.to]))
+  geometry.touching_pairs(boxes).filter_map(((first, second)) => {
+    Joint { first, second, along: try segments[first].shared_with(segments[second]) }
+  })
+}
+
+// Every stretch along which two of the shapes meet. They mustn't overlap.
+pub fn joints(shapes: [Shape]) -> List<Joint> {
+  var edges = List<Segment>(), owners = List<Size>()
+  for owner, shape in shapes {
+    edges += shape.tiles.flat_map(tile => tile.edges())
+    owners.grow_to(edges.size, owner)
+  }
+
+  shared_stretches(edges)
+    .map(joint => Joint { ..joint, first: owners[joint.first], second: owners[joint.second] })
+    .filter(joint => joint.first != joint.second)
+}
+
+// The positions of the shapes, grouped by which ones hold together.
+pub fn connected_groups(shapes: [Shape]) -> List<List<Int>> {
+  links: List<(Int, Int)> = joints(shapes).map(joint => (joint.first, joint.second))
+  network = Graph.from_edges(shapes.size, links) else panic("a joint is between two of the shapes")
+  network.connected_components().to_lists()
+}
