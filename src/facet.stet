@@ -1,0 +1,86 @@
+// The flat pieces of a sheet, and how they divide without losing any of it.
+import ./geometry { Placement }
+import ./shape { Shape }
+
+// Shares of the sheet are whole numbers so that they add up exactly, as areas wouldn't.
+pub const whole_sheet = 1_000_000_000_000
+
+pub type Share = Int where 0 <= it <= whole_sheet
+
+pub type Face = front | back
+
+// A connected piece of the sheet with no crease across it.
+pub data Facet {
+  shape: Shape,  // where it is in the opened sheet
+  share: Share,
+  placement: Placement = Placement {},  // takes it from there to where it lies on the table
+  face: Face = :front,                  // the side that's up
+}
+
+pub fn Facet.on_table(self) -> Shape { @shape.placed(@placement) }
+
+pub spec fn total_share(facets: [Facet]) -> Int { facets.sum(facet => facet.share) }
+
+// What a fold or a snip does to one facet's shape. Either part may be empty.
+pub data Division { stays: Shape, leaves: Shape }
+
+pub data Parted { staying: List<Facet> = [], leaving: List<Facet> = [] }
+
+// Divides each facet, and keeps the parts in the order of the facets that they came from.
+pub fn separate(facets: [Facet], divisions: [Division]) -> Parted {
+  require divisions.size == facets.size
+  claim total_share(result.staying) + total_share(result.leaving) == total_share(facets)
+
+  var all = Parted {}
+  for i, facet in facets {
+    invariant total_share(all.staying) + total_share(all.leaving) == total_share(facets[..i])
+
+    parts = facet.divided(divisions[i])
+    all.staying += parts.staying
+    all.leaving += parts.leaving
+  }
+
+  all
+}
+
+fn Facet.divided(self, division: Division) -> Parted {
+  claim total_share(result.staying) + total_share(result.leaving) == @share
+
+  if division.leaves.is_empty() { return Parted { staying: [self] } }
+  if division.stays.is_empty() { return Parted { leaving: [self] } }
+
+  kept = portion(@share, division.stays.area(), division.leaves.area())
+  Parted {
+    staying: Facet { ..self, shape: division.stays, share: kept }.pieces(),
+    leaving: Facet { ..self, shape: division.leaves, share: @share - kept }.pieces(),
+  }
+}
+
+// A facet for each piece that the shape has fallen into.
+fn Facet.pieces(self) -> List<Facet> {
+  claim total_share(result) == @share
+
+  var shapes = @shape.pieces()
+  var facets = List<Facet>()
+  var share_left = @share
+  var area_left = @shape.area()
+  last = shapes.pop() else panic("a facet isn't empty")
+  for shape in shapes {
+    invariant total_share(facets) + share_left == @share
+
+    area_left -= shape.area()
+    share = portion(share_left, shape.area(), area_left)
+    facets.push(Facet { ..self, shape, share })
+    share_left -= share
+  }
+
+  facets + [Facet { ..self, shape: last, share: share_left }]
+}
+
+// How much of a share goes with `area`, when the rest goes with `other_area`.
+fn portion(share: Share, area: F64, other_area: F64) -> Share {
+  claim result <= share
+
+  // Rounding can give a speck an area just below zero, which counts as none.
+  (F64(share) * area / (area + other_area)).round().to_int_clamped(0, share)
+}
