@@ -1,5 +1,5 @@
 // The flat pieces of a sheet, and how they divide without losing any of it.
-import ./geometry { Placement }
+import ./geometry { Line, Placement }
 import ./shape { Shape }
 
 // Shares of the sheet are whole numbers so that they add up exactly, as areas wouldn't.
@@ -9,15 +9,25 @@ pub type Share = Int where 0 <= it <= whole_sheet
 
 pub type Face = front | back
 
+pub table Face.opposite(self) -> Face {
+  :front => :back
+  :back  => :front
+}
+
 // A connected piece of the sheet with no crease across it.
 pub data Facet {
   shape: Shape,  // where it is in the opened sheet
   share: Share,
   placement: Placement = Placement {},  // takes it from there to where it lies on the table
   face: Face = :front,                  // the side that's up
+  folds: List<Int> = [],                // the ids of the folds that have moved it
 }
 
 pub fn Facet.on_table(self) -> Shape { @shape.placed(@placement) }
+
+pub fn Facet.turned_over(self, axis: Line) -> Facet {
+  Facet { ..self, placement: @placement.reflected(axis), face: @face.opposite() }
+}
 
 pub spec fn total_share(facets: [Facet]) -> Int { facets.sum(facet => facet.share) }
 

@@ -1,17 +1,70 @@
 // The sheet as it lies on the table, and all that has been cut from it.
 import ./facet { Division, Facet, separate, total_share, whole_sheet }
-import ./geometry { Line, Point }
+import ./geometry { Line, Placement, Point }
 import ./shape { Shape }
+import ./swing { Direction, Swing }
+
+// A fold that's still closed, with the swing that would open it.
+data ClosedFold { id: Int, axis: Line, direction: Direction }
 
 pub type Paper {
   // From the bottom up. The order only matters between facets that overlap.
   pub readonly facets: List<Facet>,
   pub readonly scraps: List<Facet> = [],
+  closed_folds: List<ClosedFold> = [],
+  folds_made: Int = 0,
 }
   claim total_share(@facets) + total_share(@scraps) == whole_sheet
 
 pub fn Paper.new(sheet: Shape) -> Paper {
   Paper { facets: [Facet { shape: sheet, share: whole_sheet }] }
+}
+
+// Swings the part that leaves each facet, which has to be beyond the axis.
+pub fn Paper.fold(edit self, axis: Line, direction: Direction, divisions: [Division]) -> Swing {
+  claim identical(@facets, result.landed())
+
+  parts = separate(@facets, divisions)
+  id = @folds_made
+  flap = parts.leaving.map(facet => Facet { ..facet, folds: facet.folds + [id] })
+  motion = Swing { axis, direction, still: parts.staying, flap }
+  @facets = motion.landed()
+  @closed_folds.push(ClosedFold { id, axis: axis.opposite(), direction })
+  @folds_made += 1
+  motion
+}
+
+// Opens the latest fold that's still closed. Nothing can be in its way, since every fold that was
+// made after it is open again.
+pub fn Paper.unfold(edit self) -> Swing? {
+  claim if result is some(motion) { identical(@facets, motion.landed()) }
+
+  ClosedFold { id, axis, direction } = try @closed_folds.pop()
+  motion = Swing {
+    axis,
+    direction,
+    still: @facets.filter(facet => not facet.folds.has(id)),
+    flap: @facets.filter(facet => facet.folds.has(id)),
+  }
+
+  @facets = motion.landed()
+  motion
+}
+
+// Turns the whole stack over.
+pub fn Paper.flip(edit self, axis: Line) -> Swing {
+  claim identical(@facets, result.landed())
+  claim identical(result.flap, old @facets) and result.still.is_empty()
+
+  motion = Swing { axis, direction: :over, still: [], flap: @facets }
+  @facets = motion.landed()
+  mirror = Placement {}.reflected(axis)
+  for edit closed in @closed_folds {
+    closed.axis = mirror.apply_to_line(closed.axis)
+    closed.direction = closed.direction.opposite()
+  }
+
+  motion
 }
 
 // The part of the table that scissors clear, through every layer.

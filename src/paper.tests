@@ -31,3 +31,42 @@ test "each share matches its piece's area" (cuts: [[GridPoint; 4]; 3]) {
     expect is_near(F64(piece.share) / F64(whole_sheet) * 100.0, piece.shape.area())
   }
 }
+
+// Folds all that's to the left of x.
+fn Paper.fold_left(edit self, x: Int, direction: Direction) {
+  axis = Line.through(at(x, 0), at(x, 1))
+  _ = @fold(axis, direction, @facets.map(facet => Cut.beyond(axis).divide(facet)))
+}
+
+fn Paper.layers(self) -> Text {
+  @facets.map(facet => "{facet.shape.area()} {facet.face.name}").join(", ")
+}
+
+test "folded layers land in reverse order, over or behind the rest" {
+  var paper = square()
+  paper.fold_left(-1, :over)
+  expect paper.layers() == "60 front, 40 back"
+
+  var other = copy paper
+  paper.fold_left(0, :over)
+  other.fold_left(0, :behind)
+  expect paper.layers() == "50 front, 30 back, 10 front, 10 back"
+  expect other.layers() == "10 front, 10 back, 50 front, 30 back"
+}
+
+test "a fold opens behind once the stack has been flipped" {
+  var paper = square()
+  paper.fold_left(-1, :over)
+  _ = paper.flip(Line.through(at(0, 0), at(0, 1)))
+  expect paper.layers() == "40 front, 60 back"
+  expect paper.unfold()?.direction == :behind
+  expect paper.facets.all(facet => facet.face == :back)
+  expect paper.facets[0].on_table().contains(at(5, 5))
+  expect paper.unfold() is none
+}
+
+test "a snip goes through every layer" {
+  var paper = square()
+  paper.fold_left(0, :over)
+  expect percents(paper.snip(:inside(rectangle(1, 1, 2, 3)))) == [2, 2]
+}
