@@ -2,7 +2,7 @@
 import ./geometry { Bounds, Line, Placement, Point, Segment, point, tolerance }
 
 // The corners run counterclockwise, so the inside is beyond the line of every edge.
-pub type Tile { pub readonly corners: List<Point> }
+pub type Tile { pub readonly corners: List<Point> } where corners.size >= 3
 
 // The sides of a closed polygon, without any that are too short to have a direction.
 pub fn sides(corners: [Point]) -> List<Segment> {
