@@ -101,3 +101,18 @@ pub fn connected_groups(shapes: [Shape]) -> List<List<Int>> {
   network = Graph.from_edges(shapes.size, links) else panic("a joint is between two of the shapes")
   network.connected_components().to_lists()
 }
+
+// Lays the shapes down in order, and returns the level that each comes to rest at, from 1.
+pub fn levels(shapes: [Shape]) -> List<Int> {
+  var found = List<Int>()
+  for i, upper in shapes {
+    var level = 1
+    for lower in reverse 0..i {
+      if found[lower] >= level and shapes[lower].overlaps(upper) { level = found[lower] + 1 }
+    }
+
+    found.push(level)
+  }
+
+  found
+}

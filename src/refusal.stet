@@ -1,0 +1,20 @@
+// Why a step can't be done with real paper.
+import ./geometry { Segment }
+import ./shape { Shape }
+
+// The shapes and the segments are where the obstacle lies on the table.
+pub type Refusal =
+  | would_tear(pinned: List<Shape>, creases: List<Segment>)
+  | blocked(covers: List<Shape>)
+  | line_misses
+  | too_few_layers(found: Int)
+
+pub fn Refusal.reason(self) -> Text {
+  match self {
+    :would_tear(_, _) => "the sheet would tear where the flap is joined to a layer that's held down"
+    :blocked(covers) => "the flap would pass through {covers.size.with_noun("layer", "layers")}"
+    :line_misses => "the line doesn't cross the paper"
+    :too_few_layers(0) => "there's no paper at that point"
+    :too_few_layers(found) => "that point has only {found.with_noun("layer", "layers")}"
+  }
+}
