@@ -96,9 +96,12 @@ pub fn joints(shapes: [Shape]) -> List<Joint> {
 }
 
 // The positions of the shapes, grouped by which ones hold together.
-pub fn connected_groups(shapes: [Shape]) -> List<List<Int>> {
-  links: List<(Int, Int)> = joints(shapes).map(joint => (joint.first, joint.second))
-  network = Graph.from_edges(shapes.size, links) else panic("a joint is between two of the shapes")
+pub fn connected_groups(shapes: [Shape]) -> List<List<Int>> { groups(shapes.size, joints(shapes)) }
+
+// The positions below `count`, grouped by which ones the joints connect.
+pub fn groups(count: Size, connections: [Joint]) -> List<List<Int>> {
+  links: List<(Int, Int)> = connections.map(joint => (joint.first, joint.second))
+  network = Graph.from_edges(count, links) else panic("a joint is between two of the items")
   network.connected_components().to_lists()
 }
 
