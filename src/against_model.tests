@@ -1,0 +1,227 @@
+// Takes the same steps with the program's paper and the model's, and compares them after each.
+import random
+import ./creases
+import ./facet { whole_sheet }
+import ./fold { End, Fold, Grip }
+import ./geometry { Line, Point, Segment, point }
+import ./helpers { at, is_near, is_same_place }
+import ./model { Model, Outcome, Rule, Spot, center }
+import ./paper { Paper }
+import ./shape { Shape }
+import ./swing { Direction, Swing }
+
+type Heading = Int where 0 <= it < 8
+type Few = Int where 1 <= it <= 4
+type Pinch = everything | layers(End, Few) | flap(End)
+
+// `rules_back` counts the rules from the pile to the fold line.
+data Attempt { pile: u8, heading: Heading, rules_back: Few, pinch: Pinch, direction: Direction }
+
+type Move = fold(Attempt) | unfold | flip(Heading) | snip(pile: u8)
+
+const headings = [(1, 0), (1, 1), (0, 1), (-1, 1), (-1, 0), (-1, -1), (0, -1), (1, -1)]
+
+// A fold that the model can undo.
+data Closed { moving: Set<Int>, rule: Rule, is_over: Bool }
+
+// The program's sheet lies at a slant, so that its coordinates are inexact.
+data Pair {
+  slant: Point,
+  real: Paper,
+  model: Model,
+  swings: List<Swing> = [],
+  closed: List<Closed> = [],
+}
+
+fn Pair.new(degrees: u8) -> Pair {
+  slant = point(F64(degrees).to_radians().cos(), F64(degrees).to_radians().sin())
+  corners = helpers.rectangle(-12, -12, 12, 12).map(corner => corner.rotate(slant))
+  Pair { slant, real: Paper(Shape.inside(corners)), model: Model() }
+}
+
+fn Pair.point(self, spot: Spot) -> Point { at(spot.0, spot.1).rotate(@slant) }
+
+fn Pair.line(self, rule: Rule) -> Line {
+  normal = @point((rule.a, rule.b))
+  Line { normal: normal / normal.length(), offset: F64(rule.c) / normal.length() }
+}
+
+fn Pair.spot(self, pile: u8) -> Spot { @model.piles.keys()[Int(pile) % @model.piles.size] }
+
+fn Pair.fold(edit self, attempt: Attempt) -> Outcome {
+  spot = @spot(attempt.pile)
+  (a, b) = headings[attempt.heading]
+  rule = Rule { a, b, c: ((a * spot.0 + b * spot.1).floor_div(6) + 1 - attempt.rules_back) * 6 }
+
+  var pile = @model.pile(spot)
+  if attempt.pinch is :layers(:top, _) | :flap(:top) { pile.reverse() }
+  var grip = Grip.everything, lifted = @model.beyond(rule), pinned = List<Int>()
+  if attempt.pinch is :flap(end) {
+    grip = :flap(end)
+    lifted = [pile[0]]
+  } else if attempt.pinch is :layers(end, count) {
+    grip = :layers(end, count)
+    lifted = copy pile.first_items(count)
+    pinned = copy pile[lifted.size..]
+  }
+
+  is_over = attempt.direction == :over
+  moving = @model.dragged(rule, lifted)
+  is_too_thin = attempt.pinch is :layers(_, wanted) and wanted > pile.size
+  expected = if is_too_thin { Outcome.too_thin } else { @model.judge(moving, pinned, is_over) }
+  request = Fold { axis: @line(rule), from: @point(spot), grip, direction: attempt.direction }
+  expect @try_fold(request) == expected
+  if expected is :done {
+    @model.turn(rule, moving, is_over)
+    @closed.push(Closed { moving, rule, is_over })
+  }
+
+  expected
+}
+
+fn Pair.try_fold(edit self, request: Fold) -> Outcome {
+  motion = request.make(edit @real) catch refusal {
+    return match refusal {
+      :would_tear(_, _) => :tears
+      :blocked(_) => :blocked
+      :line_misses => :misses
+      :too_few_layers(_) => :too_thin
+    }
+  }
+
+  @swings.push(motion)
+  :done
+}
+
+fn Pair.unfold(edit self) {
+  motion = @real.unfold()
+  expect (motion is none) == @closed.is_empty()
+  if motion is some(made) { @swings.push(made) }
+  if @closed.pop() is some(last) { @model.turn(last.rule, last.moving, last.is_over) }
+}
+
+fn Pair.flip(edit self, heading: Heading) {
+  axis = Rule { a: headings[heading].0, b: headings[heading].1, c: 0 }
+  @swings.push(@real.flip(@line(axis)))
+  @model.turn(axis, Set.of(List.filled_by(64, id => id)), true)
+  for edit closed in @closed {
+    (a, b) = axis.mirror((closed.rule.a, closed.rule.b))
+    closed.rule = Rule { a, b, c: closed.rule.c }
+    closed.is_over = not closed.is_over
+  }
+}
+
+fn Pair.snip(edit self, pile: u8) {
+  cut = @model.pile(@spot(pile))
+  polygon = @model.triangles[cut[0]].now.map(corner => @point(corner))
+  _ = @real.snip(:inside(polygon))
+  @model.keep(id => not cut.has(id))
+  if @model.piles.is_empty() { return }
+
+  kept = @model.largest_pieces().filter(piece => piece.all(id => @facets_with(id) == 1))
+  expect kept.size == 1
+  @model.keep(id => kept[0].has(id))
+}
+
+fn Pair.home(self, id: Int) -> Point { @point(center(@model.triangles[id].home)) }
+
+fn Pair.facets_with(self, id: Int) -> Int {
+  @real.facets.count(facet => facet.shape.contains(@home(id)))
+}
+
+fn Pair.compare_piles(self) {
+  for spot, pile in @model.piles {
+    found = @real.facets.filter(
+      facet => facet.shape.contains(facet.placement.inverse().apply(@point(spot)))
+    )
+    expect found.size == pile.size
+    for i, id in pile {
+      expect is_same_place(found[i].placement.apply(@home(id)), @point(spot))
+      expect (found[i].face == :front) == @model.triangles[id].is_face_up
+    }
+  }
+}
+
+fn Pair.check_whole_sheet(self) {
+  pieces = @real.facets + @real.scraps
+  for id in 0..64 {
+    expect pieces.count(piece => piece.shape.contains(@home(id))) == 1
+  }
+
+  for piece in pieces {
+    expect is_near(F64(piece.share) / F64(whole_sheet) * 576.0, piece.shape.area())
+  }
+}
+
+fn Pair.compare_creases(self) {
+  found = creases.pattern(@real.facets, @swings)
+  var length = 0.0
+  for edge in @model.edges {
+    segment = Segment { from: @point(edge.ends[0]), to: @point(edge.ends[1]) }
+    crease = found.first_where(one => one.along.shared_with(segment) is not none)
+    expect (crease?.kind.name else "flat") == (edge.crease else "flat")
+    if crease is not none { length += segment.length() }
+  }
+
+  expect is_near(found.sum(crease => crease.along.length()), length)
+}
+
+// Returns how each of the folds ended.
+fn compare(degrees: u8, moves: [Move]) -> List<Outcome> {
+  var pair = Pair(degrees), outcomes = List<Outcome>()
+  for move in moves {
+    if pair.model.piles.is_empty() { break }
+    match move {
+      :fold(attempt) => outcomes.push(pair.fold(attempt))
+      :unfold => pair.unfold()
+      :flip(heading) => pair.flip(heading)
+      :snip(pile) => pair.snip(pile)
+    }
+
+    pair.compare_piles()
+  }
+
+  while not pair.closed.is_empty() {
+    pair.unfold()
+    pair.compare_piles()
+  }
+
+  expect pair.model.piles.all((_, pile) => pile.size == 1)
+  pair.check_whole_sheet()
+  pair.compare_creases()
+  outcomes
+}
+
+test "any steps agree with the model" (degrees: u8, moves: List<Move>) {
+  _ = compare(degrees, moves)
+}
+
+fn random_move(edit rng: random.Rng) -> Move {
+  (pile, heading, end) = (u8(rng.below(256)), rng.below(8), End.all[rng.below(2)])
+  pinch: Pinch = match rng.below(16) {
+    0 => return :unfold
+    1 => return :flip(heading)
+    2 => return :snip(pile)
+    3 | 4 => :everything
+    5..=9 => :flap(end)
+    else => :layers(end, 1 + rng.below(3))
+  }
+
+  :fold(Attempt {
+    pile,
+    heading,
+    rules_back: 1 + rng.below(3),
+    pinch,
+    direction: Direction.all[rng.below(2)],
+  })
+}
+
+test "long runs agree with the model, and meet each refusal often" {
+  set_time_limit(120s)
+  var rng = random.new(1), outcomes = List<Outcome>()
+  for degrees in 0..200 {
+    outcomes += compare(u8(degrees), List.filled_by(40, _ => random_move(edit rng)))
+  }
+
+  for outcome in Outcome.all { expect outcomes.count(one => one == outcome) >= 100 }
+}

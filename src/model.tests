@@ -1,0 +1,135 @@
+// A plain model of paper, which shares no code with the program. A square is ruled into 64
+// triangles with whole coordinates, and is only ever folded or cut along the rules. So the
+// triangles always lie in tidy piles, and there's no geometry to get wrong.
+
+pub type Spot = (Int, Int)
+
+// The line a * x + b * y = c. The paper where that sum is larger is what's folded.
+pub data Rule { a: Int, b: Int, c: Int }
+
+fn Rule.height(self, spot: Spot) -> Int { @a * spot.0 + @b * spot.1 - @c }
+
+pub fn Rule.mirror(self, spot: Spot) -> Spot {
+  steps = 2 * @height(spot) / (@a * @a + @b * @b)
+  (spot.0 - steps * @a, spot.1 - steps * @b)
+}
+
+pub data Triangle { home: List<Spot>, now: List<Spot>, is_face_up: Bool = true }
+
+pub fn center(corners: [Spot]) -> Spot {
+  (corners.sum(spot => spot.0) / 3, corners.sum(spot => spot.1) / 3)
+}
+
+// Two triangles that share the edge between `ends`.
+pub data Edge { one: Int, other: Int, ends: List<Spot>, crease: Text? = none }
+
+pub data Model {
+  triangles: List<Triangle> = [],
+  edges: List<Edge> = [],
+  piles: Map<Spot, List<Int>> = Map(),  // each from the bottom up
+}
+
+pub type Outcome = done | tears | blocked | misses | too_thin
+
+pub fn Model.new() -> Model {
+  var model = Model {}
+  for cell in 0..16 {
+    (x, y) = (cell % 4 * 6 - 12, cell / 4 * 6 - 12)
+    square = [(x, y), (x + 6, y), (x + 6, y + 6), (x, y + 6)]
+    for side in 0..4 {
+      home: List<Spot> = [square[side], square[(side + 1) % 4], (x + 3, y + 3)]
+      one = model.triangles.size
+      for other, earlier in model.triangles {
+        ends = home.filter(spot => earlier.home.has(spot))
+        if ends.size == 2 { model.edges.push(Edge { one, other, ends }) }
+      }
+
+      model.piles[center(home)] = [one]
+      model.triangles.push(Triangle { home, now: home })
+    }
+  }
+
+  model
+}
+
+fn Model.place(self, id: Int, corner: Spot) -> Spot {
+  @triangles[id].now[@triangles[id].home.find(corner) else panic("it's a corner of the triangle")]
+}
+
+// The triangles that can be reached from `start` over these edges.
+fn spread(start: [Int], edges: [Edge]) -> Set<Int> {
+  var found = Set.of(start)
+  while edges.first_where(edge => found.has(edge.one) != found.has(edge.other)) is some(edge) {
+    found.extend([edge.one, edge.other])
+  }
+
+  found
+}
+
+pub fn Model.beyond(self, rule: Rule) -> List<Int> {
+  @piles.keys().filter(spot => rule.height(spot) > 0).flat_map(spot => @pile(spot))
+}
+
+pub fn Model.pile(self, spot: Spot) -> List<Int> { @piles.get(spot) else [] }
+
+// All that has to move with the lifted triangles, if no edge is to come apart.
+pub fn Model.dragged(self, rule: Rule, lifted: [Int]) -> Set<Int> {
+  spread(
+    lifted,
+    @edges.filter(edge => edge.ends.any(end => rule.height(@place(edge.one, end)) != 0)),
+  )
+}
+
+pub fn Model.judge(self, moving: Set<Int>, pinned: [Int], is_over: Bool) -> Outcome {
+  if pinned.any(id => moving.has(id)) { return :tears }
+  for _, pile in @piles {
+    // What moves has to be at the end of its pile that it swings toward.
+    if not pile.map(id => moving.has(id) == is_over).is_sorted() { return :blocked }
+  }
+
+  if moving.size == @piles.values().sum(pile => pile.size) { :misses } else { :done }
+}
+
+// Deals the moving triangles onto their new piles one at a time, like cards.
+pub fn Model.turn(edit self, rule: Rule, moving: Set<Int>, is_over: Bool) {
+  before = copy @piles
+  for spot, pile in before { @piles[spot] = pile.filter(id => not moving.has(id)) }
+  for spot, pile in before {
+    hand = if is_over { pile.reversed() } else { copy pile }
+    for id in hand.filter(card => moving.has(card)) {
+      edit target = @piles.get_or_insert(rule.mirror(spot), [])
+      target.insert(if is_over { target.size } else { 0 }, id)
+      @triangles[id].now = @triangles[id].now.map(corner => rule.mirror(corner))
+      @triangles[id].is_face_up = not @triangles[id].is_face_up
+    }
+  }
+
+  @piles.retain((_, pile) => not pile.is_empty())
+  @press()
+}
+
+// An edge whose triangles are in one pile is creased, and is a valley if their fronts meet.
+fn Model.press(edit self) {
+  for i, edge in copy @edges {
+    pair = @pile(center(@triangles[edge.one].now)).filter(id => id == edge.one or id == edge.other)
+    if pair is [lower, _] {
+      @edges[i].crease = if @triangles[lower].is_face_up { "valley" } else { "mountain" }
+    }
+  }
+}
+
+pub fn Model.keep(edit self, is_kept: fn(Int) -> Bool) {
+  for spot in @piles.keys() { @piles[spot] = @pile(spot).filter(id => is_kept(id)) }
+  @piles.retain((_, pile) => not pile.is_empty())
+  @edges.retain(edge => is_kept(edge.one) and is_kept(edge.other))
+}
+
+// There's more than one if they tie.
+pub fn Model.largest_pieces(self) -> List<Set<Int>> {
+  var pieces = List<Set<Int>>()
+  for id in @piles.values().flat_map(pile => pile) {
+    if not pieces.any(piece => piece.has(id)) { pieces.push(spread([id], @edges)) }
+  }
+
+  pieces.filter(piece => pieces.all(other => other.size <= piece.size))
+}
