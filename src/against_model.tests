@@ -3,7 +3,7 @@ import random
 import ./creases
 import ./facet { whole_sheet }
 import ./fold { End, Fold, Grip }
-import ./geometry { Line, Point, Segment, point }
+import ./geometry { Line, Point, Segment, polar }
 import ./helpers { at, is_near, is_same_place }
 import ./model { Model, Outcome, Rule, Spot, center }
 import ./paper { Paper }
@@ -34,7 +34,7 @@ data Pair {
 }
 
 fn Pair.new(degrees: u8) -> Pair {
-  slant = point(F64(degrees).to_radians().cos(), F64(degrees).to_radians().sin())
+  slant = polar(1.0, F64(degrees))
   corners = helpers.rectangle(-12, -12, 12, 12).map(corner => corner.rotate(slant))
   Pair { slant, real: Paper(Shape.inside(corners)), model: Model() }
 }

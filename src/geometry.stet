@@ -9,6 +9,10 @@ pub type Point = Vec2<F64>
 
 pub fn point(x: F64, y: F64) -> Point { Point { x, y } }
 
+pub fn polar(radius: F64, degrees: F64) -> Point {
+  point(degrees.to_radians().cos(), degrees.to_radians().sin()) * radius
+}
+
 pub fn distance(a: Point, b: Point) -> F64 { (a - b).length() }
 
 // A line with two sides. `normal` has length 1, and points to the side that's "beyond" the line.

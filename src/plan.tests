@@ -1,0 +1,44 @@
+import ./helpers { at, is_same_place }
+
+fn action(line: Str) -> Action { parse("sheet square 10\n{line}").steps[0].action }
+
+fn complaint(text: Str) -> Text {
+  _ = parse(text) catch e { return "{e.line_number else 0}: {e.message}" }
+  "none"
+}
+
+test "a whole plan" {
+  plan = parse(
+    "\u{feff}title: Tart: 2\r\n# Butter it.\nsheet rectangle 4 6\ncolors red #00f\n\nflip: Over!"
+  )
+  expect plan.title == "Tart: 2" and plan.sheet.area() == 24.0
+  expect plan.front == colors.rgb(255, 0, 0) and plan.back == colors.rgb(0, 0, 255)
+  expect plan.steps == [Step { line_number: 6, action: :flip(:sideways), caption: "Over!" }]
+}
+
+test "each kind of step" {
+  upright = Segment { from: at(0, 0), to: at(0, 1) }
+  expect action("fold -5,0 to 5,0") == :fold(:everything, at(-5, 0), :to(at(5, 0)), :over)
+  expect action("fold bottom 2 at 1,1 along 0,0 0,1 behind")
+    == :fold(:layers(:bottom, 2), at(1, 1), :along(upright), :behind)
+  expect action("fold top flap at 1,1 to 0,0") is :fold(:flap(:top), _, _, _)
+  expect action("unfold") == :unfold and action("flip up") == :flip(:upward)
+  expect action("snip 0,0 1,0 0,1") == :snip([at(0, 0), at(1, 0), at(0, 1)])
+  expect action("punch 2@90 2") is :snip(rim) and is_same_place(rim[0], at(1, 2))
+  expect action("trim 3,3 along 0,0 0,1") == :trim(at(3, 3), upright)
+}
+
+test "a mistake is explained, with its line" {
+  expect complaint("") == "0: the plan needs a line such as \"sheet square 200\""
+  expect complaint("\nsheet square 0") == "2: expected a length from 0.1 to 100000, but found \"0\""
+  expect complaint("sheet circle 1\nsheet circle 1") == "2: the plan already has a sheet"
+  expect complaint("sheet polygon 0,0 1,1 2,2") == "1: the corners don't enclose one piece"
+  expect complaint("sheet polygon 0,0 0,0 0,0") == "1: the corners don't enclose one piece"
+  expect complaint("fold 1,1") == "1: expected \"to\" or \"along\", but the line ends"
+  expect complaint("fold 1,1 to 1,1") == "1: the two points have to be at least 0.1 apart"
+  expect complaint("fold 1,1 along 0,0 2,2").contains("can't be on it")
+  expect complaint("fold top 0 at 1,1 to 0,0").contains("a number of layers")
+  expect complaint("fold 1e300,0 to 0,0").contains("numbers up to 100000")
+  expect complaint("snip 0,0 1,1").contains("expected a point")
+  expect complaint("unfold twice") == "1: expected nothing more, but found \"twice\""
+}

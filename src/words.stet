@@ -1,0 +1,83 @@
+// Reads the words on one line of a plan, and checks each number's range.
+import colors { Color }
+import ./geometry { Point, point }
+
+// Between these, rounding stays well under the tolerance, which stays well under any length.
+pub const smallest_length = 0.1
+const largest_number = 100_000.0
+
+pub data Mistake { message: Text }
+
+pub type Words { rest: List<Text> }  // The next word is last.
+
+pub fn Words.new(line: Str) -> Words {
+  Words { rest: line.words().map(word => "{word}").reversed() }
+}
+
+pub fn Words.is_empty(self) -> Bool { @rest.is_empty() }
+
+// Takes the next word only if it's this one.
+pub fn Words.accept(edit self, word: Str) -> Bool {
+  is_next = @rest.last() == word
+  if is_next { _ = @rest.pop() }
+  is_next
+}
+
+// The mistake of having the next word where something else belongs.
+pub fn Words.unexpected(self, wanted: Str) -> Mistake {
+  found = if @rest.last() is some(word) { "found \"{word}\"" } else { "the line ends" }
+  Mistake { message: "expected {wanted}, but {found}" }
+}
+
+fn Words.read<T: Owned>(edit self, wanted: Str, parse: fn(Str) -> T?) -> T {
+  word = @rest.last() else fail @unexpected(wanted)
+  value = parse(word) else fail @unexpected(wanted)
+  _ = @rest.pop()
+  value
+}
+
+pub fn Words.keyword(edit self, word: Str) {
+  if not @accept(word) { fail @unexpected("\"{word}\"") }
+}
+
+pub fn Words.count(edit self) -> Int {
+  @read("\"flap\" or a number of layers", word => {
+    count = try word.to_int()
+    if count >= 1 { count } else { none }
+  })
+}
+
+pub fn Words.length(edit self) -> F64 {
+  @read("a length from {smallest_length} to {largest_number}", word => {
+    length = try parse_number(word)
+    if length >= smallest_length { length } else { none }
+  })
+}
+
+pub fn Words.color(edit self) -> Color {
+  @read("a color such as gold or #ffd700", word => colors.parse(word))
+}
+
+pub fn Words.point(edit self) -> Point {
+  @read("a point such as 20,-35 or 40@60, with numbers up to {largest_number}", parse_point)
+}
+
+// Reads the rest of the line.
+pub fn Words.polygon(edit self) -> List<Point> {
+  var corners = List<Point>()
+  while corners.size < 3 or not @is_empty() { corners.push(@point()) }
+  corners
+}
+
+fn parse_number(word: Str) -> F64? {
+  number = try word.to_float()
+  if number.abs() <= largest_number { number } else { none }
+}
+
+// "x,y", or "distance@degrees", counterclockwise from the right.
+fn parse_point(word: Str) -> Point? {
+  if word.cut(',') is (x, some(y)) { return point(try parse_number(x), try parse_number(y)) }
+
+  (distance, degrees) = word.cut('@')
+  geometry.polar(try parse_number(distance), try parse_number(try degrees))
+}
