@@ -86,6 +86,7 @@ fn Pair.try_fold(edit self, request: Fold) -> Outcome {
       :blocked(_) => :blocked
       :line_misses => :misses
       :too_few_layers(_) => :too_thin
+      :nothing_to_unfold | :cut_misses | :cut_takes_all => panic("a fold is never refused for that")
     }
   }
 

@@ -8,6 +8,9 @@ pub type Refusal =
   | blocked(covers: List<Shape>)
   | line_misses
   | too_few_layers(found: Int)
+  | nothing_to_unfold
+  | cut_misses
+  | cut_takes_all
 
 pub fn Refusal.reason(self) -> Text {
   match self {
@@ -16,5 +19,8 @@ pub fn Refusal.reason(self) -> Text {
     :line_misses => "the line doesn't cross the paper"
     :too_few_layers(0) => "there's no paper at that point"
     :too_few_layers(found) => "that point has only {found.with_noun("layer", "layers")}"
+    :nothing_to_unfold => "there's no fold to open"
+    :cut_misses => "the cut takes nothing off"
+    :cut_takes_all => "the cut would leave nothing"
   }
 }

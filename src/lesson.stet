@@ -1,0 +1,128 @@
+// Follows a plan with paper, and keeps what happened at each step.
+import ./creases { Crease }
+import ./facet { Facet }
+import ./fold { Fold }
+import ./geometry { Bounds, Line, Point, Segment, distance, point }
+import ./outline
+import ./paper { Cut, Paper }
+import ./plan { Action, Plan, Step, Turn }
+import ./refusal { Refusal }
+import ./swing { Swing }
+
+// An action, once its points and lines have been found on the paper.
+pub type Move = fold(Fold) | unfold | flip(Line) | snip(Cut)
+
+pub type Change = swung(Swing) | snipped(scraps: List<Facet>)
+
+pub data Scene { move: Move, before: List<Facet>, change: Change, after: List<Facet> }
+
+pub type Ending = opened(opening: List<Scene>, creases: List<Crease>) | refused(Step, Move, Refusal)
+
+// `scenes` has one for each of the plan's steps that was done, and `paper` is as it lies at the
+// end.
+pub data Lesson { plan: Plan, scenes: List<Scene>, ending: Ending, paper: Paper }
+
+// A point this near a corner means that corner, whose exact place often can't be typed.
+const snap_distance = 0.01
+
+pub fn follow(take instructions: Plan) -> Lesson {
+  var sheet = Paper(instructions.sheet), scenes = List<Scene>()
+  for step in instructions.steps {
+    move = locate(step.action, sheet.facets)
+    scene = perform(edit sheet, move) catch obstacle {
+      return Lesson {
+        plan: instructions,
+        scenes,
+        ending: :refused(step, move, obstacle),
+        paper: sheet,
+      }
+    }
+
+    scenes.push(scene)
+  }
+
+  swings = scenes.filter_map(scene => if scene.change is :swung(motion) { motion } else { none })
+  pattern = creases.pattern(sheet.facets, swings)
+  opening = open_out(edit sheet)
+  Lesson { plan: instructions, scenes, ending: :opened(opening, pattern), paper: sheet }
+}
+
+fn perform(edit sheet: Paper, move: Move) -> Scene {
+  // A step that's refused leaves the paper as it was.
+  claim if fails { identical(sheet, old sheet) }
+
+  before = sheet.facets
+  change: Change = match move {
+    :fold(request) => :swung(request.make(edit sheet))
+    :unfold => :swung(sheet.unfold() else fail Refusal.nothing_to_unfold)
+    :flip(axis) => :swung(sheet.flip(axis))
+    :snip(cut) => {
+      var snipped = sheet
+      scraps = snipped.snip(cut)
+      if scraps.is_empty() { fail Refusal.cut_misses }
+      if snipped.facets.is_empty() { fail Refusal.cut_takes_all }
+      sheet = snipped
+      :snipped(scraps)
+    }
+  }
+
+  Scene { move, before, change, after: sheet.facets }
+}
+
+// Opens every fold, and turns the sheet face up.
+fn open_out(edit sheet: Paper) -> List<Scene> {
+  var scenes = List<Scene>(), before = sheet.facets
+  while sheet.unfold() is some(motion) {
+    scenes.push(Scene { move: :unfold, before, change: :swung(motion), after: sheet.facets })
+    before = sheet.facets
+  }
+
+  if before[0].face is :back {
+    // This is the way that leaves it upright.
+    axis = flip_axis(if before[0].placement.x_axis.x < 0.0 { :sideways } else { :upward }, before)
+    motion = sheet.flip(axis)
+    scenes.push(Scene { move: :flip(axis), before, change: :swung(motion), after: sheet.facets })
+  }
+
+  scenes
+}
+
+fn locate(action: Action, facets: [Facet]) -> Move {
+  match action {
+    :fold(grip, typed, aim, direction) => {
+      landmarks = corners(facets)
+      from = snap(typed, landmarks)
+      axis = match aim {
+        :to(target) => Line.between(from, snap(target, landmarks))
+        :along(segment) => snap_line(segment, landmarks).facing(from)
+      }
+
+      :fold(Fold { axis, from, grip, direction })
+    }
+    :unfold => :unfold
+    :flip(turn) => :flip(flip_axis(turn, facets))
+    :snip(polygon) => :snip(:inside(polygon))
+    :trim(scrap, along) => :snip(:beyond(snap_line(along, corners(facets)).facing(scrap)))
+  }
+}
+
+fn corners(facets: [Facet]) -> List<Point> {
+  facets.flat_map(facet => outline.loops(facet.on_table())).flat_map(points => points)
+}
+
+fn snap(typed: Point, landmarks: [Point]) -> Point {
+  landmarks
+      .filter(landmark => distance(landmark, typed) <= snap_distance)
+      .min_by(landmark => distance(landmark, typed))
+    else typed
+}
+
+fn snap_line(typed: Segment, landmarks: [Point]) -> Line {
+  Line.through(snap(typed.from, landmarks), snap(typed.to, landmarks))
+}
+
+// The stack turns about its own middle, so that it stays where it is.
+fn flip_axis(turn: Turn, facets: [Facet]) -> Line {
+  middle = Bounds.around(facets.flat_map(facet => facet.on_table().corners())).center()
+  Line.through(middle, middle + if turn is :sideways { point(0.0, 1.0) } else { point(-1.0, 0.0) })
+}

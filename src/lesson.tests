@@ -1,0 +1,33 @@
+import ./helpers { at, is_same_place }
+
+fn square(steps: Str) -> Lesson { follow(plan.parse("sheet square 200\n{steps}")) }
+
+test "the sheet ends open, face up and upright" {
+  lesson = square("fold -100,0 to 100,0\nfold 0,100 to 50,50 behind\n{each("flip", "flip up")}")
+  expect lesson.ending is :opened([_, _, _], _)
+
+  shift = lesson.paper.facets[0].placement.origin
+  for facet in lesson.paper.facets {
+    expect facet.face == :front and is_same_place(facet.placement.apply(at(1, 2)), at(1, 2) + shift)
+  }
+}
+
+test "thirds at 60 degrees leave no slivers" {
+  lesson = square("fold 0,-1 to 0,1\nfold 1@0 to 1@120\nfold 1@180 to 1@60\nfold 1@120 to 1@60")
+  expect lesson.paper.facets.size == 12
+}
+
+test "a corner that's typed to two places is found exactly" {
+  // The first fold's crease ends at 100,-17.157…, and the second opens it.
+  lesson =
+    square("fold 100,-100 to 58.578643762690495@45\nfold top 1 at 50,20 along -100,-100 100,-17.16")
+  expect lesson.scenes.size == 2 and lesson.paper.facets.size == 2
+}
+
+test "the lesson stops at the first step that can't be done" {
+  lesson = square("flip\nunfold\nflip")
+  expect lesson.scenes.size == 1
+  expect lesson.ending is :refused(Step { line_number: 3, .. }, _, :nothing_to_unfold)
+  expect square("punch 500,0 10").ending is :refused(_, _, :cut_misses)
+  expect square("punch 0,0 500").ending is :refused(_, _, :cut_takes_all)
+}
