@@ -1,5 +1,5 @@
 // The flat pieces of a sheet, and how they divide without losing any of it.
-import ./geometry { Line, Placement }
+import ./geometry { Line, Placement, Point }
 import ./shape { Shape }
 
 // Shares of the sheet are whole numbers so that they add up exactly, as areas wouldn't.
@@ -24,6 +24,10 @@ pub data Facet {
 }
 
 pub fn Facet.on_table(self) -> Shape { @shape.placed(@placement) }
+
+pub fn table_corners(facets: [Facet]) -> List<Point> {
+  facets.flat_map(facet => facet.on_table().corners())
+}
 
 pub fn Facet.turned_over(self, axis: Line) -> Facet {
   Facet { ..self, placement: @placement.reflected(axis), face: @face.opposite() }

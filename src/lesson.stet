@@ -1,6 +1,6 @@
 // Follows a plan with paper, and keeps what happened at each step.
 import ./creases { Crease }
-import ./facet { Facet }
+import ./facet { Facet, table_corners }
 import ./fold { Fold }
 import ./geometry { Bounds, Line, Point, Segment, distance, point }
 import ./outline
@@ -123,6 +123,6 @@ fn snap_line(typed: Segment, landmarks: [Point]) -> Line {
 
 // The stack turns about its own middle, so that it stays where it is.
 fn flip_axis(turn: Turn, facets: [Facet]) -> Line {
-  middle = Bounds.around(facets.flat_map(facet => facet.on_table().corners())).center()
+  middle = Bounds.around(table_corners(facets)).center()
   Line.through(middle, middle + if turn is :sideways { point(0.0, 1.0) } else { point(-1.0, 0.0) })
 }

@@ -1,15 +1,17 @@
-// folding [PLAN] [--out FILE]
+// folding [PLAN] [--out FILE] [--text]
 import cli
 import io
 import system
+import ./film
 import ./lesson
 import ./plan { PlanError }
 import ./report
 
-// Follows a plan of folds and snips. With no PLAN, it reads standard input.
+// Draws a plan of folds and snips as an SVG. With no PLAN, it reads standard input.
 data Options {
   plan: cli.File?,
   out: cli.File?,  // save to this file, and not to standard output
+  text: Bool,      // list the steps and the layers as text, in place of the SVG
 }
 
 Options is cli.Cli { plan as "PLAN", out as "-o --out" }
@@ -39,7 +41,7 @@ fn run(options: Options) {
   })
 
   // A refused plan is written too, since that's what shows the obstacle.
-  output = report.write(done)
+  output = if options.text { report.write(done) } else { film.write(done) }
   io.save_or_print(options.out?.path(), add => add(output)) catch e {
     fail Failure.write_failed("{e}")
   }

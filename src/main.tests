@@ -23,15 +23,16 @@ test "the report lists the steps, the stack and the whole sheet" with scenarios 
 
     """
   with_tool(() => {
-    expect run_command("card") == CommandResult { stdout: expected }
-    expect run_command("-o saved", input: card) == CommandResult {}
+    expect run_command("card --text") == CommandResult { stdout: expected }
+    expect run_command("card").stdout.starts_with("<svg ")
+    expect run_command("--text -o saved", input: card) == CommandResult {}
     expect read_file("saved") == expected
   })
 }
 
 test "a refused step is named, and what came before it is still written" with scenarios {
   with_tool(() => {
-    outcome = run_command("", input: card + "fold bottom 1 at 8,5 to 6,3")
+    outcome = run_command("--text", input: card + "fold bottom 1 at 8,5 to 6,3")
     expect outcome.exit_code == 1 and outcome.stdout.contains("Close it")
     expect outcome.stderr == "folding: line 5: refused: the flap would pass through 1 layer\n"
   })

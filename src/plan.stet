@@ -1,5 +1,6 @@
 // The teacher's plan, and the text that it's written in. README.md describes the format.
 import colors { Color }
+import ./facet { Face }
 import ./fold { End, Grip }
 import ./geometry { Point, Segment, distance, point, polar }
 import ./shape { Shape }
@@ -12,6 +13,10 @@ pub data Plan {
   back: Color = colors.rgb(244, 185, 96),
   sheet: Shape = Shape {},
   steps: List<Step> = [],
+}
+
+pub fn Plan.color(self, face: Face) -> Color {
+  if face is :front { @front } else { @back }
 }
 
 pub data Step { line_number: Int, action: Action, caption: Text? }

@@ -19,7 +19,7 @@ expect_text() {
 }
 
 printf 'sheet square 20\nfold -10,0 to 10,0\n' > card
-expect_exit 0 "$PROGRAM" card
+expect_exit 0 "$PROGRAM" card --text
 expect_text out 'moves 1 of 2 facets'
 
 echo 'fold top 1 at 0,10 to 5,5' >> card

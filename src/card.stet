@@ -1,0 +1,79 @@
+// The card of words beside the stage. Its coordinates start at the left edge of its text.
+import markup
+import unicode
+import unicode/wrapping
+import ./creases { Kind }
+import ./facet { Face }
+import ./plan { Plan }
+
+pub const width = 264.0
+
+pub data Card {
+  heading: Text,
+  caption: Text,
+  detail: Text,
+  figure: Html = "",
+  is_warning: Bool = false,
+}
+
+pub fn Card.draw(self, instructions: Plan) -> Html {
+  """
+    <g class='card {if @is_warning { "warning" } else { "" }}' transform='translate(668)'>
+    <rect class='board' x='-28' width='320' height='640'/>
+    <g class='title'>{paragraph(instructions.title, top: 26.0, height: 60.0, font_size: 22.0)}</g>
+    <text class='heading' y='122'>{@heading}</text>
+    {paragraph(@caption, top: 132.0, height: 104.0, font_size: 20.0)}
+    <g class='detail'>{paragraph(@detail, top: 244.0, height: 76.0, font_size: 14.0)}</g>
+    {@figure}{swatch(instructions, :front, 0)}{swatch(instructions, :back, 90)}</g>
+    """
+}
+
+fn swatch(instructions: Plan, face: Face, x: Int) -> Html {
+  """
+    <rect class='paper' x='{x}' y='596' width='16' height='16' fill='{instructions.color(face)}'/>
+    <text class='label' x='{x + 24}' y='609'>{face.name}</text>
+    """
+}
+
+pub fn crease_key() -> Html {
+  var key: Html = ""
+  for i, kind in Kind.all {
+    y = 350 + 30 * i
+    key.add("<path class='crease {kind.name}' d='M0,{y}h70'/>")
+    key.add("<text class='label' x='90' y='{y + 4}'>{kind.name} crease</text>")
+  }
+
+  key
+}
+
+// Wraps the text, in a smaller font if that's what it takes to fit.
+fn paragraph(text: Str, top: F64, height: F64, font_size: F64) -> Html {
+  var size = font_size
+  while not fits(wrap(text, size), size, height) { size *= 0.9 }
+
+  var rows: Html = ""
+  for i, row in wrap(text, size) {
+    y = top + size * (1.0 + line_spacing * F64(i))
+    rows.add("<text y='{y.round_to(1)}' font-size='{size.round_to(1)}'>{row}</text>")
+  }
+
+  rows
+}
+
+const line_spacing = 1.28
+
+fn wrap(text: Str, size: F64) -> List<Text> {
+  wrapping.at_spaces(text, width, word => measure(word, size))
+}
+
+fn fits(rows: [Text], size: F64, height: F64) -> Bool {
+  F64(rows.size) * size * line_spacing <= height and rows.all(row => measure(row, size) <= width)
+}
+
+// The viewer chooses the font, so this is a generous guess.
+fn measure(text: Str, size: F64) -> F64 { F64(unicode.display_width(text)) * size * 0.55 }
+
+test "a long caption shrinks, and loses no word" {
+  drawn = paragraph("fold ".repeat(100), 0.0, 100.0, 20.0)
+  expect drawn.text().count("fold") == 100 and not drawn.text().contains("font-size='20'")
+}

@@ -1,0 +1,21 @@
+fn film_of(steps: Str) -> Text {
+  write(lesson.follow(plan.parse("sheet square 200\n{steps}")))
+}
+
+const book = "fold -100,0 to 100,0\n"
+
+test "the opened sheet has its crease, broken by the hole" {
+  svg = film_of(book + "snip 0,50 50,0 0,-50")
+  expect svg.contains("class='crease valley' d='M320,52 320,186M320,454 320,588'")
+  expect not svg.contains("class='obstacle'")
+}
+
+test "a refusal highlights the layer that's in the way, and the crease that would rip" {
+  expect film_of(book + "fold bottom 1 at 100,100 to 50,50").contains("class='obstacle' d='M")
+  expect film_of(book + "fold top 1 at 0,100 to 50,50").contains("class='rip' d='M186,52 186,186'")
+}
+
+test "the teacher's words can't add markup" {
+  svg = film_of("title: </title><script>\nunfold: <script> & \u{1}")
+  expect not svg.contains("<script") and not svg.contains("\u{1}") and svg.contains("&amp;")
+}

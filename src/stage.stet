@@ -1,0 +1,92 @@
+// Still pictures of the table, from above.
+import colors { Color }
+import markup
+import ./camera { Camera, stage_size }
+import ./creases { Crease, Kind }
+import ./facet { Facet }
+import ./geometry { Placement, Segment, point }
+import ./outline
+import ./plan { Plan }
+import ./refusal { Refusal }
+import ./shape { Shape }
+import ./wording { decimal }
+
+pub fn stack(view: Camera, facets: [Facet], instructions: Plan) -> Html {
+  Html.join(facets.map(facet => paper(view, facet, instructions.color(facet.face))))
+}
+
+fn paper(view: Camera, facet: Facet, color: Color) -> Html {
+  "<path class='paper' fill='{color}' d='{view.trace(outline.loops(facet.on_table()))}'/>"
+}
+
+// `placement` is where the opened sheet lies.
+pub fn crease_pattern(view: Camera, pattern: [Crease], placement: Placement) -> Html {
+  var drawn: Html = ""
+  for kind in Kind.all {
+    segments = pattern
+      .filter(crease => crease.kind == kind)
+      .map(crease => placement.apply_to_segment(crease.along))
+    drawn.add("<path class='crease {kind.name}' d='{view.strokes(segments)}'/>")
+  }
+
+  drawn
+}
+
+// It's drawn over the whole stack, so that it shows even if it's buried.
+pub fn obstacle(view: Camera, why: Refusal) -> Html {
+  match why {
+    :would_tear(pinned, ripped) => {
+      "{highlight(view, pinned)}<path class='rip' d='{view.strokes(ripped)}'/>"
+    }
+    :blocked(covers) => highlight(view, covers)
+    :line_misses | :too_few_layers(_) | :nothing_to_unfold | :cut_misses | :cut_takes_all => ""
+  }
+}
+
+fn highlight(view: Camera, layers: [Shape]) -> Html {
+  "<path class='obstacle' d='{view.trace(layers.flat_map(outline.loops))}'/>"
+}
+
+// The cutting mat's lines. They run well past the stage, for when the camera moves in.
+pub fn grid(view: Camera) -> Html {
+  reach = 2.0 * view.span()
+  (low, high) = (view.center - point(reach, reach), view.center + point(reach, reach))
+  upright = marks(view, view.center.x, reach)
+    .map(x => Segment { from: point(x, low.y), to: point(x, high.y) })
+  level = marks(view, view.center.y, reach)
+    .map(y => Segment { from: point(low.x, y), to: point(high.x, y) })
+  "<path class='grid' d='{view.strokes(upright + level)}'/>"
+}
+
+// The plan's coordinates, along the bottom and the left of the mat.
+pub fn rulers(view: Camera) -> Html {
+  reach = 0.45 * view.span()
+  var labels: Html = ""
+  for x in marks(view, view.center.x, reach) {
+    across = view.pixel(point(x, 0.0)).x.round()
+    labels.add("<text x='{across}' y='{stage_size - 10.0}'>{decimal(x, 3)}</text>")
+  }
+
+  for y in marks(view, view.center.y, reach) {
+    down = view.pixel(point(0.0, y)).y.round()
+    labels.add("<text x='20' y='{down + 4.0}'>{decimal(y, 3)}</text>")
+  }
+
+  "<g class='ruler'>{labels}</g>"
+}
+
+// Round numbers within `reach` of `middle`, spaced so that at most 14 fit on the stage.
+fn marks(view: Camera, middle: F64, reach: F64) -> List<F64> {
+  least = view.span() / 14.0
+  power = 10.0.pow(least.log10().floor())
+  spacing = power * ([1.0, 2.0, 5.0].first_where(factor => power * factor >= least) else 10.0)
+  var found = List<F64>(), mark = ((middle - reach) / spacing).ceil() * spacing
+  while mark <= middle + reach {
+    found.push(mark)
+    mark += spacing
+  }
+
+  found
+}
+
+expect marks(Camera { center: point(0.0, 0.0), scale: 3.0 }, 5.0, 40.0) == [-20.0, 0.0, 20.0, 40.0]

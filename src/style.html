@@ -1,0 +1,20 @@
+<style>
+svg { font-family: "Helvetica Neue", Arial, "Liberation Sans", sans-serif }
+path { stroke-linejoin: round; stroke-linecap: round }
+.mat { fill: #24504c }
+.grid { fill: none; stroke: #fff; stroke-opacity: .09 }
+.ruler { fill: #8fb8b0; font-size: 11px; text-anchor: middle }
+.paper { stroke: #33302b; stroke-width: 1.1 }
+.crease { fill: none; stroke-width: 2 }
+.valley { stroke: #1565d8; stroke-dasharray: 7 6 }
+.mountain { stroke: #c2255c; stroke-dasharray: 11 5 .1 5 }
+.obstacle { fill: #ff2d20; fill-opacity: .5; stroke: #ff2d20; stroke-width: 2.5 }
+.rip { fill: none; stroke: #ff2d20; stroke-width: 9 }
+.card { fill: #2b2925 }
+.board { fill: #faf6ee }
+.title { font-family: Georgia, "Liberation Serif", serif; font-weight: bold }
+.heading { fill: #24706a; font-size: 13px; font-weight: bold; letter-spacing: 1.5px; text-transform: uppercase }
+.detail, .label { fill: #6b655a }
+.label { font-size: 13px }
+.warning .heading, .warning .detail { fill: #c81e14 }
+</style>
