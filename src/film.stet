@@ -1,37 +1,101 @@
-// Puts a lesson together as one SVG.
+// Puts a lesson together as one animated SVG.
 import markup
 import ./camera { Camera }
 import ./card { Card }
 import ./creases { Crease }
 import ./facet { Facet, table_corners }
-import ./lesson { Lesson, Move }
-import ./plan { Step }
+import ./flight { Flight }
+import ./lesson { Lesson, Move, Scene }
+import ./plan { Plan, Step }
 import ./refusal { Refusal }
 import ./shape { Shape }
+import ./smil { Span }
 import ./stage
 import ./wording
 
 const style: Html = embed "style.html"
 
+const motion_time = 1800ms
+const rest_time = 600ms
+const ending_time = 7s
+
+// What's on the stage and the card for one step.
+data Shot { view: Camera, picture: Html, card: Card }
+
 pub fn write(done: Lesson) -> Text {
-  last = match done.ending {
-    :opened(_, pattern) => opened_sheet(done, pattern)
-    :refused(step, move, why) => refused_step(done, step, move, why)
+  var reel = Reel { plan: done.plan }
+  for i, scene in done.scenes {
+    caption = wording.caption(done.plan.steps[i], scene.move)
+    reel.play(scene, "Step {i + 1} of {done.plan.steps.size}", caption, reading_time(caption))
   }
 
+  match done.ending {
+    :opened(opening, pattern) => {
+      for scene in opening {
+        reel.play(scene, "Opening out", wording.instruction(scene.move), 600ms)
+      }
+
+      reel.finish(opened_sheet(done, pattern), repeats: true)
+    }
+    :refused(step, move, why) => reel.finish(refused_step(done, step, move, why), repeats: false)
+  }
+
+  // The inner svg clips what's off the stage, when the window isn't the picture's shape.
   picture: Html = """
     <svg xmlns='http://www.w3.org/2000/svg' viewBox='0 0 960 640'>
     <title>{done.plan.title}</title>
     {style}<svg width='960' height='640'><rect class='mat' width='960' height='640'/>
-    {stage.grid(last.view)}{last.picture}{stage.rulers(last.view)}{last.card.draw(done.plan)}
+    {reel.footage}
     </svg></svg>
 
     """
   picture.xml()
 }
 
-// What's on the stage and the card while the camera is in one place.
-data Shot { view: Camera, picture: Html, card: Card }
+fn reading_time(caption: Str) -> Duration { 1500ms + 35ms * caption.char_count() }
+
+// The film so far.
+type Reel { plan: Plan, footage: Html = "", length: Duration = 0s }
+
+fn Reel.play(edit self, scene: Scene, heading: Str, caption: Str, pause: Duration) {
+  waiting = Span { start: @length, length: pause }
+  moving = waiting.then(motion_time)
+  resting = moving.then(rest_time)
+  (view, action) = @animate(scene, moving)
+  picture = Html.join([
+    smil.during(waiting, stage.stack(view, scene.before, @plan)),
+    smil.during(moving, action),
+    smil.during(resting, stage.stack(view, scene.after, @plan)),
+  ])
+  words = Card { heading, caption, detail: "This {wording.effect(scene.change)}." }
+  whole = Span { start: @length, length: resting.end() - @length }
+  @footage.add(smil.during(whole, @compose(Shot { view, picture, card: words })))
+  @length = whole.end()
+}
+
+fn Reel.animate(self, scene: Scene, span: Span) -> (Camera, Html) {
+  match scene.change {
+    :swung(motion) => {
+      flap = Flight(motion)
+      view = Camera.framing(flap.reach())
+      (view, flap.draw(view, span, @plan))
+    }
+    :snipped(scraps) => {
+      view = Camera.framing(table_corners(scene.before))
+      falling: Html = "<g>{smil.fall_away(span)}{stage.stack(view, scraps, @plan)}</g>"
+      (view, "{stage.stack(view, scene.after, @plan)}{falling}")
+    }
+  }
+}
+
+fn Reel.finish(edit self, last: Shot, repeats: Bool) {
+  @footage.add(smil.from_then_on(@length, @compose(last)))
+  @footage.add(smil.clock(@length + ending_time, repeats))
+}
+
+fn Reel.compose(self, shot: Shot) -> Html {
+  "{stage.grid(shot.view)}{shot.picture}{stage.rulers(shot.view)}{shot.card.draw(@plan)}"
+}
 
 fn opened_sheet(done: Lesson, pattern: [Crease]) -> Shot {
   facets = done.paper.facets

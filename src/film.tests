@@ -19,3 +19,11 @@ test "the teacher's words can't add markup" {
   svg = film_of("title: </title><script>\nunfold: <script> & \u{1}")
   expect not svg.contains("<script") and not svg.contains("\u{1}") and svg.contains("&amp;")
 }
+
+test "a flap is drawn in each half of its swing, as it folds and as it opens" {
+  expect film_of(book).count("<path class='paper'><animate attributeName='d'") == 4
+}
+
+test "a film repeats, unless it ends in a refusal" {
+  expect film_of(book).contains("clock.end") and not film_of("unfold").contains("clock.end")
+}

@@ -7,7 +7,7 @@ import ./lesson
 import ./plan { PlanError }
 import ./report
 
-// Draws a plan of folds and snips as an SVG. With no PLAN, it reads standard input.
+// Animates a plan of folds and snips as an SVG. With no PLAN, it reads standard input.
 data Options {
   plan: cli.File?,
   out: cli.File?,  // save to this file, and not to standard output

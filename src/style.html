@@ -5,6 +5,7 @@ path { stroke-linejoin: round; stroke-linecap: round }
 .grid { fill: none; stroke: #fff; stroke-opacity: .09 }
 .ruler { fill: #8fb8b0; font-size: 11px; text-anchor: middle }
 .paper { stroke: #33302b; stroke-width: 1.1 }
+.shadow { fill: #000; opacity: .2 }
 .crease { fill: none; stroke-width: 2 }
 .valley { stroke: #1565d8; stroke-dasharray: 7 6 }
 .mountain { stroke: #c2255c; stroke-dasharray: 11 5 .1 5 }

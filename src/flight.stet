@@ -1,0 +1,122 @@
+// A flap in the air, drawn in perspective. Progress runs from 0 at takeoff to 1 at landing.
+import colors { Color }
+import markup
+import math { pi }
+import ./camera { Camera }
+import ./facet { Facet, table_corners }
+import ./geometry { Bounds, Point, point }
+import ./outline
+import ./plan { Plan }
+import ./smil { Span }
+import ./stage
+import ./swing { Swing }
+
+// The viewer fills in between these.
+const frames_per_half = 10
+
+// The eye is above the point `eye`. It's off center, so that a flap that stands up has some height.
+pub type Flight { motion: Swing, eye: Point, eye_height: F64 }
+
+pub fn Flight.new(motion: Swing) -> Flight {
+  box = Bounds.around(table_corners(motion.still + motion.flap))
+  size = box.extent().length()
+  Flight { motion, eye: box.center() + point(0.15, -0.7) * size, eye_height: 3.0 * size }
+}
+
+// Enough of the places that the paper passes through for a camera to keep it all in view.
+pub fn Flight.reach(self) -> List<Point> {
+  corners = table_corners(@motion.flap)
+  table_corners(@motion.still)
+    + frames(0.0, 1.0).flat_map(progress => corners.map(at => @seen(at, progress)))
+}
+
+pub fn Flight.draw(self, view: Camera, span: Span, instructions: Plan) -> Html {
+  // As the flap passes edge-on, its other side comes into view, with its layers in reverse order.
+  turning = @edge_on()
+  rise_ms = (F64(span.length.ms()) * turning).to_int() else panic("progress is from 0 to 1")
+  rising = Span { start: span.start, length: Duration.from_ms(rise_ms) }
+  falling = rising.then(span.length - rising.length)
+
+  var up: Html = "", down: Html = ""
+  for facet in @motion.flap {
+    up.add(@layer(view, rising, frames(0.0, turning), facet, instructions.color(facet.face)))
+  }
+
+  for facet in reverse @motion.flap {
+    color = instructions.color(facet.face.opposite())
+    down.add(@layer(view, falling, frames(turning, 1.0), facet, color))
+  }
+
+  flap: Html = "{smil.during(rising, up)}{smil.during(falling, down)}"
+  if @motion.still.is_empty() { return flap }
+
+  still = stage.stack(view, @motion.still, instructions)
+  match @motion.direction {
+    :over => "{still}{@shadow(view, span)}{flap}"
+    :behind => "{flap}{still}"
+  }
+}
+
+fn Flight.layer(
+  self,
+  view: Camera,
+  span: Span,
+  moments: [F64],
+  facet: Facet,
+  color: Color,
+) -> Html {
+  loops = outline.loops(facet.on_table())
+  poses = moments.map(progress => loops.map(corners => corners.map(at => @seen(at, progress))))
+  fills = moments.map(progress => shaded(color, angle(progress).sin()))
+  "<path class='paper'>{smil.morph(span, view, poses)}{smil.recolor(span, fills)}</path>\n"
+}
+
+fn Flight.shadow(self, view: Camera, span: Span) -> Html {
+  loops = @motion.flap.flat_map(facet => outline.loops(facet.on_table()))
+  moments = frames(0.0, 0.5) + frames(0.5, 1.0)[1..]
+  poses = moments.map(progress => loops.map(corners => corners.map(at => @cast(at, progress))))
+  "<path class='shadow'>{smil.morph(span, view, poses)}</path>"
+}
+
+// The place on the table under a point of the flap, and its height above that.
+fn Flight.lifted(self, at: Point, progress: F64) -> (Point, F64) {
+  axis = @motion.axis
+  radius = axis.height(at)
+  under = axis.nearest(at) + axis.normal * (radius * angle(progress).cos())
+  (under, @upward() * radius * angle(progress).sin())
+}
+
+// The place on the table that's in line with the eye and a point of the flap.
+fn Flight.seen(self, at: Point, progress: F64) -> Point {
+  (under, height) = @lifted(at, progress)
+  @eye + (under - @eye) * (@eye_height / (@eye_height - height))
+}
+
+// Where the shadow of a point of the flap falls.
+fn Flight.cast(self, at: Point, progress: F64) -> Point {
+  (under, height) = @lifted(at, progress)
+  under + point(0.2, -0.15) * height
+}
+
+fn Flight.upward(self) -> F64 {
+  if @motion.direction is :over { 1.0 } else { -1.0 }
+}
+
+// The progress at which the flap is in line with the eye.
+fn Flight.edge_on(self) -> F64 {
+  standing = @eye_height.atan2(@upward() * @motion.axis.height(@eye))
+  (1.0 - 2.0 * standing / pi).acos() / pi  // This undoes `angle`.
+}
+
+// A flap starts and lands gently.
+fn angle(progress: F64) -> F64 { pi * (1.0 - (pi * progress).cos()) / 2.0 }
+
+fn frames(from: F64, to: F64) -> List<F64> {
+  List.filled_by(frames_per_half + 1, i => from + (to - from) * F64(i) / F64(frames_per_half))
+}
+
+// `tilt` runs from 0 when flat to 1 when upright.
+fn shaded(color: Color, tilt: F64) -> Color {
+  (lightness, a, b) = color.to_oklab()
+  colors.oklab(lightness * (1.0 - 0.16 * tilt), a, b).with_alpha(color.alpha())
+}

@@ -1,0 +1,58 @@
+// SVG's animation elements. Every time is counted from the start of one clock, so that when the
+// clock starts again, they all do.
+import colors { Color }
+import markup
+import ./camera { Camera }
+import ./geometry { Point }
+
+pub data Span { start: Duration, length: Duration }
+
+pub fn Span.end(self) -> Duration { @start + @length }
+
+// The span that comes straight after this one.
+pub fn Span.then(self, length: Duration) -> Span { Span { start: @end(), length } }
+
+pub fn clock(length: Duration, repeats: Bool) -> Html {
+  begin = if repeats { "0s;clock.end" } else { "0s" }
+  "<g>{element("animate id='clock' attributeName='opacity'", begin, length, ["1", "1"])}</g>"
+}
+
+pub fn during(span: Span, content: Html) -> Html {
+  "<g display='none'>{animation("animate attributeName='display'", span, ["inline"])}\n{content}</g>"
+}
+
+// A viewer that can't animate shows only what's in here.
+pub fn from_then_on(start: Duration, content: Html) -> Html {
+  if start == 0s { return content }
+
+  until_then = Span { start: 0s, length: start }
+  "<g>{animation("animate attributeName='display'", until_then, ["none"])}\n{content}</g>"
+}
+
+// Each of these goes inside the element that it changes, and spreads its values evenly over the
+// span.
+pub fn morph(span: Span, view: Camera, outlines: [List<List<Point>>]) -> Html {
+  animation("animate attributeName='d'", span, outlines.map(loops => view.trace(loops)))
+}
+
+pub fn recolor(span: Span, fills: [Color]) -> Html {
+  animation("animate attributeName='fill'", span, fills.map(fill => "{fill}"))
+}
+
+pub fn fall_away(span: Span) -> Html {
+  drops = List.filled_by(9, i => "{3 * i},{2 * i * i}")
+  Html.join([
+    animation("animateTransform attributeName='transform' type='translate'", span, drops),
+    animation("animate attributeName='opacity'", span, ["1", "1", "0.6", "0"]),
+  ])
+}
+
+fn animation(tag: Literal, span: Span, values: [Text]) -> Html {
+  element(tag, "clock.begin+{span.start.ms()}ms", span.length, values)
+}
+
+// Html's templates take no data in these attributes, so this skips their escaping. That's safe as
+// long as the values are made in this module from numbers and colors, and never from text.
+fn element(tag: Literal, begin: Str, length: Duration, values: [Text]) -> Html {
+  markup.any_html("<{tag} begin='{begin}' dur='{length.ms()}ms' values='{values.join(";")}'/>")
+}
