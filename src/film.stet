@@ -5,6 +5,7 @@ import ./card { Card }
 import ./creases { Crease }
 import ./facet { Facet, table_corners }
 import ./flight { Flight }
+import ./guide
 import ./lesson { Lesson, Move, Scene }
 import ./plan { Plan, Step }
 import ./refusal { Refusal }
@@ -15,8 +16,9 @@ import ./wording
 
 const style: Html = embed "style.html"
 
+const glide_time = 700ms
 const motion_time = 1800ms
-const rest_time = 600ms
+const rest_time = 400ms
 const ending_time = 7s
 
 // What's on the stage and the card for one step.
@@ -40,30 +42,32 @@ pub fn write(done: Lesson) -> Text {
     :refused(step, move, why) => reel.finish(refused_step(done, step, move, why), repeats: false)
   }
 
-  // The inner svg clips what's off the stage, when the window isn't the picture's shape.
+  // The clip hides what's off the stage, when the window isn't the picture's shape.
   picture: Html = """
     <svg xmlns='http://www.w3.org/2000/svg' viewBox='0 0 960 640'>
     <title>{done.plan.title}</title>
-    {style}<svg width='960' height='640'><rect class='mat' width='960' height='640'/>
+    {style}<clipPath id='frame'><rect width='960' height='640'/></clipPath>
+    <g clip-path='url(#frame)'><rect class='mat' width='960' height='640'/>
     {reel.footage}
-    </svg></svg>
+    </g></svg>
 
     """
   picture.xml()
 }
 
-fn reading_time(caption: Str) -> Duration { 1500ms + 35ms * caption.char_count() }
+fn reading_time(caption: Str) -> Duration { 1200ms + 25ms * caption.char_count() }
 
-// The film so far.
-type Reel { plan: Plan, footage: Html = "", length: Duration = 0s }
+// The film so far, and where it has left the camera.
+type Reel { plan: Plan, footage: Html = "", length: Duration = 0s, view: Camera? = none }
 
 fn Reel.play(edit self, scene: Scene, heading: Str, caption: Str, pause: Duration) {
-  waiting = Span { start: @length, length: pause }
+  waiting = Span { start: @length, length: glide_time + pause }
   moving = waiting.then(motion_time)
   resting = moving.then(rest_time)
   (view, action) = @animate(scene, moving)
   picture = Html.join([
     smil.during(waiting, stage.stack(view, scene.before, @plan)),
+    smil.during(@gliding().then(pause), guide.preview(view, scene)),
     smil.during(moving, action),
     smil.during(resting, stage.stack(view, scene.after, @plan)),
   ])
@@ -71,6 +75,7 @@ fn Reel.play(edit self, scene: Scene, heading: Str, caption: Str, pause: Duratio
   whole = Span { start: @length, length: resting.end() - @length }
   @footage.add(smil.during(whole, @compose(Shot { view, picture, card: words })))
   @length = whole.end()
+  @view = view
 }
 
 fn Reel.animate(self, scene: Scene, span: Span) -> (Camera, Html) {
@@ -93,8 +98,17 @@ fn Reel.finish(edit self, last: Shot, repeats: Bool) {
   @footage.add(smil.clock(@length + ending_time, repeats))
 }
 
+// The start of the next shot, while the camera moves into place.
+fn Reel.gliding(self) -> Span { Span { start: @length, length: glide_time } }
+
 fn Reel.compose(self, shot: Shot) -> Html {
-  "{stage.grid(shot.view)}{shot.picture}{stage.rulers(shot.view)}{shot.card.draw(@plan)}"
+  var table: Html = "{stage.grid(shot.view)}{shot.picture}", rulers = stage.rulers(shot.view)
+  if @view is some(earlier) and earlier != shot.view {
+    table = smil.glide(@gliding(), earlier, shot.view, table)
+    rulers = smil.from_then_on(@gliding().end(), rulers)
+  }
+
+  "{table}{rulers}{shot.card.draw(@plan)}"
 }
 
 fn opened_sheet(done: Lesson, pattern: [Crease]) -> Shot {
@@ -117,10 +131,14 @@ fn opened_sheet(done: Lesson, pattern: [Crease]) -> Shot {
 
 fn refused_step(done: Lesson, step: Step, move: Move, why: Refusal) -> Shot {
   facets = done.paper.facets
-  view = Camera.framing(table_corners(facets))
+  view = Camera.framing(guide.reach(move, facets))
   Shot {
     view,
-    picture: "{stage.stack(view, facets, done.plan)}{stage.obstacle(view, why)}",
+    picture: Html.join([
+      stage.stack(view, facets, done.plan),
+      stage.obstacle(view, why),
+      guide.draw(view, move, facets),
+    ]),
     card: Card {
       heading: "Step {done.scenes.size + 1} is refused",
       caption: wording.caption(step, move),

@@ -27,3 +27,13 @@ test "a flap is drawn in each half of its swing, as it folds and as it opens" {
 test "a film repeats, unless it ends in a refusal" {
   expect film_of(book).contains("clock.end") and not film_of("unfold").contains("clock.end")
 }
+
+test "an arrow runs from the lifted point to where it lands" {
+  svg = film_of(book + "fold top 1 at 0,100 to 50,50 behind")
+  expect svg.contains("class='arrow' d='M186,52Q")
+    and svg.contains("class='arrow behind' d='M320,186 ")
+}
+
+test "a cut with no length is refused, and can still be drawn" {
+  expect film_of("snip 1,1 1,1 1,1").contains("Step 1 is refused")
+}

@@ -29,6 +29,18 @@ pub fn from_then_on(start: Duration, content: Html) -> Html {
   "<g>{animation("animate attributeName='display'", until_then, ["none"])}\n{content}</g>"
 }
 
+// Shows what was drawn for the camera `to` as `from` would see it, and moves smoothly between them.
+pub fn glide(span: Span, from: Camera, to: Camera, content: Html) -> Html {
+  zoom = from.scale / to.scale
+  shift = from.pixel(to.center) - to.pixel(to.center) * zoom
+  remaining = [1.0, 0.96, 0.85, 0.69, 0.5, 0.31, 0.15, 0.04, 0.0]
+  shifts = remaining.map(part => camera.pair(shift * part))
+  zooms = remaining.map(part => (1.0 + (zoom - 1.0) * part).to_fixed(4))
+  sliding = animation("animateTransform attributeName='transform' type='translate'", span, shifts)
+  zooming = animation("animateTransform attributeName='transform' type='scale'", span, zooms)
+  "<g>{sliding}<g>{zooming}{content}</g></g>"
+}
+
 // Each of these goes inside the element that it changes, and spreads its values evenly over the
 // span.
 pub fn morph(span: Span, view: Camera, outlines: [List<List<Point>>]) -> Html {

@@ -1,6 +1,6 @@
 <style>
 svg { font-family: "Helvetica Neue", Arial, "Liberation Sans", sans-serif }
-path { stroke-linejoin: round; stroke-linecap: round }
+path { stroke-linejoin: round; stroke-linecap: round; vector-effect: non-scaling-stroke }
 .mat { fill: #24504c }
 .grid { fill: none; stroke: #fff; stroke-opacity: .09 }
 .ruler { fill: #8fb8b0; font-size: 11px; text-anchor: middle }
@@ -9,7 +9,14 @@ path { stroke-linejoin: round; stroke-linecap: round }
 .crease { fill: none; stroke-width: 2 }
 .valley { stroke: #1565d8; stroke-dasharray: 7 6 }
 .mountain { stroke: #c2255c; stroke-dasharray: 11 5 .1 5 }
-.obstacle { fill: #ff2d20; fill-opacity: .5; stroke: #ff2d20; stroke-width: 2.5 }
+.tint { fill: #123; opacity: .13 }
+.halo { fill: none; stroke: #fff; stroke-opacity: .85; stroke-width: 5 }
+.arrow, .cut { fill: none; stroke: #22201c; stroke-width: 2 }
+.over { fill: #22201c }
+.behind { fill: #fff }
+.cut { stroke-dasharray: 3 5 }
+.obstacle { fill: #ff2d20; fill-opacity: .5; stroke: #ff2d20; stroke-width: 2.5; animation: pulse .7s infinite alternate }
+@keyframes pulse { to { fill-opacity: .2 } }
 .rip { fill: none; stroke: #ff2d20; stroke-width: 9 }
 .card { fill: #2b2925 }
 .board { fill: #faf6ee }
