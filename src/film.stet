@@ -9,6 +9,7 @@ import ./guide
 import ./lesson { Lesson, Move, Scene }
 import ./plan { Plan, Step }
 import ./refusal { Refusal }
+import ./section
 import ./shape { Shape }
 import ./smil { Span }
 import ./stage
@@ -71,7 +72,8 @@ fn Reel.play(edit self, scene: Scene, heading: Str, caption: Str, pause: Duratio
     smil.during(moving, action),
     smil.during(resting, stage.stack(view, scene.after, @plan)),
   ])
-  words = Card { heading, caption, detail: "This {wording.effect(scene.change)}." }
+  figure: Html = if scene.change is :swung(motion) { section.draw(motion) } else { "" }
+  words = Card { heading, caption, detail: "This {wording.effect(scene.change)}.", figure }
   whole = Span { start: @length, length: resting.end() - @length }
   @footage.add(smil.during(whole, @compose(Shot { view, picture, card: words })))
   @length = whole.end()

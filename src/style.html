@@ -1,6 +1,6 @@
 <style>
 svg { font-family: "Helvetica Neue", Arial, "Liberation Sans", sans-serif }
-path { stroke-linejoin: round; stroke-linecap: round; vector-effect: non-scaling-stroke }
+path { stroke-linejoin: round; stroke-linecap: round }
 .mat { fill: #24504c }
 .grid { fill: none; stroke: #fff; stroke-opacity: .09 }
 .ruler { fill: #8fb8b0; font-size: 11px; text-anchor: middle }
