@@ -117,11 +117,14 @@ fn Pair.snip(edit self, pile: u8) {
   polygon = @model.triangles[cut[0]].now.map(corner => @point(corner))
   _ = @real.snip(:inside(polygon))
   @model.keep(id => not cut.has(id))
-  if @model.piles.is_empty() { return }
+  if not @model.piles.is_empty() {
+    kept = @model.largest_pieces().filter(piece => piece.all(id => @facets_with(id) == 1))
+    expect kept.size == 1
+    @model.keep(id => kept[0].has(id))
+  }
 
-  kept = @model.largest_pieces().filter(piece => piece.all(id => @facets_with(id) == 1))
-  expect kept.size == 1
-  @model.keep(id => kept[0].has(id))
+  left = @model.piles.values().flat_map(ids => ids)
+  @closed.retain(closed => left.any(id => closed.moving.has(id)))
 }
 
 fn Pair.home(self, id: Int) -> Point { @point(center(@model.triangles[id].home)) }

@@ -37,3 +37,11 @@ test "an arrow runs from the lifted point to where it lands" {
 test "a cut with no length is refused, and can still be drawn" {
   expect film_of("snip 1,1 1,1 1,1").contains("Step 1 is refused")
 }
+
+test "a fold isn't opened once either side of it has been cut off" {
+  dog_ear = "fold 100,100 to 50,50\n"
+  expect not film_of(dog_ear + "trim 90,90 along 0,0 1,-1").contains("Opening out")
+
+  only_flap = film_of("fold -100,0 along 80,0 80,1\ntrim 0,0 along 120,0 120,1")
+  expect only_flap.contains("Turn it over") and not only_flap.contains("Open the fold")
+}

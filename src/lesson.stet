@@ -73,7 +73,9 @@ fn perform(edit sheet: Paper, move: Move) -> Scene {
 fn open_out(edit sheet: Paper) -> List<Scene> {
   var scenes = List<Scene>(), before = sheet.facets
   while sheet.unfold() is some(motion) {
-    scenes.push(Scene { move: :unfold, before, change: :swung(motion), after: sheet.facets })
+    // If only the flap is left of a fold, undoing it just turns the paper over.
+    move: Move = if motion.still.is_empty() { :flip(motion.axis) } else { :unfold }
+    scenes.push(Scene { move, before, change: :swung(motion), after: sheet.facets })
     before = sheet.facets
   }
 

@@ -77,6 +77,9 @@ pub fn Paper.snip(edit self, cut: Cut) -> List<Facet> {
   snipped = separate(@facets, @facets.map(facet => cut.divide(facet)))
   shaken = separate(snipped.staying, keep_largest_piece(snipped.staying))
   scraps = snipped.leaving + shaken.leaving
+
+  // A fold whose whole flap has been cut off has nothing left to open.
+  @closed_folds.retain(closed => shaken.staying.any(facet => facet.folds.has(closed.id)))
   @facets = shaken.staying
   @scraps += scraps
   scraps
