@@ -25,6 +25,9 @@ pub data Lesson { plan: Plan, scenes: List<Scene>, ending: Ending, paper: Paper 
 // A point this near a corner means that corner, whose exact place often can't be typed.
 const snap_distance = 0.01
 
+// How far settling a fold line on two corners may shift where the lifted point lands.
+const largest_nudge = 0.05
+
 pub fn follow(take instructions: Plan) -> Lesson {
   var sheet = Paper(instructions.sheet), scenes = List<Scene>()
   for step in instructions.steps {
@@ -99,7 +102,7 @@ fn locate(action: Action, facets: [Facet]) -> Move {
         :along(segment) => snap_line(segment, landmarks).facing(from)
       }
 
-      :fold(Fold { axis, from, grip, direction })
+      :fold(Fold { axis: settle(axis, from, landmarks), from, grip, direction })
     }
     :unfold => :unfold
     :flip(turn) => :flip(flip_axis(turn, facets))
@@ -121,6 +124,23 @@ fn snap(typed: Point, landmarks: [Point]) -> Point {
 
 fn snap_line(typed: Segment, landmarks: [Point]) -> Line {
   Line.through(snap(typed.from, landmarks), snap(typed.to, landmarks))
+}
+
+// A fold line that all but runs along an edge or a crease is meant to. Left a hair away, it would
+// catch a sliver of that layer, and be refused for an obstacle that nobody can see.
+fn settle(axis: Line, from: Point, landmarks: [Point]) -> Line {
+  near = landmarks
+    .filter(at => axis.height(at).abs() <= snap_distance)
+    .sorted_by(at => at.cross(axis.normal))
+  if line_through_ends(near.filter(at => axis.touches(at))) is not none { return axis }
+
+  settled = (line_through_ends(near) else return axis).facing(from)
+  if distance(settled.reflect(from), axis.reflect(from)) <= largest_nudge { settled } else { axis }
+}
+
+fn line_through_ends(points: [Point]) -> Line? {
+  [first, .., last] = points else return none
+  if distance(first, last) > snap_distance { Line.through(first, last) } else { none }
 }
 
 // The stack turns about its own middle, so that it stays where it is.

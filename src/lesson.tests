@@ -31,3 +31,10 @@ test "the lesson stops at the first step that can't be done" {
   expect square("punch 500,0 10").ending is :refused(_, _, :cut_misses)
   expect square("punch 0,0 500").ending is :refused(_, _, :cut_takes_all)
 }
+
+test "a fold line that's a hair off a crease turns on that crease" {
+  lesson = square("fold -100,0 to 100,0\nfold top 1 at 50,0 to {each("-50.01", "-49.99")},0")
+  expect lesson.scenes.size == 2 and lesson.paper.facets.size == 2
+  expect square("fold -100,0 to 100,0\nfold top 1 at 50,0 to -50.1,0").ending
+    is :refused(_, _, :would_tear(_, _))
+}
