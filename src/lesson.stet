@@ -25,7 +25,7 @@ pub data Lesson { plan: Plan, scenes: List<Scene>, ending: Ending, paper: Paper 
 // A point this near a corner means that corner, whose exact place often can't be typed.
 const snap_distance = 0.01
 
-// How far settling a fold line on two corners may shift where the lifted point lands.
+// How far settling a fold line may shift where the lifted point lands.
 const largest_nudge = 0.05
 
 pub fn follow(take instructions: Plan) -> Lesson {
@@ -132,15 +132,15 @@ fn settle(axis: Line, from: Point, landmarks: [Point]) -> Line {
   near = landmarks
     .filter(at => axis.height(at).abs() <= snap_distance)
     .sorted_by(at => at.cross(axis.normal))
-  if line_through_ends(near.filter(at => axis.touches(at))) is not none { return axis }
+  var settled = axis
+  if near is [first, .., last] and distance(first, last) > largest_nudge {
+    settled = Line.through(first, last).facing(from)
+  }
 
-  settled = (line_through_ends(near) else return axis).facing(from)
+  // Earlier rounding may have left those corners a little out of line, so clear them all.
+  outermost = near.max_by(at => settled.height(at)) else return axis
+  settled.offset += settled.height(outermost)
   if distance(settled.reflect(from), axis.reflect(from)) <= largest_nudge { settled } else { axis }
-}
-
-fn line_through_ends(points: [Point]) -> Line? {
-  [first, .., last] = points else return none
-  if distance(first, last) > snap_distance { Line.through(first, last) } else { none }
 }
 
 // The stack turns about its own middle, so that it stays where it is.

@@ -38,3 +38,14 @@ test "a fold line that's a hair off a crease turns on that crease" {
   expect square("fold -100,0 to 100,0\nfold top 1 at 50,0 to -50.1,0").ending
     is :refused(_, _, :would_tear(_, _))
 }
+
+test "a fold line clears two flaps whose edges almost agree" {
+  cup = """
+    sheet polygon 0,-100 100,0 0,100 -100,0
+    fold 0,-100 to 0,100
+    fold 100,0 to -41.42,58.58
+    fold -100,0 to 41.42,58.58
+    fold top 1 at 0,100 {each("to 0,17.15", "to 0,17.16", "along -41.42,58.58 41.42,58.58")}
+    """
+  expect follow(plan.parse(cup)).scenes.size == 4
+}
