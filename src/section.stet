@@ -49,13 +49,22 @@ fn shade(layer: Int, count: Int) -> Color {
   colors.oklab(0.42 + 0.34 * rank, hue.x, hue.y)
 }
 
-// Goes through the flap's largest tile, and runs from left to right or from top to bottom.
-fn slice_through(motion: Swing) -> Line {
+// A point on the longest stretch of the hinge, or for a flip, in the largest tile. It's a little
+// off center, since edges often run through the exact middle.
+fn focus(motion: Swing) -> Point {
   tiles = motion.flap.flat_map(facet => facet.on_table().tiles)
-  largest = tiles.max_by(part => part.area()) else panic("a flap isn't empty")
+  hinges = tiles
+    .flat_map(part => part.edges())
+    .filter(edge => motion.axis.touches(edge.from) and motion.axis.touches(edge.to))
+  if hinges.max_by(edge => edge.length()) is some(hinge) { return hinge.from.mix(hinge.to, 0.483) }
 
-  // It's a little off center, since edges often run through the exact middle.
-  through = largest.center().mix(largest.corners[0], 0.031).mix(largest.corners[1], 0.017)
+  largest = tiles.max_by(part => part.area()) else panic("a flap isn't empty")
+  largest.center().mix(largest.corners[0], 0.031).mix(largest.corners[1], 0.017)
+}
+
+// It runs from left to right, or from top to bottom.
+fn slice_through(motion: Swing) -> Line {
+  through = focus(motion)
   across = motion.axis.normal
   Line.through(
     through,

@@ -21,3 +21,9 @@ test "two doors lie at the same level, and aren't joined where they meet" {
   expect found.map(strip => strip.level) == [0, 1, 1]
   expect not found[1].right.is_joined_to(found[2].left)
 }
+
+test "the slice goes through the hinge, and not through a notch in it" {
+  motion = last_swing("fold -6,0 to 6,0\nsnip 0,-4 1,-4 1,4 0,4\nunfold")
+  found = strips(motion.still + motion.flap, slice_through(motion))
+  expect found[0].left.is_joined_to(found[1].left)
+}

@@ -30,7 +30,7 @@ pub fn effect(change: Change) -> Text {
   match change {
     :swung(motion) => {
       total = motion.flap.size + motion.still.size
-      "moves {motion.flap.size} of {total.with_noun("facet", "facets")}"
+      "moves {motion.flap.size.with_commas()} of {total.with_noun("facet", "facets")}"
     }
     :snipped(scraps) => "takes off {scraps.size.with_noun("scrap", "scraps")}"
   }

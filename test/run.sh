@@ -15,7 +15,7 @@ expect_exit() {
 }
 
 expect_text() {
-  grep -qF -- "$2" "$1" || { echo "expected '$2' in $1, but got: $(cat "$1")"; exit 1; }
+  grep -qF -- "$2" "$1" || { echo "expected '$2' in $1, but got: $(tail -c 2000 "$1")"; exit 1; }
 }
 
 printf 'sheet square 20\nfold -10,0 to 10,0\n' > card
@@ -31,3 +31,12 @@ expect_text err 'no such file or folder'
 
 expect_exit 0 "$PROGRAM" --help
 expect_text out usage
+
+# Twelve halvings are about the most that real paper has ever taken.
+echo 'sheet polygon 0,0 1024,0 1024,1024 0,1024' > thick
+for side in 1024 512 256 128 64 32; do
+  printf 'fold %s,0 to 0,0\nfold 0,%s to 0,0\n' "$side" "$side" >> thick
+done
+echo 'snip 4,4 12,4 12,12 4,12' >> thick
+expect_exit 0 "$PROGRAM" thick --out thick.svg
+expect_text thick.svg '75% of the sheet is in 4,096'

@@ -1,0 +1,95 @@
+// Runs whole plans, at angles and places that the model of ruled triangles can't follow.
+import random
+import ./facet { Facet, whole_sheet }
+import ./film
+import ./geometry { distance, point }
+import ./helpers { is_near }
+import ./lesson { Lesson }
+import ./plan
+import ./shape
+import ./wording
+
+fn follow(text: Str) -> Lesson { lesson.follow(plan.parse(text)) }
+
+// Facets that are joined in the sheet are still joined on the table.
+fn is_untorn(facets: [Facet]) -> Bool {
+  shape.joints(facets.map(facet => facet.shape)).all(joint => {
+    one = facets[joint.first].placement.apply_to_segment(joint.along)
+    other = facets[joint.second].placement.apply_to_segment(joint.along)
+    distance(one.from, other.from) + distance(one.to, other.to) < 0.0001
+  })
+}
+
+fn check_rules(done: Lesson) {
+  expect done.scenes.all(scene => is_untorn(scene.after))
+
+  pieces = done.paper.facets + done.paper.scraps
+  for piece in pieces {
+    expect is_near(F64(piece.share) / F64(whole_sheet), piece.shape.area() / done.plan.sheet.area())
+  }
+
+  var rng = random.new(0)
+  for _ in 0..100 {
+    spot = point(rng.float() - 0.5, rng.float() - 0.5) * 220.0
+    expect pieces.count(piece => piece.shape.contains(spot))
+      == if done.plan.sheet.contains(spot) { 1 } else { 0 }
+  }
+
+  if done.ending is :opened(_, _) { expect done.paper.facets.all(facet => facet.face == :front) }
+  svg = film.write(done)
+  expect not svg.contains("NaN") and not svg.contains("Infinity")
+}
+
+fn random_step(edit rng: random.Rng) -> Text {
+  spots = List.filled_by(4, _ => "{rng.below(11) * 10}@{rng.below(48) * 15 / 2}")
+  grip = ["", "", "top 1 at", "top 2 at", "top flap at", "bottom flap at"][rng.below(6)]
+  match rng.below(12) {
+    0 => "unfold"
+    1 => "flip"
+    2 => "snip {spots.join(" ")}"
+    3 => "punch {spots[0]} 25"
+    else => "fold {grip} {spots[0]} to 5@{rng.below(360)} {["", "behind"][rng.below(2)]}"
+  }
+}
+
+test "random plans never tear the sheet or lose any of it" {
+  set_time_limit(120s)
+  var rng = random.new(7), steps_done = 0
+  for _ in 0..40 {
+    var text = "sheet polygon -100,-100 100,-100 70,0 100,100 -100,100"
+    for _ in 0..14 {
+      longer = "{text}\n{random_step(edit rng)}"
+      if follow(longer).ending is :opened(_, _) { text = longer }
+    }
+
+    done = follow(text)
+    check_rules(done)
+    steps_done += done.scenes.size
+  }
+
+  expect steps_done >= 200
+}
+
+const examples = embed "../examples/"
+
+test "each example ends as it should" {
+  endings = examples.map(((name, bytes)) => {
+    done = follow(bytes.utf8() else panic("an example is text"))
+    check_rules(done)
+    ending = if done.ending is :refused(_, _, why) {
+      why.reason()
+    } else {
+      wording.account(done.paper)
+    }
+
+    "{name}: {ending}"
+  })
+
+  expect endings.join("\n") == """
+    cup.fold: 100% of the sheet is in 8 facets, and 0% in 0 scraps
+    snowflake.fold: 25.28% of the sheet is in 12 facets, and 74.72% in 72 scraps
+    torn.fold: the sheet would tear where the flap is joined to a layer that's held down
+    trapped.fold: the flap would pass through 1 layer
+    wrapper.fold: 100% of the sheet is in 16 facets, and 0% in 0 scraps
+    """
+}
