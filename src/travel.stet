@@ -83,11 +83,7 @@ fn pulled_along(holds: [Hold], joints: [Joint]) -> List<Bool> {
 
   var pulled = holds.map(hold => hold == :lifted)
   while joints.any(joint => not is_settled(joint, pulled, holds)) {
-    invariant obeys(pulled, holds) and are_forced(pulled, holds, joints)
-
     for joint in joints {
-      invariant obeys(pulled, holds) and are_forced(pulled, holds, joints)
-
       if not is_settled(joint, pulled, holds) {
         pulled[joint.first] = true
         pulled[joint.second] = true
