@@ -21,6 +21,9 @@ type Move = fold(Attempt) | unfold | flip(Heading) | snip(pile: u8)
 
 const headings = [(1, 0), (1, 1), (0, 1), (-1, 1), (-1, 0), (-1, -1), (0, -1), (1, -1)]
 
+// How a fold ended, and whether its flap had caught a layer that it wasn't joined to.
+data Verdict { outcome: Outcome, has_caught: Bool }
+
 // A fold that the model can undo.
 data Closed { moving: Set<Int>, rule: Rule, is_over: Bool }
 
@@ -48,7 +51,7 @@ fn Pair.line(self, rule: Rule) -> Line {
 
 fn Pair.spot(self, pile: u8) -> Spot { @model.piles.keys()[Int(pile) % @model.piles.size] }
 
-fn Pair.fold(edit self, attempt: Attempt) -> Outcome {
+fn Pair.fold(edit self, attempt: Attempt) -> Verdict {
   spot = @spot(attempt.pile)
   (a, b) = headings[attempt.heading]
   rule = Rule { a, b, c: ((a * spot.0 + b * spot.1).floor_div(6) + 1 - attempt.rules_back) * 6 }
@@ -66,24 +69,29 @@ fn Pair.fold(edit self, attempt: Attempt) -> Outcome {
   }
 
   is_over = attempt.direction == :over
-  moving = @model.dragged(rule, lifted)
+  moving = @model.carried(rule, lifted, pinned)
   is_too_thin = attempt.pinch is :layers(_, wanted) and wanted > pile.size
   expected = if is_too_thin { Outcome.too_thin } else { @model.judge(moving, pinned, is_over) }
   request = Fold { axis: @line(rule), from: @point(spot), grip, direction: attempt.direction }
-  expect @try_fold(request) == expected
+  expect @try_fold(request, @model.covers(rule, moving, is_over)) == expected
+  has_caught = moving != @model.dragged(rule, lifted)
   if expected is :done {
     @model.turn(rule, moving, is_over)
     @closed.push(Closed { moving, rule, is_over })
   }
 
-  expected
+  Verdict { outcome: expected, has_caught }
 }
 
-fn Pair.try_fold(edit self, request: Fold) -> Outcome {
+// `covers` is what has to be shown if the fold is blocked.
+fn Pair.try_fold(edit self, request: Fold, covers: [Set<Int>]) -> Outcome {
   motion = request.make(edit @real) catch refusal {
     return match refusal {
       :would_tear(_, _) => :tears
-      :blocked(_) => :blocked
+      :blocked(shown) => {
+        @compare_covers(shown, covers)
+        :blocked
+      }
       :line_misses => :misses
       :too_few_layers(_) => :too_thin
       :nothing_to_unfold | :cut_misses | :cut_takes_all => panic("a fold is never refused for that")
@@ -92,6 +100,15 @@ fn Pair.try_fold(edit self, request: Fold) -> Outcome {
 
   @swings.push(motion)
   :done
+}
+
+// There are as many layers in all, and as many on each pile.
+fn Pair.compare_covers(self, shown: [Shape], covers: [Set<Int>]) {
+  expect shown.size == covers.size
+  for spot, pile in @model.piles {
+    expect shown.count(layer => layer.contains(@point(spot)))
+      == covers.count(layer => pile.any(id => layer.has(id)))
+  }
 }
 
 fn Pair.unfold(edit self) {
@@ -171,12 +188,12 @@ fn Pair.compare_creases(self) {
 }
 
 // Returns how each of the folds ended.
-fn compare(degrees: u8, moves: [Move]) -> List<Outcome> {
-  var pair = Pair(degrees), outcomes = List<Outcome>()
+fn compare(degrees: u8, moves: [Move]) -> List<Verdict> {
+  var pair = Pair(degrees), verdicts = List<Verdict>()
   for move in moves {
     if pair.model.piles.is_empty() { break }
     match move {
-      :fold(attempt) => outcomes.push(pair.fold(attempt))
+      :fold(attempt) => verdicts.push(pair.fold(attempt))
       :unfold => pair.unfold()
       :flip(heading) => pair.flip(heading)
       :snip(pile) => pair.snip(pile)
@@ -193,7 +210,7 @@ fn compare(degrees: u8, moves: [Move]) -> List<Outcome> {
   expect pair.model.piles.all((_, pile) => pile.size == 1)
   pair.check_whole_sheet()
   pair.compare_creases()
-  outcomes
+  verdicts
 }
 
 test "any steps agree with the model" (degrees: u8, moves: List<Move>) {
@@ -222,10 +239,13 @@ fn random_move(edit rng: random.Rng) -> Move {
 
 test "long runs agree with the model, and meet each refusal often" {
   set_time_limit(120s)
-  var rng = random.new(1), outcomes = List<Outcome>()
+  var rng = random.new(1), verdicts = List<Verdict>()
   for degrees in 0..200 {
-    outcomes += compare(u8(degrees), List.filled_by(40, _ => random_move(edit rng)))
+    verdicts += compare(u8(degrees), List.filled_by(40, _ => random_move(edit rng)))
   }
 
-  for outcome in Outcome.all { expect outcomes.count(one => one == outcome) >= 100 }
+  for outcome in Outcome.all { expect verdicts.count(one => one.outcome == outcome) >= 100 }
+  for outcome in [Outcome.done, :tears, :blocked] {
+    expect verdicts.count(one => one.outcome == outcome and one.has_caught) >= 25
+  }
 }

@@ -66,18 +66,64 @@ fn spread(start: [Int], edges: [Edge]) -> Set<Int> {
   found
 }
 
+// The triangles, grouped by which ones these edges hold together.
+fn pieces(ids: [Int], edges: [Edge]) -> List<Set<Int>> {
+  var found = List<Set<Int>>()
+  for id in ids {
+    if not found.any(piece => piece.has(id)) { found.push(spread([id], edges)) }
+  }
+
+  found
+}
+
 pub fn Model.beyond(self, rule: Rule) -> List<Int> {
   @piles.keys().filter(spot => rule.height(spot) > 0).flat_map(spot => @pile(spot))
 }
 
 pub fn Model.pile(self, spot: Spot) -> List<Int> { @piles.get(spot) else [] }
 
-// All that has to move with the lifted triangles, if no edge is to come apart.
-pub fn Model.dragged(self, rule: Rule, lifted: [Int]) -> Set<Int> {
-  spread(
-    lifted,
-    @edges.filter(edge => edge.ends.any(end => rule.height(@place(edge.one, end)) != 0)),
-  )
+// Whether the edge is anywhere but along the rule.
+fn Model.is_off(self, edge: Edge, rule: Rule) -> Bool {
+  edge.ends.any(end => rule.height(@place(edge.one, end)) != 0)
+}
+
+// The triangles beyond the rule, grouped into pieces with no crease across them.
+fn Model.layers(self, rule: Rule) -> List<Set<Int>> {
+  pieces(@beyond(rule), @edges.filter(edge => edge.crease is none and @is_off(edge, rule)))
+}
+
+// Whether some pile has one of `upper` above one of `lower`.
+fn Model.lies_over(self, upper: Set<Int>, lower: Set<Int>) -> Bool {
+  @piles.any((_, pile) => {
+    pile.find_where(id => lower.has(id)) is some(lowest)
+      and pile[lowest + 1..].any(id => upper.has(id))
+  })
+}
+
+// All that has to move with these triangles, if no edge is to come apart.
+pub fn Model.dragged(self, rule: Rule, start: [Int]) -> Set<Int> {
+  spread(start, @edges.filter(edge => @is_off(edge, rule)))
+}
+
+// All that the lifted triangles drag, with each loose layer that's caught and all that it drags.
+pub fn Model.carried(self, rule: Rule, lifted: [Int], pinned: [Int]) -> Set<Int> {
+  loose = @layers(rule).filter(layer => not pinned.any(id => layer.has(id)))
+  var moving = @dragged(rule, lifted)
+  loop {
+    caught = loose.first_where(layer => {
+      not moving.has_any(layer) and @lies_over(moving, layer) and @lies_over(layer, moving)
+    }) else return moving
+
+    moving.add_all(@dragged(rule, caught.keys()))
+  }
+}
+
+// The layers that stay, on the side of the moving ones that those swing toward.
+pub fn Model.covers(self, rule: Rule, moving: Set<Int>, is_over: Bool) -> List<Set<Int>> {
+  @layers(rule).filter(layer => {
+    not moving.has_any(layer)
+      and if is_over { @lies_over(layer, moving) } else { @lies_over(moving, layer) }
+  })
 }
 
 pub fn Model.judge(self, moving: Set<Int>, pinned: [Int], is_over: Bool) -> Outcome {
@@ -126,10 +172,6 @@ pub fn Model.keep(edit self, is_kept: fn(Int) -> Bool) {
 
 // There's more than one if they tie.
 pub fn Model.largest_pieces(self) -> List<Set<Int>> {
-  var pieces = List<Set<Int>>()
-  for id in @piles.values().flat_map(pile => pile) {
-    if not pieces.any(piece => piece.has(id)) { pieces.push(spread([id], @edges)) }
-  }
-
-  pieces.filter(piece => pieces.all(other => other.size <= piece.size))
+  parts = pieces(@piles.values().flat_map(pile => pile), @edges)
+  parts.filter(piece => parts.all(other => other.size <= piece.size))
 }

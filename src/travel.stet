@@ -21,15 +21,67 @@ spec fn is_whole(moves: [Bool], holds: [Hold], joints: [Joint]) -> Bool {
     and every joint in joints { moves.get(joint.first) == moves.get(joint.second) }
 }
 
-// Whether every layer that's marked moves in each fold that leaves the paper whole.
-spec fn are_forced(marked: [Bool], holds: [Hold], joints: [Joint]) -> Bool {
+// Whether part of one layer is above part of the other.
+spec fn lies_over(layers: [Shape], upper: Int, lower: Int) -> Bool {
+  0 <= lower < upper < layers.size and layers[lower].overlaps(layers[upper])
+}
+
+// Whether a layer that moves would meet this one, by swinging that way.
+spec fn is_in_path(layer: Int, moves: [Bool], layers: [Shape], direction: Direction) -> Bool {
+  any other in 0..moves.size {
+    moves[other]
+      and if direction is :over {
+        lies_over(layers, layer, other)
+      } else {
+        lies_over(layers, other, layer)
+      }
+  }
+}
+
+// Whether real paper could move just these layers: nothing tears, and none meets a layer that
+// stays.
+spec fn is_possible(
+  moves: [Bool],
+  layers: [Shape],
+  holds: [Hold],
+  joints: [Joint],
+  direction: Direction,
+) -> Bool {
+  is_whole(moves, holds, joints) and every i in 0..moves.size {
+    if is_in_path(i, moves, layers, direction) { moves[i] }
+  }
+}
+
+// Whether these layers are as the fingers ask, and leave behind none that's joined to them or
+// caught between them, unless it's pinned.
+spec fn is_complete(moves: [Bool], layers: [Shape], holds: [Hold], joints: [Joint]) -> Bool {
+  obeys(moves, holds)
+    and every joint in joints {
+      moves.get(joint.first) == moves.get(joint.second)
+        or holds.get(joint.first) == :pinned
+        or holds.get(joint.second) == :pinned
+    }
+    and every i in 0..moves.size {
+      if is_in_path(i, moves, layers, :over) and is_in_path(i, moves, layers, :behind) {
+        moves[i] or holds[i] == :pinned
+      }
+    }
+}
+
+// Whether every layer that's marked is in each complete choice of layers.
+spec fn are_forced(marked: [Bool], layers: [Shape], holds: [Hold], joints: [Joint]) -> Bool {
   every moves: List<Bool> {
-    if is_whole(moves, holds, joints) {
+    if is_complete(moves, layers, holds, joints) {
       every i, is_marked in marked {
         if is_marked { moves.get(i) == true }
       }
     }
   }
+}
+
+// Whether these are the lifted layers, all that has to come along, and no others.
+spec fn is_flap(moves: [Bool], layers: [Shape], holds: [Hold], joints: [Joint]) -> Bool {
+  is_complete(moves, layers, holds, joints) and are_forced(moves, layers, holds, joints)
 }
 
 // Returns whether each layer moves. `layers` is the paper beyond the fold line, from the bottom up,
@@ -42,9 +94,9 @@ pub fn travelers(
 ) -> List<Bool> {
   require holds.size == layers.size
 
-  // Nothing tears, and nothing moves that needn't.
+  // Nothing tears, and a layer moves just if it's lifted, joined to one that moves, or caught.
   claim if succeeds {
-    is_whole(result, holds, joints) and are_forced(result, holds, joints)
+    is_whole(result, holds, joints) and is_flap(result, layers, holds, joints)
   }
 
   // Of two layers that overlap, the one that would have to pass through the other never moves
@@ -59,15 +111,26 @@ pub fn travelers(
     }
   }
 
-  // A tear is only reported if no choice of layers would avoid one.
+  // A tear is only reported if the flap would tear, and no other choice of layers makes the fold.
   claim if fails Obstacle.tear(_) {
-    every moves: List<Bool> { not is_whole(moves, holds, joints) }
+    any flap: List<Bool> {
+      is_flap(flap, layers, holds, joints) and not is_whole(flap, holds, joints)
+    } and every moves: List<Bool> { not is_possible(moves, layers, holds, joints, direction) }
+  }
+
+  // The layers that are blamed are just those in the flap's path that don't come along.
+  claim if fails Obstacle.cover(blamed) {
+    not blamed.is_empty() and any flap: List<Bool> {
+      is_flap(flap, layers, holds, joints) and every i in 0..layers.size {
+        blamed.has(i) == (not flap[i] and is_in_path(i, flap, layers, direction))
+      }
+    }
   }
 
   // Lifting every layer always works.
   claim if holds.all(hold => hold == :lifted) { succeeds }
 
-  pulled = pulled_along(holds, joints)
+  pulled = pulled_along(layers, holds, joints)
   ripped = joints.filter(joint => pulled[joint.first] != pulled[joint.second])
   if not ripped.is_empty() { fail Obstacle.tear(ripped) }
 
@@ -77,8 +140,8 @@ pub fn travelers(
 }
 
 // Marks the lifted layers, and all that they're joined to short of a pinned one.
-fn pulled_along(holds: [Hold], joints: [Joint]) -> List<Bool> {
-  claim obeys(result, holds) and are_forced(result, holds, joints)
+fn pulled_along(layers: [Shape], holds: [Hold], joints: [Joint]) -> List<Bool> {
+  claim obeys(result, holds) and are_forced(result, layers, holds, joints)
   claim every joint in joints { is_settled(joint, result, holds) }
 
   var pulled = holds.map(hold => hold == :lifted)
