@@ -1,12 +1,9 @@
 # Notes
 
 ## Open questions
-- The spec has the command work out which layers must travel together, and also refuse a fold that
-  would tear. If everything that's joined came along, nothing could tear. So a plan can ask for
-  either. `top flap` takes along whatever is joined to the top layer. `top 2` lifts two layers and
-  holds down the ones under them, and tears if a lifted layer is joined to a held one.
-- The spec doesn't say which piece is "the sheet" when a snip parts it. The largest is kept, and the
-  others are scraps.
+- Is flat paper with an opened crease across it one layer, when it comes to being caught? It's two
+  here, as it is in a refusal's count. So if one side is only under the flap and the other is only
+  over it, neither is caught, and the fold is refused.
 
 ## What must always hold
 1. No paper appears or vanishes: the facets and the scraps together are the whole sheet.
@@ -15,6 +12,9 @@
 4. No layer passes through one that covers it.
 5. A fold that can be made isn't refused, and a refusal points at something that's really in the way.
 6. The opened sheet shows the creases and the holes that real paper would have.
+7. A fold is never refused for a layer that's wrapped inside the flap and free to go with it.
+8. No layer travels unless it's lifted, joined to one that travels, or caught. One that's held down
+   never does.
 
 ## Other rules
 - A facet is a connected piece with no crease across it. A crease that's been opened still parts two.
@@ -23,7 +23,11 @@
 - Valleys and mountains are as seen from the front. A crease that's folded both ways keeps the later.
 - These are refused too: a fold line that leaves nothing to move or nothing to stay, a grip on more
   layers than there are, an unfold with nothing folded, and a cut that takes nothing or everything.
-- Pieces that touch only at a point have come apart.
+- A caught layer that's held down is refused as one that the flap would pass through. One that's
+  joined to a held layer is refused as a tear, at that layer. If a fold would both tear and pass
+  through, only the tear is shown.
+- When a cut parts the sheet, the largest piece is kept, and the others are scraps. Pieces that touch
+  only at a point have come apart.
 - A fold whose flap has been cut off no longer counts as closed. If only its flap is left, undoing it
   turns the paper over.
 - In a fold or a trim, a point within 0.01 mm of a corner means that corner. A fold line that passes

@@ -139,22 +139,38 @@ pub fn travelers(
   pulled
 }
 
-// Marks the lifted layers, and all that they're joined to short of a pinned one.
+// Marks the lifted layers, and all that they're joined to or catch, short of a pinned one.
 fn pulled_along(layers: [Shape], holds: [Hold], joints: [Joint]) -> List<Bool> {
-  claim obeys(result, holds) and are_forced(result, layers, holds, joints)
-  claim every joint in joints { is_settled(joint, result, holds) }
+  require holds.size == layers.size
+  claim is_flap(result, layers, holds, joints)
 
   var pulled = holds.map(hold => hold == :lifted)
-  while joints.any(joint => not is_settled(joint, pulled, holds)) {
-    for joint in joints {
-      if not is_settled(joint, pulled, holds) {
-        pulled[joint.first] = true
-        pulled[joint.second] = true
+  loop {
+    invariant obeys(pulled, holds) and are_forced(pulled, layers, holds, joints)
+
+    while joints.any(joint => not is_settled(joint, pulled, holds)) {
+      invariant obeys(pulled, holds) and are_forced(pulled, layers, holds, joints)
+
+      for joint in joints {
+        invariant obeys(pulled, holds) and are_forced(pulled, layers, holds, joints)
+
+        if not is_settled(joint, pulled, holds) {
+          pulled[joint.first] = true
+          pulled[joint.second] = true
+        }
       }
     }
-  }
 
-  pulled
+    caught = List
+      .filled_by(layers.size, i => i)
+      .filter(i => not pulled[i] and holds[i] != :pinned and is_caught(layers, i, pulled))
+    if caught.is_empty() { return pulled }
+    for i in caught {
+      invariant obeys(pulled, holds) and are_forced(pulled, layers, holds, joints)
+
+      pulled[i] = true
+    }
+  }
 }
 
 // False if one side of the joint is pulled, and the other could follow but hasn't yet.
@@ -164,13 +180,26 @@ fn is_settled(joint: Joint, pulled: [Bool], holds: [Hold]) -> Bool {
     or holds[joint.second] == :pinned
 }
 
+// A layer that's over one that moves and under another is in their way whichever way they swing.
+fn is_caught(layers: [Shape], still: Int, moves: [Bool]) -> Bool {
+  blocks_any(layers, still, moves, :over) and blocks_any(layers, still, moves, :behind)
+}
+
 // The layers that stay, and are in the way of one that moves.
 fn covering(layers: [Shape], moves: [Bool], direction: Direction) -> List<Int> {
-  all = List.filled_by(layers.size, i => i)
-  all.filter(still => {
-    not moves[still]
-      and all.any(moving => moves[moving] and blocks(layers, still, moving, direction))
-  })
+  List
+    .filled_by(layers.size, i => i)
+    .filter(still => not moves[still] and blocks_any(layers, still, moves, direction))
+}
+
+fn blocks_any(layers: [Shape], still: Int, moves: [Bool], direction: Direction) -> Bool {
+  claim result == is_in_path(still, moves, layers, direction)
+
+  for moving in 0..moves.size {
+    if moves[moving] and blocks(layers, still, moving, direction) { return true }
+  }
+
+  false
 }
 
 fn blocks(layers: [Shape], still: Int, moving: Int, direction: Direction) -> Bool {

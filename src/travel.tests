@@ -26,3 +26,41 @@ test "a layer is only in the way if it overlaps, on the side that the flap swing
   expect travelers(pile, [:free, :lifted, :free], [], :behind) fails :cover([0])
   expect travelers(pile, [:lifted, :free, :free], [], :over) fails :cover([1, 2])
 }
+
+test "a layer is caught even if it's under the flap in one place and over it in another" {
+  pile = [layer(0, 1), layer(0, 4), layer(3, 4)]
+  expect travelers(pile, [:free, :free, :lifted], [joint(0, 2)], each(Direction.all))
+    == [true, true, true]
+}
+
+test "a layer that's listed between two of the flap's isn't caught unless it overlaps both" {
+  pile = [layer(0, 1), layer(1, 4), layer(0, 4)]
+  expect travelers(pile, [:free, :free, :lifted], [joint(0, 2)], :over) == [true, false, true]
+  expect travelers(pile, [:free, :free, :lifted], [joint(0, 2)], :behind) fails :cover([1])
+}
+
+test "a caught layer brings what it's joined to, which catches more" {
+  holds = List.filled(6, Hold.free) + [Hold.lifted]
+  expect travelers(
+    List.filled(7, layer(0, 1)),
+    holds,
+    [joint(1, 3), joint(2, 5), joint(4, 6)],
+    :over,
+  ) == [false, true, true, true, true, true, true]
+}
+
+test "a caught layer blocks the flap if it's pinned, and tears if it's joined to a pinned one" {
+  pile = List.filled(4, layer(0, 1))
+  expect travelers(pile, [:free, :free, :pinned, :lifted], [joint(0, 3)], :over) fails :cover([2])
+  expect travelers(
+    pile,
+    [:pinned, :free, :free, :lifted],
+    [joint(0, 2), joint(1, 3)],
+    :over,
+  ) fails :tear([Joint { first: 0, second: 2, .. }])
+}
+
+test "a covering layer is blamed, and a caught one isn't" {
+  pile = List.filled(4, layer(0, 1))
+  expect travelers(pile, [:free, :free, :lifted, :free], [joint(0, 2)], :over) fails :cover([3])
+}
