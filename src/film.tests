@@ -15,6 +15,14 @@ test "a refusal highlights the layer that's in the way, and the crease that woul
   expect film_of(book + "fold top 1 at 0,100 to 50,50").contains("class='rip' d='M186,52 186,186'")
 }
 
+test "a refusal outlines the four layers that cover the flap, and not the two inside it" {
+  svg = film_of(
+    book + "fold 0,-100 to 0,100\nfold 0,50 to 70,50\nfold top flap at 90,50 along 60,0 60,10"
+  )
+  path = svg.cut_text("class='obstacle' d='").1 else panic("a refusal has an obstacle")
+  expect path.cut_text("'").0.count("M") == 4
+}
+
 test "the teacher's words can't add markup" {
   svg = film_of("title: </title><script>\nunfold: <script> & \u{1}")
   expect not svg.contains("<script") and not svg.contains("\u{1}") and svg.contains("&amp;")

@@ -40,3 +40,8 @@ done
 echo 'snip 4,4 12,4 12,12 4,12' >> thick
 expect_exit 0 "$PROGRAM" thick --out thick.svg
 expect_text thick.svg '75% of the sheet is in 4,096'
+
+# At this edge, the outermost layers are wrapped around all the others.
+echo 'fold top flap at 0,8 to 4,8' >> thick
+expect_exit 0 "$PROGRAM" thick --text
+expect_text out 'moves 4,096 of 8,192 facets'
