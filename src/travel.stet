@@ -149,11 +149,7 @@ fn pulled_along(layers: [Shape], holds: [Hold], joints: [Joint]) -> List<Bool> {
     invariant obeys(pulled, holds) and are_forced(pulled, layers, holds, joints)
 
     while joints.any(joint => not is_settled(joint, pulled, holds)) {
-      invariant obeys(pulled, holds) and are_forced(pulled, layers, holds, joints)
-
       for joint in joints {
-        invariant obeys(pulled, holds) and are_forced(pulled, layers, holds, joints)
-
         if not is_settled(joint, pulled, holds) {
           pulled[joint.first] = true
           pulled[joint.second] = true
@@ -165,11 +161,7 @@ fn pulled_along(layers: [Shape], holds: [Hold], joints: [Joint]) -> List<Bool> {
       .filled_by(layers.size, i => i)
       .filter(i => not pulled[i] and holds[i] != :pinned and is_caught(layers, i, pulled))
     if caught.is_empty() { return pulled }
-    for i in caught {
-      invariant obeys(pulled, holds) and are_forced(pulled, layers, holds, joints)
-
-      pulled[i] = true
-    }
+    for i in caught { pulled[i] = true }
   }
 }
 
