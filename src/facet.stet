@@ -40,14 +40,51 @@ pub data Division { stays: Shape, leaves: Shape }
 
 pub data Parted { staying: List<Facet> = [], leaving: List<Facet> = [] }
 
+// All that there is to know of a facet but its share: which paper it is, and how it lies.
+pub spec data Lie { shape: Shape, placement: Placement, face: Face }
+
+pub spec fn Facet.lie(self) -> Lie { Lie { shape: @shape, placement: @placement, face: @face } }
+
+pub spec fn lies(facets: [Facet]) -> [Lie] { facets.map(facet => facet.lie()) }
+
+// Each piece of the shape, lying as this facet does.
+spec fn Facet.lies_of(self, region: Shape) -> [Lie] {
+  region.pieces().map(shape => Lie { shape, placement: @placement, face: @face })
+}
+
+spec fn Facet.staying(self, division: Division) -> [Lie] {
+  if division.leaves.is_empty() { return [@lie()] }
+  if division.stays.is_empty() { [] } else { @lies_of(division.stays) }
+}
+
+spec fn Facet.leaving(self, division: Division) -> [Lie] {
+  if division.leaves.is_empty() { return [] }
+  if division.stays.is_empty() { [@lie()] } else { @lies_of(division.leaves) }
+}
+
+// Whether these are just the parts that stay and the parts that leave, each in the stack's order.
+pub spec fn is_parted(
+  facets: [Facet],
+  divisions: [Division],
+  staying: [Facet],
+  leaving: [Facet],
+) -> Bool {
+  positions = range_list(0, facets.size)
+  facets.size <= divisions.size
+    and identical(lies(staying), positions.flat_map(i => facets[i].staying(divisions[i])))
+    and identical(lies(leaving), positions.flat_map(i => facets[i].leaving(divisions[i])))
+}
+
 // Divides each facet, and keeps the parts in the order of the facets that they came from.
 pub fn separate(facets: [Facet], divisions: [Division]) -> Parted {
   require divisions.size == facets.size
   claim total_share(result.staying) + total_share(result.leaving) == total_share(facets)
+  claim is_parted(facets, divisions, result.staying, result.leaving)
 
   var all = Parted {}
   for i, facet in facets {
     invariant total_share(all.staying) + total_share(all.leaving) == total_share(facets[..i])
+    invariant is_parted(facets[..i], divisions, all.staying, all.leaving)
 
     parts = facet.divided(divisions[i])
     all.staying += parts.staying
@@ -59,6 +96,8 @@ pub fn separate(facets: [Facet], divisions: [Division]) -> Parted {
 
 fn Facet.divided(self, division: Division) -> Parted {
   claim total_share(result.staying) + total_share(result.leaving) == @share
+  claim identical(lies(result.staying), @staying(division))
+  claim identical(lies(result.leaving), @leaving(division))
 
   if division.leaves.is_empty() { return Parted { staying: [self] } }
   if division.stays.is_empty() { return Parted { leaving: [self] } }
@@ -73,13 +112,15 @@ fn Facet.divided(self, division: Division) -> Parted {
 // A facet for each piece that the shape has fallen into.
 fn Facet.pieces(self) -> List<Facet> {
   claim total_share(result) == @share
+  claim identical(lies(result), @lies_of(@shape))
 
   var shapes = @shape.pieces()
   var facets = List<Facet>()
   var share_left = @share
   var area_left = @shape.area()
   last = shapes.pop() else panic("a facet isn't empty")
-  for shape in shapes {
+  for i, shape in shapes {
+    invariant identical(lies(facets), @lies_of(@shape)[..i])
     invariant total_share(facets) + share_left == @share
 
     area_left -= shape.area()

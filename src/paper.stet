@@ -1,5 +1,5 @@
 // The sheet as it lies on the table, and all that has been cut from it.
-import ./facet { Division, Facet, separate, total_share, whole_sheet }
+import ./facet { Division, Facet, is_parted, separate, total_share, whole_sheet }
 import ./geometry { Line, Placement, Point }
 import ./shape { Shape }
 import ./swing { Direction, Swing }
@@ -23,6 +23,8 @@ pub fn Paper.new(sheet: Shape) -> Paper {
 // Swings the part that leaves each facet, which has to be beyond the axis.
 pub fn Paper.fold(edit self, axis: Line, direction: Direction, divisions: [Division]) -> Swing {
   claim identical(@facets, result.landed())
+  claim identical(result.axis, axis) and result.direction == direction
+  claim is_parted(old @facets, divisions, result.still, result.flap)
 
   parts = separate(@facets, divisions)
   id = @folds_made
@@ -38,6 +40,16 @@ pub fn Paper.fold(edit self, axis: Line, direction: Direction, divisions: [Divis
 // made after it is open again.
 pub fn Paper.unfold(edit self) -> Swing? {
   claim if result is some(motion) { identical(@facets, motion.landed()) }
+
+  // The facets that the fold moved swing back, and both they and the rest are in the stack's order.
+  claim match (old @closed_folds).last() {
+    none => result is none and identical(self, old self)
+    some(closed) => result is some(motion)
+      and identical(motion.flap, (old @facets).filter(facet => facet.folds.has(closed.id)))
+      and identical(motion.still, (old @facets).filter(facet => not facet.folds.has(closed.id)))
+      and identical(motion.axis, closed.axis)
+      and motion.direction == closed.direction
+  }
 
   ClosedFold { id, axis, direction } = try @closed_folds.pop()
   motion = Swing {
@@ -70,9 +82,21 @@ pub fn Paper.flip(edit self, axis: Line) -> Swing {
 // The part of the table that scissors clear, through every layer.
 pub type Cut = inside(List<Point>) | beyond(Line)
 
+// Whether these are what stays of the stack, when it's divided in some way.
+spec fn remains_of(left: [Facet], stack: [Facet]) -> Bool {
+  any divisions: List<Division> {
+    any taken: List<Facet> { is_parted(stack, divisions, left, taken) }
+  }
+}
+
 // Returns the new scraps. If the sheet falls apart, all but its largest piece are scraps too.
 pub fn Paper.snip(edit self, cut: Cut) -> List<Facet> {
   claim total_share(@facets) + total_share(result) == total_share(old @facets)
+
+  // Neither the cut nor shaking out the loose pieces moves, turns or reorders what's left.
+  claim any uncut: List<Facet> {
+    remains_of(uncut, old @facets) and remains_of(@facets, uncut)
+  }
 
   snipped = separate(@facets, @facets.map(facet => cut.divide(facet)))
   shaken = separate(snipped.staying, keep_largest_piece(snipped.staying))
