@@ -1,11 +1,12 @@
 // Works out what a fold that's asked for does to each facet.
-import ./facet { Division, Facet }
+import ./facet { Division, Facet, is_parted }
 import ./geometry { Line, Point, Segment }
 import ./paper { Paper }
 import ./refusal { Refusal }
 import ./shape { Joint, Shape }
 import ./swing { Direction, Swing }
-import ./travel { Hold, Obstacle }
+import ./tile { Tile }
+import ./travel { Hold, Obstacle, is_flap, is_possible }
 
 pub type End = top | bottom
 
@@ -24,31 +25,89 @@ const reach = 0.01
 // A connected part of a facet that's beyond the fold line. It moves whole or not at all.
 data Layer { facet: Size, in_sheet: Shape, on_table: Shape }
 
+// The stack, cut along the fold line: what's short of it in each facet, and the layers beyond it.
+data Split { near: List<Shape> = [], layers: List<Layer> = [] }
+
+// The tiles of one facet's layers that move, or of those that don't.
+spec fn tiles_of(facet: Int, layers: [Layer], moves: [Bool], is_moving: Bool) -> [Tile] {
+  last = layers.last() else return []
+  earlier = tiles_of(facet, layers[..layers.size - 1], moves, is_moving)
+  is_one = last.facet == facet and moves.get(layers.size - 1) == is_moving
+  if is_one { earlier + last.in_sheet.tiles } else { earlier }
+}
+
+// Whether just the layers that move leave each facet, and all the rest of it stays.
+spec fn are_divided(near: [Shape], layers: [Layer], moves: [Bool], divisions: [Division]) -> Bool {
+  divisions.size == near.size and every i, division in divisions {
+    identical(division.leaves.tiles, tiles_of(i, layers, moves, true))
+      and identical(division.stays.tiles, near[i].tiles + tiles_of(i, layers, moves, false))
+  }
+}
+
 pub fn Fold.make(self, edit paper: Paper) -> Swing {
   claim if fails { identical(paper, old paper) }
 
-  divisions = @divide(paper.facets)
-  paper.fold(@axis, @direction, divisions)
-}
-
-fn Fold.divide(self, facets: [Facet]) -> List<Division> {
-  var divisions = List<Division>(), layers = List<Layer>()
-  for i, facet in facets {
-    (near, beyond) = facet.shape.split(facet.placement.inverse().apply_to_line(@axis))
-    divisions.push(Division { stays: near, leaves: Shape {} })
-    for piece in beyond.pieces() {
-      layers.push(Layer { facet: i, in_sheet: piece, on_table: piece.placed(facet.placement) })
+  // The layers that are chosen swing as asked, and nothing else does.
+  claim if succeeds {
+    stack = (old paper).facets
+    split = @split(stack)
+    moves = @choose(stack, split.layers)
+    any divisions: List<Division> {
+      are_divided(split.near, split.layers, moves, divisions)
+        and is_parted(stack, divisions, result.still, result.flap)
     }
   }
 
-  moves = @choose(facets, layers)
-  for i, layer in layers {
-    edit part = if moves[i] { divisions[layer.facet].leaves } else { divisions[layer.facet].stays }
-    part.tiles += layer.in_sheet.tiles
+  claim if succeeds {
+    identical(result.axis, @axis)
+      and result.direction == @direction
+      and identical(paper.facets, result.landed())
   }
 
-  if layers.is_empty() or divisions.all(division => division.stays.is_empty()) {
+  split = @split(paper.facets)
+  divisions = split.divide(@choose(paper.facets, split.layers))
+  if split.layers.is_empty() or divisions.all(division => division.stays.is_empty()) {
     fail Refusal.line_misses
+  }
+
+  paper.fold(@axis, @direction, divisions)
+}
+
+fn Fold.split(self, facets: [Facet]) -> Split {
+  claim result.near.size == facets.size
+
+  // The layers are in the stack's order, and each lies where its facet does.
+  claim every upper, layer in result.layers {
+    layer.facet < facets.size
+      and identical(layer.on_table, layer.in_sheet.placed(facets[layer.facet].placement))
+      and every lower in 0..upper { result.layers[lower].facet <= layer.facet }
+  }
+
+  var split = Split {}
+  for i, facet in facets {
+    (near, beyond) = facet.shape.split(facet.placement.inverse().apply_to_line(@axis))
+    split.near.push(near)
+    for piece in beyond.pieces() {
+      split.layers.push(Layer {
+        facet: i,
+        in_sheet: piece,
+        on_table: piece.placed(facet.placement),
+      })
+    }
+  }
+
+  split
+}
+
+fn Split.divide(self, moves: [Bool]) -> List<Division> {
+  claim are_divided(@near, @layers, moves, result)
+
+  var divisions = @near.map(near => Division { stays: near, leaves: Shape {} })
+  for i, layer in @layers {
+    invariant are_divided(@near, @layers[..i], moves, divisions)
+
+    edit part = if moves[i] { divisions[layer.facet].leaves } else { divisions[layer.facet].stays }
+    part.tiles += layer.in_sheet.tiles
   }
 
   divisions
@@ -56,20 +115,29 @@ fn Fold.divide(self, facets: [Facet]) -> List<Division> {
 
 // Returns whether each layer moves.
 fn Fold.choose(self, facets: [Facet], layers: [Layer]) -> List<Bool> {
+  claim if succeeds {
+    shapes = layers.map(layer => layer.on_table)
+    (holds, joints) = (@holds(shapes), @joints(facets, layers))
+    is_flap(result, shapes, holds, joints)
+      and is_possible(result, shapes, holds, joints, @direction)
+  }
+
   shapes = layers.map(layer => layer.on_table)
   holds = @holds(shapes)
+  travel.travelers(shapes, holds, @joints(facets, layers), @direction) catch obstacle {
+    fail explain(obstacle, shapes, holds)
+  }
+}
 
-  // A crease on the fold line is a hinge, which lets one side go without the other.
-  joints = shape.joints(layers.map(layer => layer.in_sheet))
+// Where the layers are joined to each other, on the table. A crease on the fold line doesn't count.
+// It's a hinge, which lets one side go without the other.
+fn Fold.joints(self, facets: [Facet], layers: [Layer]) -> List<Joint> {
+  shape.joints(layers.map(layer => layer.in_sheet))
     .map(joint => {
       placement = facets[layers[joint.first].facet].placement
       Joint { ..joint, along: placement.apply_to_segment(joint.along) }
     })
     .filter(joint => not @axis.touches(joint.along.from) or not @axis.touches(joint.along.to))
-
-  travel.travelers(shapes, holds, joints, @direction) catch obstacle {
-    fail explain(obstacle, shapes, holds)
-  }
 }
 
 fn Fold.holds(self, layers: [Shape]) -> List<Hold> {

@@ -16,7 +16,7 @@ spec fn obeys(moves: [Bool], holds: [Hold]) -> Bool {
 }
 
 // Whether these layers could move as the fingers ask, with no joint coming apart.
-spec fn is_whole(moves: [Bool], holds: [Hold], joints: [Joint]) -> Bool {
+pub spec fn is_whole(moves: [Bool], holds: [Hold], joints: [Joint]) -> Bool {
   obeys(moves, holds)
     and every joint in joints { moves.get(joint.first) == moves.get(joint.second) }
 }
@@ -27,7 +27,7 @@ spec fn lies_over(layers: [Shape], upper: Int, lower: Int) -> Bool {
 }
 
 // Whether a layer that moves would meet this one, by swinging that way.
-spec fn is_in_path(layer: Int, moves: [Bool], layers: [Shape], direction: Direction) -> Bool {
+pub spec fn is_in_path(layer: Int, moves: [Bool], layers: [Shape], direction: Direction) -> Bool {
   any other in 0..moves.size {
     moves[other]
       and if direction is :over {
@@ -40,7 +40,7 @@ spec fn is_in_path(layer: Int, moves: [Bool], layers: [Shape], direction: Direct
 
 // Whether real paper could move just these layers: nothing tears, and none meets a layer that
 // stays.
-spec fn is_possible(
+pub spec fn is_possible(
   moves: [Bool],
   layers: [Shape],
   holds: [Hold],
@@ -80,7 +80,7 @@ spec fn are_forced(marked: [Bool], layers: [Shape], holds: [Hold], joints: [Join
 }
 
 // Whether these are the lifted layers, all that has to come along, and no others.
-spec fn is_flap(moves: [Bool], layers: [Shape], holds: [Hold], joints: [Joint]) -> Bool {
+pub spec fn is_flap(moves: [Bool], layers: [Shape], holds: [Hold], joints: [Joint]) -> Bool {
   is_complete(moves, layers, holds, joints) and are_forced(moves, layers, holds, joints)
 }
 
