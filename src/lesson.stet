@@ -28,9 +28,29 @@ const snap_distance = 0.01
 // How far settling a fold line may shift where the lifted point lands.
 const largest_nudge = 0.05
 
+// Whether each scene starts with the stack that the one before it left, and ends as its swing
+// lands.
+spec fn is_continuous(scenes: [Scene]) -> Bool {
+  every i, scene in scenes {
+    (i == 0 or identical(scene.before, scenes[i - 1].after))
+      and if scene.change is :swung(motion) { identical(scene.after, motion.landed()) }
+  }
+}
+
 pub fn follow(take instructions: Plan) -> Lesson {
+  claim is_continuous(result.scenes)
+
+  // No step is skipped, and a refusal names the first that wasn't done.
+  claim match result.ending {
+    :opened(_, _) => result.scenes.size == result.plan.steps.size
+    :refused(step, _, _) => identical(result.plan.steps.get(result.scenes.size), step)
+  }
+
   var sheet = Paper(instructions.sheet), scenes = List<Scene>()
-  for step in instructions.steps {
+  for i, step in instructions.steps {
+    invariant scenes.size == i and is_continuous(scenes)
+    invariant if scenes.last() is some(last) { identical(last.after, sheet.facets) }
+
     move = locate(step.action, sheet.facets)
     scene = perform(edit sheet, move) catch obstacle {
       return Lesson {
@@ -53,6 +73,13 @@ pub fn follow(take instructions: Plan) -> Lesson {
 fn perform(edit sheet: Paper, move: Move) -> Scene {
   // A step that's refused leaves the paper as it was.
   claim if fails { identical(sheet, old sheet) }
+
+  // The scene that's filmed is what happened to the paper.
+  claim if succeeds {
+    identical(result.before, (old sheet).facets)
+      and identical(result.after, sheet.facets)
+      and if result.change is :swung(motion) { identical(result.after, motion.landed()) }
+  }
 
   before = sheet.facets
   change: Change = match move {
