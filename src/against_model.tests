@@ -5,8 +5,9 @@ import ./facet { whole_sheet }
 import ./fold { End, Fold, Grip }
 import ./geometry { Line, Point, Segment, polar }
 import ./helpers { at, is_near, is_same_place }
-import ./model { Model, Outcome, Rule, Spot, center }
+import ./model { Model, Outcome, Rule, Spot, Tear, center }
 import ./paper { Paper }
+import ./refusal { Refusal }
 import ./shape { Shape }
 import ./swing { Direction, Swing }
 
@@ -73,7 +74,16 @@ fn Pair.fold(edit self, attempt: Attempt) -> Verdict {
   is_too_thin = attempt.pinch is :layers(_, wanted) and wanted > pile.size
   expected = if is_too_thin { Outcome.too_thin } else { @model.judge(moving, pinned, is_over) }
   request = Fold { axis: @line(rule), from: @point(spot), grip, direction: attempt.direction }
-  expect @try_fold(request, @model.covers(rule, moving, is_over)) == expected
+  refusal = @try_fold(request)
+  expect outcome_of(refusal) == expected
+  if refusal is some(:blocked(shown)) {
+    @compare_layers(shown, @model.covers(rule, moving, is_over))
+  } else if refusal is some(:would_tear(shown, rips)) {
+    @compare_tear(shown, rips, @model.tear(rule, lifted, pinned))
+  } else if refusal is some(:too_few_layers(found)) {
+    expect found == pile.size
+  }
+
   has_caught = moving != @model.dragged(rule, lifted)
   if expected is :done {
     @model.turn(rule, moving, is_over)
@@ -83,39 +93,56 @@ fn Pair.fold(edit self, attempt: Attempt) -> Verdict {
   Verdict { outcome: expected, has_caught }
 }
 
-// `covers` is what has to be shown if the fold is blocked.
-fn Pair.try_fold(edit self, request: Fold, covers: [Set<Int>]) -> Outcome {
-  motion = request.make(edit @real) catch refusal {
-    return match refusal {
-      :would_tear(_, _) => :tears
-      :blocked(shown) => {
-        @compare_covers(shown, covers)
-        :blocked
-      }
-      :line_misses => :misses
-      :too_few_layers(_) => :too_thin
-      :nothing_to_unfold | :cut_misses | :cut_takes_all => panic("a fold is never refused for that")
-    }
-  }
-
-  @swings.push(motion)
-  :done
+fn Pair.try_fold(edit self, request: Fold) -> Refusal? {
+  @swings.push(request.make(edit @real) catch refusal { return refusal })
+  none
 }
 
-// There are as many layers in all, and as many on each pile.
-fn Pair.compare_covers(self, shown: [Shape], covers: [Set<Int>]) {
-  expect shown.size == covers.size
-  for spot, pile in @model.piles {
-    expect shown.count(layer => layer.contains(@point(spot)))
-      == covers.count(layer => pile.any(id => layer.has(id)))
+fn outcome_of(refusal: Refusal?) -> Outcome {
+  reason = refusal else return :done
+  match reason {
+    :would_tear(_, _) => :tears
+    :blocked(_) => :blocked
+    :line_misses => :misses
+    :too_few_layers(_) => :too_thin
+    :nothing_to_unfold | :cut_misses | :cut_takes_all => panic("a fold is never refused for that")
   }
 }
+
+// Each shape covers just the piles that one of the layers is in.
+fn Pair.compare_layers(self, shown: [Shape], layers: [Set<Int>]) {
+  spots = @model.piles.keys()
+  expect shown.map(shape => spots.filter(spot => shape.contains(@point(spot)))).sorted()
+    == layers
+      .map(layer => spots.filter(spot => @model.pile(spot).any(id => layer.has(id))))
+      .sorted()
+}
+
+// The rips are as long in all, and as many of them run along each edge.
+fn Pair.compare_tear(self, shown: [Shape], rips: [Segment], expected: Tear) {
+  @compare_layers(shown, expected.layers)
+
+  edges = expected.rips.map(ends => Segment { from: @point(ends[0]), to: @point(ends[1]) })
+  expect is_near(total_length(rips), total_length(edges))
+  for edge in edges {
+    expect is_near(
+      total_length(rips.filter_map(rip => rip.shared_with(edge))),
+      total_length(edges.filter_map(other => other.shared_with(edge))),
+    )
+  }
+}
+
+fn total_length(segments: [Segment]) -> F64 { segments.sum(segment => segment.length()) }
 
 fn Pair.unfold(edit self) {
   motion = @real.unfold()
   expect (motion is none) == @closed.is_empty()
   if motion is some(made) { @swings.push(made) }
-  if @closed.pop() is some(last) { @model.turn(last.rule, last.moving, last.is_over) }
+  if @closed.pop() is some(last) {
+    // The program never asks what's in the way of an unfold, since nothing should be.
+    expect @model.judge(last.moving, [], last.is_over) != :blocked
+    @model.turn(last.rule, last.moving, last.is_over)
+  }
 }
 
 fn Pair.flip(edit self, heading: Heading) {

@@ -6,7 +6,7 @@ import ./refusal { Refusal }
 import ./shape { Joint, Shape }
 import ./swing { Direction, Swing }
 import ./tile { Tile }
-import ./travel { Hold, Obstacle, is_flap, is_possible }
+import ./travel { Hold, Obstacle, are_covers, are_ripped, is_flap, is_pinned_once, is_possible }
 
 pub type End = top | bottom
 
@@ -64,6 +64,23 @@ pub fn Fold.make(self, edit paper: Paper) -> Swing {
       and identical(paper.facets, result.landed())
   }
 
+  // It's refused just if the layers can't be chosen, or if nothing would move or nothing would
+  // stay.
+  claim if fails why {
+    stack = (old paper).facets
+    split = @split(stack)
+    if @choose(stack, split.layers) fails reason {
+      identical(why, reason)
+    } else {
+      why is :line_misses
+        and (split.layers.is_empty() or every near in split.near { near.is_empty() })
+    }
+  }
+
+  // A fold of every layer is only refused if its line misses, and only a held layer makes a tear.
+  claim if @grip is :everything and fails why { why is :line_misses }
+  claim if fails Refusal.would_tear(_, _) { @grip is :layers(_, _) }
+
   split = @split(paper.facets)
   divisions = split.divide(@choose(paper.facets, split.layers))
   if split.layers.is_empty() or divisions.all(division => division.stays.is_empty()) {
@@ -113,6 +130,30 @@ fn Split.divide(self, moves: [Bool]) -> List<Division> {
   divisions
 }
 
+// Whether these are the shapes of the layers at those positions, each of them once.
+spec fn shows(shown: [Shape], layers: [Shape], positions: [Int]) -> Bool {
+  positions.all_distinct(i => i)
+    and positions.size == shown.size
+    and every rank, i in positions { 0 <= i < layers.size and identical(shown[rank], layers[i]) }
+}
+
+// Whether these are the joints that rip, and just the held layers that they're at.
+spec fn shows_tear(
+  shown: [Shape],
+  creases: [Segment],
+  ripped: [Joint],
+  layers: [Shape],
+  holds: [Hold],
+) -> Bool {
+  identical(creases, ripped.map(joint => joint.along)) and any held: List<Int> {
+    shows(shown, layers, held) and every i in 0..layers.size {
+      held.has(i)
+        == (holds.get(i) == :pinned
+          and any joint in ripped { joint.first == i or joint.second == i })
+    }
+  }
+}
+
 // Returns whether each layer moves.
 fn Fold.choose(self, facets: [Facet], layers: [Layer]) -> List<Bool> {
   claim if succeeds {
@@ -120,6 +161,29 @@ fn Fold.choose(self, facets: [Facet], layers: [Layer]) -> List<Bool> {
     (holds, joints) = (@holds(shapes), @joints(facets, layers))
     is_flap(result, shapes, holds, joints)
       and is_possible(result, shapes, holds, joints, @direction)
+  }
+
+  // A tear shows just the joints between the flap and the rest, and the held layers at them.
+  claim if fails Refusal.would_tear(shown, creases) {
+    shapes = layers.map(layer => layer.on_table)
+    (holds, joints) = (@holds(shapes), @joints(facets, layers))
+    any flap: List<Bool> {
+      is_flap(flap, shapes, holds, joints) and any ripped: List<Joint> {
+        are_ripped(ripped, flap, holds, joints)
+          and shows_tear(shown, creases, ripped, shapes, holds)
+      }
+    }
+  }
+
+  // A blocked fold shows just the layers in the flap's path that don't come along.
+  claim if fails Refusal.blocked(shown) {
+    shapes = layers.map(layer => layer.on_table)
+    (holds, joints) = (@holds(shapes), @joints(facets, layers))
+    any flap: List<Bool> {
+      is_flap(flap, shapes, holds, joints) and any blamed: List<Int> {
+        are_covers(blamed, flap, shapes, @direction) and shows(shown, shapes, blamed)
+      }
+    }
   }
 
   shapes = layers.map(layer => layer.on_table)
@@ -141,6 +205,13 @@ fn Fold.joints(self, facets: [Facet], layers: [Layer]) -> List<Joint> {
 }
 
 fn Fold.holds(self, layers: [Shape]) -> List<Hold> {
+  claim if succeeds { result.size == layers.size }
+  claim if fails why { why is :too_few_layers(_) }
+  claim if @grip is :everything { succeeds and result.all(hold => hold == :lifted) }
+  claim if succeeds and @grip is not :layers(_, _) {
+    every hold in result { hold != :pinned }
+  }
+
   (end, count, others) = match @grip {
     :everything => return List.filled(layers.size, Hold.lifted)
     :layers(end, count) => (end, count, Hold.pinned)
@@ -169,12 +240,36 @@ fn Fold.pinched(self, layers: [Shape]) -> List<Int> {
 }
 
 fn explain(obstacle: Obstacle, layers: [Shape], holds: [Hold]) -> Refusal {
+  claim if obstacle is :cover(covers) {
+    result is :blocked(shown) and if covers.all_distinct(i => i) { shows(shown, layers, covers) }
+  }
+
+  claim if obstacle is :tear(ripped) {
+    result is :would_tear(shown, creases)
+      and if every joint in ripped { is_pinned_once(joint, holds) } {
+        shows_tear(shown, creases, ripped, layers, holds)
+      }
+  }
+
   match obstacle {
     :cover(covers) => :blocked(covers.map(i => layers[i]))
     :tear(joints) => {
-      pinned =
+      pinned: List<Int> =
         joints.map(joint => if holds[joint.first] is :pinned { joint.first } else { joint.second })
-      :would_tear(Set.of(pinned).map(i => layers[i]), joints.map(joint => joint.along))
+      held: List<Int> = Set.of(pinned).keys()
+      shown = held.map(i => layers[i])
+      prove shows(shown, layers, held)
+      prove every i in held {
+        any joint in joints {
+          i == if holds[joint.first] is :pinned { joint.first } else { joint.second }
+        }
+      }
+
+      prove every joint in joints {
+        held.has(if holds[joint.first] is :pinned { joint.first } else { joint.second })
+      }
+
+      :would_tear(shown, joints.map(joint => joint.along))
     }
   }
 }

@@ -126,6 +126,26 @@ pub fn Model.covers(self, rule: Rule, moving: Set<Int>, is_over: Bool) -> List<S
   })
 }
 
+// The layers that are held down and joined to the flap, and where on the table each edge would rip.
+pub data Tear { layers: List<Set<Int>>, rips: List<List<Spot>> }
+
+// The flap is all that would be carried if the held layers were cut free first.
+pub fn Model.tear(self, rule: Rule, lifted: [Int], pinned: [Int]) -> Tear {
+  held = @layers(rule).filter(layer => pinned.any(id => layer.has(id)))
+  ids = held.flat_map(layer => layer.keys())
+  freed = Model {
+    ..self,
+    edges: @edges.filter(edge => not ids.has(edge.one) and not ids.has(edge.other)),
+  }
+
+  flap = freed.carried(rule, lifted, ids)
+  ripped = @edges.filter(edge => flap.has(edge.one) != flap.has(edge.other) and @is_off(edge, rule))
+  Tear {
+    layers: held.filter(layer => ripped.any(edge => layer.has(edge.one) or layer.has(edge.other))),
+    rips: ripped.map(edge => edge.ends.map(end => @place(edge.one, end))),
+  }
+}
+
 pub fn Model.judge(self, moving: Set<Int>, pinned: [Int], is_over: Bool) -> Outcome {
   if pinned.any(id => moving.has(id)) { return :tears }
   for _, pile in @piles {

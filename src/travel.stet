@@ -16,7 +16,7 @@ spec fn obeys(moves: [Bool], holds: [Hold]) -> Bool {
 }
 
 // Whether these layers could move as the fingers ask, with no joint coming apart.
-pub spec fn is_whole(moves: [Bool], holds: [Hold], joints: [Joint]) -> Bool {
+spec fn is_whole(moves: [Bool], holds: [Hold], joints: [Joint]) -> Bool {
   obeys(moves, holds)
     and every joint in joints { moves.get(joint.first) == moves.get(joint.second) }
 }
@@ -27,7 +27,7 @@ spec fn lies_over(layers: [Shape], upper: Int, lower: Int) -> Bool {
 }
 
 // Whether a layer that moves would meet this one, by swinging that way.
-pub spec fn is_in_path(layer: Int, moves: [Bool], layers: [Shape], direction: Direction) -> Bool {
+spec fn is_in_path(layer: Int, moves: [Bool], layers: [Shape], direction: Direction) -> Bool {
   any other in 0..moves.size {
     moves[other]
       and if direction is :over {
@@ -84,6 +84,25 @@ pub spec fn is_flap(moves: [Bool], layers: [Shape], holds: [Hold], joints: [Join
   is_complete(moves, layers, holds, joints) and are_forced(moves, layers, holds, joints)
 }
 
+// Whether the layer on just one side of the joint is held down.
+pub spec fn is_pinned_once(joint: Joint, holds: [Hold]) -> Bool {
+  (holds.get(joint.first) == :pinned) != (holds.get(joint.second) == :pinned)
+}
+
+// Whether these are just the joints between the flap and the rest, and each is at a held layer.
+pub spec fn are_ripped(ripped: [Joint], flap: [Bool], holds: [Hold], joints: [Joint]) -> Bool {
+  not ripped.is_empty()
+    and identical(ripped, joints.filter(joint => flap.get(joint.first) != flap.get(joint.second)))
+    and every joint in ripped { is_pinned_once(joint, holds) }
+}
+
+// Whether these are just the layers in the flap's path that don't come along.
+pub spec fn are_covers(blamed: [Int], flap: [Bool], layers: [Shape], direction: Direction) -> Bool {
+  not blamed.is_empty() and every i in 0..layers.size {
+    blamed.has(i) == (flap.get(i) == false and is_in_path(i, flap, layers, direction))
+  }
+}
+
 // Returns whether each layer moves. `layers` is the paper beyond the fold line, from the bottom up,
 // and `joints` is where those layers are joined to each other away from that line.
 pub fn travelers(
@@ -118,12 +137,17 @@ pub fn travelers(
     } and every moves: List<Bool> { not is_possible(moves, layers, holds, joints, direction) }
   }
 
-  // The layers that are blamed are just those in the flap's path that don't come along.
+  // The joints that are blamed are just those that the flap would rip.
+  claim if fails Obstacle.tear(ripped) {
+    any flap: List<Bool> {
+      is_flap(flap, layers, holds, joints) and are_ripped(ripped, flap, holds, joints)
+    }
+  }
+
+  // The layers that are blamed are just those in the flap's path that don't come along, once each.
   claim if fails Obstacle.cover(blamed) {
-    not blamed.is_empty() and any flap: List<Bool> {
-      is_flap(flap, layers, holds, joints) and every i in 0..layers.size {
-        blamed.has(i) == (not flap[i] and is_in_path(i, flap, layers, direction))
-      }
+    blamed.all_distinct(i => i) and any flap: List<Bool> {
+      is_flap(flap, layers, holds, joints) and are_covers(blamed, flap, layers, direction)
     }
   }
 
