@@ -1,12 +1,12 @@
 // Takes the same steps with the program's paper and the model's, and compares them after each.
 import random
 import ./creases
-import ./facet { whole_sheet }
+import ./facet { Facet, whole_sheet }
 import ./fold { End, Fold, Grip }
 import ./geometry { Line, Point, Segment, polar }
 import ./helpers { at, is_near, is_same_place }
-import ./model { Model, Outcome, Rule, Spot, Tear, center }
-import ./paper { Paper }
+import ./model { Model, Outcome, Rule, Spot, Tear, center, is_inside }
+import ./paper { Cut, Paper }
 import ./refusal { Refusal }
 import ./shape { Shape }
 import ./swing { Direction, Swing }
@@ -18,7 +18,50 @@ type Pinch = everything | layers(End, Few) | flap(End)
 // `rules_back` counts the rules from the pile to the fold line.
 data Attempt { pile: u8, heading: Heading, rules_back: Few, pinch: Pinch, direction: Direction }
 
-type Move = fold(Attempt) | unfold | flip(Heading) | snip(pile: u8)
+type Move =
+  | fold(Attempt)
+  | unfold
+  | flip(Heading)
+  | snip(pile: u8)
+  | stamp(pile: u8, Stencil, Heading)
+  | trim(pile: u8, Heading)
+
+type Sheet = square | corner | cross | arch | arrow
+
+fn Sheet.outline(self) -> List<Spot> {
+  match self {
+    :square => [(-12, -12), (12, -12), (12, 12), (-12, 12)]
+    :corner => [(-12, -12), (-12, 12), (0, 12), (0, 0), (12, 0), (12, -12)]
+    :cross => [
+      (-6, -12),
+      (6, -12),
+      (6, -6),
+      (12, -6),
+      (12, 6),
+      (6, 6),
+      (6, 12),
+      (-6, 12),
+      (-6, 6),
+      (-12, 6),
+      (-12, -6),
+      (-6, -6),
+    ]
+    :arch => [(-12, -12), (-6, -12), (-6, 6), (0, 6), (0, -12), (12, -12), (12, 12), (-12, 12)]
+    :arrow => [(-12, -12), (0, -12), (12, 0), (0, 12), (-12, 12), (0, 0)]
+  }
+}
+
+// Cuts that are concave, cross themselves or run right across the paper.
+type Stencil = notch | hook | bow_tie | slot
+
+fn Stencil.outline(self) -> List<Spot> {
+  match self {
+    :notch => [(0, 0), (6, 0), (3, 3), (6, 6), (0, 6)]
+    :hook => [(0, 0), (12, 0), (12, 6), (6, 6), (6, 12), (0, 12)]
+    :bow_tie => [(0, 0), (6, 6), (6, 0), (0, 6)]
+    :slot => [(-18, -18), (18, 18), (18, 12), (-12, -18)]
+  }
+}
 
 const headings = [(1, 0), (1, 1), (0, 1), (-1, 1), (-1, 0), (-1, -1), (0, -1), (1, -1)]
 
@@ -30,6 +73,7 @@ data Closed { moving: Set<Int>, rule: Rule, is_over: Bool }
 
 // The program's sheet lies at a slant, so that its coordinates are inexact.
 data Pair {
+  sheet: Sheet,
   slant: Point,
   real: Paper,
   model: Model,
@@ -37,10 +81,10 @@ data Pair {
   closed: List<Closed> = [],
 }
 
-fn Pair.new(degrees: u8) -> Pair {
+fn Pair.new(sheet: Sheet, degrees: u8) -> Pair {
   slant = polar(1.0, F64(degrees))
-  corners = helpers.rectangle(-12, -12, 12, 12).map(corner => corner.rotate(slant))
-  Pair { slant, real: Paper(Shape.inside(corners)), model: Model() }
+  corners = sheet.outline().map(((x, y)) => at(x, y).rotate(slant))
+  Pair { sheet, slant, real: Paper(Shape.inside(corners)), model: Model(sheet.outline()) }
 }
 
 fn Pair.point(self, spot: Spot) -> Point { at(spot.0, spot.1).rotate(@slant) }
@@ -52,10 +96,15 @@ fn Pair.line(self, rule: Rule) -> Line {
 
 fn Pair.spot(self, pile: u8) -> Spot { @model.piles.keys()[Int(pile) % @model.piles.size] }
 
+// The first rule back from the pile is the one that it's just beyond.
+fn Pair.rule(self, pile: u8, heading: Heading, rules_back: Int) -> Rule {
+  (spot, (a, b)) = (@spot(pile), headings[heading])
+  Rule { a, b, c: ((a * spot.0 + b * spot.1).floor_div(6) + 1 - rules_back) * 6 }
+}
+
 fn Pair.fold(edit self, attempt: Attempt) -> Verdict {
   spot = @spot(attempt.pile)
-  (a, b) = headings[attempt.heading]
-  rule = Rule { a, b, c: ((a * spot.0 + b * spot.1).floor_div(6) + 1 - attempt.rules_back) * 6 }
+  rule = @rule(attempt.pile, attempt.heading, attempt.rules_back)
 
   var pile = @model.pile(spot)
   if attempt.pinch is :layers(:top, _) | :flap(:top) { pile.reverse() }
@@ -156,18 +205,32 @@ fn Pair.flip(edit self, heading: Heading) {
   }
 }
 
-fn Pair.snip(edit self, pile: u8) {
-  cut = @model.pile(@spot(pile))
-  polygon = @model.triangles[cut[0]].now.map(corner => @point(corner))
-  _ = @real.snip(:inside(polygon))
-  @model.keep(id => not cut.has(id))
+// The stencil, mirrored in a rule and laid on the pile's square.
+fn Pair.lay(self, pile: u8, stencil: Stencil, heading: Heading) -> List<Spot> {
+  (spot, (a, b)) = (@spot(pile), headings[heading])
+  stencil.outline()
+    .map(corner => Rule { a, b, c: 0 }.mirror(corner))
+    .map(((x, y)) => (x + spot.0.floor_div(6) * 6, y + spot.1.floor_div(6) * 6))
+}
+
+fn Pair.snip(edit self, polygon: [Spot]) {
+  piles = @model.piles.keys().filter(spot => is_inside(polygon, spot))
+  @cut(:inside(polygon.map(corner => @point(corner))), piles.flat_map(spot => @model.pile(spot)))
+}
+
+fn Pair.trim(edit self, rule: Rule) { @cut(:beyond(@line(rule)), @model.beyond(rule)) }
+
+// `taken` is the triangles that are under the scissors.
+fn Pair.cut(edit self, cut: Cut, taken: [Int]) {
+  expect @real.snip(cut).is_empty() == taken.is_empty()
+  @model.keep(id => not taken.has(id))
   if not @model.piles.is_empty() {
     kept = @model.largest_pieces().filter(piece => piece.all(id => @facets_with(id) == 1))
     expect kept.size == 1
     @model.keep(id => kept[0].has(id))
   }
 
-  left = @model.piles.values().flat_map(ids => ids)
+  left = @model.ids()
   @closed.retain(closed => left.any(id => closed.moving.has(id)))
 }
 
@@ -177,11 +240,11 @@ fn Pair.facets_with(self, id: Int) -> Int {
   @real.facets.count(facet => facet.shape.contains(@home(id)))
 }
 
-fn Pair.compare_piles(self) {
+fn Pair.compare_piles(self, facets: [Facet]) {
+  expect is_near(facets.sum(facet => facet.shape.area()), 9.0 * F64(@model.ids().size))
   for spot, pile in @model.piles {
-    found = @real.facets.filter(
-      facet => facet.shape.contains(facet.placement.inverse().apply(@point(spot)))
-    )
+    found =
+      facets.filter(facet => facet.shape.contains(facet.placement.inverse().apply(@point(spot))))
     expect found.size == pile.size
     for i, id in pile {
       expect is_same_place(found[i].placement.apply(@home(id)), @point(spot))
@@ -192,12 +255,14 @@ fn Pair.compare_piles(self) {
 
 fn Pair.check_whole_sheet(self) {
   pieces = @real.facets + @real.scraps
+  whole = Model(@sheet.outline()).ids()
   for id in 0..64 {
-    expect pieces.count(piece => piece.shape.contains(@home(id))) == 1
+    expect pieces.count(piece => piece.shape.contains(@home(id)))
+      == whole.count(other => other == id)
   }
 
   for piece in pieces {
-    expect is_near(F64(piece.share) / F64(whole_sheet) * 576.0, piece.shape.area())
+    expect is_near(F64(piece.share) / F64(whole_sheet) * 9.0 * F64(whole.size), piece.shape.area())
   }
 }
 
@@ -215,23 +280,25 @@ fn Pair.compare_creases(self) {
 }
 
 // Returns how each of the folds ended.
-fn compare(degrees: u8, moves: [Move]) -> List<Verdict> {
-  var pair = Pair(degrees), verdicts = List<Verdict>()
+fn compare(sheet: Sheet, degrees: u8, moves: [Move]) -> List<Verdict> {
+  var pair = Pair(sheet, degrees), verdicts = List<Verdict>()
   for move in moves {
     if pair.model.piles.is_empty() { break }
     match move {
       :fold(attempt) => verdicts.push(pair.fold(attempt))
       :unfold => pair.unfold()
       :flip(heading) => pair.flip(heading)
-      :snip(pile) => pair.snip(pile)
+      :snip(pile) => pair.snip(pair.model.triangles[pair.model.pile(pair.spot(pile))[0]].now)
+      :stamp(pile, stencil, heading) => pair.snip(pair.lay(pile, stencil, heading))
+      :trim(pile, heading) => pair.trim(pair.rule(pile, heading, 1))
     }
 
-    pair.compare_piles()
+    pair.compare_piles(pair.real.facets)
   }
 
   while not pair.closed.is_empty() {
     pair.unfold()
-    pair.compare_piles()
+    pair.compare_piles(pair.real.facets)
   }
 
   expect pair.model.piles.all((_, pile) => pile.size == 1)
@@ -240,8 +307,8 @@ fn compare(degrees: u8, moves: [Move]) -> List<Verdict> {
   verdicts
 }
 
-test "any steps agree with the model" (degrees: u8, moves: List<Move>) {
-  _ = compare(degrees, moves)
+test "any steps agree with the model" (sheet: Sheet, degrees: u8, moves: List<Move>) {
+  _ = compare(sheet, degrees, moves)
 }
 
 fn random_move(edit rng: random.Rng) -> Move {
@@ -268,11 +335,31 @@ test "long runs agree with the model, and meet each refusal often" {
   set_time_limit(120s)
   var rng = random.new(1), verdicts = List<Verdict>()
   for degrees in 0..200 {
-    verdicts += compare(u8(degrees), List.filled_by(40, _ => random_move(edit rng)))
+    verdicts += compare(:square, u8(degrees), List.filled_by(40, _ => random_move(edit rng)))
   }
 
   for outcome in Outcome.all { expect verdicts.count(one => one.outcome == outcome) >= 100 }
   for outcome in [Outcome.done, :tears, :blocked] {
     expect verdicts.count(one => one.outcome == outcome and one.has_caught) >= 25
   }
+}
+
+fn random_move_or_cut(edit rng: random.Rng) -> Move {
+  (pile, heading) = (u8(rng.below(256)), rng.below(8))
+  match rng.below(20) {
+    0 | 1 => :stamp(pile, Stencil.all[rng.below(Stencil.all.size)], heading)
+    2 => :trim(pile, heading)
+    else => random_move(edit rng)
+  }
+}
+
+test "concave sheets, concave cuts and trims agree with the model" {
+  set_time_limit(120s)
+  var rng = random.new(2), verdicts = List<Verdict>()
+  for run in 0..400 {
+    sheet = Sheet.all[run % Sheet.all.size]
+    verdicts += compare(sheet, u8.wrap(run), List.filled_by(20, _ => random_move_or_cut(edit rng)))
+  }
+
+  for outcome in Outcome.all { expect verdicts.count(one => one.outcome == outcome) >= 100 }
 }

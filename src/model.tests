@@ -7,7 +7,7 @@ pub type Spot = (Int, Int)
 // The line a * x + b * y = c. The paper where that sum is larger is what's folded.
 pub data Rule { a: Int, b: Int, c: Int }
 
-fn Rule.height(self, spot: Spot) -> Int { @a * spot.0 + @b * spot.1 - @c }
+pub fn Rule.height(self, spot: Spot) -> Int { @a * spot.0 + @b * spot.1 - @c }
 
 pub fn Rule.mirror(self, spot: Spot) -> Spot {
   steps = 2 * @height(spot) / (@a * @a + @b * @b)
@@ -18,6 +18,20 @@ pub data Triangle { home: List<Spot>, now: List<Spot>, is_face_up: Bool = true }
 
 pub fn center(corners: [Spot]) -> Spot {
   (corners.sum(spot => spot.0) / 3, corners.sum(spot => spot.1) / 3)
+}
+
+// Whether a ray from the middle of a triangle crosses an odd number of the polygon's sides.
+pub fn is_inside(polygon: [Spot], spot: Spot) -> Bool {
+  var is_odd = false
+  for i, (x, y) in polygon {
+    (next_x, next_y) = polygon[(i + 1) % polygon.size]
+    if (y > spot.1) != (next_y > spot.1)
+        and x + (spot.1 - y) * (next_x - x) / (next_y - y) > spot.0 {
+      is_odd = not is_odd
+    }
+  }
+
+  is_odd
 }
 
 // Two triangles that share the edge between `ends`.
@@ -31,7 +45,8 @@ pub data Model {
 
 pub type Outcome = done | tears | blocked | misses | too_thin
 
-pub fn Model.new() -> Model {
+// The outline runs along the rules, within 12 of the middle.
+pub fn Model.new(outline: [Spot]) -> Model {
   var model = Model {}
   for cell in 0..16 {
     (x, y) = (cell % 4 * 6 - 12, cell / 4 * 6 - 12)
@@ -49,8 +64,13 @@ pub fn Model.new() -> Model {
     }
   }
 
+  left_out = model.ids().filter(id => not is_inside(outline, center(model.triangles[id].home)))
+  model.keep(id => not left_out.has(id))
   model
 }
+
+// The triangles that haven't been cut off.
+pub fn Model.ids(self) -> List<Int> { @piles.values().flat_map(pile => pile) }
 
 fn Model.place(self, id: Int, corner: Spot) -> Spot {
   @triangles[id].now[@triangles[id].home.find(corner) else panic("it's a corner of the triangle")]
@@ -192,6 +212,6 @@ pub fn Model.keep(edit self, is_kept: fn(Int) -> Bool) {
 
 // There's more than one if they tie.
 pub fn Model.largest_pieces(self) -> List<Set<Int>> {
-  parts = pieces(@piles.values().flat_map(pile => pile), @edges)
+  parts = pieces(@ids(), @edges)
   parts.filter(piece => parts.all(other => other.size <= piece.size))
 }
