@@ -1,6 +1,6 @@
 // Takes the same steps with the program's paper and the model's, and compares them after each.
 import random
-import ./creases
+import ./creases { Crease }
 import ./facet { Facet, whole_sheet }
 import ./fold { End, Fold, Grip }
 import ./geometry { Line, Point, Segment, polar }
@@ -11,14 +11,14 @@ import ./refusal { Refusal }
 import ./shape { Shape }
 import ./swing { Direction, Swing }
 
-type Heading = Int where 0 <= it < 8
-type Few = Int where 1 <= it <= 4
-type Pinch = everything | layers(End, Few) | flap(End)
+pub type Heading = Int where 0 <= it < 8
+pub type Few = Int where 1 <= it <= 4
+pub type Pinch = everything | layers(End, Few) | flap(End)
 
 // `rules_back` counts the rules from the pile to the fold line.
-data Attempt { pile: u8, heading: Heading, rules_back: Few, pinch: Pinch, direction: Direction }
+pub data Attempt { pile: u8, heading: Heading, rules_back: Few, pinch: Pinch, direction: Direction }
 
-type Move =
+pub type Move =
   | fold(Attempt)
   | unfold
   | flip(Heading)
@@ -26,9 +26,9 @@ type Move =
   | stamp(pile: u8, Stencil, Heading)
   | trim(pile: u8, Heading)
 
-type Sheet = square | corner | cross | arch | arrow
+pub type Sheet = square | corner | cross | arch | arrow
 
-fn Sheet.outline(self) -> List<Spot> {
+pub fn Sheet.outline(self) -> List<Spot> {
   match self {
     :square => [(-12, -12), (12, -12), (12, 12), (-12, 12)]
     :corner => [(-12, -12), (-12, 12), (0, 12), (0, 0), (12, 0), (12, -12)]
@@ -52,7 +52,7 @@ fn Sheet.outline(self) -> List<Spot> {
 }
 
 // Cuts that are concave, cross themselves or run right across the paper.
-type Stencil = notch | hook | bow_tie | slot
+pub type Stencil = notch | hook | bow_tie | slot
 
 fn Stencil.outline(self) -> List<Spot> {
   match self {
@@ -66,38 +66,39 @@ fn Stencil.outline(self) -> List<Spot> {
 const headings = [(1, 0), (1, 1), (0, 1), (-1, 1), (-1, 0), (-1, -1), (0, -1), (1, -1)]
 
 // How a fold ended, and whether its flap had caught a layer that it wasn't joined to.
-data Verdict { outcome: Outcome, has_caught: Bool }
+pub data Verdict { outcome: Outcome, has_caught: Bool, refusal: Refusal? }
 
 // A fold that the model can undo.
-data Closed { moving: Set<Int>, rule: Rule, is_over: Bool }
+pub data Closed { moving: Set<Int>, rule: Rule, is_over: Bool }
 
 // The program's sheet lies at a slant, so that its coordinates are inexact.
-data Pair {
+pub data Pair {
   sheet: Sheet,
   slant: Point,
   real: Paper,
   model: Model,
   swings: List<Swing> = [],
   closed: List<Closed> = [],
+  has_tied: Bool = false,  // whether a cut has left two largest pieces, so that either may be kept
 }
 
-fn Pair.new(sheet: Sheet, degrees: u8) -> Pair {
+pub fn Pair.new(sheet: Sheet, degrees: u8) -> Pair {
   slant = polar(1.0, F64(degrees))
   corners = sheet.outline().map(((x, y)) => at(x, y).rotate(slant))
   Pair { sheet, slant, real: Paper(Shape.inside(corners)), model: Model(sheet.outline()) }
 }
 
-fn Pair.point(self, spot: Spot) -> Point { at(spot.0, spot.1).rotate(@slant) }
+pub fn Pair.point(self, spot: Spot) -> Point { at(spot.0, spot.1).rotate(@slant) }
 
-fn Pair.line(self, rule: Rule) -> Line {
+pub fn Pair.line(self, rule: Rule) -> Line {
   normal = @point((rule.a, rule.b))
   Line { normal: normal / normal.length(), offset: F64(rule.c) / normal.length() }
 }
 
-fn Pair.spot(self, pile: u8) -> Spot { @model.piles.keys()[Int(pile) % @model.piles.size] }
+pub fn Pair.spot(self, pile: u8) -> Spot { @model.piles.keys()[Int(pile) % @model.piles.size] }
 
 // The first rule back from the pile is the one that it's just beyond.
-fn Pair.rule(self, pile: u8, heading: Heading, rules_back: Int) -> Rule {
+pub fn Pair.rule(self, pile: u8, heading: Heading, rules_back: Int) -> Rule {
   (spot, (a, b)) = (@spot(pile), headings[heading])
   Rule { a, b, c: ((a * spot.0 + b * spot.1).floor_div(6) + 1 - rules_back) * 6 }
 }
@@ -139,7 +140,7 @@ fn Pair.fold(edit self, attempt: Attempt) -> Verdict {
     @closed.push(Closed { moving, rule, is_over })
   }
 
-  Verdict { outcome: expected, has_caught }
+  Verdict { outcome: expected, has_caught, refusal }
 }
 
 fn Pair.try_fold(edit self, request: Fold) -> Refusal? {
@@ -205,8 +206,12 @@ fn Pair.flip(edit self, heading: Heading) {
   }
 }
 
+pub fn Pair.triangle(self, pile: u8) -> List<Spot> {
+  @model.triangles[@model.pile(@spot(pile))[0]].now
+}
+
 // The stencil, mirrored in a rule and laid on the pile's square.
-fn Pair.lay(self, pile: u8, stencil: Stencil, heading: Heading) -> List<Spot> {
+pub fn Pair.lay(self, pile: u8, stencil: Stencil, heading: Heading) -> List<Spot> {
   (spot, (a, b)) = (@spot(pile), headings[heading])
   stencil.outline()
     .map(corner => Rule { a, b, c: 0 }.mirror(corner))
@@ -225,7 +230,9 @@ fn Pair.cut(edit self, cut: Cut, taken: [Int]) {
   expect @real.snip(cut).is_empty() == taken.is_empty()
   @model.keep(id => not taken.has(id))
   if not @model.piles.is_empty() {
-    kept = @model.largest_pieces().filter(piece => piece.all(id => @facets_with(id) == 1))
+    largest = @model.largest_pieces()
+    if largest.size > 1 { @has_tied = true }
+    kept = largest.filter(piece => piece.all(id => @facets_with(id) == 1))
     expect kept.size == 1
     @model.keep(id => kept[0].has(id))
   }
@@ -240,7 +247,7 @@ fn Pair.facets_with(self, id: Int) -> Int {
   @real.facets.count(facet => facet.shape.contains(@home(id)))
 }
 
-fn Pair.compare_piles(self, facets: [Facet]) {
+pub fn Pair.compare_piles(self, facets: [Facet]) {
   expect is_near(facets.sum(facet => facet.shape.area()), 9.0 * F64(@model.ids().size))
   for spot, pile in @model.piles {
     found =
@@ -266,8 +273,7 @@ fn Pair.check_whole_sheet(self) {
   }
 }
 
-fn Pair.compare_creases(self) {
-  found = creases.pattern(@real.facets, @swings)
+pub fn Pair.compare_creases(self, found: [Crease]) {
   var length = 0.0
   for edge in @model.edges {
     segment = Segment { from: @point(edge.ends[0]), to: @point(edge.ends[1]) }
@@ -279,20 +285,26 @@ fn Pair.compare_creases(self) {
   expect is_near(found.sum(crease => crease.along.length()), length)
 }
 
+// Returns how it ended, if it's a fold.
+pub fn Pair.step(edit self, move: Move) -> Verdict? {
+  match move {
+    :fold(attempt) => return @fold(attempt)
+    :unfold => @unfold()
+    :flip(heading) => @flip(heading)
+    :snip(pile) => @snip(@triangle(pile))
+    :stamp(pile, stencil, heading) => @snip(@lay(pile, stencil, heading))
+    :trim(pile, heading) => @trim(@rule(pile, heading, 1))
+  }
+
+  none
+}
+
 // Returns how each of the folds ended.
 fn compare(sheet: Sheet, degrees: u8, moves: [Move]) -> List<Verdict> {
   var pair = Pair(sheet, degrees), verdicts = List<Verdict>()
   for move in moves {
     if pair.model.piles.is_empty() { break }
-    match move {
-      :fold(attempt) => verdicts.push(pair.fold(attempt))
-      :unfold => pair.unfold()
-      :flip(heading) => pair.flip(heading)
-      :snip(pile) => pair.snip(pair.model.triangles[pair.model.pile(pair.spot(pile))[0]].now)
-      :stamp(pile, stencil, heading) => pair.snip(pair.lay(pile, stencil, heading))
-      :trim(pile, heading) => pair.trim(pair.rule(pile, heading, 1))
-    }
-
+    if pair.step(move) is some(verdict) { verdicts.push(verdict) }
     pair.compare_piles(pair.real.facets)
   }
 
@@ -303,7 +315,7 @@ fn compare(sheet: Sheet, degrees: u8, moves: [Move]) -> List<Verdict> {
 
   expect pair.model.piles.all((_, pile) => pile.size == 1)
   pair.check_whole_sheet()
-  pair.compare_creases()
+  pair.compare_creases(creases.pattern(pair.real.facets, pair.swings))
   verdicts
 }
 
@@ -344,7 +356,7 @@ test "long runs agree with the model, and meet each refusal often" {
   }
 }
 
-fn random_move_or_cut(edit rng: random.Rng) -> Move {
+pub fn random_move_or_cut(edit rng: random.Rng) -> Move {
   (pile, heading) = (u8(rng.below(256)), rng.below(8))
   match rng.below(20) {
     0 | 1 => :stamp(pile, Stencil.all[rng.below(Stencil.all.size)], heading)

@@ -215,3 +215,22 @@ pub fn Model.largest_pieces(self) -> List<Set<Int>> {
   parts = pieces(@ids(), @edges)
   parts.filter(piece => parts.all(other => other.size <= piece.size))
 }
+
+// Where on the table the edge of a piece with no crease across it turns.
+pub fn Model.corners(self) -> Set<Spot> {
+  var found = Set<Spot>()
+  for piece in pieces(@ids(), @edges.filter(edge => edge.crease is none)) {
+    var degrees = Map<Spot, Int>()
+    for id in piece {
+      for i, corner in @triangles[id].now { degrees.get_or_insert(corner, 0) += [45, 45, 90][i] }
+    }
+
+    found.extend(degrees.filter_map((corner, angle) => if angle % 180 != 0 {
+      corner
+    } else {
+      none
+    }))
+  }
+
+  found
+}
