@@ -31,8 +31,8 @@
 - A fold whose flap has been cut off no longer counts as closed. If only its flap is left, undoing it
   turns the paper over.
 - In a fold or a trim, a point within 0.01 mm of a corner means that corner. A fold line that passes
-  that near some corners is shifted to leave them just behind, if that moves the landing by at most
-  0.05 mm.
+  that near some corners is shifted to leave them just behind. It's also turned to run through the
+  two that are farthest apart, if that moves the landing by at most 0.05 mm.
 - Places within a millionth of a millimeter are the same. To keep that true despite rounding, numbers
   go up to 100,000, and a size, or the gap between a line's two points, is at least 0.1.
 - A circle has 48 sides.
