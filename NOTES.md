@@ -36,4 +36,5 @@
 - Places within a millionth of a millimeter are the same. To keep that true despite rounding, numbers
   go up to 100,000, and a size, or the gap between a line's two points, is at least 0.1.
 - A circle has 48 sides.
+- Scraps are drawn over the stack as they fall, even one that came loose from under it.
 - The film repeats, unless it ends in a refusal. A viewer that can't animate shows its last picture.

@@ -19,7 +19,11 @@ pub type Flight { motion: Swing, eye: Point, eye_height: F64 }
 
 pub fn Flight.new(motion: Swing) -> Flight {
   box = Bounds.around(table_corners(motion.still + motion.flap))
-  size = box.extent().length()
+
+  // If only a flap's tip is left, it's farther from its axis than it's wide, and the eye has to be
+  // well above that too.
+  radii = table_corners(motion.flap).map(at => motion.axis.height(at).abs())
+  size = max(box.extent().length(), radii.max_by(radius => radius) else 0.0)
   Flight { motion, eye: box.center() + point(0.15, -0.7) * size, eye_height: 3.0 * size }
 }
 

@@ -52,17 +52,22 @@ fn random_step(edit rng: random.Rng) -> Text {
   }
 }
 
+// The steps that are refused are left out.
+pub fn random_plan(edit rng: random.Rng, tries: Int) -> Text {
+  var text = "sheet polygon -100,-100 100,-100 70,0 100,100 -100,100"
+  for _ in 0..tries {
+    longer = "{text}\n{random_step(edit rng)}"
+    if follow(longer).ending is :opened(_, _) { text = longer }
+  }
+
+  text
+}
+
 test "random plans never tear the sheet or lose any of it" {
   set_time_limit(120s)
   var rng = random.new(7), steps_done = 0
   for _ in 0..40 {
-    var text = "sheet polygon -100,-100 100,-100 70,0 100,100 -100,100"
-    for _ in 0..14 {
-      longer = "{text}\n{random_step(edit rng)}"
-      if follow(longer).ending is :opened(_, _) { text = longer }
-    }
-
-    done = follow(text)
+    done = follow(random_plan(edit rng, tries: 14))
     check_rules(done)
     steps_done += done.scenes.size
   }
@@ -70,7 +75,7 @@ test "random plans never tear the sheet or lose any of it" {
   expect steps_done >= 200
 }
 
-const examples = embed "../examples/"
+pub const examples = embed "../examples/"
 
 test "each example ends as it should" {
   endings = examples.map(((name, bytes)) => {

@@ -1,0 +1,196 @@
+// Watches each film, and checks that it shows the lesson's layers in order, with the right side up.
+import colors { Color }
+import random
+import ./facet { Face, Facet }
+import ./film
+import ./geometry { Point, Segment, distance }
+import ./lesson { Lesson, Scene }
+import ./plan
+import ./shape { Shape }
+import ./swing { Swing }
+import ./viewer { Mark, Outline, Take, area, blur, is_near_edge, windings }
+import ./whole_plans { examples, random_plan }
+
+// A flap is shaded as it tilts, but it's still clear which of these it is.
+const blue_and_red = "colors #0000ff #ff0000"
+
+fn face_of(fill: Color) -> Face {
+  if fill.blue() > fill.red() { :front } else { :back }
+}
+
+fn color_of(face: Face) -> Color {
+  if face is :front { colors.rgb(0, 0, 255) } else { colors.rgb(255, 0, 0) }
+}
+
+// A layer of the picture, at one moment.
+data Painted { outline: Outline, fill: Color }
+
+fn first_moment(marks: [Mark]) -> List<Painted> {
+  marks.map(mark => Painted { outline: mark.poses[0], fill: mark.fills[0] })
+}
+
+fn last_moment(marks: [Mark]) -> List<Painted> {
+  marks.map(mark => Painted {
+    outline: mark.poses[mark.poses.size - 1],
+    fill: mark.fills[mark.fills.size - 1],
+  })
+}
+
+// Places that are on the paper, and some that are in its holes or beside it.
+fn probes(shapes: [Shape]) -> List<Point> {
+  middles = shapes.flat_map(shape => shape.tiles.map(tile => tile.center()))
+  some_middles = middles.chunks(middles.size.ceil_div(12)).map(run => run[0])
+  some_middles + some_middles.map(at => at.mix(middles[middles.size - 1], 0.4))
+}
+
+// Counts the piles of several layers that it has compared, since it skips any that's at an edge.
+data Audience { piles_seen: Int = 0 }
+
+fn Audience.compare(edit self, shot: Take, layers: [Painted], stack: [Facet]) {
+  shapes = stack.map(facet => facet.on_table())
+  for probe in probes(shapes) {
+    pixel = shot.pixel(probe)
+    if layers.any(layer => is_near_edge(layer.outline, pixel)) { continue }
+
+    pile = List.filled_by(stack.size, i => i).filter(i => shapes[i].contains(probe))
+    expect layers.filter(layer => windings(layer.outline, pixel) != 0).map(layer => layer.fill)
+      == pile.map(i => color_of(stack[i].face))
+    if pile.size > 1 { @piles_seen += 1 }
+  }
+}
+
+fn Audience.check_rest(edit self, rest: Take, stack: [Facet]) {
+  marks = rest.with_class("paper")
+  expect marks.all(mark => mark.playing.is_empty())
+  @compare(rest, first_moment(marks), stack)
+}
+
+// A half is painted in one order throughout. So if that's right when the flap lies flat, it's right
+// for as long as the same side faces the viewer, which has to be until the flap is edge-on.
+fn check_half(half: Take, motion: Swing, is_rising: Bool) {
+  marks = half.with_class("paper")
+  expect marks.map(mark => mark.playing.is_empty() != (motion.direction == :over)).is_sorted()
+
+  flying = marks.filter(mark => not mark.playing.is_empty())
+  expect flying.size == motion.flap.size
+  for mark in flying {
+    expect mark.playing == [half.period, half.period]
+    expect mark.fills.all(fill => face_of(fill) == face_of(mark.fills[0]))
+
+    poses = if is_rising { mark.poses } else { mark.poses.reversed() }
+    for i, pose in poses {
+      // Rounding to a tenth of a pixel changes an area by less than that for each pixel of edge.
+      slack = 0.1 * pose.sum(run => F64(run.size)) * 640.0
+      seen = area(pose) * if is_rising { 1.0 } else { -1.0 }
+      expect seen >= -slack and (i < poses.size - 1 or seen <= slack)
+      expect pose.all(run => run.all(at => 0.0 <= at.x <= 640.0 and 0.0 <= at.y <= 640.0))
+    }
+  }
+}
+
+fn Audience.check_swing(edit self, rise: Take, fall: Take, scene: Scene, motion: Swing) {
+  @compare(rise, first_moment(rise.with_class("paper")), scene.before)
+  @compare(fall, last_moment(fall.with_class("paper")), scene.after)
+  check_half(rise, motion, is_rising: true)
+  check_half(fall, motion, is_rising: false)
+
+  // Edge-on, the same layers carry on in reverse order, each with its other side showing.
+  ending = last_moment(rise.marks.filter(mark => not mark.playing.is_empty()))
+  starting = first_moment(fall.marks.filter(mark => not mark.playing.is_empty()))
+  for i, layer in ending.reversed() {
+    expect starting[i].outline == layer.outline and face_of(starting[i].fill) != face_of(layer.fill)
+  }
+}
+
+// Returns how many takes it has.
+fn Audience.check_scene(edit self, takes: [Take], scene: Scene) -> Int {
+  @check_rest(takes[0], scene.before)
+  match scene.change {
+    :swung(motion) => {
+      @check_swing(takes[1], takes[2], scene, motion)
+      @check_rest(takes[3], scene.after)
+      4
+    }
+    :snipped(scraps) => {
+      @check_rest(takes[1], scene.after + scraps)
+      @check_rest(takes[2], scene.after)
+      3
+    }
+  }
+}
+
+fn check_strokes(last: Take, class: Str, segments: [Segment]) {
+  strokes = last.with_class(class).flat_map(mark => mark.poses[0])
+  expect strokes.size == segments.size
+  for i, segment in segments {
+    expect distance(strokes[i][0], last.pixel(segment.from)) <= blur
+    expect distance(strokes[i][1], last.pixel(segment.to)) <= blur
+  }
+}
+
+fn check_highlight(last: Take, obstacles: [Shape], stack: [Facet]) {
+  expect last.marks.map(mark => mark.class != "paper").is_sorted()
+
+  red = last.with_class("obstacle").flat_map(mark => mark.poses[0])
+  for probe in probes(stack.map(facet => facet.on_table())) + probes(obstacles) {
+    if not is_near_edge(red, last.pixel(probe)) {
+      expect (windings(red, last.pixel(probe)) != 0) == obstacles.any(one => one.contains(probe))
+    }
+  }
+}
+
+fn Audience.check_ending(edit self, last: Take, done: Lesson) {
+  stack = done.paper.facets
+  @check_rest(last, stack)
+  match done.ending {
+    :opened(_, creases) => for kind in ["valley", "mountain"] {
+      lines = creases.filter(crease => crease.kind.name == kind).map(crease => crease.along)
+      check_strokes(
+        last,
+        "crease {kind}",
+        lines.map(line => stack[0].placement.apply_to_segment(line)),
+      )
+    }
+    :refused(_, _, :would_tear(held, rips)) => {
+      check_highlight(last, held, stack)
+      check_strokes(last, "rip", rips)
+    }
+    :refused(_, _, :blocked(covers)) => check_highlight(last, covers, stack)
+    :refused(_, _, _) => expect last.with_class("obstacle").is_empty()
+  }
+}
+
+fn Audience.watch(edit self, text: Str) {
+  done = lesson.follow(plan.parse("{text}\n{blue_and_red}"))
+  takes = viewer.watch(film.write(done))
+  opening: List<Scene> = if done.ending is :opened(scenes, _) { scenes } else { [] }
+  var watched = 0
+  for scene in done.scenes + opening { watched += @check_scene(takes[watched..], scene) }
+  expect takes.size == watched + 1
+  @check_ending(takes[watched], done)
+}
+
+test "each example's film shows its layers" {
+  var audience = Audience {}
+  for (_, bytes) in examples {
+    audience.watch(bytes.utf8() else panic("an example is text"))
+  }
+
+  expect audience.piles_seen >= 1000
+}
+
+test "the films of random plans show their layers, and what's in the way of a last fold" {
+  set_time_limit(120s)
+  var audience = Audience {}, rng = random.new(3)
+  for _ in 0..30 {
+    last = ["", "fold top 1 at 0,0 to 10,30", "fold bottom flap at 0,0 to 10,30"][rng.below(3)]
+    audience.watch("{random_plan(edit rng, tries: 8)}\n{last}")
+  }
+
+  expect audience.piles_seen >= 1000
+}
+
+test "a scrap of a flap that's far from its fold line stays in view as that's undone" {
+  var audience = Audience {}
+  audience.watch("sheet rectangle 200 10\nfold -100,0 along 80,0 80,1\ntrim 0,0 along 240,0 240,1")
+}

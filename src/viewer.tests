@@ -1,0 +1,163 @@
+// Reads a film back from its SVG, as a browser would show it. It shares no code with the drawing,
+// and finds places on the table as the teacher does, by the rulers.
+import colors { Color }
+import ./geometry { Point, distance, point }
+
+// The runs of points in a path, in pixels.
+pub type Outline = List<List<Point>>
+
+// In milliseconds.
+pub data Period { start: Int = 0, end: Int = Int.max_value() }
+
+// A path on the stage. If it's animated, it has several poses and fills, spread over `playing`.
+pub data Mark {
+  class: Text,
+  shown: Period,
+  poses: List<Outline>,
+  fills: List<Color>,
+  playing: List<Period> = [],
+}
+
+data Label { shown: Period, at: Point, millimeters: F64 }
+
+// A time in which nothing appears or vanishes. The marks are in the order that they're painted.
+pub data Take { period: Period, marks: List<Mark>, origin: Point, scale: F64 }
+
+pub fn Take.pixel(self, at: Point) -> Point { @origin + point(at.x, -at.y) * @scale }
+
+pub fn Take.with_class(self, class: Str) -> List<Mark> {
+  @marks.filter(mark => mark.class == class)
+}
+
+// What an element's contents inherit from it.
+data Scope { shown: Period = Period {}, is_hidden: Bool = false, class: Text = "" }
+
+fn attribute(tag: Str, name: Str) -> Str? { (try tag.cut_text(" {name}='").1).cut('\'').0 }
+
+fn number(text: Str?) -> F64 { text?.to_float() else panic("it's a number") }
+
+fn color(text: Str) -> Color { colors.parse(text) else panic("it's a color") }
+
+fn milliseconds(text: Str?) -> Int {
+  text?.trim_prefix("clock.begin+").trim_suffix("ms").to_int() else panic("it's a time")
+}
+
+fn outline(path: Str) -> Outline {
+  path.split('M').filter(run => not run.is_empty()).map(run => {
+    run.trim_suffix("Z")
+      .words()
+      .map(pair => point(number(pair.cut(',').0), number(pair.cut(',').1)))
+  })
+}
+
+const read_classes: List<Text> = ["paper", "obstacle", "rip", "crease valley", "crease mountain"]
+
+data Reader { scopes: List<Scope> = [Scope {}], marks: List<Mark> = [], labels: List<Label> = [] }
+
+fn Reader.read(edit self, tag: Str, text: Str) {
+  if tag.starts_with("/") {
+    _ = @scopes.pop()
+    return
+  }
+
+  if tag.starts_with("animate ") and attribute(tag, "id") is none { return @animate(tag) }
+
+  var scope = @scopes[@scopes.size - 1]
+  is_on_stage = not scope.is_hidden and not scope.class.starts_with("card")
+  class = attribute(tag, "class") else ""
+  if is_on_stage and tag.starts_with("path ") and read_classes.any(one => one == class) {
+    poses: List<Outline> = if attribute(tag, "d") is some(path) { [outline(path)] } else { [] }
+    fills: List<Color> = if attribute(tag, "fill") is some(fill) { [color(fill)] } else { [] }
+    @marks.push(Mark { class, shown: scope.shown, poses, fills })
+  } else if is_on_stage and scope.class == "ruler" {
+    at = point(number(attribute(tag, "x")), number(attribute(tag, "y")))
+    @labels.push(Label { shown: scope.shown, at, millimeters: number(text) })
+  }
+
+  if is_on_stage { scope.class = class }
+  if attribute(tag, "display") == "none" { scope.is_hidden = true }
+  if not tag.ends_with("/") { @scopes.push(scope) }
+}
+
+// An animation changes the element that it's in.
+fn Reader.animate(edit self, tag: Str) {
+  start = milliseconds(attribute(tag, "begin"))
+  period = Period { start, end: start + milliseconds(attribute(tag, "dur")) }
+  values = (attribute(tag, "values") else panic("it has values")).split(';').list()
+  edit scope = @scopes[@scopes.size - 1]
+  name = attribute(tag, "attributeName")
+  if name == "display" and values[0] == "inline" {
+    scope.is_hidden = false
+    scope.shown = Period {
+      start: max(scope.shown.start, start),
+      end: min(scope.shown.end, period.end),
+    }
+  } else if name == "display" {
+    expect values[0] == "none" and start == 0
+    scope.shown.start = max(scope.shown.start, period.end)
+  } else if scope.class == "paper" {
+    edit mark = @marks[@marks.size - 1]
+    mark.playing.push(period)
+    if name == "d" { mark.poses = values.map(outline) } else { mark.fills = values.map(color) }
+  }
+}
+
+fn Period.has(self, time: Int) -> Bool { @start <= time < @end }
+
+// The rulers are hidden while the camera glides, so a take goes by the next that are shown.
+fn Reader.take_during(self, period: Period) -> Take {
+  next = @labels.first_where(label => period.start < label.shown.end) else panic("it has rulers")
+  labels = @labels.filter(label => label.shown == next.shown)
+  (across, up) =
+    (labels.filter(label => label.at.x != 20.0), labels.filter(label => label.at.x == 20.0))
+  (left, right) = (across[0], across[across.size - 1])
+  scale = (right.at.x - left.at.x) / (right.millimeters - left.millimeters)
+  origin = point(
+    across.sum(label => label.at.x - label.millimeters * scale) / F64(across.size),
+    up.sum(label => label.at.y - 4.0 + label.millimeters * scale) / F64(up.size),
+  )
+  Take { period, marks: @marks.filter(mark => mark.shown.has(period.start)), origin, scale }
+}
+
+// The whole film. The last take never ends.
+pub fn watch(svg: Str) -> List<Take> {
+  var reader = Reader {}
+  for piece in svg.split('<').list()[1..] {
+    (tag, text) = piece.cut('>')
+    reader.read(tag, text else panic("a tag is closed"))
+  }
+
+  expect reader.scopes.size == 1
+  paper = reader.marks.filter(mark => mark.class == "paper")
+  times = Set.of(paper.flat_map(mark => [mark.shown.start, mark.shown.end]) + [0]).keys().sorted()
+  List.filled_by(times.size - 1, i => reader.take_during(Period {
+    start: times[i],
+    end: times[i + 1],
+  }))
+}
+
+fn sides(shape: Outline) -> List<(Point, Point)> {
+  shape.flat_map(run => List.filled_by(run.size, i => (run[i], run[(i + 1) % run.size])))
+}
+
+// SVG fills wherever this isn't 0.
+pub fn windings(shape: Outline, at: Point) -> Int {
+  sides(shape).sum(((from, to)) => {
+    if (from.y > at.y) == (to.y > at.y) { return 0 }
+    x = from.x + (to.x - from.x) * (at.y - from.y) / (to.y - from.y)
+    if x < at.x { 0 } else if from.y > to.y { 1 } else { -1 }
+  })
+}
+
+// In square pixels. Its sign changes when the other side is turned to the viewer.
+pub fn area(shape: Outline) -> F64 { sides(shape).sum(((from, to)) => to.cross(from) / 2.0) }
+
+// The rulers' labels are at whole pixels, so a place that's found by them may be this far off.
+pub const blur = 1.5
+
+pub fn is_near_edge(shape: Outline, at: Point) -> Bool {
+  sides(shape).any(((from, to)) => {
+    part = (at - from).dot(to - from) / max((to - from).length_squared(), 0.000001)
+    distance(from.mix(to, part.clamp(0.0, 1.0)), at) <= blur
+  })
+}
