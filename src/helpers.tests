@@ -13,6 +13,9 @@ pub fn GridPoint.point(self) -> Point { at(@x, @y) }
 
 pub fn GridLine.line(self) -> Line { Line.through(@from.point(), @to.point()) }
 
+// As a plan has it, with every digit.
+pub fn typed(spot: Point) -> Text { "{spot.x},{spot.y}" }
+
 pub fn is_near(a: F64, b: F64) -> Bool { (a - b).abs() < 0.000001 }
 
 pub fn is_same_place(a: Point, b: Point) -> Bool { is_near(distance(a, b), 0.0) }

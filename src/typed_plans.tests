@@ -4,6 +4,7 @@ import random
 import ./against_model { Attempt, Move, Pair, Sheet, random_move_or_cut }
 import ./facet { Facet }
 import ./geometry { Line, Placement, Point, point, polar }
+import ./helpers { typed }
 import ./lesson { Lesson }
 import ./model { Rule, Spot }
 import ./plan
@@ -19,8 +20,6 @@ type Typing =
 data Teacher { pair: Pair, rng: random.Rng, table: Placement = Placement {} }
 
 fn Teacher.place(self, spot: Spot) -> Point { @table.apply(@pair.point(spot)) }
-
-fn typed(at: Point) -> Text { "{at.x},{at.y}" }
 
 fn Teacher.exact(self, spots: [Spot]) -> Text { spots.map(spot => typed(@place(spot))).join(" ") }
 
