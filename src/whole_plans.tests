@@ -20,7 +20,7 @@ fn is_untorn(facets: [Facet]) -> Bool {
   })
 }
 
-fn check_rules(done: Lesson) {
+pub fn check_rules(done: Lesson) {
   expect done.scenes.all(scene => is_untorn(scene.after))
 
   pieces = done.paper.facets + done.paper.scraps
