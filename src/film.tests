@@ -53,3 +53,31 @@ test "a fold isn't opened once either side of it has been cut off" {
   only_flap = film_of("fold -100,0 along 80,0 80,1\ntrim 0,0 along 120,0 120,1")
   expect only_flap.contains("Turn it over") and not only_flap.contains("Open the fold")
 }
+
+// What's in quotes after each place where the film has this text.
+fn values_after(svg: Str, start: Str) -> List<Text> {
+  svg.split_text(start).list()[1..].map(rest => "{rest.cut('\'').0}")
+}
+
+test "a fold's line and arrows say which way it goes, and which way it opens" {
+  over = film_of(book)
+  behind = film_of("fold -100,0 to 100,0 behind")
+  expect values_after(over, "class='crease ")[0] == "valley"
+  expect values_after(over, "class='arrow ") == ["over", "over"]
+  expect values_after(behind, "class='crease ")[0] == "mountain"
+  expect values_after(behind, "class='arrow ") == ["behind", "behind"]
+}
+
+test "only the flap is tinted" {
+  svg = film_of(book + "fold top 1 at 100,100 to 50,50")
+  dog_ear = values_after(svg, "class='tint' d='")[1]
+  expect dog_ear.count("M") == 1 and dog_ear.count(",") == 3
+}
+
+test "the key shows each side's color" {
+  svg = film_of("colors #0000ff #ff0000")
+  expect svg.split_text("width='16' height='16' fill='")
+      .list()[1..]
+      .map(rest => "{rest.cut('\'').0} {rest.cut_text("</text>").0.cut_last('>').1 else ""}")
+    == ["#0000ff front", "#ff0000 back"]
+}

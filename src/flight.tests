@@ -1,4 +1,4 @@
-import ./helpers { GridLine, GridPoint, is_same_place, rectangle }
+import ./helpers { GridLine, GridPoint, is_near, is_same_place, rectangle }
 import ./shape { Shape }
 import ./swing { Direction }
 import ./tile { signed_area }
@@ -26,4 +26,13 @@ test "the layers are swapped just as the other side comes into view" (
   corners = rectangle(-12, -12, 12, 12)
   expect signed_area(corners.map(at => flight.seen(at, flight.edge_on() - 0.001))) > 0.0
   expect signed_area(corners.map(at => flight.seen(at, flight.edge_on() + 0.001))) < 0.0
+}
+
+test "a flap rises toward the eye as it goes over, and sinks as it goes behind" (
+  axis: GridLine,
+  direction: Direction,
+) {
+  beyond = axis.from.point() + axis.line().normal
+  (_, height) = square_flight(axis, direction).lifted(beyond, 0.5)
+  expect is_near(height, if direction is :over { 1.0 } else { -1.0 })
 }

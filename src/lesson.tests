@@ -80,3 +80,15 @@ test "a settled line has no sliver of a nearby corner beyond it" (
   expect near.all(corner => settled.height(corner) <= geometry.tolerance)
   expect settled.height(from) > 0.0 and distance(settled.reflect(from), -from) <= 0.05
 }
+
+test "each refusal that has no obstacle says what's wrong" {
+  cases = [
+    ("fold 200,0 to 150,0", "the line doesn't cross the paper"),
+    ("fold top 1 at 200,0 to 0,0", "there's no paper at that point"),
+    ("fold top 2 at 100,0 to 0,0", "that point has only 1 layer"),
+    ("trim 0,0 along 150,0 150,1", "the cut would leave nothing"),
+  ]
+  for (step, reason) in cases {
+    expect square(step).ending is :refused(_, _, why) and why.reason() == reason
+  }
+}

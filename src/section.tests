@@ -27,3 +27,27 @@ test "the slice goes through the hinge, and not through a notch in it" {
   found = strips(motion.still + motion.flap, slice_through(motion))
   expect found[0].left.is_joined_to(found[1].left)
 }
+
+// The color of each strip that a pin meets in the first or second picture, from the top down.
+fn pinned_shades(motion: Swing, picture: Int, across: F64) -> List<Text> {
+  drawn = "{draw(motion).text()}"
+  paths = drawn.split_text("<g fill='none'").list()[picture + 1].split_text("<path stroke='").list()
+  var found = List<(F64, Text)>()
+  for path in paths[1..] {
+    (color, some(run)) = path.cut_text("' d='M") else panic("a strip has a color and a run")
+    numbers = run.split_in(ascii_set(", M'")).list()[..4].filter_map(number => number.to_float())
+    if numbers[0] < across * card.width < numbers[2] { found.push((numbers[1], "{color}")) }
+  }
+
+  found.sorted_by(strip => strip.0).map(strip => "{strip.1}")
+}
+
+test "each layer of the flap keeps its shade, and they land in reverse order, over or behind" {
+  behind = each("", "behind")
+  motion = last_swing("fold -6,0 to 6,0\nfold 6,0 to 0,0 {behind}")
+  (upper, lower, gray) = ("{shade(1, 2)}", "{shade(0, 2)}", "#a59e92")
+  expect pinned_shades(motion, 0, across: 0.25) == [gray, gray]
+  expect pinned_shades(motion, 0, across: 0.75) == [upper, lower]
+  expect pinned_shades(motion, 1, across: 0.25)
+    == if behind.is_empty() { [lower, upper, gray, gray] } else { [gray, gray, lower, upper] }
+}
