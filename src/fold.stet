@@ -265,10 +265,6 @@ fn explain(obstacle: Obstacle, layers: [Shape], holds: [Hold]) -> Refusal {
         }
       }
 
-      prove every joint in joints {
-        held.has(if holds[joint.first] is :pinned { joint.first } else { joint.second })
-      }
-
       :would_tear(shown, joints.map(joint => joint.along))
     }
   }

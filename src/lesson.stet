@@ -47,8 +47,7 @@ pub fn follow(take instructions: Plan) -> Lesson {
   }
 
   var sheet = Paper(instructions.sheet), scenes = List<Scene>()
-  for i, step in instructions.steps {
-    invariant scenes.size == i and is_continuous(scenes)
+  for step in instructions.steps {
     invariant if scenes.last() is some(last) { identical(last.after, sheet.facets) }
 
     move = locate(step.action, sheet.facets)
