@@ -64,16 +64,18 @@ pub fn Fold.make(self, edit paper: Paper) -> Swing {
       and identical(paper.facets, result.landed())
   }
 
-  // It's refused just if the layers can't be chosen, or if nothing would move or nothing would
-  // stay.
+  // It's only refused if the layers can't be chosen, or if nothing would move or nothing stay.
   claim if fails why {
     stack = (old paper).facets
     split = @split(stack)
     if @choose(stack, split.layers) fails reason {
       identical(why, reason)
     } else {
+      moves = @choose(stack, split.layers)
       why is :line_misses
-        and (split.layers.is_empty() or every near in split.near { near.is_empty() })
+        and (split.layers.is_empty() or every i, near in split.near {
+          near.is_empty() and tiles_of(i, split.layers, moves, false).is_empty()
+        })
     }
   }
 
@@ -162,6 +164,8 @@ fn Fold.choose(self, facets: [Facet], layers: [Layer]) -> List<Bool> {
     is_flap(result, shapes, holds, joints)
       and is_possible(result, shapes, holds, joints, @direction)
   }
+
+  claim if fails why { why is :would_tear(_, _) | :blocked(_) | :too_few_layers(_) }
 
   // A tear shows just the joints between the flap and the rest, and the held layers at them.
   claim if fails Refusal.would_tear(shown, creases) {
@@ -258,6 +262,8 @@ fn explain(obstacle: Obstacle, layers: [Shape], holds: [Hold]) -> Refusal {
         joints.map(joint => if holds[joint.first] is :pinned { joint.first } else { joint.second })
       held: List<Int> = Set.of(pinned).keys()
       shown = held.map(i => layers[i])
+
+      // These show the prover that `held` is the list that the claim asks for.
       prove shows(shown, layers, held)
       prove every i in held {
         any joint in joints {
