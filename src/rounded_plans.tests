@@ -1,9 +1,13 @@
 // Plans whose points are rounded to two places, as they are when the teacher reads them off --text.
+import ./geometry { Point, point, polar }
+import ./helpers { typed }
 import ./lesson { Lesson }
 import ./plan
-import ./wording
+import ./wording { decimal }
 
 fn follow(text: Str) -> Lesson { lesson.follow(plan.parse(text)) }
+
+fn rounded(at: Point) -> Text { "{decimal(at.x, 2)},{decimal(at.y, 2)}" }
 
 // What the plan's last step does, or why the plan is refused.
 fn outcome(text: Str) -> Text {
@@ -15,4 +19,31 @@ fn outcome(text: Str) -> Text {
 test "a kite's first flap turns back, though the second crosses its edge by a hair" {
   kite = "sheet square 120\nfold 60,-60 to 24.85,24.85\nfold -60,60 to 24.85,24.85"
   expect outcome("{kite}\nfold top 1 at 25,19 along 0,0 60,0") == "moves 1 of 4 facets"
+}
+
+type Length = Int where 30 <= it <= 300
+
+test "a flap is blocked by one that crosses it, and never by one that only meets it" (
+  left: Length,
+  right: Length,
+  degrees: u8,
+) {
+  // A strip's ends are folded in to meet, and then a corner of the first is turned back.
+  slant = polar(1.0, F64(degrees))
+  (crossing, expected) =
+    each((0.0, "moves 1 of 4 facets"), (0.1, "the flap would pass through 1 layer"))
+  (start, end) = (-F64(left), F64(right))
+  sheet = [point(start, 0.0), point(end, 0.0), point(end, 30.0), point(start, 30.0)].map(
+    corner => corner.rotate(slant)
+  )
+  spots = [point(0.0, 30.0), point(-crossing, 30.0), point(-1.0, 1.0), point(-9.0, 9.0)].map(
+    spot => rounded(spot.rotate(slant))
+  )
+  text = """
+    sheet polygon {sheet.map(typed).join(" ")}
+    fold {rounded(sheet[3])} to {spots[0]}
+    fold {rounded(sheet[2])} to {spots[1]}
+    fold top flap at {spots[2]} to {spots[3]}
+    """
+  expect outcome(text) == expected
 }
