@@ -5,6 +5,9 @@ import vectors { Vec2 }
 // without it an edge that lands on a fold line would be shaved into a sliver.
 pub const tolerance = 0.000001
 
+// Paper that's meant to meet may miss or cross by this much, since a plan's points are rounded.
+pub const hair = 0.05
+
 pub type Point = Vec2<F64>
 
 pub fn point(x: F64, y: F64) -> Point { Point { x, y } }

@@ -1,5 +1,5 @@
 // Convex polygons, which every shape is built from because a line parts one in at most two.
-import ./geometry { Bounds, Line, Placement, Point, Segment, point, tolerance }
+import ./geometry { Bounds, Line, Placement, Point, Segment, hair, point, tolerance }
 
 // The corners run counterclockwise, so the inside is beyond the line of every edge.
 pub type Tile { pub readonly corners: List<Point> } where corners.size >= 3
@@ -51,11 +51,11 @@ fn Tile.may_meet(self, points: [Point]) -> Bool {
   @bounds().touches(Bounds.around(points)) and @has_points_inside_each_edge(points, -tolerance)
 }
 
-// Tiles that only touch don't overlap.
+// Tiles that only touch, or that cross by a hair, don't overlap.
 pub fn Tile.overlaps(self, other: Tile) -> Bool {
   @bounds().touches(other.bounds())
-    and @has_points_inside_each_edge(other.corners, tolerance)
-    and other.has_points_inside_each_edge(@corners, tolerance)
+    and @has_points_inside_each_edge(other.corners, hair)
+    and other.has_points_inside_each_edge(@corners, hair)
 }
 
 fn Tile.has_points_inside_each_edge(self, points: [Point], margin: F64) -> Bool {
