@@ -5,12 +5,12 @@ import ./lesson { Lesson }
 import ./plan
 import ./wording { decimal }
 
-fn follow(text: Str) -> Lesson { lesson.follow(plan.parse(text)) }
+pub fn follow(text: Str) -> Lesson { lesson.follow(plan.parse(text)) }
 
-fn rounded(at: Point) -> Text { "{decimal(at.x, 2)},{decimal(at.y, 2)}" }
+pub fn rounded(at: Point) -> Text { "{decimal(at.x, 2)},{decimal(at.y, 2)}" }
 
 // What the plan's last step does, or why the plan is refused.
-fn outcome(text: Str) -> Text {
+pub fn outcome(text: Str) -> Text {
   done = follow(text)
   if done.ending is :refused(_, _, why) { return why.reason() }
   wording.effect(done.scenes[done.scenes.size - 1].change)
