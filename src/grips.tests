@@ -1,5 +1,11 @@
 // Picks flaps up by their corners and edges, which are the points that a teacher can name.
-import ./rounded_plans { outcome }
+import random
+import ./facet { Facet }
+import ./geometry { Point, distance, polar }
+import ./helpers { typed }
+import ./report
+import ./rounded_plans { follow, outcome, rounded }
+import ./whole_plans { random_plan }
 
 test "a flap's tip is lifted, and not the layer under it, when it's folded to one side" {
   folded = "sheet polygon -100,0 100,-80 100,80\nfold -100,0 to 60,0"
@@ -29,4 +35,47 @@ test "tips that are a hair apart are both between the fingers" {
 
 test "a point on an edge is on the paper, even if it's rounded outward" {
   expect outcome("{triangle}\nfold top 1 at 28.87,50 to 0,30") == "moves 1 of 2 facets"
+}
+
+// Whether the same layers, and no others, are all around one point and at the other.
+fn is_one_pile(stack: [Facet], rim: Point, inside: Point) -> Bool {
+  ring = List.filled_by(72, i => rim + polar(0.2, 5.0 * F64(i)))
+  stack.map(facet => facet.on_table()).all(layer => {
+    is_near =
+      ring.any(at => layer.contains(at)) or layer.corners().any(at => distance(at, rim) < 0.2)
+    is_near == layer.contains(inside) and is_near == layer.contains(rim.mix(inside, 0.1))
+  })
+}
+
+// Returns whether there was one pile to compare.
+fn compare_grips(text: Str, stack: [Facet], edit rng: random.Rng) -> Bool {
+  (end, layer, direction) = [("top", stack.size - 1, ""), ("bottom", 0, "behind")][rng.below(2)]
+  tiles = stack[layer].on_table().tiles
+  tile = tiles[rng.below(tiles.size)]
+  edge = tile.edges()[rng.below(tile.edges().size)]
+  rim = if rng.below(3) == 0 { edge.middle() } else { edge.from }
+  inside = rim + (tile.center() - rim).normalize_or_zero()
+  if not is_one_pile(stack, rim, inside) { return false }
+
+  toward = polar(3.0 + 20.0 * rng.float(), 360.0 * rng.float())
+  line = "{typed(rim + toward)} {typed(rim + toward + toward.perpendicular())}"
+  grip = "{text}\nfold {end} {["1", "2", "3", "flap"][rng.below(4)]} at"
+  expect report.write(follow("{grip} {rounded(rim)} along {line} {direction}"))
+    == report.write(follow("{grip} {typed(inside)} along {line} {direction}"))
+  true
+}
+
+test "a grip on a layer's rim does what one just inside it does, whichever way the fold goes" {
+  set_time_limit(120s)
+  var rng = random.new(11), compared = 0
+  for _ in 0..40 {
+    text = random_plan(edit rng, tries: 5)
+    done = follow(text)
+    stack = done.scenes.last()?.after else done.paper.facets
+    for _ in 0..15 {
+      if compare_grips(text, stack, edit rng) { compared += 1 }
+    }
+  }
+
+  expect compared >= 300
 }
