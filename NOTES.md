@@ -33,6 +33,8 @@
 - In a fold or a trim, a point within 0.01 mm of a corner means that corner. A fold line that passes
   that near some corners is shifted to leave them just behind. It's also turned to run through the
   two that are farthest apart, if that moves the landing by at most 0.05 mm.
+- A grip is on every layer that comes within 0.05 mm of its point. Where flaps meet there side by
+  side, it takes the one toward the fold line, or both if the way to the line runs between them.
 - Layers that cross by no more than 0.05 mm lie side by side, so neither covers or catches the other.
 - Places within a millionth of a millimeter are the same. To keep that true despite rounding, numbers
   go up to 100,000, and a size, or the gap between a line's two points, is at least 0.1.

@@ -1,6 +1,6 @@
 // Works out what a fold that's asked for does to each facet.
 import ./facet { Division, Facet, is_parted }
-import ./geometry { Line, Point, Segment }
+import ./geometry { Line, Point, Segment, hair }
 import ./paper { Paper }
 import ./refusal { Refusal }
 import ./shape { Joint, Shape }
@@ -20,7 +20,7 @@ pub type Grip =
 pub data Fold { axis: Line, from: Point, grip: Grip = :everything, direction: Direction = :over }
 
 // How far in from the point the fingers reach. It picks one of several flaps whose tips meet there.
-const reach = 0.01
+const reach = 2.0
 
 // A connected part of a facet that's beyond the fold line. It moves whole or not at all.
 data Layer { facet: Size, in_sheet: Shape, on_table: Shape }
@@ -222,25 +222,46 @@ fn Fold.holds(self, layers: [Shape]) -> List<Hold> {
     :flap(end) => (end, 1, Hold.free)
   }
 
-  var pile = @pinched(layers)
-  if end is :top { pile.reverse() }
-  depths = shape.levels(pile.map(i => layers[i]))
-  thickness = depths.max() else 0
-  if thickness < count { fail Refusal.too_few_layers(thickness) }
+  pile = @pinched(layers, end)
+  if pile.size < count { fail Refusal.too_few_layers(pile.size) }
 
   var holds = List.filled(layers.size, Hold.free)
-  for rank, i in pile {
-    holds[i] = if depths[rank] <= count { :lifted } else { others }
+  for depth, level in pile {
+    for i in level {
+      holds[i] = if depth < count { :lifted } else { others }
+    }
   }
 
   holds
 }
 
-// The positions of the layers that are between the fingers, from the bottom up.
-fn Fold.pinched(self, layers: [Shape]) -> List<Int> {
-  touched = List.filled_by(layers.size, i => i).filter(i => layers[i].contains(@from))
-  reached = touched.filter(i => layers[i].contains(@from - @axis.normal * reach))
-  if reached.is_empty() { touched } else { reached }
+// The positions of the layers that are between the fingers, level by level from that end. Of those
+// that lie side by side at the point, the fingers take the nearest to where they reach, or all that
+// tie, and then only what's stacked with those.
+fn Fold.pinched(self, layers: [Shape], end: End) -> List<List<Int>> {
+  var touched =
+    List.filled_by(layers.size, i => i).filter(i => layers[i].distance_to(@from) <= hair)
+  if end is :top { touched.reverse() }
+
+  var levels = List<List<Int>>()
+  for rank, level in shape.levels(touched.map(i => layers[i])) {
+    if level > levels.size { levels.push([]) }
+    levels[level - 1].push(touched[rank])
+  }
+
+  fingertip = @from - @axis.normal * reach
+  var pile = List<List<Int>>()
+  for level in levels {
+    stacked = level.filter(i => {
+      outer = pile.last() else return true
+      outer.any(other => layers[other].overlaps(layers[i]))
+    })
+
+    gap = stacked.map(i => layers[i].distance_to(fingertip)).min_by(one => one) else continue
+    pile.push(stacked.filter(i => layers[i].distance_to(fingertip) <= gap + hair))
+  }
+
+  pile
 }
 
 fn explain(obstacle: Obstacle, layers: [Shape], holds: [Hold]) -> Refusal {

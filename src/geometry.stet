@@ -65,6 +65,10 @@ pub fn Segment.part(self, start: F64, end: F64) -> Segment {
   Segment { from: @from.mix(@to, start / @length()), to: @from.mix(@to, end / @length()) }
 }
 
+pub fn Segment.nearest(self, at: Point) -> Point {
+  @from.mix(@to, (@progress(at) / @length()).clamp(0.0, 1.0))
+}
+
 // The stretch along which the two segments run together, if it's more than a point.
 pub fn Segment.shared_with(self, other: Segment) -> Segment? {
   // The longer one is the ruler, since rounding can skew a very short one.

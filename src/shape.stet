@@ -1,6 +1,6 @@
 // Flat regions of any outline, which may have holes or be in several pieces.
 import graph { Graph }
-import ./geometry { Bounds, Line, Placement, Point, Segment }
+import ./geometry { Bounds, Line, Placement, Point, Segment, distance }
 import ./tile { Tile, sides }
 
 // The tiles don't overlap, and the seams between them mean nothing.
@@ -25,6 +25,14 @@ pub fn Shape.placed(self, placement: Placement) -> Shape {
 }
 
 pub fn Shape.contains(self, at: Point) -> Bool { @tiles.any(tile => tile.contains(at)) }
+
+// It's 0 for a point that's on the shape.
+pub fn Shape.distance_to(self, at: Point) -> F64 {
+  if @contains(at) { return 0.0 }
+
+  gaps = @tiles.flat_map(tile => tile.edges()).map(edge => distance(edge.nearest(at), at))
+  gaps.min_by(gap => gap) else F64.infinity()
+}
 
 pub fn Shape.overlaps(self, other: Shape) -> Bool {
   @tiles.any(mine => other.tiles.any(theirs => mine.overlaps(theirs)))
