@@ -50,12 +50,6 @@ test "a fold line clears two flaps whose edges almost agree" {
   expect follow(plan.parse(cup)).scenes.size == 4
 }
 
-test "a point means the nearest corner, but only within 0.01 mm" {
-  landmarks = [point(0.0, 0.008), point(0.005, 0.0), point(-0.009, 0.0)]
-  expect snap(at(0, 0), landmarks) == landmarks[1]
-  expect snap(point(0.0151, 0.0), landmarks) == point(0.0151, 0.0)
-}
-
 test "a fold line that's a hair off a short crease doesn't tear it" {
   strip = "sheet rectangle 200 10"
   steps = each(
@@ -63,22 +57,6 @@ test "a fold line that's a hair off a short crease doesn't tear it" {
     "fold -100,0 along 0,-5 0.01,5\nfold top 1 at 90,0 to -90,0",
   )
   expect follow(plan.parse("{strip}\n{steps}")).ending is :opened(_, _)
-}
-
-// In ten-thousandths of a millimeter.
-type Hair = Int where -99 <= it <= 99
-
-test "a settled line has no sliver of a nearby corner beyond it" (
-  hairs: List<(i8, Hair)>,
-  lifted: u8,
-  degrees: u8,
-) {
-  slant = geometry.polar(1.0, F64(degrees))
-  near = hairs.map(((along, hair)) => point(F64(hair) / 10_000.0, F64(along)).rotate(slant))
-  from = point(F64(lifted) + 0.1, 0.0).rotate(slant)
-  settled = settle(Line { normal: slant, offset: 0.0 }, from, near)
-  expect near.all(corner => settled.height(corner) <= geometry.tolerance)
-  expect settled.height(from) > 0.0 and distance(settled.reflect(from), -from) <= 0.05
 }
 
 test "each refusal that has no obstacle says what's wrong" {

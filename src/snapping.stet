@@ -1,0 +1,62 @@
+// Finds what the teacher's rounded points and lines mean on the paper.
+import ./facet { Facet }
+import ./geometry { Line, Point, Segment, distance }
+import ./outline
+
+// A point this near a corner means that corner, whose exact place often can't be typed.
+const snap_distance = 0.01
+
+// How far settling a fold line may shift where the lifted point lands.
+const largest_nudge = 0.05
+
+pub fn corners(facets: [Facet]) -> List<Point> {
+  facets.flat_map(facet => outline.loops(facet.on_table())).flat_map(points => points)
+}
+
+pub fn snap(typed: Point, landmarks: [Point]) -> Point {
+  // A point only moves to a corner within 0.01 mm, and always does if there is one.
+  claim if landmarks.any(landmark => distance(landmark, typed) <= 0.01) {
+    distance(result, typed) <= 0.01 and any landmark in landmarks { identical(result, landmark) }
+  } else {
+    identical(result, typed)
+  }
+
+  landmarks
+      .filter(landmark => distance(landmark, typed) <= snap_distance)
+      .min_by(landmark => distance(landmark, typed))
+    else typed
+}
+
+pub fn snap_line(typed: Segment, landmarks: [Point]) -> Line {
+  Line.through(snap(typed.from, landmarks), snap(typed.to, landmarks))
+}
+
+// A fold line that all but runs along an edge or a crease is meant to. Left a hair away, it would
+// catch a sliver of that layer, and be refused for an obstacle that nobody can see.
+pub fn settle(axis: Line, from: Point, landmarks: [Point]) -> Line {
+  // The teacher's line is only changed near a corner, and then the landing moves 0.05 mm at most.
+  claim identical(result, axis)
+    or (landmarks.any(at => axis.height(at).abs() <= 0.01)
+      and distance(result.reflect(from), axis.reflect(from)) <= 0.05)
+
+  near = landmarks
+    .filter(at => axis.height(at).abs() <= snap_distance)
+    .sorted_by(at => at.cross(axis.normal))
+  if near.is_empty() { return axis }
+
+  // Turning to follow a short edge can move the landing too far, and then the line is only shifted.
+  var choices = List<Line>()
+  if near is [first, .., last] and distance(first, last) > largest_nudge {
+    choices.push(clear_of(near, Line.through(first, last).facing(from)))
+  }
+
+  choices.push(clear_of(near, axis))
+  choices.first_where(line => distance(line.reflect(from), axis.reflect(from)) <= largest_nudge)
+    else axis
+}
+
+// Earlier rounding may have left the corners a little out of line, so this leaves them all behind.
+fn clear_of(near: [Point], line: Line) -> Line {
+  outermost = near.max_by(at => line.height(at)) else return line
+  Line { ..line, offset: line.offset + line.height(outermost) }
+}
