@@ -1,5 +1,5 @@
 // Plans whose points are rounded to two places, as they are when the teacher reads them off --text.
-import ./geometry { Point, point, polar }
+import ./geometry { Line, Point, point, polar }
 import ./helpers { typed }
 import ./lesson { Lesson }
 import ./plan
@@ -46,4 +46,31 @@ test "a flap is blocked by one that crosses it, and never by one that only meets
     fold top flap at {spots[2]} to {spots[3]}
     """
   expect outcome(text) == expected
+}
+
+// Where the last step's line is at that height, to two places.
+fn x_of_line(text: Str, y: F64) -> Text {
+  line = last_line(text)
+  decimal((line.offset - line.normal.y * y) / line.normal.x, 2)
+}
+
+fn last_line(text: Str) -> Line {
+  scenes = follow(text).scenes
+  match scenes[scenes.size - 1].move {
+    :fold(request) => request.axis
+    :snip(:beyond(line)) => line
+    else => panic("the last step is a fold or a trim")
+  }
+}
+
+test "an upright line stays upright when one of its points is a corner" {
+  third = "sheet polygon 0,0 200,0 200,100 0,100\nfold 0,0 along 66.66667,0 66.66667,100"
+  step = each("fold", "trim")
+  expect x_of_line("{third}\n{step} 200,0 along 133.33,0 133.33,1", 100.0) == "133.33"
+  expect outcome("{third}\nfold top 1 at 100,50 along 66.67,0 66.67,1") == "moves 1 of 2 facets"
+}
+
+test "a fold down the middle isn't turned to follow a small hole" {
+  holed = "sheet square 200\nsnip 0.01,-1 0,1 30,0"
+  expect x_of_line("{holed}\nfold -1,0 to 1,0", 100.0) == "0"
 }
