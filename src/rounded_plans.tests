@@ -74,3 +74,43 @@ test "a fold down the middle isn't turned to follow a small hole" {
   holed = "sheet square 200\nsnip 0.01,-1 0,1 30,0"
   expect x_of_line("{holed}\nfold -1,0 to 1,0", 100.0) == "0"
 }
+
+// In ten-thousandths of a millimeter.
+type Slip = Int where -99 <= it <= 99
+
+test "a line stays within a tenth of a millimeter of the one that's typed, right across the sheet" (
+  slips: [Slip; 2],
+  hole: u8,
+  gap: u8,
+  degrees: u8,
+) {
+  // The line is the x axis, before it's all slanted. Two of a hole's corners are a hair off it.
+  slant = polar(1.0, F64(degrees))
+  (near, far) = (F64(slips[0]) / 10_000.0, F64(slips[1]) / 10_000.0)
+  (size, apart) = (0.25 + F64(hole) / 10.0, 0.2 + F64(gap) / 10.0)
+  step: List<(F64, F64)> = each(
+    [(5.0, -apart), (0.0, 0.0), (apart, 0.0)],
+    [(5.0, -apart), (-90.0, 0.0), (90.0, 0.0)],
+    [(0.0, -apart), (0.0, apart)],
+  )
+  spots = ([(0.0, near), (size, far), (9.0, 30.0)] + step).map(
+    ((x, y)) => typed(point(x, y).rotate(slant))
+  )
+  aim = if step.size == 2 {
+    "fold {spots[3]} to {spots[4]}"
+  } else {
+    "{each("fold", "trim")} {spots[3]} along {spots[4]} {spots[5]}"
+  }
+
+  line = last_line("sheet circle 200\nsnip {spots[..3].join(" ")}\n{aim}")
+  expect [-99.0, 99.0].all(x => line.height(point(x, 0.0).rotate(slant)).abs() <= 0.1)
+}
+
+test "a narrow hem that's folded by its corner is as wide at the far end" (
+  slip: Slip,
+  depth: Length,
+) {
+  sheet = "sheet polygon 0,{F64(slip) / 10_000.0} 200,0 200,200 0,200"
+  hem = F64(depth) / 100.0
+  expect last_line("{sheet}\nfold 0,0 to {2.0 * hem},0").height(point(hem, 200.0)).abs() <= 0.1
+}
