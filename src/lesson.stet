@@ -2,11 +2,11 @@
 import ./creases { Crease }
 import ./facet { Facet, table_corners }
 import ./fold { Fold }
-import ./geometry { Bounds, Line, point }
+import ./geometry { Bounds, Line, Segment, point }
 import ./paper { Cut, Paper }
 import ./plan { Action, Plan, Step, Turn }
 import ./refusal { Refusal }
-import ./snapping { corners, settle, snap, snap_line }
+import ./snapping { corners, crossings, settle, snap, snap_ends }
 import ./swing { Swing }
 
 // An action, once its points and lines have been found on the paper.
@@ -116,18 +116,24 @@ fn locate(action: Action, facets: [Facet]) -> Move {
   match action {
     :fold(grip, typed, aim, direction) => {
       landmarks = corners(facets)
-      from = snap(typed, landmarks)
-      axis = match aim {
-        :to(target) => Line.between(from, snap(target, landmarks))
-        :along(segment) => snap_line(segment, landmarks).facing(from)
+      (from, axis) = match aim {
+        :to(target) => {
+          path = snap_ends(Segment { from: typed, to: target }, landmarks)
+          (path.from, Line.between(path.from, path.to))
+        }
+        :along(segment) => {
+          side = snap(typed, landmarks)
+          (side, snap_ends(segment, landmarks).line().facing(side))
+        }
       }
 
-      :fold(Fold { axis: settle(axis, from, landmarks), from, grip, direction })
+      settled = settle(axis, from, landmarks, crossings(axis, facets))
+      :fold(Fold { axis: settled, from, grip, direction })
     }
     :unfold => :unfold
     :flip(turn) => :flip(flip_axis(turn, facets))
     :snip(polygon) => :snip(:inside(polygon))
-    :trim(scrap, along) => :snip(:beyond(snap_line(along, corners(facets)).facing(scrap)))
+    :trim(scrap, along) => :snip(:beyond(snap_ends(along, corners(facets)).line().facing(scrap)))
   }
 }
 

@@ -1,13 +1,10 @@
 // Finds what the teacher's rounded points and lines mean on the paper.
 import ./facet { Facet }
-import ./geometry { Line, Point, Segment, distance }
+import ./geometry { Line, Point, Segment, distance, hair }
 import ./outline
 
 // A point this near a corner means that corner, whose exact place often can't be typed.
 const snap_distance = 0.01
-
-// How far settling a fold line may shift where the lifted point lands.
-const largest_nudge = 0.05
 
 pub fn corners(facets: [Facet]) -> List<Point> {
   facets.flat_map(facet => outline.loops(facet.on_table())).flat_map(points => points)
@@ -27,32 +24,50 @@ pub fn snap(typed: Point, landmarks: [Point]) -> Point {
     else typed
 }
 
-pub fn snap_line(typed: Segment, landmarks: [Point]) -> Line {
-  Line.through(snap(typed.from, landmarks), snap(typed.to, landmarks))
+// Snaps the two points that give a line. If they're close together and only one is at a corner,
+// moving just that one would swing the line off course, so the other goes along with it.
+pub fn snap_ends(typed: Segment, landmarks: [Point]) -> Segment {
+  snapped = Segment { from: snap(typed.from, landmarks), to: snap(typed.to, landmarks) }
+  if landmarks.has(snapped.from) and landmarks.has(snapped.to) { return snapped }
+
+  turn = distance(snapped.line().normal, typed.line().normal)
+  if landmarks.all(at => turn * distance(at, typed.from) <= hair / 2.0) { return snapped }
+
+  shift = (snapped.from - typed.from) + (snapped.to - typed.to)
+  Segment { from: typed.from + shift, to: typed.to + shift }
+}
+
+// Points along the line, out to the ends of each stretch of it that's on paper.
+pub fn crossings(line: Line, facets: [Facet]) -> List<Point> {
+  facets.flat_map(facet => facet.on_table().split(line).1.corners()).filter(at => line.touches(at))
 }
 
 // A fold line that all but runs along an edge or a crease is meant to. Left a hair away, it would
 // catch a sliver of that layer, and be refused for an obstacle that nobody can see.
-pub fn settle(axis: Line, from: Point, landmarks: [Point]) -> Line {
-  // The teacher's line is only changed near a corner, and then the landing moves 0.05 mm at most.
+pub fn settle(axis: Line, from: Point, landmarks: [Point], on_paper: [Point]) -> Line {
+  // The teacher's line is only changed near a corner. Then the landing moves 0.05 mm at most, and
+  // so does the line, wherever it's on the paper.
   claim identical(result, axis)
     or (landmarks.any(at => axis.height(at).abs() <= 0.01)
-      and distance(result.reflect(from), axis.reflect(from)) <= 0.05)
+      and distance(result.reflect(from), axis.reflect(from)) <= 0.05
+      and on_paper.all(at => result.height(at).abs() <= 0.05))
 
   near = landmarks
     .filter(at => axis.height(at).abs() <= snap_distance)
     .sorted_by(at => at.cross(axis.normal))
   if near.is_empty() { return axis }
 
-  // Turning to follow a short edge can move the landing too far, and then the line is only shifted.
+  // Turning to follow a short edge can move things too far, and then the line is only shifted.
   var choices = List<Line>()
-  if near is [first, .., last] and distance(first, last) > largest_nudge {
+  if near is [first, .., last] and distance(first, last) > hair {
     choices.push(clear_of(near, Line.through(first, last).facing(from)))
   }
 
   choices.push(clear_of(near, axis))
-  choices.first_where(line => distance(line.reflect(from), axis.reflect(from)) <= largest_nudge)
-    else axis
+  choices.first_where(line => {
+    distance(line.reflect(from), axis.reflect(from)) <= hair
+      and on_paper.all(at => line.height(at).abs() <= hair)
+  }) else axis
 }
 
 // Earlier rounding may have left the corners a little out of line, so this leaves them all behind.
