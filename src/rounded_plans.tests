@@ -2,7 +2,9 @@
 import ./geometry { Line, Point, point, polar }
 import ./helpers { typed }
 import ./lesson { Lesson }
+import ./outline
 import ./plan
+import ./shape { Shape }
 import ./wording { decimal }
 
 pub fn follow(text: Str) -> Lesson { lesson.follow(plan.parse(text)) }
@@ -113,4 +115,32 @@ test "a narrow hem that's folded by its corner is as wide at the far end" (
   sheet = "sheet polygon 0,{F64(slip) / 10_000.0} 200,0 200,200 0,200"
   hem = F64(depth) / 100.0
   expect last_line("{sheet}\nfold 0,0 to {2.0 * hem},0").height(point(hem, 200.0)).abs() <= 0.1
+}
+
+// How many separate creases the opened sheet has, and how many loops of edge.
+fn creases_and_edges(text: Str) -> (Int, Int) {
+  done = follow(text)
+  :opened(_, creases) = done.ending else panic("the plan isn't refused")
+  sheet = Shape { tiles: done.paper.facets.flat_map(facet => facet.shape.tiles) }
+  (creases.size, outline.loops(sheet).size)
+}
+
+test "a notch in a folded edge opens into one hole, with no thread across it" {
+  folded = "sheet square 200\nfold 80@10 along 0,0 100@60"
+  expect creases_and_edges("{folded}\nsnip 20,34.65 40,69.29 0,60") == (2, 2)
+}
+
+test "a cut that just reaches the far edge parts the sheet" {
+  triangle = "sheet polygon 100@90 100@210 100@330"
+  expect outcome("{triangle}\nsnip 28.86,50 -40,40 -40,50") == "takes off 2 scraps"
+}
+
+test "a cut that's flush with a fold leaves its flap on" {
+  pleated = """
+    sheet polygon 0,0 200,0 200,100 0,100
+    fold 200,0 along 66.66667,0 66.66667,1
+    fold top 1 at -50,50 along 33.33333,0 33.33333,1
+    """
+  cut = each("trim 90,50 along 66.66,-10 66.66,110", "snip 66.66,-10 150,-10 150,110 66.66,110")
+  expect outcome("{pleated}\n{cut}") == "takes off 1 scrap"
 }
