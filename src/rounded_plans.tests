@@ -144,3 +144,26 @@ test "a cut that's flush with a fold leaves its flap on" {
   cut = each("trim 90,50 along 66.66,-10 66.66,110", "snip 66.66,-10 150,-10 150,110 66.66,110")
   expect outcome("{pleated}\n{cut}") == "takes off 1 scrap"
 }
+
+fn slanted(slant: Point, spots: [(F64, F64)]) -> Text {
+  spots.map(((x, y)) => typed(point(x, y).rotate(slant))).join(" ")
+}
+
+test "a cut along a folded edge goes through it in every layer, wherever the cut's points are" (
+  slips: [Slip; 2],
+  degrees: u8,
+) {
+  // A strip's ends are folded in and it's closed, so that two folds lie a hair apart at x = 50.
+  slant = polar(1.0, F64(degrees))
+  (apart, x) = (F64(slips[0]) / 20_000.0, 50.0 + F64(slips[1]) / 20_000.0)
+  sheet = slanted(slant, [(-80.0, 0.0), (80.0, 0.0), (80.0, 60.0), (-80.0, 60.0)])
+  var text = "sheet polygon {sheet}"
+  for (from, to) in [(-80.0, -20.0), (80.0, 20.0 + 2.0 * apart), (-9.0, 9.0)] {
+    text += "\nfold {slanted(slant, [(from, 9.0)])} to {slanted(slant, [(to, 9.0)])}"
+  }
+
+  (start, expected) = each((20.0, (5, 3)), (0.0, (3, 1)), (-10.0, (3, 1)))
+  notch: List<(F64, F64)> = [(x, start), (x, 40.0), (35.0, 40.0), (35.0, start)]
+  expect creases_and_edges("{text}\nsnip {slanted(slant, each(notch, notch.reversed()))}")
+    == expected
+}

@@ -15,6 +15,7 @@ type Typing =
   | corner_to_corner  // one corner onto another, with both a hair off
   | through_corners   // the line through two corners, with both a hair off
   | beside_corners    // a line that runs a hair from two corners, by points that are far from any
+  | at_corners        // a snip, with those of its points that are at corners a hair off
 
 // A plan flips the stack about its own middle, so `table` takes the pair's places to the plan's.
 data Teacher { pair: Pair, rng: random.Rng, table: Placement = Placement {} }
@@ -38,12 +39,11 @@ fn Teacher.far_ends(edit self, rule: Rule, from: Spot, error: F64) -> Text {
   ends.map(typed).join(" ")
 }
 
-// Only a fold's line is settled, so a trim's is never typed beside the corners.
-fn Teacher.along(edit self, rule: Rule, from: Spot, is_fold: Bool) -> (Text, Typing) {
+fn Teacher.along(edit self, rule: Rule, from: Spot) -> (Text, Typing) {
   on_rule = @pair.model.corners().filter(corner => rule.height(corner) == 0).keys()
   start = "{@exact([from])} along"
   [first, .., last] = on_rule else return ("{start} {@far_ends(rule, from, 0.0)}", :exactly)
-  if is_fold and @rng.below(2) == 0 {
+  if @rng.below(2) == 0 {
     ("{start} {@far_ends(rule, from, 0.0099)}", :beside_corners)
   } else {
     ("{start} {@rough(first)} {@rough(last)}", :through_corners)
@@ -67,10 +67,20 @@ fn Teacher.fold(edit self, attempt: Attempt) -> (Text, Typing) {
   } else if @rng.below(4) == 0 {
     ("{@exact([from])} to {@exact([rule.mirror(from)])}", :exactly)
   } else {
-    @along(rule, from, is_fold: true)
+    @along(rule, from)
   }
 
   ("fold {grip} {aim} {if attempt.direction is :behind { "behind" } else { "" }}", typing)
+}
+
+fn Teacher.snip(edit self, polygon: [Spot]) -> (Text, Typing) {
+  corners = @pair.model.corners()
+  var text = "snip"
+  for spot in polygon {
+    text += " {if corners.has(spot) { @rough(spot) } else { @exact([spot]) }}"
+  }
+
+  (text, if polygon.any(spot => corners.has(spot)) { :at_corners } else { :exactly })
 }
 
 fn Teacher.flip(edit self, heading: Int) -> Text {
@@ -95,10 +105,10 @@ fn Teacher.write(edit self, move: Move) -> (Text, Typing) {
     :fold(attempt) => @fold(attempt)
     :unfold => ("unfold", :exactly)
     :flip(heading) => (@flip(heading), :exactly)
-    :snip(pile) => ("snip {@exact(@pair.triangle(pile))}", :exactly)
-    :stamp(pile, stencil, heading) => ("snip {@exact(@pair.lay(pile, stencil, heading))}", :exactly)
+    :snip(pile) => @snip(@pair.triangle(pile))
+    :stamp(pile, stencil, heading) => @snip(@pair.lay(pile, stencil, heading))
     :trim(pile, heading) => {
-      (aim, typing) = @along(@pair.rule(pile, heading, 1), @pair.spot(pile), is_fold: false)
+      (aim, typing) = @along(@pair.rule(pile, heading, 1), @pair.spot(pile))
       ("trim {aim}", typing)
     }
   }
