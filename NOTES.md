@@ -32,9 +32,12 @@
   turns the paper over.
 - In a fold or a trim, a point within 0.01 mm of a corner means that corner. If only one of a line's
   two points does, and they're close together, the other moves with it so that the line isn't tilted.
-- A fold line that passes that near some corners is shifted to leave them just behind. It's also
-  turned to run through the two that are farthest apart, if that moves the landing by at most
-  0.05 mm, and the line by no more anywhere on the paper.
+- A fold's or a trim's line that passes that near some corners is shifted to leave them just behind.
+  It's also turned to run through the two that are farthest apart, if that moves the landing by at
+  most 0.05 mm, and the line by no more anywhere on the paper.
+- A snip's point that's within 0.01 mm of a corner or an edge is put on it, and its sides run through
+  the corners that they pass that near. If several layers' are that near, it clears them all. A punch
+  is left where it's typed.
 - A grip is on every layer that comes within 0.05 mm of its point. Where flaps meet there side by
   side, it takes the one toward the fold line, or both if the way to the line runs between them.
 - Layers that cross by no more than 0.05 mm lie side by side, so neither covers or catches the other.

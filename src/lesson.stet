@@ -6,7 +6,7 @@ import ./geometry { Bounds, Line, Segment, point }
 import ./paper { Cut, Paper }
 import ./plan { Action, Plan, Step, Turn }
 import ./refusal { Refusal }
-import ./snapping { corners, crossings, settle, snap, snap_ends }
+import ./snapping { corners, crossings, settle, snap, snap_cut, snap_ends }
 import ./swing { Swing }
 
 // An action, once its points and lines have been found on the paper.
@@ -132,8 +132,13 @@ fn locate(action: Action, facets: [Facet]) -> Move {
     }
     :unfold => :unfold
     :flip(turn) => :flip(flip_axis(turn, facets))
-    :snip(polygon) => :snip(:inside(polygon))
-    :trim(scrap, along) => :snip(:beyond(snap_ends(along, corners(facets)).line().facing(scrap)))
+    :snip(polygon) => :snip(:inside(snap_cut(polygon, facets)))
+    :punch(rim) => :snip(:inside(rim))
+    :trim(scrap, along) => {
+      landmarks = corners(facets)
+      line = snap_ends(along, landmarks).line().facing(scrap)
+      :snip(:beyond(settle(line, scrap, landmarks, crossings(line, facets))))
+    }
   }
 }
 

@@ -26,6 +26,7 @@ pub type Action =
   | unfold
   | flip(Turn)
   | snip(List<Point>)
+  | punch(rim: List<Point>)
   | trim(scrap: Point, along: Segment)
 
 // A fold's line is given by where it takes the lifted point, or by two points on it.
@@ -105,7 +106,7 @@ fn read_action(edit input: Words) -> Action {
   }
 
   if input.accept("snip") { return :snip(input.polygon()) }
-  if input.accept("punch") { return :snip(circle(input.point(), input.length())) }
+  if input.accept("punch") { return :punch(circle(input.point(), input.length())) }
   if input.accept("trim") {
     scrap = input.point()
     input.keyword("along")

@@ -24,7 +24,7 @@ test "each kind of step" {
   expect action("fold top flap at 1,1 to 0,0") is :fold(:flap(:top), _, _, _)
   expect action("unfold") == :unfold and action("flip up") == :flip(:upward)
   expect action("snip 0,0 1,0 0,1") == :snip([at(0, 0), at(1, 0), at(0, 1)])
-  expect action("punch 2@90 2") is :snip(rim) and is_same_place(rim[0], at(1, 2))
+  expect action("punch 2@90 2") is :punch(rim) and is_same_place(rim[0], at(1, 2))
   expect action("trim 3,3 along 0,0 0,1") == :trim(at(3, 3), upright)
 }
 

@@ -130,6 +130,14 @@ test "a notch in a folded edge opens into one hole, with no thread across it" {
   expect creases_and_edges("{folded}\nsnip 20,34.65 40,69.29 0,60") == (2, 2)
 }
 
+test "a notch clears a folded edge, though a flap's tip is a hair inside it" {
+  folded =
+    "sheet polygon -50,-50 50,-50 120,0 50,50 -50,50\nfold -50,0 to 50,0\nfold 120,0 to 0.004,0"
+  notch = each("0,-20 0,20 20,0", "0,0 0,20 20,10")
+  expect follow("{folded}\nsnip {notch}").paper.facets
+    .all(facet => not facet.on_table().contains(point(0.001, 1.0)))
+}
+
 test "a cut that just reaches the far edge parts the sheet" {
   triangle = "sheet polygon 100@90 100@210 100@330"
   expect outcome("{triangle}\nsnip 28.86,50 -40,40 -40,50") == "takes off 2 scraps"

@@ -2,13 +2,16 @@
 import ./facet { Facet }
 import ./geometry { Line, Point, Segment, distance, hair }
 import ./outline
+import ./tile { sides, signed_area }
 
 // A point this near a corner means that corner, whose exact place often can't be typed.
 const snap_distance = 0.01
 
-pub fn corners(facets: [Facet]) -> List<Point> {
-  facets.flat_map(facet => outline.loops(facet.on_table())).flat_map(points => points)
+fn outlines(facets: [Facet]) -> List<List<Point>> {
+  facets.flat_map(facet => outline.loops(facet.on_table()))
 }
+
+pub fn corners(facets: [Facet]) -> List<Point> { outlines(facets).flat_map(points => points) }
 
 pub fn snap(typed: Point, landmarks: [Point]) -> Point {
   // A point only moves to a corner within 0.01 mm, and always does if there is one.
@@ -42,8 +45,8 @@ pub fn crossings(line: Line, facets: [Facet]) -> List<Point> {
   facets.flat_map(facet => facet.on_table().split(line).1.corners()).filter(at => line.touches(at))
 }
 
-// A fold line that all but runs along an edge or a crease is meant to. Left a hair away, it would
-// catch a sliver of that layer, and be refused for an obstacle that nobody can see.
+// A line that all but runs along an edge or a crease is meant to. Left a hair away, it would catch
+// a sliver of that layer. A fold would be refused for that, and a trim would shave the crease open.
 pub fn settle(axis: Line, from: Point, landmarks: [Point], on_paper: [Point]) -> Line {
   // The teacher's line is only changed near a corner. Then the landing moves 0.05 mm at most, and
   // so does the line, wherever it's on the paper.
@@ -74,4 +77,54 @@ pub fn settle(axis: Line, from: Point, landmarks: [Point], on_paper: [Point]) ->
 fn clear_of(near: [Point], line: Line) -> Line {
   outermost = near.max_by(at => line.height(at)) else return line
   Line { ..line, offset: line.offset + line.height(outermost) }
+}
+
+// Lays a cut on the corners and edges that it all but reaches. Left a hair short, it would leave a
+// thread of paper. Where several layers' are that near, it goes to the outermost, to clear them
+// all.
+pub fn snap_cut(typed: [Point], facets: [Facet]) -> List<Point> {
+  loops = outlines(facets)
+  (landmarks, edges) = (loops.flat_map(points => points), loops.flat_map(points => sides(points)))
+  blades = sides(typed)
+  if blades.is_empty() { return copy typed }
+
+  side = if signed_area(typed) > 0.0 { -1.0 } else { 1.0 }
+  var cut = List<Point>()
+  for i, blade in blades {
+    outward = blade.line().normal * side
+    away = outward + blades[(i + blades.size - 1) % blades.size].line().normal * side
+    cut.push(out_to_edge(outermost(blade.from, away, landmarks), away, edges))
+    cut += passed(blade, outward, landmarks).map(corner => out_to_edge(corner, outward, edges))
+  }
+
+  cut
+}
+
+fn out_to_edge(at: Point, outward: Point, edges: [Segment]) -> Point {
+  outermost(at, outward, edges.map(edge => edge.nearest(at)))
+}
+
+// The farthest out of the places that are near the point, or the point itself if none is.
+fn outermost(at: Point, outward: Point, places: [Point]) -> Point {
+  places.filter(place => distance(place, at) <= snap_distance).max_by(place => place.dot(outward))
+    else at
+}
+
+// The corners that a blade all but runs through between its ends, in order.
+fn passed(blade: Segment, outward: Point, landmarks: [Point]) -> List<Point> {
+  near = landmarks.filter(at => {
+    hair < blade.progress(at) < blade.length() - hair
+      and distance(blade.nearest(at), at) <= snap_distance
+  })
+
+  var found = List<Point>()
+  for at in near.sorted_by(at => blade.progress(at)) {
+    if edit found.last() is some(last) and distance(last, at) <= hair {
+      if at.dot(outward) > last.dot(outward) { last = at }
+    } else {
+      found.push(at)
+    }
+  }
+
+  found
 }
