@@ -5,7 +5,7 @@ import ./facet { Facet, whole_sheet }
 import ./fold { End, Fold, Grip }
 import ./geometry { Line, Point, Segment, polar }
 import ./helpers { at, is_near, is_same_place }
-import ./model { Model, Outcome, Rule, Spot, Tear, center, is_inside }
+import ./model { Edge, Model, Outcome, Rule, Spot, Tear, center, is_inside }
 import ./paper { Cut, Paper }
 import ./refusal { Refusal }
 import ./shape { Shape }
@@ -68,8 +68,8 @@ const headings = [(1, 0), (1, 1), (0, 1), (-1, 1), (-1, 0), (-1, -1), (0, -1), (
 // How a fold ended, and whether its flap had caught a layer that it wasn't joined to.
 pub data Verdict { outcome: Outcome, has_caught: Bool, refusal: Refusal? }
 
-// A fold that the model can undo.
-pub data Closed { moving: Set<Int>, rule: Rule, is_over: Bool }
+// A fold that the model can undo, and the edges that were shut before it.
+pub data Closed { moving: Set<Int>, rule: Rule, is_over: Bool, shut: List<Edge> }
 
 // The program's sheet lies at a slant, so that its coordinates are inexact.
 pub data Pair {
@@ -136,11 +136,26 @@ fn Pair.fold(edit self, attempt: Attempt) -> Verdict {
 
   has_caught = moving != @model.dragged(rule, lifted)
   if expected is :done {
+    made = Closed { moving, rule, is_over, shut: @model.shut_edges() }
     @model.turn(rule, moving, is_over)
-    @closed.push(Closed { moving, rule, is_over })
+    @remember(made)
   }
 
   Verdict { outcome: expected, has_caught, refusal }
+}
+
+// The latest fold is open if the sheet is folded as it was before that, however it got there.
+fn Pair.remember(edit self, take made: Closed) {
+  left = @model.ids()
+  if @closed.last() is some(latest)
+      and latest.shut.filter(edge => left.has(edge.one) and left.has(edge.other))
+        == @model.shut_edges() {
+    is_turned_over = not made.moving.has_any(latest.moving)
+    _ = @closed.pop()
+    if is_turned_over { @turn_closed(made.rule) }
+  } else {
+    @closed.push(made)
+  }
 }
 
 fn Pair.try_fold(edit self, request: Fold) -> Refusal? {
@@ -199,9 +214,15 @@ fn Pair.flip(edit self, heading: Heading) {
   axis = Rule { a: headings[heading].0, b: headings[heading].1, c: 0 }
   @swings.push(@real.flip(@line(axis)))
   @model.turn(axis, Set.of(List.filled_by(64, id => id)), true)
+  @turn_closed(axis)
+}
+
+// The whole stack has been turned over about the axis.
+fn Pair.turn_closed(edit self, axis: Rule) {
+  (x, y) = axis.mirror((0, 0))
   for edit closed in @closed {
-    (a, b) = axis.mirror((closed.rule.a, closed.rule.b))
-    closed.rule = Rule { a, b, c: closed.rule.c }
+    (a, b) = Rule { ..axis, c: 0 }.mirror((closed.rule.a, closed.rule.b))
+    closed.rule = Rule { a, b, c: closed.rule.c + a * x + b * y }
     closed.is_over = not closed.is_over
   }
 }

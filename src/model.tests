@@ -204,6 +204,11 @@ fn Model.press(edit self) {
   }
 }
 
+// The edges that are folded shut, each with the way that it's creased.
+pub fn Model.shut_edges(self) -> List<Edge> {
+  @edges.filter(edge => center(@triangles[edge.one].now) == center(@triangles[edge.other].now))
+}
+
 pub fn Model.keep(edit self, is_kept: fn(Int) -> Bool) {
   for spot in @piles.keys() { @piles[spot] = @pile(spot).filter(id => is_kept(id)) }
   @piles.retain((_, pile) => not pile.is_empty())
