@@ -28,6 +28,8 @@
   through, only the tear is shown.
 - When a cut parts the sheet, the largest piece is kept, and the others are scraps. Pieces that touch
   only at a point have come apart.
+- A `fold` that takes back the latest closed fold, by moving either of its sides, opens it as `unfold`
+  would.
 - A fold whose flap has been cut off no longer counts as closed. If only its flap is left, undoing it
   turns the paper over.
 - In a fold or a trim, a point within 0.01 mm of a corner means that corner. If only one of a line's

@@ -103,7 +103,7 @@ fn open_out(edit sheet: Paper) -> List<Scene> {
   }
 
   if before[0].face is :back {
-    // This is the way that leaves it upright.
+    // This is the way that leaves it most nearly upright.
     axis = flip_axis(if before[0].placement.x_axis.x < 0.0 { :sideways } else { :upward }, before)
     motion = sheet.flip(axis)
     scenes.push(Scene { move: :flip(axis), before, change: :swung(motion), after: sheet.facets })

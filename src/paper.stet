@@ -7,6 +7,16 @@ import ./swing { Direction, Swing }
 // A fold that's still closed, with the swing that would open it.
 data ClosedFold { id: Int, axis: Line, direction: Direction }
 
+fn ClosedFold.moved(self, these: [Facet], but_not: [Facet]) -> Bool {
+  these.all(facet => facet.folds.has(@id)) and not but_not.any(facet => facet.folds.has(@id))
+}
+
+// As it is once the whole stack has been turned over about the line.
+fn ClosedFold.turned_over(self, line: Line) -> ClosedFold {
+  mirror = Placement {}.reflected(line)
+  ClosedFold { ..self, axis: mirror.apply_to_line(@axis), direction: @direction.opposite() }
+}
+
 pub type Paper {
   // From the bottom up. The order only matters between facets that overlap.
   pub readonly facets: List<Facet>,
@@ -31,9 +41,28 @@ pub fn Paper.fold(edit self, axis: Line, direction: Direction, divisions: [Divis
   flap = parts.leaving.map(facet => Facet { ..facet, folds: facet.folds + [id] })
   motion = Swing { axis, direction, still: parts.staying, flap }
   @facets = motion.landed()
-  @closed_folds.push(ClosedFold { id, axis: axis.opposite(), direction })
+  @closed_folds = closed_after(@closed_folds, id, motion)
   @folds_made += 1
   motion
+}
+
+// A fold that takes back the latest, by moving either of its sides, leaves neither one closed.
+fn closed_after(folds: [ClosedFold], id: Int, motion: Swing) -> List<ClosedFold> {
+  if folds.last() is some(latest) {
+    earlier = folds[..folds.size - 1]
+    if latest.moved(motion.flap, but_not: motion.still) and motion.direction == latest.direction {
+      return copy earlier
+    }
+
+    // Swinging the other side comes to the same, but with the whole stack turned over.
+    is_same_side = motion.axis.normal.dot(latest.axis.normal) > 0.0
+    if latest.moved(motion.still, but_not: motion.flap)
+        and (motion.direction != latest.direction) == is_same_side {
+      return earlier.map(closed => closed.turned_over(motion.axis))
+    }
+  }
+
+  folds + [ClosedFold { id, axis: motion.axis.opposite(), direction: motion.direction }]
 }
 
 // Opens the latest fold that's still closed. Nothing can be in its way, since every fold that was
@@ -70,12 +99,7 @@ pub fn Paper.flip(edit self, axis: Line) -> Swing {
 
   motion = Swing { axis, direction: :over, still: [], flap: @facets }
   @facets = motion.landed()
-  mirror = Placement {}.reflected(axis)
-  for edit closed in @closed_folds {
-    closed.axis = mirror.apply_to_line(closed.axis)
-    closed.direction = closed.direction.opposite()
-  }
-
+  @closed_folds = @closed_folds.map(closed => closed.turned_over(axis))
   motion
 }
 
