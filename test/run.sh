@@ -26,6 +26,18 @@ echo 'fold top 1 at 0,10 to 5,5' >> card
 expect_exit 1 "$PROGRAM" card
 expect_text err 'line 3: refused: the sheet would tear'
 
+# The plan is never overwritten, however it's read and whatever name the output has for it.
+cp card kept
+ln -s card linked
+for name in card ./card linked; do
+  expect_exit 2 "$PROGRAM" card --out "$name"
+  expect_exit 2 "$PROGRAM" --out "$name" < card
+  expect_text err 'would overwrite the plan'
+  cmp card kept
+done
+expect_exit 1 "$PROGRAM" --out kept < card
+expect_text kept '<svg'
+
 expect_exit 2 "$PROGRAM" missing
 expect_text err 'no such file or folder'
 
