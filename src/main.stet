@@ -20,13 +20,16 @@ Options is cli.Cli { plan as "PLAN", out as "-o --out" }
 type Failure = refused(Text) | bad_input(Text) | write_failed(Text)
 
 fn read_plan(options: Options) -> plan.Plan {
-  if options.plan is some(source)
-      and options.out is some(target)
-      and io.is_same_file(source.path(), target.path()) {
+  redirected = if options.plan is none { io.open_stdin() } else { none }
+  source = if options.plan is some(named) { io.stat(named.path()) } else { redirected?.stat() }
+  if source is some(original)
+      and options.out is some(out)
+      and io.stat(out.path()) is some(target)
+      and target.is_same_file(original) {
     fail PlanError { line_number: none, message: "--out would overwrite the plan" }
   }
 
-  input = io.reader_or_stdin(options.plan?.path()).read_all()
+  input = redirected?.read_all() else io.reader_or_stdin(options.plan?.path()).read_all()
   plan.parse(input.utf8()
     else fail PlanError { line_number: none, message: "the plan isn't UTF-8" })
 }
