@@ -77,3 +77,10 @@ test "a long caption shrinks, and loses no word" {
   drawn = paragraph("fold ".repeat(100), 0.0, 100.0, 20.0)
   expect drawn.text().count("fold") == 100 and not drawn.text().contains("font-size='20'")
 }
+
+test "a caption with no spaces is wrapped, and can still be read" {
+  caption = each("紙を半分に折って、角を合わせます。", "พับกระดาษครึ่งหนึ่งแล้วรีดรอยพับ").repeat(3)
+  drawn = paragraph(caption, 0.0, 104.0, 20.0).text()
+  sizes = drawn.split_text("font-size='").filter_map(rest => rest.cut('\'').0.to_float())
+  expect sizes.size > 1 and sizes.all(size => size >= 10.0)
+}
