@@ -1,7 +1,7 @@
 // The card of words beside the stage. Its coordinates start at the left edge of its text.
 import markup
 import unicode
-import unicode/wrapping
+import extra/ucd/breaks
 import ./creases { Kind }
 import ./facet { Face }
 import ./plan { Plan }
@@ -49,7 +49,7 @@ pub fn crease_key() -> Html {
 // Wraps the text, in a smaller font if that's what it takes to fit.
 fn paragraph(text: Str, top: F64, height: F64, font_size: F64) -> Html {
   var size = font_size
-  while not fits(wrap(text, size), size, height) { size *= 0.9 }
+  while not fits(text, size, height) { size *= 0.9 }
 
   var rows: Html = ""
   for i, row in wrap(text, size) {
@@ -62,12 +62,17 @@ fn paragraph(text: Str, top: F64, height: F64, font_size: F64) -> Html {
 
 const line_spacing = 1.28
 
+// A word that's too wide is shrunk this far, and after that it's split.
+const smallest_whole_word = 14.0
+
 fn wrap(text: Str, size: F64) -> List<Text> {
-  wrapping.at_spaces(text, width, word => measure(word, size))
+  breaks.wrap_with_measure(text, width, word => measure(word, size)).map(row => row.to_text())
 }
 
-fn fits(rows: [Text], size: F64, height: F64) -> Bool {
-  F64(rows.size) * size * line_spacing <= height and rows.all(row => measure(row, size) <= width)
+fn fits(text: Str, size: F64, height: F64) -> Bool {
+  F64(wrap(text, size).size) * size * line_spacing <= height
+    and (size <= smallest_whole_word
+      or breaks.line_segments(text).all(word => measure(word.text, size) <= width))
 }
 
 // The viewer chooses the font, so this is a generous guess.
@@ -83,4 +88,9 @@ test "a caption with no spaces is wrapped, and can still be read" {
   drawn = paragraph(caption, 0.0, 104.0, 20.0).text()
   sizes = drawn.split_text("font-size='").filter_map(rest => rest.cut('\'').0.to_float())
   expect sizes.size > 1 and sizes.all(size => size >= 10.0)
+}
+
+test "a long word is shrunk rather than split" {
+  title = "Weihnachtssternfaltanleitung"
+  expect paragraph(title, 0.0, 60.0, 22.0).text().contains(title)
 }
