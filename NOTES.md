@@ -3,7 +3,23 @@
 ## Open questions
 - Is flat paper with an opened crease across it one layer, when it comes to being caught? It's two
   here, as it is in a refusal's count. So if one side is only under the flap and the other is only
-  over it, neither is caught, and the fold is refused.
+  over it, neither is caught. This ribbon is refused at its last step, but folds without its first
+  two. If it's one layer, that breaks rule 7, and the two sides should be caught together.
+
+      sheet rectangle 460 20
+      fold -200,0 along -166,0 -166,1
+      unfold
+      fold -200,0 along -100,0 -101.76,10
+      fold 200,0 along 100,0 101.76,10
+      fold top flap at 0,0 along -70,0 -70,1
+
+- What should `unfold` do after an earlier fold has been opened by hand, while a later one is still
+  closed? Here that opening is a fold of its own. So after folding in two doors and opening the first
+  by hand, `unfold` shuts it again, under the caption "Open the fold", and so does the film's ending.
+  It could open the second door instead, but then an unfold could be blocked, and need a refusal.
+- Should a scrap that comes loose from under the stack slide out from under it? Here every scrap is
+  drawn over the stack as it falls, so that one jumps to the front. Drawn in its place, it could fade
+  without ever being seen.
 
 ## What must always hold
 1. No paper appears or vanishes: the facets and the scraps together are the whole sheet.
@@ -38,7 +54,7 @@
   It's also turned to run through the two that are farthest apart, if that moves the landing by at
   most 0.05 mm, and the line by no more anywhere on the paper.
 - A snip's point that's within 0.01 mm of a corner or an edge is put on it, and its sides run through
-  the corners that they pass that near. If several layers' are that near, it clears them all. A punch
+  the corners that they pass that near. If several are that near, it takes the outermost. A punch
   is left where it's typed.
 - A grip is on every layer that comes within 0.05 mm of its point. Where flaps meet there side by
   side, it takes the one toward the fold line, or both if the way to the line runs between them.
@@ -46,5 +62,4 @@
 - Places within a millionth of a millimeter are the same. To keep that true despite rounding, numbers
   go up to 100,000, and a size, or the gap between a line's two points, is at least 0.1.
 - A circle has 48 sides.
-- Scraps are drawn over the stack as they fall, even one that came loose from under it.
 - The film repeats, unless it ends in a refusal. A viewer that can't animate shows its last picture.

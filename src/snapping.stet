@@ -80,8 +80,7 @@ fn clear_of(near: [Point], line: Line) -> Line {
 }
 
 // Lays a cut on the corners and edges that it all but reaches. Left a hair short, it would leave a
-// thread of paper. Where several layers' are that near, it goes to the outermost, to clear them
-// all.
+// thread of paper. If several are that near, it goes to the outermost, to clear every layer.
 pub fn snap_cut(typed: [Point], facets: [Facet]) -> List<Point> {
   loops = outlines(facets)
   (landmarks, edges) = (loops.flat_map(points => points), loops.flat_map(points => sides(points)))
