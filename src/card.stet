@@ -1,7 +1,7 @@
 // The card of words beside the stage. Its coordinates start at the left edge of its text.
 import markup
 import unicode
-import extra/ucd/breaks
+import unicode/wrapping
 import ./creases { Kind }
 import ./facet { Face }
 import ./plan { Plan }
@@ -49,7 +49,7 @@ pub fn crease_key() -> Html {
 // Wraps the text, in a smaller font if that's what it takes to fit.
 fn paragraph(text: Str, top: F64, height: F64, font_size: F64) -> Html {
   var size = font_size
-  while not fits(text, size, height) { size *= 0.9 }
+  while not fits(wrap(text, size), size, height) { size *= 0.9 }
 
   var rows: Html = ""
   for i, row in wrap(text, size) {
@@ -62,17 +62,31 @@ fn paragraph(text: Str, top: F64, height: F64, font_size: F64) -> Html {
 
 const line_spacing = 1.28
 
-// A word that's too wide is shrunk this far, and after that it's split.
-const smallest_whole_word = 14.0
+// A word that's too wide is shrunk this far, and after that it's split. In a language that's
+// written without spaces, a whole sentence is one word.
+const smallest_whole_word = 15.0
 
 fn wrap(text: Str, size: F64) -> List<Text> {
-  breaks.wrap_with_measure(text, width, word => measure(word, size)).map(row => row.to_text())
+  rows = wrapping.at_spaces(text, width, word => measure(word, size))
+  if size > smallest_whole_word { rows } else { rows.flat_map(row => split(row, size)) }
 }
 
-fn fits(text: Str, size: F64, height: F64) -> Bool {
-  F64(wrap(text, size).size) * size * line_spacing <= height
-    and (size <= smallest_whole_word
-      or breaks.line_segments(text).all(word => measure(word.text, size) <= width))
+fn split(text: Str, size: F64) -> List<Text> {
+  var rows = List<Text>(), row = ""
+  for letter in unicode.graphemes(text) {
+    if not row.is_empty() and measure("{row}{letter}", size) > width {
+      rows.push(row)
+      row = ""
+    }
+
+    row += letter
+  }
+
+  rows + [row]
+}
+
+fn fits(rows: [Text], size: F64, height: F64) -> Bool {
+  F64(rows.size) * size * line_spacing <= height and rows.all(row => measure(row, size) <= width)
 }
 
 // The viewer chooses the font, so this is a generous guess.
@@ -88,6 +102,7 @@ test "a caption with no spaces is wrapped, and can still be read" {
   drawn = paragraph(caption, 0.0, 104.0, 20.0).text()
   sizes = drawn.split_text("font-size='").filter_map(rest => rest.cut('\'').0.to_float())
   expect sizes.size > 1 and sizes.all(size => size >= 10.0)
+  expect wrap(caption, 10.0).join("") == caption
 }
 
 test "a long word is shrunk rather than split" {
