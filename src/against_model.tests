@@ -68,8 +68,10 @@ const headings = [(1, 0), (1, 1), (0, 1), (-1, 1), (-1, 0), (-1, -1), (0, -1), (
 // How a fold ended, and whether its flap had caught a layer that it wasn't joined to.
 pub data Verdict { outcome: Outcome, has_caught: Bool, refusal: Refusal? }
 
-// A fold that the model can undo, and the edges that were shut before it.
-pub data Closed { moving: Set<Int>, rule: Rule, is_over: Bool, shut: List<Edge> }
+// A fold that the model can undo, with its hinge as it was before. If the hinge is cut off, undoing
+// it turns the paper over about `rule`. That's left to the program once a fold is opened out of
+// turn.
+pub data Closed { moving: Set<Int>, hinge: List<Edge>, rule: Rule? }
 
 // The program's sheet lies at a slant, so that its coordinates are inexact.
 pub data Pair {
@@ -80,6 +82,7 @@ pub data Pair {
   swings: List<Swing> = [],
   closed: List<Closed> = [],
   has_tied: Bool = false,  // whether a cut has left two largest pieces, so that either may be kept
+  opened_early: Int = 0,   // how many folds were opened by hand while a later one was closed
 }
 
 pub fn Pair.new(sheet: Sheet, degrees: u8) -> Pair {
@@ -136,26 +139,44 @@ fn Pair.fold(edit self, attempt: Attempt) -> Verdict {
 
   has_caught = moving != @model.dragged(rule, lifted)
   if expected is :done {
-    made = Closed { moving, rule, is_over, shut: @model.shut_edges() }
+    made = Closed { moving, hinge: @model.hinge(moving), rule }
     @model.turn(rule, moving, is_over)
-    @remember(made)
+    @remember(made, rule)
   }
 
   Verdict { outcome: expected, has_caught, refusal }
 }
 
-// The latest fold is open if the sheet is folded as it was before that, however it got there.
-fn Pair.remember(edit self, take made: Closed) {
-  left = @model.ids()
-  if @closed.last() is some(latest)
-      and latest.shut.filter(edge => left.has(edge.one) and left.has(edge.other))
-        == @model.shut_edges() {
-    is_turned_over = not made.moving.has_any(latest.moving)
-    _ = @closed.pop()
-    if is_turned_over { @turn_closed(made.rule) }
-  } else {
-    @closed.push(made)
+// A fold opens a closed one if it puts just that one's hinge back as it was, and the rest can still
+// be opened.
+fn Pair.remember(edit self, take made: Closed, rule: Rule) {
+  for i in reverse 0..@closed.size {
+    others = @closed[..i] + @closed[i + 1..]
+    if @closed[i].hinge != @model.hinge(made.moving) or not can_open(@model, others) { continue }
+
+    if i < others.size {
+      @closed = others.map(closed => Closed { ..closed, rule: none })
+      @opened_early += 1
+    } else {
+      is_turned_over = not made.moving.has_any(@closed[i].moving)
+      @closed = others
+      if is_turned_over { @turn_closed(rule) }
+    }
+
+    return
   }
+
+  @closed.push(made)
+}
+
+fn can_open(start: Model, folds: [Closed]) -> Bool {
+  var paper = copy start
+  for closed in reverse folds {
+    if closed.hinge.is_empty() { continue }
+    paper = paper.restored(closed.moving, closed.hinge) else return false
+  }
+
+  true
 }
 
 fn Pair.try_fold(edit self, request: Fold) -> Refusal? {
@@ -202,12 +223,21 @@ fn total_length(segments: [Segment]) -> F64 { segments.sum(segment => segment.le
 fn Pair.unfold(edit self) {
   motion = @real.unfold()
   expect (motion is none) == @closed.is_empty()
-  if motion is some(made) { @swings.push(made) }
-  if @closed.pop() is some(last) {
-    // The program never asks what's in the way of an unfold, since nothing should be.
-    expect @model.judge(last.moving, [], last.is_over) != :blocked
-    @model.turn(last.rule, last.moving, last.is_over)
+  made = motion else return
+  last = @closed.pop() else return
+  @swings.push(made)
+  if last.hinge.is_empty() {
+    @model.turn(last.rule else @rule_of(made.axis), last.moving, true)
+  } else {
+    @model = @model.restored(last.moving, last.hinge) else panic("nothing blocks an unfold")
   }
+}
+
+fn Pair.rule_of(self, line: Line) -> Rule {
+  (a, b) = headings.max_by(((x, y)) => @point((x, y)).normalize_or_zero().dot(line.normal))
+    else panic("there are headings")
+  c = (line.offset * @point((a, b)).length()).round().to_int() else panic("it's near the paper")
+  Rule { a, b, c }
 }
 
 fn Pair.flip(edit self, heading: Heading) {
@@ -221,9 +251,9 @@ fn Pair.flip(edit self, heading: Heading) {
 fn Pair.turn_closed(edit self, axis: Rule) {
   (x, y) = axis.mirror((0, 0))
   for edit closed in @closed {
-    (a, b) = Rule { ..axis, c: 0 }.mirror((closed.rule.a, closed.rule.b))
-    closed.rule = Rule { a, b, c: closed.rule.c + a * x + b * y }
-    closed.is_over = not closed.is_over
+    rule = closed.rule else continue
+    (a, b) = Rule { ..axis, c: 0 }.mirror((rule.a, rule.b))
+    closed.rule = Rule { a, b, c: rule.c + a * x + b * y }
   }
 }
 
@@ -260,6 +290,9 @@ fn Pair.cut(edit self, cut: Cut, taken: [Int]) {
 
   left = @model.ids()
   @closed.retain(closed => left.any(id => closed.moving.has(id)))
+  for edit closed in @closed {
+    closed.hinge.retain(edge => left.has(edge.one) and left.has(edge.other))
+  }
 }
 
 fn Pair.home(self, id: Int) -> Point { @point(center(@model.triangles[id].home)) }
@@ -320,6 +353,19 @@ pub fn Pair.step(edit self, move: Move) -> Verdict? {
   none
 }
 
+// Opens every fold, and checks the flat sheet.
+fn Pair.finish(edit self) {
+  while not @closed.is_empty() {
+    @unfold()
+    @compare_piles(@real.facets)
+  }
+
+  expect @real.unfold() is none
+  expect @model.piles.all((_, pile) => pile.size == 1)
+  @check_whole_sheet()
+  @compare_creases(creases.pattern(@real.facets, @swings))
+}
+
 // Returns how each of the folds ended.
 fn compare(sheet: Sheet, degrees: u8, moves: [Move]) -> List<Verdict> {
   var pair = Pair(sheet, degrees), verdicts = List<Verdict>()
@@ -329,14 +375,7 @@ fn compare(sheet: Sheet, degrees: u8, moves: [Move]) -> List<Verdict> {
     pair.compare_piles(pair.real.facets)
   }
 
-  while not pair.closed.is_empty() {
-    pair.unfold()
-    pair.compare_piles(pair.real.facets)
-  }
-
-  expect pair.model.piles.all((_, pile) => pile.size == 1)
-  pair.check_whole_sheet()
-  pair.compare_creases(creases.pattern(pair.real.facets, pair.swings))
+  pair.finish()
   verdicts
 }
 
@@ -395,4 +434,43 @@ test "concave sheets, concave cuts and trims agree with the model" {
   }
 
   for outcome in Outcome.all { expect verdicts.count(one => one.outcome == outcome) >= 100 }
+}
+
+// Half of these moves lift one side of some crease, and fold along it. Most of the rest are small
+// folds, which leave the earlier creases free.
+pub fn Pair.random_move_by_hand(self, edit rng: random.Rng) -> Move {
+  if rng.below(6) == 0 { return random_move_or_cut(edit rng) }
+
+  creased = @model.edges.filter(edge => edge.crease is not none)
+  edges = if creased.is_empty() or rng.below(2) == 0 { copy @model.edges } else { creased }
+  edge = rng.choice(edges) else return :unfold
+  id = [edge.one, edge.other][rng.below(2)]
+  rule = @model.rule_along(edge, id)
+  spot = center(@model.triangles[id].now)
+  end = End.all[rng.below(2)]
+  :fold(Attempt {
+    pile: u8(@model.piles.keys().find(spot) else panic("a triangle is in a pile")),
+    heading: headings.find((rule.a, rule.b)) else panic("an edge is along a rule"),
+    rules_back: 1,
+    pinch: if rng.below(2) == 0 { :flap(end) } else { :layers(end, 1 + rng.below(2)) },
+    direction: if end is :top { :over } else { :behind },
+  })
+}
+
+test "folds that are opened by hand, in any order, agree with the model" {
+  set_time_limit(120s)
+  var rng = random.new(4), opened_early = 0
+  for run in 0..400 {
+    var pair = Pair(Sheet.all[run % Sheet.all.size], u8.wrap(run))
+    for _ in 0..16 {
+      if pair.model.piles.is_empty() { break }
+      _ = pair.step(pair.random_move_by_hand(edit rng))
+      pair.compare_piles(pair.real.facets)
+    }
+
+    pair.finish()
+    opened_early += pair.opened_early
+  }
+
+  expect opened_early >= 100
 }

@@ -204,9 +204,37 @@ fn Model.press(edit self) {
   }
 }
 
-// The edges that are folded shut, each with the way that it's creased.
-pub fn Model.shut_edges(self) -> List<Edge> {
-  @edges.filter(edge => center(@triangles[edge.one].now) == center(@triangles[edge.other].now))
+// The edges between these triangles and the rest. Each has its crease only if it's folded shut.
+pub fn Model.hinge(self, moving: Set<Int>) -> List<Edge> {
+  @edges.filter(edge => moving.has(edge.one) != moving.has(edge.other)).map(edge => {
+    is_shut = center(@triangles[edge.one].now) == center(@triangles[edge.other].now)
+    if is_shut { copy edge } else { Edge { ..edge, crease: none } }
+  })
+}
+
+// The rule that the edge lies along now, with that one of its two triangles beyond it.
+pub fn Model.rule_along(self, edge: Edge, id: Int) -> Rule {
+  (from, to) = (@place(id, edge.ends[0]), @place(id, edge.ends[1]))
+  (a, b) = ((from.1 - to.1).sign(), (to.0 - from.0).sign())
+  rule = Rule { a, b, c: a * from.0 + b * from.1 }
+  if rule.height(center(@triangles[id].now)) > 0 { rule } else { Rule { a: -a, b: -b, c: -rule.c } }
+}
+
+// Finds a fold of just these triangles that leaves their hinge as it's given, and makes it.
+pub fn Model.restored(self, moving: Set<Int>, hinge: [Edge]) -> Model? {
+  rule = @rule_along(hinge[0], if moving.has(hinge[0].one) { hinge[0].one } else { hinge[0].other })
+  if hinge.any(edge => @is_off(edge, rule)) { return none }
+  if @ids().any(id => moving.has(id) and rule.height(center(@triangles[id].now)) < 0) {
+    return none
+  }
+
+  for is_over in [true, false] {
+    var after = copy self
+    after.turn(rule, moving, is_over)
+    if @judge(moving, [], is_over) != :blocked and after.hinge(moving) == hinge { return after }
+  }
+
+  none
 }
 
 pub fn Model.keep(edit self, is_kept: fn(Int) -> Bool) {

@@ -1,9 +1,17 @@
 // A teacher can open a fold by hand, with a `fold` along its crease, as well as by `unfold`.
+import random
+import ./facet { Facet, table_corners }
 import ./film
-import ./lesson { Lesson }
+import ./geometry { polar }
+import ./helpers { typed }
+import ./lesson { Lesson, Scene }
 import ./plan { Step }
 import ./report
 import ./rounded_plans { follow }
+import ./shape
+import ./swing { Swing }
+import ./whole_plans { check_rules }
+import ./wording
 
 fn opening_steps(done: Lesson) -> Int {
   :opened(scenes, _) = done.ending else panic("the plan isn't refused")
@@ -199,4 +207,98 @@ test "opening a fold is a step of its own if it lays a later flap across that on
     fold bottom 1 at -150,10 along -30,0 -30,1 behind: Swing it out
     """
   expect last_captions(steps) == ["Swing it out", "Take back step 4", open, open, open]
+}
+
+// Mostly folds a corner in, or folds along a crease that's already there.
+fn random_step(edit rng: random.Rng, stack: [Facet]) -> Text {
+  (end, direction) = [("top", ""), ("bottom", "behind")][rng.below(2)]
+  joints = shape.joints(stack.map(facet => facet.shape))
+  if rng.below(2) == 0 and rng.choice(joints) is some(joint) {
+    side = stack[[joint.first, joint.second][rng.below(2)]]
+    crease = side.placement.apply_to_segment(joint.along)
+    aside = crease.line().normal * 0.2
+    from = crease.middle()
+      + if side.on_table().contains(crease.middle() + aside) { aside } else { -aside }
+    ends = [crease.from, crease.from + aside.perpendicular() * 100.0]
+    return "fold {end} flap at {typed(from)} along {ends.map(typed).join(" ")} {direction}"
+  }
+
+  corners = table_corners(stack)
+  corner = corners[rng.below(corners.size)]
+  target = corner + polar(20.0 + 60.0 * rng.float(), 360.0 * rng.float())
+  match rng.below(10) {
+    0 => "unfold"
+    1 => "flip"
+    2 => "punch {typed(corner)} 30"
+    else => "fold {end} flap at {typed(corner)} to {typed(target)} {direction}"
+  }
+}
+
+// Whether some paper that's flat across a crease before the scene is folded there after it.
+fn bends_flat_paper(scene: Scene) -> Bool {
+  shape.joints(scene.after.map(facet => facet.shape)).any(joint => {
+    sides = [scene.after[joint.first], scene.after[joint.second]]
+    before = scene.before.filter(facet => sides.any(side => side.shape == facet.shape))
+    before[0].face == before[1].face and sides[0].face != sides[1].face
+  })
+}
+
+// Nothing that stays is in the flap's way, and all of the flap starts on one side of the line.
+fn check_clear(scene: Scene, motion: Swing) {
+  moves = scene.before.map(facet => motion.flap.has(facet))
+  for upper, facet in scene.before {
+    for lower in 0..upper {
+      if moves[lower] != moves[upper]
+          and facet.on_table().overlaps(scene.before[lower].on_table()) {
+        expect moves[upper] == (motion.direction == :over)
+      }
+    }
+  }
+
+  expect motion.still.is_empty()
+    or table_corners(motion.flap).all(at => motion.axis.height(at) > -0.05)
+}
+
+// Checks each step that undoes a fold, and returns how many are captioned as taking one back.
+fn check_undoing(done: Lesson) -> Int {
+  :opened(ending, _) = done.ending else panic("the plan isn't refused")
+  var taken_back = 0
+  for scene in done.scenes + ending {
+    :swung(motion) = scene.change else continue
+    if scene.move is :fold(_) { continue }
+
+    check_clear(scene, motion)
+    caption = wording.instruction(scene.move)
+    step = caption.strip_prefix("Take back step ")?.to_int()
+    expect (step is not none) == bends_flat_paper(scene)
+    if step is some(number) {
+      :swung(undone) = done.scenes[number - 1].change else panic("that step is a fold")
+      for facet in scene.before {
+        inside = facet.shape.tiles[0].center()
+        expect undone.flap.any(moved => moved.shape.contains(inside)) == motion.flap.has(facet)
+      }
+
+      taken_back += 1
+    }
+  }
+
+  taken_back
+}
+
+test "at any angle, an unfold is never blocked, its caption is true, and the sheet ends flat" {
+  set_time_limit(120s)
+  var rng = random.new(5), taken_back = 0
+  for _ in 0..60 {
+    var text = "sheet polygon -100,-100 100,-100 30,0 100,100 -100,100", done = follow(text)
+    for _ in 0..14 {
+      longer = "{text}\n{random_step(edit rng, done.scenes.last()?.after else done.paper.facets)}"
+      tried = follow(longer)
+      if tried.ending is :opened(_, _) { (text, done) = (longer, tried) }
+    }
+
+    check_rules(done)
+    taken_back += check_undoing(done)
+  }
+
+  expect taken_back >= 10
 }
