@@ -13,10 +13,6 @@
       fold 200,0 along 100,0 101.76,10
       fold top flap at 0,0 along -70,0 -70,1
 
-- What should `unfold` do after an earlier fold has been opened by hand, while a later one is still
-  closed? Here that opening is a fold of its own. So after folding in two doors and opening the first
-  by hand, `unfold` shuts it again, under the caption "Open the fold", and so does the film's ending.
-  It could open the second door instead, but then an unfold could be blocked, and need a refusal.
 - Should a scrap that comes loose from under the stack slide out from under it? Here every scrap is
   drawn over the stack as it falls, so that one jumps to the front. Drawn in its place, it could fade
   without ever being seen.
@@ -31,6 +27,8 @@
 7. A fold is never refused for a layer that's wrapped inside the flap and free to go with it.
 8. No layer travels unless it's lifted, joined to one that travels, or caught. One that's held down
    never does.
+9. Nothing ever blocks an unfold, and a plan that isn't refused ends with the sheet flat.
+10. A step that the program captions "Open the fold" never bends paper that lay flat.
 
 ## Other rules
 - A facet is a connected piece with no crease across it. A crease that's been opened still parts two.
@@ -44,8 +42,13 @@
   through, only the tear is shown.
 - When a cut parts the sheet, the largest piece is kept, and the others are scraps. Pieces that touch
   only at a point have come apart.
-- A `fold` that takes back the latest closed fold, by moving either of its sides, opens it as `unfold`
-  would.
+- A `fold` that takes back any closed fold, by moving either of its sides, opens it, and neither then
+  counts as closed. It stays a fold of its own if it opens only some of a fold's layers, or two folds
+  at once, or if another closed fold, later or earlier, could then not be opened in its turn.
+- A fold can be opened in its turn if its flap can swing back as a `fold` would swing it: about one
+  line, from one side of that line, with nothing in the way, and leaving its crease as it was before.
+- An unfold or a step of the ending that bends a flat crease is captioned "Take back step N", unless
+  the teacher wrote a caption. N counts every step, with the flips and cuts.
 - A fold whose flap has been cut off no longer counts as closed. If only its flap is left, undoing it
   turns the paper over.
 - In a fold or a trim, a point within 0.01 mm of a corner means that corner. If only one of a line's

@@ -30,7 +30,7 @@ pub fn pattern(facets: [Facet], swings: [Swing]) -> List<Crease> {
 }
 
 // The hinges that a swing closes. One whose sides face different ways is being opened.
-fn pressed_by(motion: Swing) -> List<Crease> {
+pub fn pressed_by(motion: Swing) -> List<Crease> {
   facets = motion.still + motion.flap
   shape.joints(facets.map(facet => facet.shape)).filter_map(joint => {
     face = facets[joint.first].face

@@ -9,8 +9,9 @@ import ./refusal { Refusal }
 import ./snapping { corners, crossings, settle, snap, snap_cut, snap_ends }
 import ./swing { Swing }
 
-// An action, once its points and lines have been found on the paper.
-pub type Move = fold(Fold) | unfold | flip(Line) | snip(Cut)
+// An action, once its points and lines have been found on the paper. An unfold that has to bend a
+// crease is called taking back the step that opened it.
+pub type Move = fold(Fold) | unfold | take_back(step: Int) | flip(Line) | snip(Cut)
 
 pub type Change = swung(Swing) | snipped(scraps: List<Facet>)
 
@@ -45,7 +46,7 @@ pub fn follow(take instructions: Plan) -> Lesson {
     invariant if scenes.last() is some(last) { identical(last.after, sheet.facets) }
 
     move = locate(step.action, sheet.facets)
-    scene = perform(edit sheet, move) catch obstacle {
+    scene = perform(edit sheet, move, scenes) catch obstacle {
       return Lesson {
         plan: instructions,
         scenes,
@@ -59,11 +60,11 @@ pub fn follow(take instructions: Plan) -> Lesson {
 
   swings = scenes.filter_map(scene => if scene.change is :swung(motion) { motion } else { none })
   pattern = creases.pattern(sheet.facets, swings)
-  opening = open_out(edit sheet)
+  opening = open_out(edit sheet, scenes)
   Lesson { plan: instructions, scenes, ending: :opened(opening, pattern), paper: sheet }
 }
 
-fn perform(edit sheet: Paper, move: Move) -> Scene {
+fn perform(edit sheet: Paper, move: Move, steps: [Scene]) -> Scene {
   // A step that's refused leaves the paper as it was.
   claim if fails { identical(sheet, old sheet) }
 
@@ -77,7 +78,7 @@ fn perform(edit sheet: Paper, move: Move) -> Scene {
   before = sheet.facets
   change: Change = match move {
     :fold(request) => :swung(request.make(edit sheet))
-    :unfold => :swung(sheet.unfold() else fail Refusal.nothing_to_unfold)
+    :unfold | :take_back(_) => return unfold(edit sheet, steps) else fail Refusal.nothing_to_unfold
     :flip(axis) => :swung(sheet.flip(axis))
     :snip(cut) => {
       var snipped = sheet
@@ -92,16 +93,34 @@ fn perform(edit sheet: Paper, move: Move) -> Scene {
   Scene { move, before, change, after: sheet.facets }
 }
 
-// Opens every fold, and turns the sheet face up.
-fn open_out(edit sheet: Paper) -> List<Scene> {
-  var scenes = List<Scene>(), before = sheet.facets
-  while sheet.unfold() is some(motion) {
-    // If only the flap is left of a fold, undoing it just turns the paper over.
-    move: Move = if motion.still.is_empty() { :flip(motion.axis) } else { :unfold }
-    scenes.push(Scene { move, before, change: :swung(motion), after: sheet.facets })
-    before = sheet.facets
+// `steps` has a scene for each of the plan's steps so far.
+fn unfold(edit sheet: Paper, steps: [Scene]) -> Scene? {
+  id = try sheet.latest_closed()
+  before = sheet.facets
+  motion = try sheet.unfold()
+  folds = List.filled_by(steps.size, i => i).filter(i => steps[i].move is :fold(_))
+  move: Move = if creases.pressed_by(motion).is_empty() {
+    :unfold
+  } else {
+    :take_back(folds[id] + 1)
   }
 
+  Scene { move, before, change: :swung(motion), after: sheet.facets }
+}
+
+// Opens every fold, and turns the sheet face up.
+fn open_out(edit sheet: Paper, steps: [Scene]) -> List<Scene> {
+  var scenes = List<Scene>()
+  while unfold(edit sheet, steps) is some(scene) {
+    // If only the flap is left of a fold, undoing it just turns the paper over.
+    if scene.change is :swung(motion) and motion.still.is_empty() {
+      scenes.push(Scene { ..scene, move: :flip(motion.axis) })
+    } else {
+      scenes.push(scene)
+    }
+  }
+
+  before = sheet.facets
   if before[0].face is :back {
     // This is the way that leaves it most nearly upright.
     axis = flip_axis(if before[0].placement.x_axis.x < 0.0 { :sideways } else { :upward }, before)

@@ -1,21 +1,9 @@
 // The sheet as it lies on the table, and all that has been cut from it.
+import ./closed_folds { ClosedFold }
 import ./facet { Division, Facet, is_parted, separate, total_share, whole_sheet }
-import ./geometry { Line, Placement, Point }
+import ./geometry { Line, Point }
 import ./shape { Shape }
 import ./swing { Direction, Swing }
-
-// A fold that's still closed, with the swing that would open it.
-data ClosedFold { id: Int, axis: Line, direction: Direction }
-
-fn ClosedFold.moved(self, these: [Facet], but_not: [Facet]) -> Bool {
-  these.all(facet => facet.folds.has(@id)) and not but_not.any(facet => facet.folds.has(@id))
-}
-
-// As it is once the whole stack has been turned over about the line.
-fn ClosedFold.turned_over(self, line: Line) -> ClosedFold {
-  mirror = Placement {}.reflected(line)
-  ClosedFold { ..self, axis: mirror.apply_to_line(@axis), direction: @direction.opposite() }
-}
 
 pub type Paper {
   // From the bottom up. The order only matters between facets that overlap.
@@ -41,32 +29,16 @@ pub fn Paper.fold(edit self, axis: Line, direction: Direction, divisions: [Divis
   flap = parts.leaving.map(facet => Facet { ..facet, folds: facet.folds + [id] })
   motion = Swing { axis, direction, still: parts.staying, flap }
   @facets = motion.landed()
-  @closed_folds = closed_after(@closed_folds, id, motion)
+  @closed_folds = closed_folds.after(@closed_folds, id, motion)
   @folds_made += 1
   motion
 }
 
-// A fold that takes back the latest, by moving either of its sides, leaves neither one closed.
-fn closed_after(folds: [ClosedFold], id: Int, motion: Swing) -> List<ClosedFold> {
-  if folds.last() is some(latest) {
-    earlier = folds[..folds.size - 1]
-    if latest.moved(motion.flap, but_not: motion.still) and motion.direction == latest.direction {
-      return copy earlier
-    }
+// The id of the fold that `unfold` would open, which is how many folds were made before it.
+pub fn Paper.latest_closed(self) -> Int? { @closed_folds.last()?.id }
 
-    // Swinging the other side comes to the same, but with the whole stack turned over.
-    is_same_side = motion.axis.normal.dot(latest.axis.normal) > 0.0
-    if latest.moved(motion.still, but_not: motion.flap)
-        and (motion.direction != latest.direction) == is_same_side {
-      return earlier.map(closed => closed.turned_over(motion.axis))
-    }
-  }
-
-  folds + [ClosedFold { id, axis: motion.axis.opposite(), direction: motion.direction }]
-}
-
-// Opens the latest fold that's still closed. Nothing can be in its way, since every fold that was
-// made after it is open again.
+// Opens the latest fold that's still closed. Nothing can be in its way, since every later fold is
+// open again, and an earlier one only counts as open if it leaves the way clear.
 pub fn Paper.unfold(edit self) -> Swing? {
   claim if result is some(motion) { identical(@facets, motion.landed()) }
 
@@ -80,14 +52,7 @@ pub fn Paper.unfold(edit self) -> Swing? {
       and motion.direction == closed.direction
   }
 
-  ClosedFold { id, axis, direction } = try @closed_folds.pop()
-  motion = Swing {
-    axis,
-    direction,
-    still: @facets.filter(facet => not facet.folds.has(id)),
-    flap: @facets.filter(facet => facet.folds.has(id)),
-  }
-
+  motion = (try @closed_folds.pop()).opening(@facets)
   @facets = motion.landed()
   motion
 }

@@ -202,7 +202,7 @@ fn is_caught(layers: [Shape], still: Int, moves: [Bool]) -> Bool {
 }
 
 // The layers that stay, and are in the way of one that moves.
-fn covering(layers: [Shape], moves: [Bool], direction: Direction) -> List<Int> {
+pub fn covering(layers: [Shape], moves: [Bool], direction: Direction) -> List<Int> {
   List
     .filled_by(layers.size, i => i)
     .filter(still => not moves[still] and blocks_any(layers, still, moves, direction))

@@ -20,6 +20,7 @@ pub fn instruction(move: Move) -> Text {
       "Fold {what} {request.direction.name} along the line"
     }
     :unfold => "Open the fold"
+    :take_back(step) => "Take back step {step}"
     :flip(_) => "Turn it over"
     :snip(:inside(_)) => "Snip through every layer"
     :snip(:beyond(_)) => "Cut along the line"

@@ -1,0 +1,119 @@
+// The folds that are still closed, which can always be opened one by one, latest first.
+import ./facet { Facet, table_corners }
+import ./geometry { Line, Placement, distance, hair, tolerance }
+import ./shape
+import ./swing { Direction, Swing }
+import ./travel
+
+// `axis` and `direction` are of the swing that will open it, once every later fold is open.
+pub data ClosedFold { id: Int, axis: Line, direction: Direction }
+
+pub fn ClosedFold.opening(self, stack: [Facet]) -> Swing {
+  Swing {
+    axis: @axis,
+    direction: @direction,
+    still: stack.filter(facet => not facet.folds.has(@id)),
+    flap: stack.filter(facet => facet.folds.has(@id)),
+  }
+}
+
+// As it is once the whole stack has been turned over about the line.
+pub fn ClosedFold.turned_over(self, line: Line) -> ClosedFold {
+  mirror = Placement {}.reflected(line)
+  ClosedFold { ..self, axis: mirror.apply_to_line(@axis), direction: @direction.opposite() }
+}
+
+// What's closed once the fold `id` has been made. If that takes back a closed fold, by moving
+// either of its sides, and the rest can still be opened, then neither of the two is closed.
+pub fn after(folds: [ClosedFold], id: Int, motion: Swing) -> List<ClosedFold> {
+  // The paper lies as it did before the latest fold, or else just turned over.
+  if folds.last() is some(latest) and latest.is_opened_by(motion) {
+    earlier = folds[..folds.size - 1]
+    if latest.moved(motion.flap, but_not: motion.still) { return copy earlier }
+    return earlier.map(closed => closed.turned_over(motion.axis))
+  }
+
+  for i in reverse 0..folds.size - 1 {
+    if folds[i].has_sides_of(motion) and open_early(folds, i, motion) is some(left) { return left }
+  }
+
+  folds + [ClosedFold { id, axis: motion.axis.opposite(), direction: motion.direction }]
+}
+
+fn ClosedFold.moved(self, these: [Facet], but_not: [Facet]) -> Bool {
+  these.all(facet => facet.folds.has(@id)) and not but_not.any(facet => facet.folds.has(@id))
+}
+
+fn ClosedFold.has_sides_of(self, motion: Swing) -> Bool {
+  @moved(motion.flap, but_not: motion.still) or @moved(motion.still, but_not: motion.flap)
+}
+
+fn ClosedFold.is_opened_by(self, motion: Swing) -> Bool {
+  if @moved(motion.flap, but_not: motion.still) { return motion.direction == @direction }
+
+  // Swinging the other side comes to the same, but with the whole stack turned over.
+  is_same_side = motion.axis.normal.dot(@axis.normal) > 0.0
+  @moved(motion.still, but_not: motion.flap) and (motion.direction != @direction) == is_same_side
+}
+
+// Returns the other folds, where they'll lie in their turns, if the swing opens the one at `early`
+// and they can all be opened after it. Even an earlier one can be trapped, since two flaps that
+// land out of turn may swap places.
+fn open_early(folds: [ClosedFold], early: Int, motion: Swing) -> List<ClosedFold>? {
+  before = motion.still + motion.flap
+
+  // The paper is opened out twice over: as it would have been without the swing, and as it will be.
+  var planned = before, actual = motion.landed(), left = List<ClosedFold>()
+  for i, closed in reverse folds {
+    if i == early {
+      if not (try closed.found_in(before, planned)).is_opened_by(motion) { return none }
+    } else {
+      found = try closed.found_in(actual, planned)
+      if not found.is_clear(actual) { return none }
+      actual = found.opening(actual).landed()
+      left.push(found)
+    }
+
+    planned = closed.opening(planned).landed()
+  }
+
+  left.reversed()
+}
+
+// Where the fold is in the stack, given the same facets as they lie when it's ready to be opened.
+// It's none if parts of its crease have been moved apart, or bent another way.
+fn ClosedFold.found_in(self, stack: [Facet], ready: [Facet]) -> ClosedFold? {
+  places = shape.joints(stack.map(facet => facet.shape))
+    .filter(joint => stack[joint.first].folds.has(@id) != stack[joint.second].folds.has(@id))
+    .flat_map(joint => [joint.first, joint.second])
+    .map(i => @carried_by(stack[i], ready))
+
+  // If only its flap is left, it has no crease, and turning the paper over about any line undoes
+  // it.
+  first = places.first() else return self
+  if places.all(place => place.is_same_swing(first)) { first } else { none }
+}
+
+fn ClosedFold.carried_by(self, facet: Facet, ready: [Facet]) -> ClosedFold {
+  was = ready.first_where(other => other.shape == facet.shape) else panic("it has the same facets")
+  ClosedFold {
+    ..self,
+    axis: facet.placement.apply_to_line(was.placement.inverse().apply_to_line(@axis)),
+    direction: if facet.face == was.face { @direction } else { @direction.opposite() },
+  }
+}
+
+fn ClosedFold.is_same_swing(self, other: ClosedFold) -> Bool {
+  @direction == other.direction
+    and distance(@axis.normal, other.axis.normal) <= tolerance
+    and (@axis.offset - other.axis.offset).abs() <= tolerance
+}
+
+// Whether its flap can swing as a fold's does: from one side of the line, with nothing in the way.
+fn ClosedFold.is_clear(self, stack: [Facet]) -> Bool {
+  moves = stack.map(facet => facet.folds.has(@id))
+  if moves.all(is_moving => is_moving) { return true }
+
+  table_corners(@opening(stack).flap).all(at => @axis.height(at) >= -hair)
+    and travel.covering(stack.map(facet => facet.on_table()), moves, @direction).is_empty()
+}
