@@ -57,3 +57,49 @@ expect_text thick.svg '75% of the sheet is in 4,096'
 echo 'fold top flap at 0,8 to 4,8' >> thick
 expect_exit 0 "$PROGRAM" thick --text
 expect_text out 'moves 4,096 of 8,192 facets'
+
+# Punches 4 mm holes, from a list that gives each distance from the middle and then its angles.
+punch() {
+  while read -r distance angles; do
+    for angle in $angles; do echo "punch $distance@$angle 4"; done
+  done
+}
+
+# A doily's film is made in good time, and has at most that many bytes. The time is several times
+# what it needs, to allow for a slow machine. Its report has that checksum.
+expect_doily() {
+  expect_exit 0 timeout "$1" "$PROGRAM" doily --out doily.svg
+  size=$(wc -c < doily.svg)
+  [ "$size" -le "$2" ] || { echo "the doily's film has $size bytes, and not $2"; exit 1; }
+  expect_exit 0 timeout "$1" "$PROGRAM" doily --text
+  cksum < out > sum
+  expect_text sum "$3"
+}
+
+cat > doily <<END
+title: Punched doily
+sheet circle 240
+fold 0,-100 to 0,100
+fold -100,0 to 100,0
+fold 0,100 to 100,0
+fold 100@45 to 100@0
+END
+punch >> doily <<END
+86 19.7
+93 2.8 8.4 14.1 19.7
+100 2.2 6.8 11.2 15.8 20.2
+107 2.2 6.8 11.2 15.8 20.2
+114 2.2 6.8 11.2 15.8 20.2
+END
+expect_doily 12 11700000 '1493782423 188505'
+
+punch >> doily <<END
+86 2.8 8.4 14.1
+79 2.8 8.4 14.1 19.7
+72 3.7 11.2 18.7
+65 3.7 11.2 18.7
+58 3.7 11.2 18.7
+51 5.6 16.9
+44 5.6 16.9
+END
+expect_doily 40 28500000 '3059734190 365430'
