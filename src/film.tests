@@ -1,3 +1,5 @@
+import ./helpers { GridPoint, at, typed }
+
 fn film_of(steps: Str) -> Text {
   write(lesson.follow(plan.parse("sheet square 200\n{steps}")))
 }
@@ -80,4 +82,13 @@ test "the key shows each side's color" {
       .list()[1..]
       .map(rest => "{rest.cut('\'').0} {rest.cut_text("</text>").0.cut_last('>').1 else ""}")
     == ["#0000ff front", "#ff0000 back"]
+}
+
+test "a cut draws the paper that it keeps just once" (spot: GridPoint) {
+  folded = book + "fold 0,-100 to 0,100\n"
+  cut = film_of("{folded}punch {typed(spot.point() + at(50, 50))} 4\nunfold\nunfold")
+  step = cut.split_text("<text class='heading'").list()[2]
+
+  // That's four layers before the cut, four after it, and four scraps.
+  expect step.count("<path class='paper'") == 12
 }

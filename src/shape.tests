@@ -1,3 +1,5 @@
+import random
+import ./geometry { polar, tolerance }
 import ./helpers { GridPoint, at, is_near, rectangle }
 
 fn square() -> Shape { Shape.inside(rectangle(-8, -8, 8, 8)) }
@@ -44,4 +46,30 @@ test "any polygon parts a shape into what it winds around and the rest" (
   spot = probe.point() * 0.6 + geometry.point(0.0314159, 0.0271828)  // This is on no side.
   expect inside.contains(spot) == (turns_around(polygon, spot).abs() > 0.5)
   expect outside.contains(spot) != inside.contains(spot)
+}
+
+test "the stretches that segments share are those that trying every pair finds" (seed: u64) {
+  // They're of every length, along a few lines, with their ends about as far off as is allowed.
+  var rng = random.new(seed), segments = List<Segment>()
+  for _ in 0..4 {
+    through = polar([0.0, 10.0, 100_000.0][rng.below(3)], 360.0 * rng.float())
+    along = polar(1.0, [0.0, 90.0, 360.0 * rng.float()][rng.below(3)])
+    for _ in 0..15 {
+      (start, length) = (rng.float(), 10.0.pow(7.5 * rng.float() - 5.5))
+      ends = [start, start + length * [1.0, -1.0][rng.below(2)]].map(place => {
+        through + along * place + along.perpendicular() * (tolerance * (rng.float() - 0.5) * 1.5)
+      })
+
+      segments.push(Segment { from: ends[0], to: ends[1] })
+    }
+  }
+
+  var expected = List<Joint>()
+  for second, other in segments {
+    for first, one in segments[..second] {
+      if one.shared_with(other) is some(along) { expected.push(Joint { first, second, along }) }
+    }
+  }
+
+  expect shared_stretches(segments).sorted_by(joint => (joint.second, joint.first)) == expected
 }

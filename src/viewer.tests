@@ -42,7 +42,7 @@ fn milliseconds(text: Str?) -> Int {
   text?.trim_prefix("clock.begin+").trim_suffix("ms").to_int() else panic("it's a time")
 }
 
-fn outline(path: Str) -> Outline {
+pub fn outline(path: Str) -> Outline {
   path.split('M').filter(run => not run.is_empty()).map(run => {
     run.trim_suffix("Z")
       .words()
