@@ -16,7 +16,8 @@ pub fn pattern(facets: [Facet], swings: [Swing]) -> List<Crease> {
 
   // Sorting puts each joint's latest pressing last.
   var kinds = Map<Int, Kind>()
-  stretches = shape.shared_stretches(joints + pressed.map(crease => crease.along))
+  segments = joints + pressed.map(crease => crease.along)
+  stretches = shape.left_to_right(shape.shared_stretches(segments), segments)
   for stretch in stretches.sorted_by(stretch => stretch.second) {
     if stretch.first < joints.size <= stretch.second {
       kinds[stretch.first] = pressed[stretch.second - joints.size].kind

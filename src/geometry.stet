@@ -81,6 +81,18 @@ pub fn Segment.shared_with(self, other: Segment) -> Segment? {
   if end - start > tolerance { long.part(start, end) } else { none }
 }
 
+pub fn Segment.left(self) -> F64 { min(@from.x, @to.x) }
+
+// A rectangle that touches that of any segment which shares a stretch with this one, and few
+// others. Its x is how far the segment's line passes from the viewpoint, which is less sure for a
+// short one. Its y is the segment's shadow on a slanted ruler.
+pub fn Segment.bearing(self, viewpoint: Point) -> Bounds {
+  gap = @line().height(viewpoint).abs()
+  doubt = tolerance * (1.0 + 3.0 * distance(@from, viewpoint) / @length())
+  (start, end) = (@from.dot(point(0.8, 0.6)), @to.dot(point(0.8, 0.6)))
+  Bounds { low: point(gap - doubt, min(start, end)), high: point(gap + doubt, max(start, end)) }
+}
+
 // A rigid motion, perhaps with a reflection: where it puts the origin and the two unit vectors.
 pub data Placement {
   origin: Point = point(0.0, 0.0),
@@ -145,11 +157,16 @@ pub fn Bounds.touches(self, other: Bounds) -> Bool {
 
 // The positions of every two rectangles that touch or overlap, with the lower position first.
 pub fn touching_pairs(boxes: [Bounds]) -> List<(Int, Int)> {
-  by_left_edge = List.filled_by(boxes.size, i => i).sorted_by(i => boxes[i].low.x)
+  // Whole numbers sort much faster. This order is only right to within the tolerance.
+  var by_left_edge = List.filled_by(boxes.size, i => i)
+  by_left_edge.sort_by_int(
+    i => (boxes[i].low.x / tolerance).floor().to_int() else panic("it's on the table")
+  )
+
   var pairs = List<(Int, Int)>()
   for rank, first in by_left_edge {
     for second in by_left_edge[rank + 1..] {
-      if boxes[second].low.x > boxes[first].high.x + tolerance { break }
+      if boxes[second].low.x > boxes[first].high.x + 2.0 * tolerance { break }
       if boxes[first].touches(boxes[second]) {
         pairs.push((min(first, second), max(first, second)))
       }

@@ -4,15 +4,15 @@ import ./shape { Shape }
 
 // The corners around the shape, and around each of its holes.
 pub fn loops(region: Shape) -> List<List<Point>> {
-  var unused = open_edges(region), found = List<List<Point>>()
-  while unused.pop() is some(first) {
+  var unused = Edges(open_edges(region)), found = List<List<Point>>()
+  while not unused.ids.is_empty() {
+    first = unused.remove(unused.ids.size - 1)
     var corners: List<Point> = [first.from], tip = first.to
 
     // Ends only meet to within rounding, so go on to the nearest, until that's the loop's start.
-    while unused.find_min_by(edge => distance(edge.from, tip)) is some(next)
-        and distance(unused[next].from, tip) < distance(first.from, tip) {
+    while unused.nearest(tip, distance(first.from, tip)) is some(next) {
       corners.push(tip)
-      tip = unused.swap_remove(next).to
+      tip = unused.remove(next).to
     }
 
     turns = turning_corners(corners)
@@ -20,6 +20,44 @@ pub fn loops(region: Shape) -> List<List<Point>> {
   }
 
   found
+}
+
+// Edges that can be looked up by where they start. An id is a position in `all`.
+type Edges {
+  all: List<Segment>,
+  by_x: List<Int>,        // every id, by where its edge starts, from left to right
+  ids: List<Int>,         // the edges that are left
+  positions: List<Int?>,  // where each id is in `ids`
+}
+
+fn Edges.new(take all: List<Segment>) -> Edges {
+  ids = List.filled_by(all.size, id => id)
+  Edges { by_x: ids.sorted_by(id => all[id].from.x), positions: ids.map(id => some(id)), ids, all }
+}
+
+fn Edges.remove(edit self, position: Int) -> Segment {
+  @positions[@ids[@ids.size - 1]] = position
+  id = @ids.swap_remove(position)
+  @positions[id] = none
+  @all[id]
+}
+
+// The position of the first edge that starts nearest to the point, if that's nearer than `limit`.
+fn Edges.nearest(self, at: Point, limit: F64) -> Int? {
+  @nearest_within(at, min(limit, 10.0 * tolerance)) else @nearest_within(at, limit)
+}
+
+fn Edges.nearest_within(self, at: Point, reach: F64) -> Int? {
+  start = @by_x.partition_point(id => @all[id].from.x < at.x - reach)
+  var best: (F64, Int)? = none
+  for id in @by_x[start..] {
+    if @all[id].from.x > at.x + reach { break }
+
+    found = (distance(@all[id].from, at), @positions[id] else continue)
+    if found.0 < reach and (best is none or best is some(other) and found < other) { best = found }
+  }
+
+  best?.1
 }
 
 // The parts of the tiles' edges that have no tile on their other side.

@@ -1,6 +1,6 @@
 // Flat regions of any outline, which may have holes or be in several pieces.
 import graph { Graph }
-import ./geometry { Bounds, Line, Placement, Point, Segment, distance }
+import ./geometry { Bounds, Line, Placement, Point, Segment, distance, point }
 import ./tile { Tile, sides }
 
 // The tiles don't overlap, and the seams between them mean nothing.
@@ -49,9 +49,12 @@ pub fn Shape.split(self, line: Line) -> (Shape, Shape) {
 // Returns the part outside the polygon, and the part inside it.
 pub fn Shape.cut(self, polygon: [Point]) -> (Shape, Shape) {
   blades = sides(polygon)
+  if blades.is_empty() { return (self, Shape {}) }
+
+  reach = Bounds.around(polygon)
   var outside = Shape {}, inside = Shape {}
   for tile in @tiles {
-    parts = tile.diced(blades)
+    parts: List<Tile> = if tile.bounds().touches(reach) { tile.diced(blades) } else { [] }
     removed = parts.filter(part => encloses(blades, part.center()))
     if removed.is_empty() {
       outside.tiles.push(tile)
@@ -82,29 +85,58 @@ pub fn Shape.pieces(self) -> List<Shape> {
     .map(group => Shape { tiles: group.map(i => @tiles[i]) })
 }
 
-// Every stretch that two of the segments share.
+// Every stretch that two of the segments share, in no useful order.
 pub fn shared_stretches(segments: [Segment]) -> List<Joint> {
-  boxes = segments.map(segment => Bounds.around([segment.from, segment.to]))
+  // Any point would do, but one that's nearby and has no symmetry tells the most lines apart.
+  viewpoint = (segments.first() else return []).from + point(0.37, 0.81)
+  boxes = segments.map(segment => segment.bearing(viewpoint))
   geometry.touching_pairs(boxes).filter_map(((first, second)) => {
     Joint { first, second, along: try segments[first].shared_with(segments[second]) }
   })
 }
 
-// Every stretch along which two of the shapes meet. They mustn't overlap.
-pub fn joints(shapes: [Shape]) -> List<Joint> {
-  var edges = List<Segment>(), owners = List<Size>()
+// Sorts stretches by their two segments. That decides which end a crease's dashes start from.
+pub fn left_to_right(stretches: [Joint], segments: [Segment]) -> List<Joint> {
+  stretches.sorted_by(stretch => {
+    one = (segments[stretch.first].left(), stretch.first)
+    other = (segments[stretch.second].left(), stretch.second)
+    if one < other { (one, other) } else { (other, one) }
+  })
+}
+
+// The edges of all the shapes' tiles, and the position of the shape that each is from.
+data Edges { segments: List<Segment> = [], owners: List<Size> = [] }
+
+fn Edges.of(shapes: [Shape]) -> Edges {
+  var edges = Edges {}
   for owner, shape in shapes {
-    edges += shape.tiles.flat_map(tile => tile.edges())
-    owners.grow_to(edges.size, owner)
+    for tile in shape.tiles { edges.segments += tile.edges() }
+    edges.owners.grow_to(edges.segments.size, owner)
   }
 
-  shared_stretches(edges)
-    .map(joint => Joint { ..joint, first: owners[joint.first], second: owners[joint.second] })
-    .filter(joint => joint.first != joint.second)
+  edges
+}
+
+fn Edges.between_owners(self, stretch: Joint) -> Joint {
+  Joint { ..stretch, first: @owners[stretch.first], second: @owners[stretch.second] }
+}
+
+// Every stretch along which two of the shapes meet. They mustn't overlap.
+pub fn joints(shapes: [Shape]) -> List<Joint> {
+  edges = Edges.of(shapes)
+  stretches = shared_stretches(edges.segments)
+    .filter(stretch => edges.owners[stretch.first] != edges.owners[stretch.second])
+  left_to_right(stretches, edges.segments).map(stretch => edges.between_owners(stretch))
 }
 
 // The positions of the shapes, grouped by which ones hold together.
-pub fn connected_groups(shapes: [Shape]) -> List<List<Int>> { groups(shapes.size, joints(shapes)) }
+pub fn connected_groups(shapes: [Shape]) -> List<List<Int>> {
+  edges = Edges.of(shapes)
+  groups(
+    shapes.size,
+    shared_stretches(edges.segments).map(stretch => edges.between_owners(stretch)),
+  )
+}
 
 // The positions below `count`, grouped by which ones the joints connect.
 pub fn groups(count: Size, connections: [Joint]) -> List<List<Int>> {
