@@ -1,4 +1,5 @@
 import ./helpers { GridPoint, at, typed }
+import ./viewer
 
 fn film_of(steps: Str) -> Text {
   write(lesson.follow(plan.parse("sheet square 200\n{steps}")))
@@ -73,7 +74,7 @@ test "a fold's line and arrows say which way it goes, and which way it opens" {
 test "only the flap is tinted" {
   svg = film_of(book + "fold top 1 at 100,100 to 50,50")
   dog_ear = values_after(svg, "class='tint' d='")[1]
-  expect dog_ear.count("M") == 1 and dog_ear.count(",") == 3
+  expect viewer.outline(dog_ear).map(corners => corners.size) == [3]
 }
 
 test "the key shows each side's color" {

@@ -42,11 +42,27 @@ fn milliseconds(text: Str?) -> Int {
   text?.trim_prefix("clock.begin+").trim_suffix("ms").to_int() else panic("it's a time")
 }
 
+// A number ends at a comma or a space, or where a minus sign or a second point starts the next.
+fn numbers(text: Str) -> List<F64> {
+  var spaced = "", has_point = false
+  for letter in text.chars {
+    if letter == '-' or (letter == '.' and has_point) { spaced.add(" ") }
+    has_point = letter == '.' or (has_point and letter.is_digit())
+    spaced.push_char(if letter == ',' { ' ' } else { letter })
+  }
+
+  spaced.words().map(word => number(word))
+}
+
+fn points(text: Str) -> List<Point> { numbers(text).chunks(2).map(pair => point(pair[0], pair[1])) }
+
+// The points after an "l" are steps from the one before.
 pub fn outline(path: Str) -> Outline {
   path.split('M').filter(run => not run.is_empty()).map(run => {
-    run.trim_suffix("Z")
-      .words()
-      .map(pair => point(number(pair.cut(',').0), number(pair.cut(',').1)))
+    (start, steps) = run.trim_suffix("Z").cut('l')
+    var found = points(start)
+    for step in points(steps else "") { found.push(found[found.size - 1] + step) }
+    found.map(at => point(at.x.round_to(1), at.y.round_to(1)))
   })
 }
 
