@@ -12,7 +12,7 @@ import ./refusal { Refusal }
 import ./section
 import ./shape { Shape }
 import ./smil { Span }
-import ./stage
+import ./stage { Silhouette, silhouettes }
 import ./wording
 
 const style: Html = embed "style.html"
@@ -26,7 +26,8 @@ const ending_time = 7s
 data Shot { view: Camera, picture: Html, card: Card }
 
 pub fn write(done: Lesson) -> Text {
-  var reel = Reel { plan: done.plan }
+  start = done.scenes.first()?.before else done.paper.facets
+  var reel = Reel { plan: done.plan, stack: silhouettes(start) }
   for i, scene in done.scenes {
     caption = wording.caption(done.plan.steps[i], scene.move)
     reel.play(scene, "Step {i + 1} of {done.plan.steps.size}", caption, reading_time(caption))
@@ -58,39 +59,48 @@ pub fn write(done: Lesson) -> Text {
 
 fn reading_time(caption: Str) -> Duration { 1200ms + 25ms * caption.char_count() }
 
-// The film so far, and where it has left the camera.
-type Reel { plan: Plan, footage: Html = "", length: Duration = 0s, view: Camera? = none }
+// The film so far, and where it has left the paper and the camera.
+type Reel {
+  plan: Plan,
+  stack: List<Silhouette>,
+  footage: Html = "",
+  length: Duration = 0s,
+  view: Camera? = none,
+}
 
 fn Reel.play(edit self, scene: Scene, heading: Str, caption: Str, pause: Duration) {
   waiting = Span { start: @length, length: glide_time + pause }
   moving = waiting.then(motion_time)
-  resting = moving.then(rest_time)
-  (view, action) = @animate(scene, moving)
+  after = silhouettes(scene.after)
+  (view, action) = @animate(scene, after, moving)
   picture = Html.join([
-    smil.during(waiting, stage.stack(view, scene.before, @plan)),
+    smil.during(waiting, stage.stack(view, @stack, @plan)),
     smil.during(@gliding().then(pause), guide.preview(view, scene)),
-    smil.during(moving, action),
-    smil.during(resting, stage.stack(view, scene.after, @plan)),
+    action,
   ])
   figure: Html = if scene.change is :swung(motion) { section.draw(motion) } else { "" }
   words = Card { heading, caption, detail: "This {wording.effect(scene.change)}.", figure }
-  whole = Span { start: @length, length: resting.end() - @length }
+  whole = Span { start: @length, length: moving.end() + rest_time - @length }
   @footage.add(smil.during(whole, @compose(Shot { view, picture, card: words })))
   @length = whole.end()
+  @stack = after
   @view = view
 }
 
-fn Reel.animate(self, scene: Scene, span: Span) -> (Camera, Html) {
+// Draws the paper as it moves, and as it rests after that.
+fn Reel.animate(self, scene: Scene, after: [Silhouette], moving: Span) -> (Camera, Html) {
   match scene.change {
     :swung(motion) => {
       flap = Flight(motion)
       view = Camera.framing(flap.reach())
-      (view, flap.draw(view, span, @plan))
+      landed = smil.during(moving.then(rest_time), stage.stack(view, after, @plan))
+      (view, "{smil.during(moving, flap.draw(view, moving, @plan))}{landed}")
     }
     :snipped(scraps) => {
       view = Camera.framing(table_corners(scene.before))
-      falling: Html = "<g>{smil.fall_away(span)}{stage.stack(view, scraps, @plan)}</g>"
-      (view, "{stage.stack(view, scene.after, @plan)}{falling}")
+      falling: Html = "{smil.fall_away(moving)}{stage.stack(view, silhouettes(scraps), @plan)}"
+      picture: Html = "{stage.stack(view, after, @plan)}{smil.during(moving, falling)}"
+      (view, smil.during(Span { ..moving, length: moving.length + rest_time }, picture))
     }
   }
 }
@@ -121,7 +131,7 @@ fn opened_sheet(done: Lesson, pattern: [Crease]) -> Shot {
   sheet = Facet { ..facets[0], shape: Shape { tiles: facets.flat_map(facet => facet.shape.tiles) } }
   Shot {
     view,
-    picture: "{stage.stack(view, [sheet], done.plan)}{stage.crease_pattern(view, pattern, sheet.placement)}",
+    picture: "{stage.stack(view, silhouettes([sheet]), done.plan)}{stage.crease_pattern(view, pattern, sheet.placement)}",
     card: Card {
       heading: "Opened out",
       caption: "The sheet, with its creases and cuts",
@@ -137,7 +147,7 @@ fn refused_step(done: Lesson, step: Step, move: Move, why: Refusal) -> Shot {
   Shot {
     view,
     picture: Html.join([
-      stage.stack(view, facets, done.plan),
+      stage.stack(view, silhouettes(facets), done.plan),
       stage.obstacle(view, why),
       guide.draw(view, move, facets),
     ]),

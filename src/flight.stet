@@ -3,12 +3,11 @@ import colors { Color }
 import markup
 import math { pi }
 import ./camera { Camera }
-import ./facet { Facet, table_corners }
+import ./facet { table_corners }
 import ./geometry { Bounds, Point, point }
-import ./outline
 import ./plan { Plan }
 import ./smil { Span }
-import ./stage
+import ./stage { Silhouette, silhouettes }
 import ./swing { Swing }
 
 // The viewer fills in between these.
@@ -41,22 +40,23 @@ pub fn Flight.draw(self, view: Camera, span: Span, instructions: Plan) -> Html {
   rising = Span { start: span.start, length: Duration.from_ms(rise_ms) }
   falling = rising.then(span.length - rising.length)
 
+  layers = silhouettes(@motion.flap)
   var up: Html = "", down: Html = ""
-  for facet in @motion.flap {
-    up.add(@layer(view, rising, frames(0.0, turning), facet, instructions.color(facet.face)))
+  for layer in layers {
+    up.add(@layer(view, rising, frames(0.0, turning), layer, instructions.color(layer.face)))
   }
 
-  for facet in reverse @motion.flap {
-    color = instructions.color(facet.face.opposite())
-    down.add(@layer(view, falling, frames(turning, 1.0), facet, color))
+  for layer in reverse layers {
+    color = instructions.color(layer.face.opposite())
+    down.add(@layer(view, falling, frames(turning, 1.0), layer, color))
   }
 
   flap: Html = "{smil.during(rising, up)}{smil.during(falling, down)}"
   if @motion.still.is_empty() { return flap }
 
-  still = stage.stack(view, @motion.still, instructions)
+  still = stage.stack(view, silhouettes(@motion.still), instructions)
   match @motion.direction {
-    :over => "{still}{@shadow(view, span)}{flap}"
+    :over => "{still}{@shadow(view, span, layers)}{flap}"
     :behind => "{flap}{still}"
   }
 }
@@ -66,17 +66,17 @@ fn Flight.layer(
   view: Camera,
   span: Span,
   moments: [F64],
-  facet: Facet,
+  layer: Silhouette,
   color: Color,
 ) -> Html {
-  loops = outline.loops(facet.on_table())
-  poses = moments.map(progress => loops.map(corners => corners.map(at => @seen(at, progress))))
+  poses =
+    moments.map(progress => layer.loops.map(corners => corners.map(at => @seen(at, progress))))
   fills = moments.map(progress => shaded(color, angle(progress).sin()))
   "<path class='paper'>{smil.morph(span, view, poses)}{smil.recolor(span, fills)}</path>\n"
 }
 
-fn Flight.shadow(self, view: Camera, span: Span) -> Html {
-  loops = @motion.flap.flat_map(facet => outline.loops(facet.on_table()))
+fn Flight.shadow(self, view: Camera, span: Span, layers: [Silhouette]) -> Html {
+  loops = layers.flat_map(layer => layer.loops)
   moments = frames(0.0, 0.5) + frames(0.5, 1.0)[1..]
   poses = moments.map(progress => loops.map(corners => corners.map(at => @cast(at, progress))))
   "<path class='shadow'>{smil.morph(span, view, poses)}</path>"

@@ -1,3 +1,4 @@
+import ./facet { Facet }
 import ./helpers { GridLine, GridPoint, is_near, is_same_place, rectangle }
 import ./shape { Shape }
 import ./swing { Direction }

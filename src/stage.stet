@@ -3,20 +3,27 @@ import colors { Color }
 import markup
 import ./camera { Camera, stage_size }
 import ./creases { Crease, Kind }
-import ./facet { Facet }
-import ./geometry { Placement, Segment, point }
+import ./facet { Face, Facet }
+import ./geometry { Placement, Point, Segment, point }
 import ./outline
 import ./plan { Plan }
 import ./refusal { Refusal }
 import ./shape { Shape }
 import ./wording { decimal }
 
-pub fn stack(view: Camera, facets: [Facet], instructions: Plan) -> Html {
-  Html.join(facets.map(facet => paper(view, facet, instructions.color(facet.face))))
+// What's drawn of a facet. It's slow to find if there are many holes, so it's worth keeping.
+pub data Silhouette { loops: List<List<Point>>, face: Face }
+
+pub fn silhouettes(facets: [Facet]) -> List<Silhouette> {
+  facets.map(facet => Silhouette { loops: outline.loops(facet.on_table()), face: facet.face })
 }
 
-fn paper(view: Camera, facet: Facet, color: Color) -> Html {
-  "<path class='paper' fill='{color}' d='{view.trace(outline.loops(facet.on_table()))}'/>"
+pub fn stack(view: Camera, layers: [Silhouette], instructions: Plan) -> Html {
+  Html.join(layers.map(layer => paper(view, layer, instructions.color(layer.face))))
+}
+
+fn paper(view: Camera, layer: Silhouette, color: Color) -> Html {
+  "<path class='paper' fill='{color}' d='{view.trace(layer.loops)}'/>"
 }
 
 // `placement` is where the opened sheet lies.
