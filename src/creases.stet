@@ -1,7 +1,7 @@
 // The creases that a run of swings leaves in the sheet.
 import ./facet { Facet }
-import ./geometry { Segment, tolerance }
-import ./shape
+import ./geometry { Line, Segment, hair, tolerance }
+import ./shape { Shape }
 import ./swing { Swing }
 
 pub type Kind = valley | mountain
@@ -33,7 +33,7 @@ pub fn pattern(facets: [Facet], swings: [Swing]) -> List<Crease> {
 // The hinges that a swing closes. One whose sides face different ways is being opened.
 pub fn pressed_by(motion: Swing) -> List<Crease> {
   facets = motion.still + motion.flap
-  shape.joints(facets.map(facet => facet.shape)).filter_map(joint => {
+  shape.joints(facets.map(facet => beside(facet, motion.axis))).filter_map(joint => {
     face = facets[joint.first].face
     is_hinge = joint.first < motion.still.size <= joint.second
     if not is_hinge or facets[joint.second].face != face { return none }
@@ -41,6 +41,14 @@ pub fn pressed_by(motion: Swing) -> List<Crease> {
     closes_on_front = (motion.direction == :over) == (face == :front)
     Crease { along: joint.along, kind: if closes_on_front { :valley } else { :mountain } }
   })
+}
+
+// Just the tiles that reach the line on the table, since a hinge can't be on any other.
+fn beside(facet: Facet, axis: Line) -> Shape {
+  line = facet.placement.inverse().apply_to_line(axis)
+  Shape {
+    tiles: facet.shape.tiles.filter(tile => tile.corners.any(at => line.height(at).abs() <= hair)),
+  }
 }
 
 // Joins up the segments that continue one another in a straight line.

@@ -1,9 +1,9 @@
 import ./fold { Fold }
-import ./geometry { Line, Point }
+import ./geometry { Point }
 import ./helpers { at, rectangle }
 import ./paper { Paper }
 
-fn square() -> Paper { Paper(shape.Shape.inside(rectangle(-4, -4, 4, 4))) }
+fn square() -> Paper { Paper(Shape.inside(rectangle(-4, -4, 4, 4))) }
 
 fn halve(from: Point) -> Fold { Fold { axis: Line.between(from, -from), from } }
 
