@@ -112,6 +112,12 @@ fn Model.layers(self, rule: Rule) -> List<Set<Int>> {
   pieces(@beyond(rule), @edges.filter(edge => edge.crease is none and @is_off(edge, rule)))
 }
 
+// The same, but with flat paper as one piece, whatever creases it has.
+fn Model.flat_layers(self, rule: Rule) -> List<Set<Int>> {
+  flat = @edges.filter(edge => @triangles[edge.one].is_face_up == @triangles[edge.other].is_face_up)
+  pieces(@beyond(rule), flat.filter(edge => @is_off(edge, rule)))
+}
+
 // Whether some pile has one of `upper` above one of `lower`.
 fn Model.lies_over(self, upper: Set<Int>, lower: Set<Int>) -> Bool {
   @piles.any((_, pile) => {
@@ -127,7 +133,14 @@ pub fn Model.dragged(self, rule: Rule, start: [Int]) -> Set<Int> {
 
 // All that the lifted triangles drag, with each loose layer that's caught and all that it drags.
 pub fn Model.carried(self, rule: Rule, lifted: [Int], pinned: [Int]) -> Set<Int> {
-  loose = @layers(rule).filter(layer => not pinned.any(id => layer.has(id)))
+  @with_caught(rule, lifted, @loose_layers(rule, pinned))
+}
+
+fn Model.loose_layers(self, rule: Rule, pinned: [Int]) -> List<Set<Int>> {
+  @flat_layers(rule).filter(layer => not pinned.any(id => layer.has(id)))
+}
+
+fn Model.with_caught(self, rule: Rule, lifted: [Int], loose: [Set<Int>]) -> Set<Int> {
   var moving = @dragged(rule, lifted)
   loop {
     caught = loose.first_where(layer => {
@@ -158,7 +171,7 @@ pub fn Model.tear(self, rule: Rule, lifted: [Int], pinned: [Int]) -> Tear {
     edges: @edges.filter(edge => not ids.has(edge.one) and not ids.has(edge.other)),
   }
 
-  flap = freed.carried(rule, lifted, ids)
+  flap = freed.with_caught(rule, lifted, @loose_layers(rule, pinned))
   ripped = @edges.filter(edge => flap.has(edge.one) != flap.has(edge.other) and @is_off(edge, rule))
   Tear {
     layers: held.filter(layer => ripped.any(edge => layer.has(edge.one) or layer.has(edge.other))),

@@ -1,4 +1,7 @@
 // Paper that lies flat across an opened crease folds just as if it had never been creased.
+import random
+import ./geometry { point, polar }
+import ./helpers { typed }
 import ./report
 import ./rounded_plans { follow, outcome }
 
@@ -38,4 +41,73 @@ test "a grip on an opened crease counts the layers under both sides of it" {
   creased = "sheet rectangle 200 100\nfold 100,0 along 40,0 40,1\nunfold"
   expect outcome("{creased}\nfold 100,0 to 40,0 behind\nfold top 2 at 40,0 along 0,0 0,1")
     == "moves 3 of 4 facets"
+}
+
+// How much paper the plan's last step moves, or why it's refused, without a count of facets.
+fn verdict(steps: [Text]) -> Text {
+  done = follow(steps.join("\n"))
+  match done.ending {
+    :refused(_, _, :blocked(_)) => "blocked"
+    :refused(_, _, why) => why.reason()
+    :opened(_, _) => {
+      :swung(motion) = done.scenes[done.scenes.size - 1].change else panic("it's a fold")
+      "moves {motion.flap.sum(facet => facet.shape.area()).round_to(2)}"
+    }
+  }
+}
+
+// Makes a crease before one of the steps, through every layer, and opens it again.
+fn expect_no_change(steps: [Text], before: Int, crease: Str) {
+  creased = steps[..before] + ["{crease}"]
+  if verdict(creased).starts_with("moves") {
+    expect verdict(creased + ["unfold"] + steps[before..]) == verdict(steps)
+  }
+}
+
+test "no crease across the ribbon changes what any grip on it does" (seed: u64) {
+  var rng = random.new(seed)
+  for _ in 0..10 {
+    grip = ["top flap", "top 1", "top 2", "bottom flap"][rng.below(4)]
+    from = ["0,0", "-20,35", "-20,30", "-10,32", "10,38"][rng.below(5)]
+    steps: List<Text> = [
+      "sheet rectangle 460 20",
+      "fold -200,0 along -100,0 -101.76,10",
+      "fold 200,0 along 100,0 101.76,10",
+      "fold {grip} at {from} along -70,0 -70,1 {["", "behind"][rng.below(2)]}",
+    ]
+
+    through = point(460.0 * rng.float() - 230.0, 0.0)
+    across = polar(9.0, 120.0 * rng.float() - 60.0)
+    line = "{typed(through)} {typed(through + across.perpendicular())}"
+    expect_no_change(steps, 1 + rng.below(3), "fold {typed(through + across)} along {line}")
+  }
+}
+
+// Its point and its line are on a coarse grid, so it often grips where edges and creases meet.
+fn fold_on_grid(edit rng: random.Rng, grip: Str) -> Text {
+  from = point(F64(rng.below(7) - 3), F64(rng.below(7) - 3)) * 20.0
+  toward = [point(1.0, 0.0), point(0.0, 1.0), point(1.0, 1.0), point(1.0, -1.0)][rng.below(4)]
+  to = from + toward * [-80.0, -40.0, 40.0, 80.0][rng.below(4)]
+  "fold {grip} {typed(from)} to {typed(to)} {["", "behind"][rng.below(2)]}"
+}
+
+test "making a crease and opening it never changes what a later fold does" {
+  set_time_limit(120s)
+  grips = ["", "top 1 at", "top 2 at", "top 3 at", "top flap at", "bottom 2 at", "bottom flap at"]
+  var rng = random.new(6), folds_made = 0
+  for _ in 0..150 {
+    var steps: List<Text> = ["sheet square 160"]
+    for _ in 0..12 {
+      longer = steps + [fold_on_grid(edit rng, grips[rng.below(grips.size)])]
+      for _ in 0..3 {
+        expect_no_change(longer, 1 + rng.below(steps.size), fold_on_grid(edit rng, ""))
+      }
+
+      if verdict(longer).starts_with("moves") { steps = longer }
+    }
+
+    folds_made += steps.size - 1
+  }
+
+  expect folds_made >= 500
 }
