@@ -1,18 +1,6 @@
 # Notes
 
 ## Open questions
-- Is flat paper with an opened crease across it one layer, when it comes to being caught? It's two
-  here, as it is in a refusal's count. So if one side is only under the flap and the other is only
-  over it, neither is caught. This ribbon is refused at its last step, but folds without its first
-  two. If it's one layer, that breaks rule 7, and the two sides should be caught together.
-
-      sheet rectangle 460 20
-      fold -200,0 along -166,0 -166,1
-      unfold
-      fold -200,0 along -100,0 -101.76,10
-      fold 200,0 along 100,0 101.76,10
-      fold top flap at 0,0 along -70,0 -70,1
-
 - Should a scrap that comes loose from under the stack slide out from under it? Here every scrap is
   drawn over the stack as it falls, so that one jumps to the front. Drawn in its place, it could fade
   without ever being seen.
@@ -29,9 +17,12 @@
    never does.
 9. Nothing ever blocks an unfold, and a plan that isn't refused ends with the sheet flat.
 10. A step that the program captions "Open the fold" never bends paper that lay flat.
+11. Making a crease and opening it again never changes whether a later fold can be made.
 
 ## Other rules
-- A facet is a connected piece with no crease across it. A crease that's been opened still parts two.
+- A facet is a connected piece with no crease across it. A crease that's been opened still parts two,
+  and reports and the count of layers that a flap would pass through go by facets.
+- Paper that lies flat across an opened crease is one layer for being gripped, held down or caught.
 - Paper has no thickness, and a fold is one half turn about one line. So there are no tucks, squashes
   or reverse folds.
 - Valleys and mountains are as seen from the front. A crease that's folded both ways keeps the later.

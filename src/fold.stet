@@ -1,6 +1,7 @@
 // Works out what a fold that's asked for does to each facet.
 import ./facet { Division, Facet, is_parted }
 import ./geometry { Line, Point, Segment, hair }
+import ./panel
 import ./paper { Paper }
 import ./refusal { Refusal }
 import ./shape { Joint, Shape }
@@ -160,8 +161,10 @@ spec fn shows_tear(
 fn Fold.choose(self, facets: [Facet], layers: [Layer]) -> List<Bool> {
   claim if succeeds {
     shapes = layers.map(layer => layer.on_table)
-    (holds, joints) = (@holds(shapes), @joints(facets, layers))
-    is_flap(result, shapes, holds, joints)
+    joints = @joints(facets, layers)
+    panels = panels_of(facets, layers, joints)
+    holds = @holds(shapes, panels)
+    is_flap(result, shapes, panels, holds, joints)
       and is_possible(result, shapes, holds, joints, @direction)
   }
 
@@ -170,9 +173,11 @@ fn Fold.choose(self, facets: [Facet], layers: [Layer]) -> List<Bool> {
   // A tear shows just the joints between the flap and the rest, and the held layers at them.
   claim if fails Refusal.would_tear(shown, creases) {
     shapes = layers.map(layer => layer.on_table)
-    (holds, joints) = (@holds(shapes), @joints(facets, layers))
+    joints = @joints(facets, layers)
+    panels = panels_of(facets, layers, joints)
+    holds = @holds(shapes, panels)
     any flap: List<Bool> {
-      is_flap(flap, shapes, holds, joints) and any ripped: List<Joint> {
+      is_flap(flap, shapes, panels, holds, joints) and any ripped: List<Joint> {
         are_ripped(ripped, flap, holds, joints)
           and shows_tear(shown, creases, ripped, shapes, holds)
       }
@@ -182,17 +187,21 @@ fn Fold.choose(self, facets: [Facet], layers: [Layer]) -> List<Bool> {
   // A blocked fold shows just the layers in the flap's path that don't come along.
   claim if fails Refusal.blocked(shown) {
     shapes = layers.map(layer => layer.on_table)
-    (holds, joints) = (@holds(shapes), @joints(facets, layers))
+    joints = @joints(facets, layers)
+    panels = panels_of(facets, layers, joints)
+    holds = @holds(shapes, panels)
     any flap: List<Bool> {
-      is_flap(flap, shapes, holds, joints) and any blamed: List<Int> {
+      is_flap(flap, shapes, panels, holds, joints) and any blamed: List<Int> {
         are_covers(blamed, flap, shapes, @direction) and shows(shown, shapes, blamed)
       }
     }
   }
 
   shapes = layers.map(layer => layer.on_table)
-  holds = @holds(shapes)
-  travel.travelers(shapes, holds, @joints(facets, layers), @direction) catch obstacle {
+  joints = @joints(facets, layers)
+  panels = panels_of(facets, layers, joints)
+  holds = @holds(shapes, panels)
+  travel.travelers(shapes, panels, holds, joints, @direction) catch obstacle {
     fail explain(obstacle, shapes, holds)
   }
 }
@@ -208,7 +217,11 @@ fn Fold.joints(self, facets: [Facet], layers: [Layer]) -> List<Joint> {
     .filter(joint => not @axis.touches(joint.along.from) or not @axis.touches(joint.along.to))
 }
 
-fn Fold.holds(self, layers: [Shape]) -> List<Hold> {
+fn panels_of(facets: [Facet], layers: [Layer], joints: [Joint]) -> List<Int> {
+  panel.find(layers.map(layer => facets[layer.facet].face), joints)
+}
+
+fn Fold.holds(self, layers: [Shape], panels: [Int]) -> List<Hold> {
   claim if succeeds { result.size == layers.size }
   claim if fails why { why is :too_few_layers(_) }
   claim if @grip is :everything { succeeds and result.all(hold => hold == :lifted) }
@@ -222,12 +235,13 @@ fn Fold.holds(self, layers: [Shape]) -> List<Hold> {
     :flap(end) => (end, 1, Hold.free)
   }
 
-  pile = @pinched(layers, end)
+  touched = @touched(layers, panels)
+  pile = @pinched(touched.map(one => one.whole), end)
   if pile.size < count { fail Refusal.too_few_layers(pile.size) }
 
   var holds = List.filled(layers.size, Hold.free)
   for depth, level in pile {
-    for i in level {
+    for i in level.flat_map(one => touched[one].at_point) {
       holds[i] = if depth < count { :lifted } else { others }
     }
   }
@@ -235,12 +249,25 @@ fn Fold.holds(self, layers: [Shape]) -> List<Hold> {
   holds
 }
 
-// The positions of the layers that are between the fingers, level by level from that end. Of those
-// that lie side by side at the point, the fingers take the nearest to where they reach, or all that
-// tie, and then only what's stacked with those.
+// A panel at the grip's point, and the positions of those of its layers that reach there.
+data Touched { whole: Shape, at_point: List<Int> }
+
+// From the bottom up. The fingers can't feel an opened crease, so they go by whole panels.
+fn Fold.touched(self, layers: [Shape], panels: [Int]) -> List<Touched> {
+  is_at_point = layers.map(layer => layer.distance_to(@from) <= hair)
+  members = List.filled_by(layers.size, i => i).group_by(i => panels[i])
+  reaching = members.values().filter(one => one.any(i => is_at_point[i])).flat_map(one => one)
+  order = panel.gathered(reaching.sorted(), layers, panels)
+  order.filter(i => is_at_point[i]).group_by(i => panels[i]).map((number, at_point) => {
+    Touched { whole: Shape { tiles: members[number].flat_map(i => layers[i].tiles) }, at_point }
+  })
+}
+
+// The positions of the layers that are between the fingers, level by level from that end. They're
+// all at the point. Of those that lie side by side there, the fingers take the nearest to where
+// they reach, or all that tie, and then only what's stacked with those.
 fn Fold.pinched(self, layers: [Shape], end: End) -> List<List<Int>> {
-  var touched =
-    List.filled_by(layers.size, i => i).filter(i => layers[i].distance_to(@from) <= hair)
+  var touched = List.filled_by(layers.size, i => i)
   if end is :top { touched.reverse() }
 
   var levels = List<List<Int>>()

@@ -95,7 +95,7 @@ test "making a crease and opening it never changes what a later fold does" {
   set_time_limit(120s)
   grips = ["", "top 1 at", "top 2 at", "top 3 at", "top flap at", "bottom 2 at", "bottom flap at"]
   var rng = random.new(6), folds_made = 0
-  for _ in 0..150 {
+  for _ in 0..220 {
     var steps: List<Text> = ["sheet square 160"]
     for _ in 0..12 {
       longer = steps + [fold_on_grid(edit rng, grips[rng.below(grips.size)])]

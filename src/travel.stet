@@ -1,4 +1,5 @@
 // Decides which layers beyond a fold line travel together, and what's in their way.
+import ./panel { hold_together }
 import ./shape { Joint, Shape }
 import ./swing { Direction }
 
@@ -52,9 +53,32 @@ pub spec fn is_possible(
   }
 }
 
+// Whether the layer's panel is over one layer that moves and under another, with none of it pinned.
+spec fn is_caught(
+  layer: Int,
+  moves: [Bool],
+  layers: [Shape],
+  panels: [Int],
+  holds: [Hold],
+) -> Bool {
+  any i, panel in panels {
+    panels.get(layer) == panel and is_in_path(i, moves, layers, :over)
+  }
+    and any i, panel in panels {
+      panels.get(layer) == panel and is_in_path(i, moves, layers, :behind)
+    }
+    and not any i, panel in panels { panels.get(layer) == panel and holds.get(i) == :pinned }
+}
+
 // Whether these layers are as the fingers ask, and leave behind none that's joined to them or
 // caught between them, unless it's pinned.
-spec fn is_complete(moves: [Bool], layers: [Shape], holds: [Hold], joints: [Joint]) -> Bool {
+spec fn is_complete(
+  moves: [Bool],
+  layers: [Shape],
+  panels: [Int],
+  holds: [Hold],
+  joints: [Joint],
+) -> Bool {
   obeys(moves, holds)
     and every joint in joints {
       moves.get(joint.first) == moves.get(joint.second)
@@ -62,16 +86,20 @@ spec fn is_complete(moves: [Bool], layers: [Shape], holds: [Hold], joints: [Join
         or holds.get(joint.second) == :pinned
     }
     and every i in 0..moves.size {
-      if is_in_path(i, moves, layers, :over) and is_in_path(i, moves, layers, :behind) {
-        moves[i] or holds[i] == :pinned
-      }
+      if is_caught(i, moves, layers, panels, holds) { moves[i] }
     }
 }
 
 // Whether every layer that's marked is in each complete choice of layers.
-spec fn are_forced(marked: [Bool], layers: [Shape], holds: [Hold], joints: [Joint]) -> Bool {
+spec fn are_forced(
+  marked: [Bool],
+  layers: [Shape],
+  panels: [Int],
+  holds: [Hold],
+  joints: [Joint],
+) -> Bool {
   every moves: List<Bool> {
-    if is_complete(moves, layers, holds, joints) {
+    if is_complete(moves, layers, panels, holds, joints) {
       every i, is_marked in marked {
         if is_marked { moves.get(i) == true }
       }
@@ -80,8 +108,15 @@ spec fn are_forced(marked: [Bool], layers: [Shape], holds: [Hold], joints: [Join
 }
 
 // Whether these are the lifted layers, all that has to come along, and no others.
-pub spec fn is_flap(moves: [Bool], layers: [Shape], holds: [Hold], joints: [Joint]) -> Bool {
-  is_complete(moves, layers, holds, joints) and are_forced(moves, layers, holds, joints)
+pub spec fn is_flap(
+  moves: [Bool],
+  layers: [Shape],
+  panels: [Int],
+  holds: [Hold],
+  joints: [Joint],
+) -> Bool {
+  is_complete(moves, layers, panels, holds, joints)
+    and are_forced(moves, layers, panels, holds, joints)
 }
 
 // Whether the layer on just one side of the joint is held down.
@@ -107,15 +142,17 @@ pub spec fn are_covers(blamed: [Int], flap: [Bool], layers: [Shape], direction: 
 // and `joints` is where those layers are joined to each other away from that line.
 pub fn travelers(
   layers: [Shape],
+  panels: [Int],
   holds: [Hold],
   joints: [Joint],
   direction: Direction,
 ) -> List<Bool> {
-  require holds.size == layers.size
+  require holds.size == layers.size and panels.size == layers.size
+  proved require hold_together(panels, joints)
 
   // Nothing tears, and a layer moves just if it's lifted, joined to one that moves, or caught.
   claim if succeeds {
-    is_whole(result, holds, joints) and is_flap(result, layers, holds, joints)
+    is_whole(result, holds, joints) and is_flap(result, layers, panels, holds, joints)
   }
 
   // Of two layers that overlap, the one that would have to pass through the other never moves
@@ -133,28 +170,28 @@ pub fn travelers(
   // A tear is only reported if the flap would tear, and no other choice of layers makes the fold.
   claim if fails Obstacle.tear(_) {
     any flap: List<Bool> {
-      is_flap(flap, layers, holds, joints) and not is_whole(flap, holds, joints)
+      is_flap(flap, layers, panels, holds, joints) and not is_whole(flap, holds, joints)
     } and every moves: List<Bool> { not is_possible(moves, layers, holds, joints, direction) }
   }
 
   // The joints that are blamed are just those that the flap would rip.
   claim if fails Obstacle.tear(ripped) {
     any flap: List<Bool> {
-      is_flap(flap, layers, holds, joints) and are_ripped(ripped, flap, holds, joints)
+      is_flap(flap, layers, panels, holds, joints) and are_ripped(ripped, flap, holds, joints)
     }
   }
 
   // The layers that are blamed are just those in the flap's path that don't come along, once each.
   claim if fails Obstacle.cover(blamed) {
     blamed.all_distinct(i => i) and any flap: List<Bool> {
-      is_flap(flap, layers, holds, joints) and are_covers(blamed, flap, layers, direction)
+      is_flap(flap, layers, panels, holds, joints) and are_covers(blamed, flap, layers, direction)
     }
   }
 
   // Lifting every layer always works.
   claim if holds.all(hold => hold == :lifted) { succeeds }
 
-  pulled = pulled_along(layers, holds, joints)
+  pulled = pulled_along(layers, panels, holds, joints)
   ripped = joints.filter(joint => pulled[joint.first] != pulled[joint.second])
   if not ripped.is_empty() { fail Obstacle.tear(ripped) }
 
@@ -164,13 +201,13 @@ pub fn travelers(
 }
 
 // Marks the lifted layers, and all that they're joined to or catch, short of a pinned one.
-fn pulled_along(layers: [Shape], holds: [Hold], joints: [Joint]) -> List<Bool> {
-  require holds.size == layers.size
-  claim is_flap(result, layers, holds, joints)
+fn pulled_along(layers: [Shape], panels: [Int], holds: [Hold], joints: [Joint]) -> List<Bool> {
+  require holds.size == layers.size and panels.size == layers.size
+  claim is_flap(result, layers, panels, holds, joints)
 
   var pulled = holds.map(hold => hold == :lifted)
   loop {
-    invariant obeys(pulled, holds) and are_forced(pulled, layers, holds, joints)
+    invariant obeys(pulled, holds) and are_forced(pulled, layers, panels, holds, joints)
 
     while joints.any(joint => not is_settled(joint, pulled, holds)) {
       for joint in joints {
@@ -181,9 +218,7 @@ fn pulled_along(layers: [Shape], holds: [Hold], joints: [Joint]) -> List<Bool> {
       }
     }
 
-    caught = List
-      .filled_by(layers.size, i => i)
-      .filter(i => not pulled[i] and holds[i] != :pinned and is_caught(layers, i, pulled))
+    caught = left_caught(layers, panels, holds, pulled)
     if caught.is_empty() { return pulled }
     for i in caught { pulled[i] = true }
   }
@@ -196,9 +231,60 @@ fn is_settled(joint: Joint, pulled: [Bool], holds: [Hold]) -> Bool {
     or holds[joint.second] == :pinned
 }
 
-// A layer that's over one that moves and under another is in their way whichever way they swing.
-fn is_caught(layers: [Shape], still: Int, moves: [Bool]) -> Bool {
-  blocks_any(layers, still, moves, :over) and blocks_any(layers, still, moves, :behind)
+// A panel that's over one layer that moves and under another is in their way whichever way they
+// swing. This returns the layers of such panels that don't move yet, and are free to.
+fn left_caught(layers: [Shape], panels: [Int], holds: [Hold], moves: [Bool]) -> List<Int> {
+  require layers.size == panels.size == holds.size == moves.size
+  claim every i in result { 0 <= i < moves.size }
+  claim every i in 0..moves.size {
+    result.has(i) == (not moves[i] and is_caught(i, moves, layers, panels, holds))
+  }
+
+  held = spread(holds.map(hold => hold == :pinned), panels)
+  loose = spread(List.filled_by(moves.size, i => not moves[i] and not held[i]), panels)
+  over = in_path(layers, panels, loose, moves, :over)
+  caught = in_path(layers, panels, over, moves, :behind)
+  List.filled_by(moves.size, i => i).filter(i => not moves[i] and caught[i])
+}
+
+// Marks each of the candidates whose panel is in the path of a layer that moves.
+fn in_path(
+  layers: [Shape],
+  panels: [Int],
+  candidates: [Bool],
+  moves: [Bool],
+  direction: Direction,
+) -> List<Bool> {
+  require panels.size == candidates.size
+  claim result.size == panels.size and every layer, is_marked in result {
+    is_marked == any i, panel in panels {
+      panels[layer] == panel and candidates[i] and is_in_path(i, moves, layers, direction)
+    }
+  }
+
+  spread(
+    List.filled_by(panels.size, i => candidates[i] and blocks_any(layers, i, moves, direction)),
+    panels,
+  )
+}
+
+// Marks every layer of each panel that has a marked one.
+fn spread(marks: [Bool], panels: [Int]) -> List<Bool> {
+  require marks.size == panels.size
+  claim result.size == panels.size and every layer, is_marked in result {
+    is_marked == any i, panel in panels { panels[layer] == panel and marks[i] }
+  }
+
+  var marked = Set<Int>()
+  for i, panel in panels {
+    invariant every one: Int {
+      marked.has(one) == any j in 0..i { panels[j] == one and marks[j] }
+    }
+
+    if marks[i] { marked.add(panel) }
+  }
+
+  panels.map(panel => marked.has(panel))
 }
 
 // The layers that stay, and are in the way of one that moves.
