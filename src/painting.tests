@@ -3,7 +3,7 @@ import colors { Color }
 import random
 import ./facet { Face, Facet }
 import ./film
-import ./geometry { Point, Segment, distance }
+import ./geometry { Point, Segment, distance, point }
 import ./lesson { Lesson, Scene }
 import ./plan
 import ./shape { Shape }
@@ -193,4 +193,18 @@ test "the films of random plans show their layers, and what's in the way of a la
 test "a scrap of a flap that's far from its fold line stays in view as that's undone" {
   var audience = Audience {}
   audience.watch("sheet rectangle 200 10\nfold -100,0 along 80,0 80,1\ntrim 0,0 along 240,0 240,1")
+}
+
+// The sides that show at a place as the plan's last step starts to move, from the bottom up.
+fn faces_as_it_falls(text: Str, at: Point) -> List<Face> {
+  done = lesson.follow(plan.parse("{text}\n{blue_and_red}"))
+  falling = viewer.watch(film.write(done))[4 * (done.scenes.size - 1) + 1]
+  first_moment(falling.with_class("paper"))
+    .filter(layer => windings(layer.outline, falling.pixel(at)) != 0)
+    .map(layer => face_of(layer.fill))
+}
+
+test "a flap that comes loose behind the sheet stays behind it" {
+  steps = "sheet rectangle 240 120\nfold 120,0 to 0,0 behind\ntrim 70,0 along 55,0 55,1"
+  expect faces_as_it_falls(steps, point(30.0, 0.0)) == [:back, :front]
 }
