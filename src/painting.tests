@@ -3,7 +3,8 @@ import colors { Color }
 import random
 import ./facet { Face, Facet }
 import ./film
-import ./geometry { Point, Segment, distance, point }
+import ./geometry { Point, Segment, distance, point, polar }
+import ./helpers { typed }
 import ./lesson { Lesson, Scene }
 import ./plan
 import ./shape { Shape }
@@ -47,8 +48,12 @@ fn probes(shapes: [Shape]) -> List<Point> {
 data Audience { piles_seen: Int = 0 }
 
 fn Audience.compare(edit self, shot: Take, layers: [Painted], stack: [Facet]) {
+  @compare_at(probes(stack.map(facet => facet.on_table())), shot, layers, stack)
+}
+
+fn Audience.compare_at(edit self, places: [Point], shot: Take, layers: [Painted], stack: [Facet]) {
   shapes = stack.map(facet => facet.on_table())
-  for probe in probes(shapes) {
+  for probe in places {
     pixel = shot.pixel(probe)
     if layers.any(layer => is_near_edge(layer.outline, pixel)) { continue }
 
@@ -112,7 +117,18 @@ fn Audience.check_scene(edit self, takes: [Take], scene: Scene) -> Int {
       4
     }
     :snipped(scraps) => {
-      @check_rest(takes[1], scene.after + scraps)
+      // Nothing changes places as the scraps start to fall, and only they fall.
+      marks = takes[1].with_class("paper")
+      places = probes((scene.after + scraps).map(facet => facet.on_table()))
+        + scraps.map(scrap => scrap.on_table().tiles[0].center())
+      expect marks.all(mark => mark.playing.is_empty())
+      @compare_at(places, takes[1], first_moment(marks), scene.before)
+      @compare_at(
+        places,
+        takes[1],
+        first_moment(marks.filter(mark => not mark.is_fading)),
+        scene.after,
+      )
       @check_rest(takes[2], scene.after)
       3
     }
@@ -195,10 +211,15 @@ test "a scrap of a flap that's far from its fold line stays in view as that's un
   audience.watch("sheet rectangle 200 10\nfold -100,0 along 80,0 80,1\ntrim 0,0 along 240,0 240,1")
 }
 
+// The take in which the scraps fall, for a plan of folds that ends with a cut.
+fn last_fall(text: Str) -> Take {
+  done = lesson.follow(plan.parse("{text}\n{blue_and_red}"))
+  viewer.watch(film.write(done))[4 * (done.scenes.size - 1) + 1]
+}
+
 // The sides that show at a place as the plan's last step starts to move, from the bottom up.
 fn faces_as_it_falls(text: Str, at: Point) -> List<Face> {
-  done = lesson.follow(plan.parse("{text}\n{blue_and_red}"))
-  falling = viewer.watch(film.write(done))[4 * (done.scenes.size - 1) + 1]
+  falling = last_fall(text)
   first_moment(falling.with_class("paper"))
     .filter(layer => windings(layer.outline, falling.pixel(at)) != 0)
     .map(layer => face_of(layer.fill))
@@ -207,4 +228,59 @@ fn faces_as_it_falls(text: Str, at: Point) -> List<Face> {
 test "a flap that comes loose behind the sheet stays behind it" {
   steps = "sheet rectangle 240 120\nfold 120,0 to 0,0 behind\ntrim 70,0 along 55,0 55,1"
   expect faces_as_it_falls(steps, point(30.0, 0.0)) == [:back, :front]
+}
+
+test "the films of plans whose last cut takes a crease off show their layers" {
+  set_time_limit(120s)
+  var audience = Audience {}, rng = random.new(8), trimmed = 0
+  for _ in 0..40 {
+    text = random_plan(edit rng, tries: 6)
+    for scene in lesson.follow(plan.parse(text)).scenes.last_items(2) {
+      :fold(request) = scene.move else continue
+      (outside, inward) = (request.axis.nearest(request.from), -request.axis.normal * 3.0)
+      line = "{typed(outside + inward)} {typed(outside + inward + inward.perpendicular())}"
+      audience.watch("{text}\ntrim {typed(outside)} along {line}")
+      trimmed += 1
+    }
+  }
+
+  expect trimmed >= 40
+}
+
+// What's at each of some places, from the bottom up, once the last step's scraps have slid a way.
+fn piles_after_sliding(text: Str, slide: Point) -> List<Text?> {
+  falling = last_fall(text)
+  List.filled_by(120, i => {
+    pixel = falling.pixel(point(F64(i % 12) * 4.5 + 1.0, F64(i / 12) * 11.0 - 50.0))
+    var pile = ""
+    for mark in falling.with_class("paper") {
+      at = if mark.is_fading { pixel - slide } else { pixel }
+      if is_near_edge(mark.poses[0], at) { return none }
+      if windings(mark.poses[0], at) != 0 {
+        pile.add(if mark.is_fading { "scrap " } else { "kept " })
+      }
+    }
+
+    some(pile)
+  })
+}
+
+test "a covered scrap doesn't slide through an opened crease, in it or in the paper" (seed: u64) {
+  // A small corner is folded in, behind the sheet or under a door, and cut loose.
+  var rng = random.new(seed)
+  folded =
+    each("fold 80,60 along 20,60 80,0 behind", "fold 80,60 along 20,60 80,0\nfold -80,0 to 50,0")
+  sheet = "sheet rectangle 160 120\n{folded}"
+  cut = "trim 80,60 along 15,60 75,0"
+  through = point(5.0 + 40.0 * rng.float(), 40.0 * rng.float() - 20.0)
+  across = polar(9.0, 360.0 * rng.float())
+  line = "{typed(through)} {typed(through + across.perpendicular())}"
+  crease = "fold {typed(through + across)} along {line} {each("", "behind")}\nunfold"
+
+  slide = point(12.0, 32.0)
+  plain = piles_after_sliding("{sheet}\n{cut}", slide)
+  expect plain.any(pile => pile is some(layers) and layers.contains("scrap kept"))
+  for i, pile in piles_after_sliding("{sheet}\n{crease}\n{cut}", slide) {
+    expect pile is none or plain[i] is none or pile == plain[i]
+  }
 }

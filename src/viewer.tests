@@ -16,6 +16,7 @@ pub data Mark {
   poses: List<Outline>,
   fills: List<Color>,
   playing: List<Period> = [],
+  is_fading: Bool = false,
 }
 
 data Label { shown: Period, at: Point, millimeters: F64 }
@@ -30,7 +31,7 @@ pub fn Take.with_class(self, class: Str) -> List<Mark> {
 }
 
 // What an element's contents inherit from it.
-data Scope { shown: Period = Period {}, is_hidden: Bool = false, class: Text = "" }
+data Scope { shown: Period = Period {}, is_hidden: Bool = false, is_fading: Bool = false, class: Text = "" }
 
 fn attribute(tag: Str, name: Str) -> Str? { (try tag.cut_text(" {name}='").1).cut('\'').0 }
 
@@ -84,7 +85,7 @@ fn Reader.read(edit self, tag: Str, text: Str) {
   if is_on_stage and tag.starts_with("path ") and read_classes.any(one => one == class) {
     poses: List<Outline> = if attribute(tag, "d") is some(path) { [outline(path)] } else { [] }
     fills: List<Color> = if attribute(tag, "fill") is some(fill) { [color(fill)] } else { [] }
-    @marks.push(Mark { class, shown: scope.shown, poses, fills })
+    @marks.push(Mark { class, shown: scope.shown, poses, fills, is_fading: scope.is_fading })
   } else if is_on_stage and scope.class == "ruler" {
     at = point(number(attribute(tag, "x")), number(attribute(tag, "y")))
     @labels.push(Label { shown: scope.shown, at, millimeters: number(text) })
@@ -111,6 +112,8 @@ fn Reader.animate(edit self, tag: Str) {
   } else if name == "display" {
     expect values[0] == "none" and start == 0
     scope.shown.start = max(scope.shown.start, period.end)
+  } else if name == "opacity" {
+    scope.is_fading = true
   } else if scope.class == "paper" {
     edit mark = @marks[@marks.size - 1]
     mark.playing.push(period)
