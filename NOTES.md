@@ -1,15 +1,12 @@
 # Notes
 
 ## Open questions
-- Should a scrap that comes loose from under the stack slide out from under it? Here every scrap is
-  drawn over the stack as it falls, so that one jumps to the front. Drawn in its place, it could fade
-  without ever being seen.
 
 ## What must always hold
 1. No paper appears or vanishes: the facets and the scraps together are the whole sheet.
 2. Folded layers land in exactly the reverse order, each turned over, and the others keep theirs.
 3. No fold tears the sheet: layers that are joined anywhere but on the fold line travel together.
-4. No layer passes through one that covers it.
+4. No layer passes through one that covers it, and the film never shows one doing so, nor a scrap.
 5. A fold that can be made isn't refused, and a refusal points at something that's really in the way.
 6. The opened sheet shows the creases and the holes that real paper would have.
 7. A fold is never refused for a layer that's wrapped inside the flap and free to go with it.
@@ -33,6 +30,8 @@
   through, only the tear is shown.
 - When a cut parts the sheet, the largest piece is kept, and the others are scraps. Pieces that touch
   only at a point have come apart.
+- Scraps fall in front of the stack, unless kept paper covers one that has come loose. Then the loose
+  ones each slide out at their own depth, and may fade before much of them shows.
 - A `fold` that takes back any closed fold, by moving either of its sides, opens it, and neither then
   counts as closed. It stays a fold of its own if it opens only some of a fold's layers, or two folds
   at once, or if another closed fold, later or earlier, could then not be opened in its turn.

@@ -278,7 +278,7 @@ fn Pair.trim(edit self, rule: Rule) { @cut(:beyond(@line(rule)), @model.beyond(r
 
 // `taken` is the triangles that are under the scissors.
 fn Pair.cut(edit self, cut: Cut, taken: [Int]) {
-  expect @real.snip(cut).is_empty() == taken.is_empty()
+  expect @real.snip(cut).scraps().is_empty() == taken.is_empty()
   @model.keep(id => not taken.has(id))
   if not @model.piles.is_empty() {
     largest = @model.largest_pieces()

@@ -4,6 +4,7 @@ import ./camera { Camera }
 import ./card { Card }
 import ./creases { Crease }
 import ./facet { Facet, table_corners }
+import ./fall
 import ./flight { Flight }
 import ./guide
 import ./lesson { Lesson, Move, Scene }
@@ -96,10 +97,9 @@ fn Reel.animate(self, scene: Scene, after: [Silhouette], moving: Span) -> (Camer
       landed = smil.during(moving.then(rest_time), stage.stack(view, after, @plan))
       (view, "{smil.during(moving, flap.draw(view, moving, @plan))}{landed}")
     }
-    :snipped(scraps) => {
+    :snipped(snip) => {
       view = Camera.framing(table_corners(scene.before))
-      falling: Html = "{smil.fall_away(moving)}{stage.stack(view, silhouettes(scraps), @plan)}"
-      picture: Html = "{stage.stack(view, after, @plan)}{smil.during(moving, falling)}"
+      picture = fall.draw(view, moving, snip, scene.after, after, @plan)
       (view, smil.during(Span { ..moving, length: moving.length + rest_time }, picture))
     }
   }

@@ -18,7 +18,7 @@ pub fn preview(view: Camera, scene: Scene) -> Html {
       arrow(view, motion.axis, tip(motion.axis, table_corners(motion.flap)), motion.direction)
     }
     :swung(motion) => "{tint(view, motion.flap)}{draw(view, scene.move, motion.flap)}"
-    :snipped(scraps) => "{tint(view, scraps)}{draw(view, scene.move, scraps)}"
+    :snipped(snip) => "{tint(view, snip.scraps())}{draw(view, scene.move, snip.scraps())}"
   }
 }
 

@@ -3,7 +3,7 @@ import ./creases { Crease }
 import ./facet { Facet, table_corners }
 import ./fold { Fold }
 import ./geometry { Bounds, Line, Segment, point }
-import ./paper { Cut, Paper }
+import ./paper { Cut, Paper, Snip }
 import ./plan { Action, Plan, Step, Turn }
 import ./refusal { Refusal }
 import ./snapping { corners, crossings, settle, snap, snap_cut, snap_ends }
@@ -13,7 +13,7 @@ import ./swing { Swing }
 // crease is called taking back the step that opened it.
 pub type Move = fold(Fold) | unfold | take_back(step: Int) | flip(Line) | snip(Cut)
 
-pub type Change = swung(Swing) | snipped(scraps: List<Facet>)
+pub type Change = swung(Swing) | snipped(Snip)
 
 pub data Scene { move: Move, before: List<Facet>, change: Change, after: List<Facet> }
 
@@ -82,11 +82,11 @@ fn perform(edit sheet: Paper, move: Move, steps: [Scene]) -> Scene {
     :flip(axis) => :swung(sheet.flip(axis))
     :snip(cut) => {
       var snipped = sheet
-      scraps = snipped.snip(cut)
-      if scraps.is_empty() { fail Refusal.cut_misses }
+      snip = snipped.snip(cut)
+      if snip.scraps().is_empty() { fail Refusal.cut_misses }
       if snipped.facets.is_empty() { fail Refusal.cut_takes_all }
       sheet = snipped
-      :snipped(scraps)
+      :snipped(snip)
     }
   }
 

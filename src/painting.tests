@@ -116,9 +116,9 @@ fn Audience.check_scene(edit self, takes: [Take], scene: Scene) -> Int {
       @check_rest(takes[3], scene.after)
       4
     }
-    :snipped(scraps) => {
+    :snipped(snip) => {
       // Nothing changes places as the scraps start to fall, and only they fall.
-      marks = takes[1].with_class("paper")
+      (scraps, marks) = (snip.scraps(), takes[1].with_class("paper"))
       places = probes((scene.after + scraps).map(facet => facet.on_table()))
         + scraps.map(scrap => scrap.on_table().tiles[0].center())
       expect marks.all(mark => mark.playing.is_empty())
@@ -233,7 +233,7 @@ test "a flap that comes loose behind the sheet stays behind it" {
 test "the films of plans whose last cut takes a crease off show their layers" {
   set_time_limit(120s)
   var audience = Audience {}, rng = random.new(8), trimmed = 0
-  for _ in 0..40 {
+  for _ in 0..50 {
     text = random_plan(edit rng, tries: 6)
     for scene in lesson.follow(plan.parse(text)).scenes.last_items(2) {
       :fold(request) = scene.move else continue

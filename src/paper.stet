@@ -78,9 +78,26 @@ spec fn remains_of(left: [Facet], stack: [Facet]) -> Bool {
   }
 }
 
-// Returns the new scraps. If the sheet falls apart, all but its largest piece are scraps too.
-pub fn Paper.snip(edit self, cut: Cut) -> List<Facet> {
-  claim total_share(@facets) + total_share(result) == total_share(old @facets)
+// The scraps from one cut, each list from the bottom up. If the sheet falls apart, all but its
+// largest piece is loose. `is_loose` is for each layer that the scissors left, whether kept or not.
+pub data Snip { cut_out: List<Facet>, loose: List<Facet>, is_loose: List<Bool> }
+
+pub fn Snip.scraps(self) -> List<Facet> { @cut_out + @loose }
+
+// Deals out one item for each kept facet and one for each loose one, as those lay in the stack.
+pub fn Snip.in_stack_order<T: Copy>(self, kept: [T], loose: [T]) -> List<T> {
+  var dealt = List<T>(), loose_dealt = 0
+  for i, is_loose in @is_loose {
+    dealt.push(if is_loose { loose[loose_dealt] } else { kept[i - loose_dealt] })
+    loose_dealt += Int(is_loose)
+  }
+
+  dealt
+}
+
+pub fn Paper.snip(edit self, cut: Cut) -> Snip {
+  claim total_share(@facets) + total_share(result.cut_out) + total_share(result.loose)
+    == total_share(old @facets)
 
   // Neither the cut nor shaking out the loose pieces moves, turns or reorders what's left.
   claim any uncut: List<Facet> {
@@ -88,14 +105,15 @@ pub fn Paper.snip(edit self, cut: Cut) -> List<Facet> {
   }
 
   snipped = separate(@facets, @facets.map(facet => cut.divide(facet)))
-  shaken = separate(snipped.staying, keep_largest_piece(snipped.staying))
-  scraps = snipped.leaving + shaken.leaving
+  divisions = keep_largest_piece(snipped.staying)
+  shaken = separate(snipped.staying, divisions)
 
   // A fold whose whole flap has been cut off has nothing left to open.
   @closed_folds.retain(closed => shaken.staying.any(facet => facet.folds.has(closed.id)))
   @facets = shaken.staying
-  @scraps += scraps
-  scraps
+  @scraps += snipped.leaving + shaken.leaving
+  is_loose = divisions.map(division => division.stays.is_empty())
+  Snip { cut_out: snipped.leaving, loose: shaken.leaving, is_loose }
 }
 
 fn Cut.divide(self, facet: Facet) -> Division {

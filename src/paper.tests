@@ -6,19 +6,19 @@ fn percents(facets: [Facet]) -> List<Int> { facets.map(facet => facet.share * 10
 
 test "a hole leaves one facet and one scrap" {
   var paper = square()
-  expect percents(paper.snip(:inside(rectangle(0, 0, 2, 2)))) == [4]
+  expect percents(paper.snip(:inside(rectangle(0, 0, 2, 2))).scraps()) == [4]
   expect percents(paper.facets) == [96] and percents(paper.scraps) == [4]
 }
 
 test "a piece that's cut loose is a scrap" {
   var paper = square()
-  expect percents(paper.snip(:inside(rectangle(2, -9, 3, 9)))) == [10, 20]
+  expect percents(paper.snip(:inside(rectangle(2, -9, 3, 9))).scraps()) == [10, 20]
   expect percents(paper.facets) == [70]
 }
 
 test "a straight cut takes the side that it's told to, even if that's the larger" {
   var paper = square()
-  expect percents(paper.snip(:beyond(Line.through(at(0, -4), at(1, -4))))) == [90]
+  expect percents(paper.snip(:beyond(Line.through(at(0, -4), at(1, -4)))).scraps()) == [90]
 }
 
 test "each share matches its piece's area" (cuts: [[GridPoint; 4]; 3]) {
@@ -68,5 +68,5 @@ test "a fold opens behind once the stack has been flipped" {
 test "a snip goes through every layer" {
   var paper = square()
   paper.fold_left(0, :over)
-  expect percents(paper.snip(:inside(rectangle(1, 1, 2, 3)))) == [2, 2]
+  expect percents(paper.snip(:inside(rectangle(1, 1, 2, 3))).scraps()) == [2, 2]
 }

@@ -31,7 +31,12 @@ pub fn Take.with_class(self, class: Str) -> List<Mark> {
 }
 
 // What an element's contents inherit from it.
-data Scope { shown: Period = Period {}, is_hidden: Bool = false, is_fading: Bool = false, class: Text = "" }
+data Scope {
+  shown: Period = Period {},
+  is_hidden: Bool = false,
+  is_fading: Bool = false,
+  class: Text = "",
+}
 
 fn attribute(tag: Str, name: Str) -> Str? { (try tag.cut_text(" {name}='").1).cut('\'').0 }
 

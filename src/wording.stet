@@ -33,7 +33,7 @@ pub fn effect(change: Change) -> Text {
       total = motion.flap.size + motion.still.size
       "moves {motion.flap.size.with_commas()} of {total.with_noun("facet", "facets")}"
     }
-    :snipped(scraps) => "takes off {scraps.size.with_noun("scrap", "scraps")}"
+    :snipped(snip) => "takes off {snip.scraps().size.with_noun("scrap", "scraps")}"
   }
 }
 
