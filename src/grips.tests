@@ -37,6 +37,58 @@ test "a point on an edge is on the paper, even if it's rounded outward" {
   expect outcome("{triangle}\nfold top 1 at 28.87,50 to 0,30") == "moves 1 of 2 facets"
 }
 
+test "a grip where two doors meet doesn't count the layers of the door that it leaves" {
+  steps = """
+    sheet rectangle 240 100
+    fold 120,0 to 100,0
+    fold 110,0 to 0,0
+    fold -120,0 to 0,0
+    fold top 2 at 0,0 along -30,0 -30,1
+    """
+  expect report.write(follow(steps)) == """
+    Folding, layer by layer
+
+    1. Fold it over along the line (moves 1 of 2 facets)
+    2. Fold it over along the line (moves 2 of 3 facets)
+    3. Fold it over along the line (moves 1 of 4 facets)
+    4. Fold the top 2 layers over along the line (moves 4 of 6 facets)
+
+    The stack, from the top down:
+      back  35.42%  -30,-50 -30,50 -115,50 -115,-50
+      back   4.17%  -60,-50 -60,50 -70,50 -70,-50
+      front 22.92%  -115,50 -115,-50 -60,-50 -60,50
+      front  12.5%  -60,50 -60,-50 -30,-50 -30,50
+      back   12.5%  -30,-50 -30,50 -60,50 -60,-50
+      front  12.5%  -60,50 -60,-50 -30,-50 -30,50
+
+    100% of the sheet is in 6 facets, and 0% in 0 scraps.
+
+    """
+}
+
+// A door that meets the other at x = 0, with its edge there rolled up that many times.
+fn door(side: Int, rolls: Int) -> Text {
+  var text = "", edge = 120 + 10 * rolls
+  for _ in 0..rolls {
+    text += "fold {side * edge},0 to {side * (edge - 20)},0\n"
+    edge -= 10
+  }
+
+  "{text}fold {side * edge},0 to 0,0"
+}
+
+test "a grip on a seam does what one just inside the door that it takes does" {
+  (left, right, side) = (each(0..3), each(0..3), each(-1, 1))
+  (start, end) = (-120 - 10 * left, 120 + 10 * right)
+  sheet = "sheet polygon {start},-50 {end},-50 {end},50 {start},50"
+  grip = each("top flap", "top 1", "top 2", "top 3", "top 4", "bottom 1", "bottom 2")
+  direction = if grip.starts_with("top") { "" } else { "behind" }
+  steps = "{sheet}\n{door(-1, left)}\n{door(1, right)}\nfold {grip} at"
+  line = "along {side * 30},0 {side * 30},1 {direction}"
+  expect report.write(follow("{steps} 0,0 {line}"))
+    == report.write(follow("{steps} {side},0 {line}"))
+}
+
 // Whether the same layers, and no others, are all around one point and at the other.
 fn is_one_pile(stack: [Facet], rim: Point, inside: Point) -> Bool {
   ring = List.filled_by(72, i => rim + polar(0.2, 5.0 * F64(i)))
