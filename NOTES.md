@@ -1,6 +1,21 @@
 # Notes
 
 ## Open questions
+- When a cut leaves two largest pieces of the same size, which should be kept? Here it depends on how
+  the paper was divided before, so an opened crease can change it, and with it whether a later fold
+  finds paper. That's an exception to rule 11. This plan keeps the left half, and without its fold and
+  unfold it keeps the right. A fixed rule would change which half some of today's plans keep.
+
+      sheet square 200
+      fold 100,0 to -100,0
+      unfold
+      snip -1,-200 1,-200 1,200 -1,200
+
+- Should the ends of an opened crease count as corners, for points and lines within 0.01 mm? They do
+  here, since that's how a teacher folds to a crease. So one can shift a line that happens to pass that
+  near, and the hair's difference can decide a much later fold. That's the other exception to rule 11.
+- Should a covered scrap slide away from the fold that it's tucked into? Every scrap slides down and to
+  the right, so one that's inside a closed fold stays hidden but may come out past its folded edge.
 
 ## What must always hold
 1. No paper appears or vanishes: the facets and the scraps together are the whole sheet.
@@ -14,7 +29,8 @@
    never does.
 9. Nothing ever blocks an unfold, and a plan that isn't refused ends with the sheet flat.
 10. A step that the program captions "Open the fold" never bends paper that lay flat.
-11. Making a crease and opening it again never changes whether a later fold can be made.
+11. Making a crease and opening it again never changes whether a later fold can be made, but for the
+    two exceptions above.
 
 ## Other rules
 - A facet is a connected piece with no crease across it. A crease that's been opened still parts two,
