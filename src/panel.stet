@@ -24,13 +24,11 @@ pub fn find(faces: [Face], joints: [Joint]) -> List<Int> {
 
   var panels = List.filled_by(faces.size, i => i)
   while joints.any(joint => is_split(joint, faces, panels)) {
+    // A piece's number is the position of a piece that it's joined to, with the same side up.
     invariant panels.size == faces.size and hold_together(panels, joints)
     invariant every i, panel in panels { faces.get(panel) == faces[i] }
 
     for joint in joints {
-      invariant panels.size == faces.size and hold_together(panels, joints)
-      invariant every i, panel in panels { faces.get(panel) == faces[i] }
-
       if is_split(joint, faces, panels) {
         lowest = min(panels[joint.first], panels[joint.second])
         panels[joint.first] = lowest
