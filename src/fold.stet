@@ -202,7 +202,14 @@ fn Fold.choose(self, facets: [Facet], layers: [Layer]) -> List<Bool> {
   panels = panels_of(facets, layers, joints)
   holds = @holds(shapes, panels)
   travel.travelers(shapes, panels, holds, joints, @direction) catch obstacle {
-    fail explain(obstacle, shapes, holds)
+    refusal = explain(obstacle, shapes, holds)
+
+    // This shows the prover that the obstacle's joints are the ones that the claim asks for.
+    prove if obstacle is :tear(ripped) {
+      refusal is :would_tear(shown, creases) and shows_tear(shown, creases, ripped, shapes, holds)
+    }
+
+    fail refusal
   }
 }
 
