@@ -1,9 +1,11 @@
 // Paper that lies flat across an opened crease folds just as if it had never been creased.
 import random
 import ./geometry { point, polar }
-import ./helpers { typed }
+import ./helpers { is_near, typed }
+import ./lesson { Lesson, Scene }
 import ./report
 import ./rounded_plans { follow, outcome }
+import ./swing { Swing }
 
 test "a ribbon is caught, though one side of its crease is under the flap and the other over it" {
   steps = """
@@ -43,25 +45,51 @@ test "a grip on an opened crease counts the layers under both sides of it" {
     == "moves 3 of 4 facets"
 }
 
-// How much paper the plan's last step moves, or why it's refused, without a count of facets.
-fn verdict(steps: [Text]) -> Text {
-  done = follow(steps.join("\n"))
+// Why the plan is refused, without a count of facets, or else "folds".
+fn verdict(done: Lesson) -> Text {
   match done.ending {
     :refused(_, _, :blocked(_)) => "blocked"
     :refused(_, _, why) => why.reason()
-    :opened(_, _) => {
-      :swung(motion) = done.scenes[done.scenes.size - 1].change else panic("it's a fold")
-      "moves {motion.flap.sum(facet => facet.shape.area()).round_to(2)}"
-    }
+    :opened(_, _) => "folds"
   }
+}
+
+fn can_fold(steps: [Text]) -> Bool { verdict(follow(steps.join("\n"))) == "folds" }
+
+fn swings(scenes: [Scene]) -> List<Swing> {
+  scenes.filter_map(scene => if scene.change is :swung(motion) { motion } else { none })
 }
 
 // Makes a crease before one of the steps, through every layer, and opens it again.
 fn expect_no_change(steps: [Text], before: Int, crease: Str) {
-  creased = steps[..before] + ["{crease}"]
-  if verdict(creased).starts_with("moves") {
-    expect verdict(creased + ["unfold"] + steps[before..]) == verdict(steps)
+  start = steps[..before] + ["{crease}"]
+  if not can_fold(start) { return }
+
+  plain = follow(steps.join("\n"))
+  creased = follow((start + ["unfold"] + steps[before..]).join("\n"))
+  expect verdict(creased) == verdict(plain) and creased.scenes.size == plain.scenes.size + 2
+
+  later = swings(creased.scenes[before + 1..])
+  for i, motion in swings(plain.scenes[before - 1..]) {
+    // A crease's ends are corners, so a line that passes within 0.01 mm of one is settled on it.
+    shift = (later[i].axis.offset - motion.axis.offset).abs()
+    expect shift <= 0.05
+    if not is_near(shift, 0.0) { return }
+
+    areas = [later[i], motion].map(one => one.flap.sum(facet => facet.shape.area()))
+    expect is_near(areas[0], areas[1])
   }
+}
+
+const ribbon: List<Text> = [
+  "sheet rectangle 460 20",
+  "fold -200,0 along -100,0 -101.76,10",
+  "fold 200,0 along 100,0 101.76,10",
+]
+
+test "a fold can still be made when a crease ends a hair from its line" {
+  crease = "fold -52.3645,6.8699 along -58.17868,0 -65.04856,5.81418"
+  expect_no_change(ribbon + ["fold top 1 at 0,0 along -70,0 -70,1 behind"], 2, crease)
 }
 
 test "no crease across the ribbon changes what any grip on it does" (seed: u64) {
@@ -69,13 +97,7 @@ test "no crease across the ribbon changes what any grip on it does" (seed: u64) 
   for _ in 0..10 {
     grip = ["top flap", "top 1", "top 2", "bottom flap"][rng.below(4)]
     from = ["0,0", "-20,35", "-20,30", "-10,32", "10,38"][rng.below(5)]
-    steps: List<Text> = [
-      "sheet rectangle 460 20",
-      "fold -200,0 along -100,0 -101.76,10",
-      "fold 200,0 along 100,0 101.76,10",
-      "fold {grip} at {from} along -70,0 -70,1 {["", "behind"][rng.below(2)]}",
-    ]
-
+    steps = ribbon + ["fold {grip} at {from} along -70,0 -70,1 {["", "behind"][rng.below(2)]}"]
     through = point(460.0 * rng.float() - 230.0, 0.0)
     across = polar(9.0, 120.0 * rng.float() - 60.0)
     line = "{typed(through)} {typed(through + across.perpendicular())}"
@@ -103,7 +125,7 @@ test "making a crease and opening it never changes what a later fold does" {
         expect_no_change(longer, 1 + rng.below(steps.size), fold_on_grid(edit rng, ""))
       }
 
-      if verdict(longer).starts_with("moves") { steps = longer }
+      if can_fold(longer) { steps = longer }
     }
 
     folds_made += steps.size - 1
