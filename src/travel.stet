@@ -61,6 +61,7 @@ spec fn is_caught(
   panels: [Int],
   holds: [Hold],
 ) -> Bool {
+  opaque  // Only `left_caught` needs what's inside, and it slows every other proof down.
   any i, panel in panels {
     panels.get(layer) == panel and is_in_path(i, moves, layers, :over)
   }
