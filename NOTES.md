@@ -1,21 +1,11 @@
 # Notes
 
 ## Open questions
-- When a cut leaves two largest pieces of the same size, which should be kept? Here it depends on how
-  the paper was divided before, so an opened crease can change it, and with it whether a later fold
-  finds paper. That's an exception to rule 11. This plan keeps the left half, and without its fold and
-  unfold it keeps the right. A fixed rule would change which half some of today's plans keep.
-
-      sheet square 200
-      fold 100,0 to -100,0
-      unfold
-      snip -1,-200 1,-200 1,200 -1,200
-
-- Should the ends of an opened crease count as corners, for points and lines within 0.01 mm? They do
-  here, since that's how a teacher folds to a crease. So one can shift a line that happens to pass that
-  near, and the hair's difference can decide a much later fold. That's the other exception to rule 11.
-- Should a covered scrap slide away from the fold that it's tucked into? Every scrap slides down and to
-  the right, so one that's inside a closed fold stays hidden but may come out past its folded edge.
+- Which piece should a cut keep if equally large ones reach just as far left and just as far down, as
+  when a wedge is cut from that corner? Here it's the one whose center of area is farthest left, and
+  then farthest down, so that an opened crease can't change it.
+- Is `mark M 1/2 from A to B` a mistake if A lies on B just then? Here it's refused, as two points
+  that are too close together, since the teacher probably meant an edge that's now folded.
 
 ## What must always hold
 1. No paper appears or vanishes: the facets and the scraps together are the whole sheet.
@@ -29,8 +19,11 @@
    never does.
 9. Nothing ever blocks an unfold, and a plan that isn't refused ends with the sheet flat.
 10. A step that the program captions "Open the fold" never bends paper that lay flat.
-11. Making a crease and opening it again never changes whether a later fold can be made, but for the
-    two exceptions above.
+11. Making a crease and opening it again never changes whether a later fold can be made, except that
+    the crease's ends are corners, for points and lines within 0.01 mm and for `near`.
+12. A mark never leaves its spot: on the opened sheet, it's where a pencil dot would be.
+13. A fold that takes a mark to a point or onto a line puts it there, within 0.1 mm, or is refused.
+14. Once placed, a mark that nothing uses never changes a fold or a cut.
 
 ## Other rules
 - A facet is a connected piece with no crease across it. A crease that's been opened still parts two,
@@ -45,9 +38,12 @@
   joined to a held layer is refused as a tear, at that layer. If a fold would both tear and pass
   through, only the tear is shown.
 - When a cut parts the sheet, the largest piece is kept, and the others are scraps. Pieces that touch
-  only at a point have come apart.
+  only at a point have come apart. Of those that are equally large, to a millionth of the sheet, it's
+  the one that reaches farthest left on the sheet as first laid out, and then farthest down.
 - Scraps fall in front of the stack, unless kept paper covers one that has come loose. Then the loose
   ones each slide out at their own depth, and may fade before much of them shows.
+- A loose piece fades where it lies, all of it, if sliding would take it through a folded edge, or
+  take a folded edge of its own through paper that stays.
 - A `fold` that takes back any closed fold, by moving either of its sides, opens it, and neither then
   counts as closed. It stays a fold of its own if it opens only some of a fold's layers, or two folds
   at once, or if another closed fold, later or earlier, could then not be opened in its turn.
@@ -70,5 +66,21 @@
 - Layers that cross by no more than 0.05 mm lie side by side, so neither covers or catches the other.
 - Places within a millionth of a millimeter are the same. To keep that true despite rounding, numbers
   go up to 100,000, and a size, or the gap between a line's two points, is at least 0.1.
+- A name's letters and digits can be from any alphabet. Words after a colon on a mark's line are
+  ignored, as they are on the sheet's.
+- A mark goes on the outermost layer that comes within 0.01 mm of its place. Flaps that meet side by
+  side only refuse it if they're different spots of the sheet, so a dart's nose can be marked.
+- For `near`, corners within 0.01 mm of each other are in one place. Two are equally near if they
+  agree to a millionth of a millimeter.
+- A mark stays after a cut if it's within 0.01 mm of the kept paper. Where that paper touches itself
+  at just the mark's spot, the mark keeps to one side.
+- A mark is hollow if a new mark there would go on another layer. So a flap's edge covers it, a flap
+  beside it doesn't, and one that's `behind` a single layer is solid.
+- Two typed points that are too close together, or a typed point on a typed line whose side it picks,
+  make the plan unreadable. If any of them is a name, the step or the mark is refused.
+- In an `onto` fold, a typed point within 0.01 mm of a corner means that corner, but the line runs
+  exactly through any mark that gives it. If P falls short by 0.01 mm or less, it lands on the point
+  of the line that's nearest to C.
+- A refused plan lists and shows only the marks that were made before it stopped.
 - A circle has 48 sides.
 - The film repeats, unless it ends in a refusal. A viewer that can't animate shows its last picture.
