@@ -81,8 +81,7 @@ pub data Pair {
   model: Model,
   swings: List<Swing> = [],
   closed: List<Closed> = [],
-  has_tied: Bool = false,  // whether a cut has left two largest pieces, so that either may be kept
-  opened_early: Int = 0,   // how many folds were opened by hand while a later one was closed
+  opened_early: Int = 0,  // how many folds were opened by hand while a later one was closed
 }
 
 pub fn Pair.new(sheet: Sheet, degrees: u8) -> Pair {
@@ -281,11 +280,9 @@ fn Pair.cut(edit self, cut: Cut, taken: [Int]) {
   expect @real.snip(cut).scraps().is_empty() == taken.is_empty()
   @model.keep(id => not taken.has(id))
   if not @model.piles.is_empty() {
-    largest = @model.largest_pieces()
-    if largest.size > 1 { @has_tied = true }
-    kept = largest.filter(piece => piece.all(id => @facets_with(id) == 1))
-    expect kept.size == 1
-    @model.keep(id => kept[0].has(id))
+    kept = @model.largest_pieces().min_by(piece => @rank(piece)) else panic("paper is left")
+    expect kept.all(id => @facets_with(id) == 1)
+    @model.keep(id => kept.has(id))
   }
 
   left = @model.ids()
@@ -293,6 +290,13 @@ fn Pair.cut(edit self, cut: Cut, taken: [Int]) {
   for edit closed in @closed {
     closed.hinge.retain(edge => left.has(edge.one) and left.has(edge.other))
   }
+}
+
+// How far left a piece of the sheet reaches, and how far down, and then where its middle is.
+fn Pair.rank(self, piece: Set<Int>) -> List<F64> {
+  corners = piece.keys().flat_map(id => @model.triangles[id].home).map(spot => @point(spot))
+  (xs, ys) = (corners.map(at => at.x).sorted_by(x => x), corners.map(at => at.y).sorted_by(y => y))
+  [xs[0], ys[0], xs.sum(), ys.sum()].map(place => place.round_to(6))
 }
 
 fn Pair.home(self, id: Int) -> Point { @point(center(@model.triangles[id].home)) }

@@ -70,3 +70,25 @@ test "each refusal that has no obstacle says what's wrong" {
     expect square(step).ending is :refused(_, _, why) and why.reason() == reason
   }
 }
+
+// Whether the sheet still has that place after the cut, which parts it.
+fn keeps(cut: Str, x: Int, y: Int) -> Bool {
+  crease = each("", "fold 100,0 to -100,0\nunfold", "fold 0,-100 to 0,100\nunfold")
+  square("{crease}\n{cut}").paper.facets.any(facet => facet.shape.contains(at(x, y)))
+}
+
+test "of equal pieces, a cut keeps the one that reaches farthest left, and then farthest down" {
+  (cut, x, y) = each(
+    ("snip -1,-200 1,-200 1,200 -1,200", -50, 0),
+    ("flip\nsnip -1,-200 1,-200 1,200 -1,200", -50, 0),
+    ("snip -200,-1 200,-1 200,1 -200,1", 0, -50),
+    ("snip -200,-201 200,199 200,201 -200,-199", -50, 50),
+    ("snip -100,-100 200,190 190,200", -50, 50),
+  )
+  expect keeps(cut, x, y)
+}
+
+test "pieces are equally large only to a millionth of the sheet" {
+  (edge, x) = each((0.99981, -50), (0.99979, 50))
+  expect keeps("snip -1,-200 {edge},-200 {edge},200 -1,200", x, 0)
+}

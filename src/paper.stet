@@ -1,7 +1,7 @@
 // The sheet as it lies on the table, and all that has been cut from it.
 import ./closed_folds { ClosedFold }
 import ./facet { Division, Facet, is_parted, separate, total_share, whole_sheet }
-import ./geometry { Line, Point }
+import ./geometry { Bounds, Line, Point, tolerance }
 import ./shape { Shape }
 import ./swing { Direction, Swing }
 
@@ -129,11 +129,35 @@ fn Cut.divide(self, facet: Facet) -> Division {
 fn keep_largest_piece(facets: [Facet]) -> List<Division> {
   pieces = shape.connected_groups(facets.map(facet => facet.shape))
   var divisions = facets.map(facet => Division { stays: Shape {}, leaves: facet.shape })
-  if pieces.max_by(piece => piece.sum(i => facets[i].share)) is some(largest) {
+  if piece_to_keep(pieces, facets) is some(largest) {
     for i in largest {
       divisions[i] = Division { stays: facets[i].shape, leaves: Shape {} }
     }
   }
 
   divisions
+}
+
+// Pieces whose shares differ by no more than this are equally large.
+const negligible_share = whole_sheet / 1_000_000
+
+// Each piece is a list of positions in `facets`. A tie goes by where the pieces are in the sheet,
+// and never by their order, which an opened crease can change.
+fn piece_to_keep(pieces: [List<Int>], facets: [Facet]) -> List<Int>? {
+  most = try pieces.map(piece => piece.sum(i => facets[i].share)).max()
+  largest = pieces.filter(piece => piece.sum(i => facets[i].share) >= most - negligible_share)
+  if largest.size == 1 { return largest[0] }
+
+  var tied = largest.map(piece => {
+    region = Shape { tiles: piece.flat_map(i => facets[i].shape.tiles) }
+    (reach, center) = (Bounds.around(region.corners()).low, region.center_of_area())
+    (piece, [reach.x, reach.y, center.x, center.y])
+  })
+
+  for rank in 0..4 {
+    least = try tied.map(((_, places)) => places[rank]).min_by(place => place)
+    tied.retain(((_, places)) => places[rank] <= least + tolerance)
+  }
+
+  tied[0].0
 }

@@ -1,7 +1,7 @@
 // Flat regions of any outline, which may have holes or be in several pieces.
 import graph { Graph }
 import ./geometry { Bounds, Line, Placement, Point, Segment, distance, point }
-import ./tile { Tile, sides }
+import ./tile { Tile, sides, signed_area }
 
 // The tiles don't overlap, and the seams between them mean nothing.
 pub data Shape { tiles: List<Tile> = [] }
@@ -17,6 +17,18 @@ pub fn Shape.inside(polygon: [Point]) -> Shape {
 pub fn Shape.is_empty(self) -> Bool { @tiles.is_empty() }
 
 pub fn Shape.area(self) -> F64 { @tiles.sum(tile => tile.area()) }
+
+pub fn Shape.center_of_area(self) -> Point {
+  var moment = point(0.0, 0.0)
+  for tile in @tiles {
+    for i in 2..tile.corners.size {
+      (a, b, c) = (tile.corners[0], tile.corners[i - 1], tile.corners[i])
+      moment += (a + b + c) / 3.0 * signed_area([a, b, c])
+    }
+  }
+
+  moment / @area()
+}
 
 pub fn Shape.corners(self) -> List<Point> { @tiles.flat_map(tile => tile.corners) }
 

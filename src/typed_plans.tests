@@ -153,8 +153,6 @@ fn compare(seed: u64) -> List<Typing> {
     var next = copy teacher
     (line, typing) = next.write(move)
     verdict = next.pair.step(move)
-    if next.pair.has_tied { continue }
-
     done = follow("{text}\n{line}")
     expected = verdict?.refusal?.reason() else reason_against(move, teacher.pair, next.pair)
     typings.push(typing)
