@@ -2,39 +2,62 @@
 import markup
 import ./camera { Camera }
 import ./facet { Facet }
+import ./geometry { Point, Segment, point }
 import ./panel
 import ./paper { Snip }
 import ./plan { Plan }
-import ./shape
+import ./shape { Shape }
 import ./smil { Span }
 import ./stage { Silhouette, silhouettes }
 import ./travel
 
-// The scraps are only there during the span. `shown` has the silhouettes of the facets that are
-// kept.
-pub fn draw(
-  view: Camera,
-  span: Span,
-  snip: Snip,
-  kept: [Facet],
-  shown: [Silhouette],
-  instructions: Plan,
-) -> Html {
-  looks = snip.in_stack_order(shown, silhouettes(snip.loose))
-  order = painting_order(snip.in_stack_order(kept, snip.loose), snip.is_loose)
+type Fate = kept | slides | fades
+
+// `position` is in the stack that the scissors left, with what they cut out on top of that.
+data Layer { facet: Facet, position: Int, fate: Fate }
+
+// The layers are in the order that they're painted.
+pub type Fall { view: Camera, snip: Snip, layers: List<Layer> }
+
+pub fn Fall.new(view: Camera, snip: Snip, kept: [Facet]) -> Fall {
+  stack = snip.in_stack_order(kept, snip.loose)
+  var layers = painting_order(stack, snip.is_loose).map(position => {
+    fate: Fate = if snip.is_loose[position] { :slides } else { :kept }
+    Layer { facet: stack[position], position, fate }
+  })
+
+  hold_back(edit layers, slides(view))
 
   // Nothing can be over what the scissors cut out, since they go through every layer.
-  layers = order.map(i => (snip.is_loose[i], looks[i]))
-    + silhouettes(snip.cut_out).map(look => (true, look))
+  for facet in snip.cut_out {
+    layers.push(Layer { facet, position: layers.size, fate: :slides })
+  }
 
+  Fall { view, snip, layers }
+}
+
+// The scraps are only there during the span. `shown` has the silhouettes of the facets that are
+// kept.
+pub fn Fall.draw(self, span: Span, shown: [Silhouette], instructions: Plan) -> Html {
+  looks = @snip.in_stack_order(shown, silhouettes(@snip.loose)) + silhouettes(@snip.cut_out)
   var picture: Html = ""
-  for run in layers.chunks_by(((is_scrap, _)) => is_scrap) {
-    drawn = stage.stack(view, run.map(((_, look)) => look), instructions)
-    picture.add(if run[0].0 { smil.during(span, "{smil.fall_away(span)}{drawn}") } else { drawn })
+  for run in @layers.chunks_by(layer => layer.fate) {
+    drawn = stage.stack(@view, run.map(layer => looks[layer.position]), instructions)
+    picture.add(match run[0].fate {
+      :kept => drawn
+      :slides => smil.during(span, "{smil.shift(span, drops)}{smil.fade(span)}{drawn}")
+      :fades => smil.during(span, "{smil.fade(span)}{drawn}")
+    })
   }
 
   picture
 }
+
+// How far a scrap has slid at each frame, in pixels.
+const drops: List<Point> = List.filled_by(9, i => point(F64(3 * i), F64(2 * i * i)))
+
+// The same, on the table.
+fn slides(view: Camera) -> List<Point> { drops.map(drop => point(drop.x, -drop.y) / view.scale) }
 
 // Loose pieces fall in front, unless kept paper covers one. Then each stays at its own depth, and
 // flat paper is painted together, or a piece could slide through it at an opened crease.
@@ -47,4 +70,59 @@ fn painting_order(stack: [Facet], is_loose: [Bool]) -> List<Int> {
 
   joints = shape.joints(stack.map(facet => facet.shape))
   panel.gathered(positions, shapes, panel.find(stack.map(facet => facet.face), joints))
+}
+
+// A closed fold's edge on the table, and the positions of the layers that it joins.
+data FoldedEdge { lower: Int, upper: Int, along: Segment }
+
+// Lets each loose piece fade where it lies, if sliding would take paper through a folded edge.
+fn hold_back(edit layers: List<Layer>, path: [Point]) {
+  if layers.map(layer => layer.fate is :slides).is_sorted() { return }
+
+  joints = shape.joints(layers.map(layer => layer.facet.shape))
+  pieces = shape.groups(layers.size, joints)
+  shapes = layers.map(layer => layer.facet.on_table())
+  edges = joints
+    .filter(joint => layers[joint.first].facet.face != layers[joint.second].facet.face)
+    .map(joint => FoldedEdge {
+      lower: min(joint.first, joint.second),
+      upper: max(joint.first, joint.second),
+      along: layers[joint.first].facet.placement.apply_to_segment(joint.along),
+    })
+
+  // A piece that's held back may be in the way of another.
+  loop {
+    is_sliding = layers.map(layer => layer.fate is :slides)
+    stuck = Set.of(edges.flat_map(edge => edge.stopped(shapes, is_sliding, path)))
+    if stuck.is_empty() { return }
+    for piece in pieces.filter(one => one.any(i => stuck.has(i))) {
+      for i in piece { layers[i].fate = :fades }
+    }
+  }
+}
+
+// The sliding layers that this edge stops. If it's the edge that slides, those are its own.
+fn FoldedEdge.stopped(self, layers: [Shape], is_sliding: [Bool], path: [Point]) -> List<Int> {
+  inside = List
+    .filled_by(@upper - @lower - 1, i => @lower + 1 + i)
+    .filter(i => is_sliding[i] != is_sliding[@lower])
+  if inside.is_empty() { return [] }
+
+  if is_sliding[@lower] {
+    swept = @swept(path)
+    return if inside.any(i => layers[i].overlaps(swept)) { [@lower] } else { [] }
+  }
+
+  swept = @swept(path.map(slide => -slide))
+  inside.filter(i => layers[i].overlaps(swept))
+}
+
+// All that the edge passes over. Its tiles may overlap each other.
+fn FoldedEdge.swept(self, path: [Point]) -> Shape {
+  Segment { from, to } = @along
+  strips = List.filled_by(path.size - 1, i => {
+    Shape.inside([from + path[i], to + path[i], to + path[i + 1], from + path[i + 1]])
+  })
+
+  Shape { tiles: strips.flat_map(strip => strip.tiles) }
 }

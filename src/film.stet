@@ -4,7 +4,7 @@ import ./camera { Camera }
 import ./card { Card }
 import ./creases { Crease }
 import ./facet { Facet, table_corners }
-import ./fall
+import ./fall { Fall }
 import ./flight { Flight }
 import ./guide
 import ./lesson { Lesson, Move, Scene }
@@ -99,7 +99,7 @@ fn Reel.animate(self, scene: Scene, after: [Silhouette], moving: Span) -> (Camer
     }
     :snipped(snip) => {
       view = Camera.framing(table_corners(scene.before))
-      picture = fall.draw(view, moving, snip, scene.after, after, @plan)
+      picture = Fall(view, snip, scene.after).draw(moving, after, @plan)
       (view, smil.during(Span { ..moving, length: moving.length + rest_time }, picture))
     }
   }

@@ -254,7 +254,7 @@ fn piles_after_sliding(text: Str, slide: Point) -> List<Text?> {
     pixel = falling.pixel(point(F64(i % 12) * 4.5 + 1.0, F64(i / 12) * 11.0 - 50.0))
     var pile = ""
     for mark in falling.with_class("paper") {
-      at = if mark.is_fading { pixel - slide } else { pixel }
+      at = if mark.slides.is_empty() { pixel } else { pixel - slide }
       if is_near_edge(mark.poses[0], at) { return none }
       if windings(mark.poses[0], at) != 0 {
         pile.add(if mark.is_fading { "scrap " } else { "kept " })
@@ -283,4 +283,46 @@ test "a covered scrap doesn't slide through an opened crease, in it or in the pa
   for i, pile in piles_after_sliding("{sheet}\n{crease}\n{cut}", slide) {
     expect pile is none or plain[i] is none or pile == plain[i]
   }
+}
+
+// What becomes of each scrap of the last step, from the bottom up.
+fn fates(text: Str) -> Text {
+  scraps = last_fall(text).with_class("paper").filter(mark => mark.is_fading)
+  scraps.map(mark => if mark.slides.is_empty() { "fades" } else { "slides" }).join(" ")
+}
+
+test "a scrap fades where it lies if it would slide out through a folded edge, and only then" {
+  // A corner is folded in and covered by a door, and then its crease is trimmed off.
+  (door, expected) = each(
+    ("80,0 to -70,0", "slides"),
+    ("80,0 to -116,0", "fades"),
+    ("0,-60 to 0,50", "fades"),
+    ("0,-60 to 0,50 behind", "slides"),
+  )
+  steps = "fold -80,60 to -20,0\nfold {door}\ntrim -80,60 along -15,60 -75,0"
+  expect fates("sheet rectangle 160 120\n{steps}").starts_with("{expected} slides")
+}
+
+test "a loose piece fades whole, though only one of its facets is near the folded edge" {
+  steps = """
+    sheet rectangle 160 120
+    fold -80,60 to -20,0
+    fold top flap at -20,0 to -40,20
+    fold 80,0 to -116,0
+    trim -80,60 along -19.5,60 -79.5,0
+    """
+  expect fates(steps).starts_with("fades fades slides")
+}
+
+test "a loose piece doesn't drag its own folded edge through the paper that it's wrapped around" {
+  // A tab is folded across the sheet and around its far edge, and then cut off at its root.
+  (side, expected) = each((1, "fades fades"), (-1, "slides slides"))
+  corners = [(-50, -50), (50, -50), (50, -10), (200, -10), (200, 10), (50, 10), (50, 50), (-50, 50)]
+  steps = """
+    sheet polygon {corners.map(((x, y)) => "{side * x},{y}").join(" ")}
+    fold {side * 200},0 along {side * 55},0 {side * 55},1
+    fold {side * -90},0 along {side * -51},0 {side * -51},1 behind
+    trim {side * 60},0 along {side * 52},0 {side * 52},1
+    """
+  expect fates(steps) == "{expected} slides slides"
 }

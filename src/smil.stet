@@ -32,11 +32,10 @@ pub fn from_then_on(start: Duration, content: Html) -> Html {
 // Shows what was drawn for the camera `to` as `from` would see it, and moves smoothly between them.
 pub fn glide(span: Span, from: Camera, to: Camera, content: Html) -> Html {
   zoom = from.scale / to.scale
-  shift = from.pixel(to.center) - to.pixel(to.center) * zoom
+  offset = from.pixel(to.center) - to.pixel(to.center) * zoom
   remaining = [1.0, 0.96, 0.85, 0.69, 0.5, 0.31, 0.15, 0.04, 0.0]
-  shifts = remaining.map(part => camera.pair(shift * part))
   zooms = remaining.map(part => (1.0 + (zoom - 1.0) * part).to_fixed(4))
-  sliding = animation("animateTransform attributeName='transform' type='translate'", span, shifts)
+  sliding = shift(span, remaining.map(part => offset * part))
   zooming = animation("animateTransform attributeName='transform' type='scale'", span, zooms)
   "<g>{sliding}<g>{zooming}{content}</g></g>"
 }
@@ -51,12 +50,13 @@ pub fn recolor(span: Span, fills: [Color]) -> Html {
   animation("animate attributeName='fill'", span, fills.map(fill => "{fill}"))
 }
 
-pub fn fall_away(span: Span) -> Html {
-  drops = List.filled_by(9, i => "{3 * i},{2 * i * i}")
-  Html.join([
-    animation("animateTransform attributeName='transform' type='translate'", span, drops),
-    animation("animate attributeName='opacity'", span, ["1", "1", "0.6", "0"]),
-  ])
+pub fn shift(span: Span, pixels: [Point]) -> Html {
+  shifts = pixels.map(camera.pair)
+  animation("animateTransform attributeName='transform' type='translate'", span, shifts)
+}
+
+pub fn fade(span: Span) -> Html {
+  animation("animate attributeName='opacity'", span, ["1", "1", "0.6", "0"])
 }
 
 fn animation(tag: Literal, span: Span, values: [Text]) -> Html {

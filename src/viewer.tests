@@ -17,6 +17,7 @@ pub data Mark {
   fills: List<Color>,
   playing: List<Period> = [],
   is_fading: Bool = false,
+  slides: List<Point> = [],  // how far it has slid at each frame, if it's a scrap that does
 }
 
 data Label { shown: Period, at: Point, millimeters: F64 }
@@ -36,6 +37,8 @@ data Scope {
   is_hidden: Bool = false,
   is_fading: Bool = false,
   class: Text = "",
+  shifts: List<Point> = [],  // where the element itself is moved to, frame by frame
+  slides: List<Point> = [],
 }
 
 fn attribute(tag: Str, name: Str) -> Str? { (try tag.cut_text(" {name}='").1).cut('\'').0 }
@@ -84,13 +87,25 @@ fn Reader.read(edit self, tag: Str, text: Str) {
 
   if tag.starts_with("animate ") and attribute(tag, "id") is none { return @animate(tag) }
 
-  var scope = @scopes[@scopes.size - 1]
+  if tag.starts_with("animateTransform ") and attribute(tag, "type") == "translate" {
+    @scopes[@scopes.size - 1].shifts = points((attribute(tag, "values") else "").replace(";", " "))
+    return
+  }
+
+  var scope = Scope { ..@scopes[@scopes.size - 1], shifts: [] }
   is_on_stage = not scope.is_hidden and not scope.class.starts_with("card")
   class = attribute(tag, "class") else ""
   if is_on_stage and tag.starts_with("path ") and read_classes.any(one => one == class) {
     poses: List<Outline> = if attribute(tag, "d") is some(path) { [outline(path)] } else { [] }
     fills: List<Color> = if attribute(tag, "fill") is some(fill) { [color(fill)] } else { [] }
-    @marks.push(Mark { class, shown: scope.shown, poses, fills, is_fading: scope.is_fading })
+    @marks.push(Mark {
+      class,
+      shown: scope.shown,
+      poses,
+      fills,
+      is_fading: scope.is_fading,
+      slides: scope.slides,
+    })
   } else if is_on_stage and scope.class == "ruler" {
     at = point(number(attribute(tag, "x")), number(attribute(tag, "y")))
     @labels.push(Label { shown: scope.shown, at, millimeters: number(text) })
@@ -119,6 +134,7 @@ fn Reader.animate(edit self, tag: Str) {
     scope.shown.start = max(scope.shown.start, period.end)
   } else if name == "opacity" {
     scope.is_fading = true
+    scope.slides = scope.shifts
   } else if scope.class == "paper" {
     edit mark = @marks[@marks.size - 1]
     mark.playing.push(period)
