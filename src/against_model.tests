@@ -190,7 +190,7 @@ fn outcome_of(refusal: Refusal?) -> Outcome {
     :blocked(_) => :blocked
     :line_misses => :misses
     :too_few_layers(_) => :too_thin
-    :nothing_to_unfold | :cut_misses | :cut_takes_all => panic("a fold is never refused for that")
+    else => panic("a fold is never refused for that")
   }
 }
 

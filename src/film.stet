@@ -8,7 +8,7 @@ import ./fall { Fall }
 import ./flight { Flight }
 import ./guide
 import ./lesson { Lesson, Move, Scene }
-import ./plan { Plan, Step }
+import ./plan { Marking, Plan, Step }
 import ./refusal { Refusal }
 import ./section
 import ./shape { Shape }
@@ -43,6 +43,7 @@ pub fn write(done: Lesson) -> Text {
       reel.finish(opened_sheet(done, pattern), repeats: true)
     }
     :refused(step, move, why) => reel.finish(refused_step(done, step, move, why), repeats: false)
+    :mark_refused(marking, why) => reel.finish(refused_mark(done, marking, why), repeats: false)
   }
 
   // The clip hides what's off the stage, when the window isn't the picture's shape.
@@ -154,6 +155,21 @@ fn refused_step(done: Lesson, step: Step, move: Move, why: Refusal) -> Shot {
     card: Card {
       heading: "Step {done.scenes.size + 1} is refused",
       caption: wording.caption(step, move),
+      detail: "This can't be done: {why.reason()}.",
+      is_warning: true,
+    },
+  }
+}
+
+fn refused_mark(done: Lesson, marking: Marking, why: Refusal) -> Shot {
+  facets = done.paper.facets
+  view = Camera.framing(table_corners(facets) + why.places())
+  Shot {
+    view,
+    picture: "{stage.stack(view, silhouettes(facets), done.plan)}{stage.obstacle(view, why)}",
+    card: Card {
+      heading: "A mark is refused",
+      caption: "Mark {marking.name}",
       detail: "This can't be done: {why.reason()}.",
       is_warning: true,
     },

@@ -3,8 +3,9 @@ import ./creases { Crease }
 import ./facet { Facet, table_corners }
 import ./fold { Fold }
 import ./geometry { Bounds, Line, Segment, point }
+import ./marks { Mark }
 import ./paper { Cut, Paper, Snip }
-import ./plan { Action, Plan, Step, Turn }
+import ./plan { Action, Marking, Plan, Step, Turn }
 import ./refusal { Refusal }
 import ./snapping { corners, crossings, settle, snap, snap_cut, snap_ends }
 import ./swing { Swing }
@@ -17,11 +18,14 @@ pub type Change = swung(Swing) | snipped(Snip)
 
 pub data Scene { move: Move, before: List<Facet>, change: Change, after: List<Facet> }
 
-pub type Ending = opened(opening: List<Scene>, creases: List<Crease>) | refused(Step, Move, Refusal)
+pub type Ending =
+  | opened(opening: List<Scene>, creases: List<Crease>)
+  | refused(Step, Move, Refusal)
+  | mark_refused(Marking, Refusal)
 
-// `scenes` has one for each of the plan's steps that was done, and `paper` is as it lies at the
-// end.
-pub data Lesson { plan: Plan, scenes: List<Scene>, ending: Ending, paper: Paper }
+// `scenes` has one for each of the plan's steps that was done, `marks` has those that were made,
+// and `paper` is as it lies at the end.
+pub data Lesson { plan: Plan, scenes: List<Scene>, marks: List<Mark>, ending: Ending, paper: Paper }
 
 // Whether each scene starts with the stack that the one before it left, and ends as its swing
 // lands.
@@ -35,24 +39,34 @@ spec fn is_continuous(scenes: [Scene]) -> Bool {
 pub fn follow(take instructions: Plan) -> Lesson {
   claim is_continuous(result.scenes)
 
-  // No step is skipped, and a refusal names the first that wasn't done.
+  // No step or mark is skipped, and a refusal names the first that wasn't done.
   claim match result.ending {
     :opened(_, _) => result.scenes.size == result.plan.steps.size
+      and result.marks.size == result.plan.markings.size
     :refused(step, _, _) => identical(result.plan.steps.get(result.scenes.size), step)
+    :mark_refused(marking, _) => identical(result.plan.markings.get(result.marks.size), marking)
   }
 
-  var sheet = Paper(instructions.sheet), scenes = List<Scene>()
-  for step in instructions.steps {
+  var sheet = Paper(instructions.sheet), scenes = List<Scene>(), made = List<Mark>()
+  loop {
     invariant if scenes.last() is some(last) { identical(last.after, sheet.facets) }
 
-    move = locate(step.action, sheet.facets)
-    scene = perform(edit sheet, move, scenes) catch obstacle {
-      return Lesson {
-        plan: instructions,
-        scenes,
-        ending: :refused(step, move, obstacle),
-        paper: sheet,
+    if instructions.markings.get(made.size) is some(marking)
+        and (marking.steps_before <= scenes.size or scenes.size == instructions.steps.size) {
+      mark = marks.place(marking, sheet.facets) catch why {
+        ending: Ending = :mark_refused(marking, why)
+        return Lesson { plan: instructions, scenes, marks: made, ending, paper: sheet }
       }
+
+      made.push(mark)
+      continue
+    }
+
+    step = instructions.steps.get(scenes.size) else break
+    move = locate(step.action, sheet.facets)
+    scene = perform(edit sheet, move, scenes) catch why {
+      ending: Ending = :refused(step, move, why)
+      return Lesson { plan: instructions, scenes, marks: made, ending, paper: sheet }
     }
 
     scenes.push(scene)
@@ -61,7 +75,13 @@ pub fn follow(take instructions: Plan) -> Lesson {
   swings = scenes.filter_map(scene => if scene.change is :swung(motion) { motion } else { none })
   pattern = creases.pattern(sheet.facets, swings)
   opening = open_out(edit sheet, scenes)
-  Lesson { plan: instructions, scenes, ending: :opened(opening, pattern), paper: sheet }
+  Lesson {
+    plan: instructions,
+    scenes,
+    marks: made,
+    ending: :opened(opening, pattern),
+    paper: sheet,
+  }
 }
 
 fn perform(edit sheet: Paper, move: Move, steps: [Scene]) -> Scene {

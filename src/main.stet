@@ -49,9 +49,13 @@ fn run(options: Options) {
     fail Failure.write_failed("{e}")
   }
 
-  if done.ending is :refused(step, _, refusal) {
-    fail Failure.refused("line {step.line_number}: refused: {refusal.reason()}")
+  (line_number, refusal) = match done.ending {
+    :opened(_, _) => return
+    :refused(step, _, why) => (step.line_number, why)
+    :mark_refused(marking, why) => (marking.line_number, why)
   }
+
+  fail Failure.refused("line {line_number}: refused: {refusal.reason()}")
 }
 
 fn report_error(exit_code: u8, message: Str) -> u8 {

@@ -189,3 +189,66 @@ test "a layer that's held down, or only covers the flap, still stops a fold" wit
     }
   })
 }
+
+fn expect_report(input: Str, expected: Str) {
+  with_tool(() => {
+    expect run_command("--text", input: input) == CommandResult { stdout: expected }
+  })
+}
+
+// The film is written as far as the refusal, and ends with its reason.
+fn expect_refusal(input: Str, line_number: Int, reason: Str) {
+  with_tool(() => {
+    expect run_command("--out film.svg", input: input)
+      == CommandResult { exit_code: 1, stderr: "folding: line {line_number}: refused: {reason}\n" }
+    expect read_file("film.svg") is some(film) and film.contains("is refused</text>")
+  })
+}
+
+test "the report says which marks were cut off" with scenarios {
+  input = """
+    sheet square 200
+    mark L at -50,0
+    mark R at 50,0
+    mark E at -1,0
+    mark H at 0,0
+    snip -1,-200 1,-200 1,200 -1,200
+    """
+  expected = """
+    Folding, layer by layer
+
+    1. Snip through every layer (takes off 2 scraps)
+
+    The stack, from the top down:
+      front  49.5%  -100,100 -100,-100 -1,-100 -1,100
+
+    The marks:
+      L -50,0
+      R cut off
+      E -1,0
+      H cut off
+
+    49.5% of the sheet is in 1 facet, and 50.5% in 2 scraps.
+
+    """
+  expect_report(input, expected)
+}
+
+test "a mark can go under the seam between two doors, but not on it" with scenarios {
+  input = """
+    sheet square 200
+    fold -100,0 to 0,0
+    fold 100,0 to 0,0
+    mark Under at 0,0 behind
+    mark Seam at 0,0
+    """
+  expect_refusal(input, 5, "flaps meet there side by side, so no one spot is outermost")
+}
+
+test "a refused mark has no number in the report, and stops the plan" with scenarios {
+  with_tool(() => {
+    outcome = run_command("--text", input: "{halved}\nmark A at 9,0\nmark B at -9,0\nflip")
+    expect outcome.stdout.contains("facets)\nMark B (refused: there's no paper at that point)\n\n")
+    expect outcome.stdout.contains("The marks:\n  A 9,0\n\n")
+  })
+}

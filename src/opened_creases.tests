@@ -49,7 +49,7 @@ test "a grip on an opened crease counts the layers under both sides of it" {
 fn verdict(done: Lesson) -> Text {
   match done.ending {
     :refused(_, _, :blocked(_)) => "blocked"
-    :refused(_, _, why) => why.reason()
+    :refused(_, _, why) | :mark_refused(_, why) => why.reason()
     :opened(_, _) => "folds"
   }
 }

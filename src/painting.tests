@@ -171,8 +171,9 @@ fn Audience.check_ending(edit self, last: Take, done: Lesson) {
       check_highlight(last, held, stack)
       check_strokes(last, "rip", rips)
     }
-    :refused(_, _, :blocked(covers)) => check_highlight(last, covers, stack)
-    :refused(_, _, _) => expect last.with_class("obstacle").is_empty()
+    :refused(_, _, :blocked(shapes)) | :mark_refused(_, :flaps_meet(_, shapes)) =>
+      check_highlight(last, shapes, stack)
+    :refused(_, _, _) | :mark_refused(_, _) => expect last.with_class("obstacle").is_empty()
   }
 }
 

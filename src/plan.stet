@@ -13,6 +13,7 @@ pub data Plan {
   back: Color = colors.rgb(244, 185, 96),
   sheet: Shape = Shape {},
   steps: List<Step> = [],
+  markings: List<Marking> = [],
 }
 
 pub fn Plan.color(self, face: Face) -> Color {
@@ -33,6 +34,9 @@ pub type Action =
 pub type Aim = to(Point) | along(Segment)
 
 pub type Turn = sideways | upward
+
+// A line that makes a mark, on the outermost layer at that end of the stack.
+pub data Marking { line_number: Int, steps_before: Int, name: Text, at: Point, end: End }
 
 // The line number is none if the mistake is something that no line says.
 pub data PlanError { line_number: Int?, message: Text }
@@ -69,11 +73,25 @@ fn Plan.add_line(edit self, line_number: Int, line: Str) {
   } else if input.accept("sheet") {
     if not @sheet.is_empty() { fail Mistake { message: "the plan already has a sheet" } }
     @sheet = read_sheet(edit input)
+  } else if input.accept("mark") {
+    @markings.push(@read_marking(line_number, edit input))
   } else {
     @steps.push(Step { line_number, action: read_action(edit input), caption })
   }
 
   if not input.is_empty() { fail input.unexpected("nothing more") }
+}
+
+fn Plan.has_mark(self, name: Str) -> Bool { @markings.any(marking => marking.name == name) }
+
+fn Plan.read_marking(self, line_number: Int, edit input: Words) -> Marking {
+  name = input.name()
+  if @has_mark(name) { fail Mistake { message: "{name} is already marked" } }
+
+  input.keyword("at")
+  at = input.point()
+  end: End = if input.accept("behind") { :bottom } else { :top }
+  Marking { line_number, steps_before: @steps.size, name, at, end }
 }
 
 fn read_sheet(edit input: Words) -> Shape {
@@ -113,7 +131,7 @@ fn read_action(edit input: Words) -> Action {
     return :trim(scrap, read_line_beside(edit input, scrap))
   }
 
-  fail input.unexpected("title, sheet, colors, fold, unfold, flip, snip, punch or trim")
+  fail input.unexpected("title, sheet, colors, mark, fold, unfold, flip, snip, punch or trim")
 }
 
 fn read_fold(edit input: Words) -> Action {

@@ -42,3 +42,12 @@ test "a mistake is explained, with its line" {
   expect complaint("snip 0,0 1,1").contains("expected a point")
   expect complaint("unfold twice") == "1: expected nothing more, but found \"twice\""
 }
+
+test "a mark has a name of its own, and isn't a step" {
+  plan = parse("sheet square 10\nflip\nmark Éck2 at 1,2 behind\nflip")
+  expect plan.steps.size == 2
+    and plan.markings
+      == [Marking { line_number: 3, steps_before: 1, name: "Éck2", at: at(1, 2), end: :bottom }]
+  expect complaint("mark A at 0,0\nmark A at 1,1") == "2: A is already marked"
+  expect complaint("mark {each("a", "2A", "A-B", "A_", "")} at 0,0").contains("expected a name")
+}

@@ -1,8 +1,8 @@
-// Why a step can't be done with real paper.
-import ./geometry { Segment }
+// Why a step can't be done, or a mark made, with real paper.
+import ./geometry { Point, Segment }
 import ./shape { Shape }
 
-// The shapes and the segments are where the obstacle lies on the table.
+// The shapes, the segments and the points are where the obstacle lies on the table.
 pub type Refusal =
   | would_tear(pinned: List<Shape>, creases: List<Segment>)
   | blocked(covers: List<Shape>)
@@ -11,16 +11,27 @@ pub type Refusal =
   | nothing_to_unfold
   | cut_misses
   | cut_takes_all
+  | no_paper(Point)
+  | flaps_meet(Point, flaps: List<Shape>)
 
 pub fn Refusal.reason(self) -> Text {
   match self {
     :would_tear(_, _) => "the sheet would tear where the flap is joined to a layer that's held down"
     :blocked(covers) => "the flap would pass through {covers.size.with_noun("layer", "layers")}"
     :line_misses => "the line doesn't cross the paper"
-    :too_few_layers(0) => "there's no paper at that point"
+    :too_few_layers(0) | :no_paper(_) => "there's no paper at that point"
     :too_few_layers(found) => "that point has only {found.with_noun("layer", "layers")}"
     :nothing_to_unfold => "there's no fold to open"
     :cut_misses => "the cut takes nothing off"
     :cut_takes_all => "the cut would leave nothing"
+    :flaps_meet(_, _) => "flaps meet there side by side, so no one spot is outermost"
+  }
+}
+
+// The places on the table that it's about.
+pub fn Refusal.places(self) -> List<Point> {
+  match self {
+    :no_paper(at) | :flaps_meet(at, _) => [at]
+    else => []
   }
 }

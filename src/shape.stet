@@ -1,6 +1,6 @@
 // Flat regions of any outline, which may have holes or be in several pieces.
 import graph { Graph }
-import ./geometry { Bounds, Line, Placement, Point, Segment, distance, point }
+import ./geometry { Bounds, Line, Placement, Point, Segment, point }
 import ./tile { Tile, sides, signed_area }
 
 // The tiles don't overlap, and the seams between them mean nothing.
@@ -40,10 +40,15 @@ pub fn Shape.contains(self, at: Point) -> Bool { @tiles.any(tile => tile.contain
 
 // It's 0 for a point that's on the shape.
 pub fn Shape.distance_to(self, at: Point) -> F64 {
-  if @contains(at) { return 0.0 }
+  @tiles.map(tile => tile.distance_to(at)).min_by(gap => gap) else F64.infinity()
+}
 
-  gaps = @tiles.flat_map(tile => tile.edges()).map(edge => distance(edge.nearest(at), at))
-  gaps.min_by(gap => gap) else F64.infinity()
+// The tiles that come that near the point.
+pub fn Shape.within(self, reach: F64, of: Point) -> Shape {
+  box = Bounds { low: of - point(reach, reach), high: of + point(reach, reach) }
+  Shape {
+    tiles: @tiles.filter(tile => tile.bounds().touches(box) and tile.distance_to(of) <= reach),
+  }
 }
 
 pub fn Shape.overlaps(self, other: Shape) -> Bool {

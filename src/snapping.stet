@@ -5,9 +5,9 @@ import ./outline
 import ./tile { sides, signed_area }
 
 // A point this near a corner means that corner, whose exact place often can't be typed.
-const snap_distance = 0.01
+pub const snap_distance = 0.01
 
-fn outlines(facets: [Facet]) -> List<List<Point>> {
+pub fn outlines(facets: [Facet]) -> List<List<Point>> {
   facets.flat_map(facet => outline.loops(facet.on_table()))
 }
 

@@ -41,13 +41,18 @@ pub fn crease_pattern(view: Camera, pattern: [Crease], placement: Placement) -> 
 
 // It's drawn over the whole stack, so that it shows even if it's buried.
 pub fn obstacle(view: Camera, why: Refusal) -> Html {
-  match why {
+  layers: Html = match why {
     :would_tear(pinned, ripped) => {
       "{highlight(view, pinned)}<path class='rip' d='{view.strokes(ripped)}'/>"
     }
-    :blocked(covers) => highlight(view, covers)
-    :line_misses | :too_few_layers(_) | :nothing_to_unfold | :cut_misses | :cut_takes_all => ""
+    :blocked(shapes) | :flaps_meet(_, shapes) => highlight(view, shapes)
+    else => ""
   }
+
+  rings: List<Html> = why.places().map(
+    at => "<circle class='obstacle' r='9' transform='translate({camera.pair(view.pixel(at))})'/>"
+  )
+  "{layers}{rings}"
 }
 
 fn highlight(view: Camera, layers: [Shape]) -> Html {

@@ -1,5 +1,5 @@
 // Convex polygons, which every shape is built from because a line parts one in at most two.
-import ./geometry { Bounds, Line, Placement, Point, Segment, hair, point, tolerance }
+import ./geometry { Bounds, Line, Placement, Point, Segment, distance, hair, point, tolerance }
 
 // The corners run counterclockwise, so the inside is beyond the line of every edge.
 pub type Tile { pub readonly corners: List<Point> } where corners.size >= 3
@@ -46,16 +46,24 @@ pub fn Tile.placed(self, placement: Placement) -> Tile {
 // A point on an edge counts.
 pub fn Tile.contains(self, at: Point) -> Bool { @may_meet([at]) }
 
+// It's 0 for a point that's on the tile.
+pub fn Tile.distance_to(self, at: Point) -> F64 {
+  if @contains(at) { return 0.0 }
+  @edges().map(edge => distance(edge.nearest(at), at)).min_by(gap => gap) else F64.infinity()
+}
+
 // False if the points are all clear of the tile on one side.
 fn Tile.may_meet(self, points: [Point]) -> Bool {
   @bounds().touches(Bounds.around(points)) and @has_points_inside_each_edge(points, -tolerance)
 }
 
 // Tiles that only touch, or that cross by a hair, don't overlap.
-pub fn Tile.overlaps(self, other: Tile) -> Bool {
+pub fn Tile.overlaps(self, other: Tile) -> Bool { @overlaps_by(hair, other) }
+
+pub fn Tile.overlaps_by(self, margin: F64, other: Tile) -> Bool {
   @bounds().touches(other.bounds())
-    and @has_points_inside_each_edge(other.corners, hair)
-    and other.has_points_inside_each_edge(@corners, hair)
+    and @has_points_inside_each_edge(other.corners, margin)
+    and other.has_points_inside_each_edge(@corners, margin)
 }
 
 fn Tile.has_points_inside_each_edge(self, points: [Point], margin: F64) -> Bool {

@@ -157,7 +157,7 @@ fn compare(seed: u64) -> List<Typing> {
     expected = verdict?.refusal?.reason() else reason_against(move, teacher.pair, next.pair)
     typings.push(typing)
     match done.ending {
-      :refused(_, _, why) => expect expected == why.reason()
+      :refused(_, _, why) | :mark_refused(_, why) => expect expected == why.reason()
       :opened(_, creases) => {
         expect expected is none
         next.compare_piles(done.scenes[done.scenes.size - 1].after)

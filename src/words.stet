@@ -1,5 +1,6 @@
 // Reads the words on one line of a plan, and checks each number's range.
 import colors { Color }
+import unicode
 import ./geometry { Point, point }
 
 // Between these, rounding stays well under the tolerance, which stays well under any length.
@@ -62,6 +63,8 @@ pub fn Words.point(edit self) -> Point {
   @read("a point such as 20,-35 or 40@60, with numbers up to {largest_number}", parse_point)
 }
 
+pub fn Words.name(edit self) -> Text { @read("a name such as A or Tip2", parse_name) }
+
 // Reads the rest of the line.
 pub fn Words.polygon(edit self) -> List<Point> {
   var corners = List<Point>()
@@ -80,4 +83,11 @@ fn parse_point(word: Str) -> Point? {
 
   (distance, degrees) = word.cut('@')
   geometry.polar(try parse_number(distance), try parse_number(try degrees))
+}
+
+fn parse_name(word: Str) -> Text? {
+  letters = word.char_list()
+  is_name = unicode.is_upper(try letters.first())
+    and letters.all(letter => unicode.is_letter(letter) or unicode.is_digit(letter))
+  if is_name { word } else { none }
 }

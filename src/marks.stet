@@ -1,0 +1,88 @@
+// Named spots of the paper. A mark is kept as a place in the opened sheet, as a pencil dot is, and
+// the paper knows nothing of it.
+import ./facet { Facet }
+import ./geometry { Point, distance, tolerance }
+import ./pile { Layer, is_same_spot, reach }
+import ./plan { Marking }
+import ./refusal { Refusal }
+import ./shape { Shape }
+import ./snapping { corners, outlines }
+import ./tile { sides }
+
+// Paper can touch itself at a point without being joined there. So `inward` points from `spot`
+// into the paper, and says which side the mark is on.
+pub type Mark {
+  pub readonly name: Text,
+  pub readonly steps_before: Int,
+  pub readonly spot: Point,
+  inward: Point,
+}
+
+// The position of the facet that the mark is on. It's none if the mark has been cut off.
+pub fn Mark.holder(self, stack: [Facet]) -> Int? {
+  near = stack.map(facet => facet.shape.within(reach, of: @spot))
+  gaps = near.map(part => part.distance_to(@spot))
+  least = try gaps.min_by(gap => gap)
+  List
+    .filled_by(stack.size, i => i)
+    .filter(i => not near[i].is_empty() and gaps[i] <= least + tolerance)
+    .max_by(i => @alignment(near[i]))
+}
+
+// How nearly the paper runs inward from the spot.
+fn Mark.alignment(self, near: Shape) -> F64 {
+  arms = near.corners().map(corner => corner - @spot).filter(arm => arm.length() > tolerance)
+  arms.map(arm => arm.dot(@inward) / arm.length()).max_by(part => part) else -F64.infinity()
+}
+
+// Where it lies on the table.
+pub fn Mark.position(self, stack: [Facet]) -> Point? {
+  stack[try @holder(stack)].placement.apply(@spot)
+}
+
+pub fn place(marking: Marking, stack: [Facet]) -> Mark {
+  aimed = marking.at
+  layers = pile.outermost(stack, aimed, marking.end)
+  layer = layers.first() else fail Refusal.no_paper(aimed)
+  if layers.any(other => not is_same_spot(other.spot, layer.spot)) {
+    fail Refusal.flaps_meet(aimed, layers.map(flap => flap.facet.on_table()))
+  }
+
+  at = settled(aimed, layer, stack)
+  tile = layer.near.tiles.min_by(one => one.distance_to(at)) else panic("the layer is at the place")
+
+  // This is off center, so that a symmetrical cut doesn't leave two sides that are as good.
+  inside = tile.center().mix(tile.corners[0], 0.137).mix(tile.corners[1], 0.059)
+  to_sheet = layer.facet.placement.inverse()
+  Mark {
+    name: marking.name,
+    steps_before: marking.steps_before,
+    spot: to_sheet.apply(at),
+    inward: to_sheet.apply(inside) - to_sheet.apply(at),
+  }
+}
+
+// Puts a place on a corner or an edge that it all but reaches, but never off the layer. The
+// layer's own come first, since rounding may have left another's a hair inside them.
+fn settled(place: Point, layer: Layer, stack: [Facet]) -> Point {
+  near = stack.filter(facet => {
+    not facet.shape.within(reach, of: facet.placement.inverse().apply(place)).is_empty()
+  })
+
+  nearest_on(layer, place, corners([layer.facet]))
+    else nearest_on(layer, place, corners(near))
+    else nearest_on(layer, place, along_edges([layer.facet], place))
+    else nearest_on(layer, place, along_edges(near, place))
+    else place
+}
+
+fn nearest_on(layer: Layer, place: Point, choices: [Point]) -> Point? {
+  choices
+    .filter(at => distance(at, place) <= reach and layer.near.contains(at))
+    .min_by(at => distance(at, place))
+}
+
+// The point of each edge that's nearest to the place.
+fn along_edges(facets: [Facet], place: Point) -> List<Point> {
+  outlines(facets).flat_map(points => sides(points)).map(edge => edge.nearest(place))
+}

@@ -1,0 +1,110 @@
+// The places that are expected here were worked out by hand.
+import ./geometry { point }
+import ./helpers { is_same_place, typed }
+import ./rounded_plans { follow, rounded }
+
+// Where the plan's last mark is on the opened sheet, or why the plan is refused.
+pub fn last_spot(text: Str) -> Text {
+  done = follow(text)
+  match done.ending {
+    :opened(_, _) => rounded(done.marks[done.marks.size - 1].spot)
+    :refused(_, _, why) | :mark_refused(_, why) => why.reason()
+  }
+}
+
+// Where the plan's first mark lies after its last step.
+fn first_position(text: Str) -> Text {
+  done = follow(text)
+  done.marks[0].position(done.scenes[done.scenes.size - 1].after).map(rounded) else "cut off"
+}
+
+const square = "sheet square 200"
+const book = "{square}\nfold -100,0 to 100,0"
+const doors = "{square}\nfold -100,0 to 0,0\nfold 100,0 to 0,0"
+const side_by_side = "flaps meet there side by side, so no one spot is outermost"
+
+test "a mark goes on the top layer, or on the bottom one" {
+  expect last_spot("{book}\nmark A at 30,10") == "-30,10"
+  expect last_spot("{book}\nmark A at 30,10 behind") == "30,10"
+  expect last_spot("{book}\nflip\nmark A at 30,10") == "70,10"
+  expect last_spot("{book}\nmark A at 100,100") == "-100,100"
+}
+
+test "a place within 0.01 mm of a corner or an edge is put on it" {
+  (place, expected) = each(
+    ("{square}\nmark A at 99.995,100.005", point(100.0, 100.0)),
+    ("{square}\nmark A at 100.01,7", point(100.0, 7.0)),
+    ("{square}\nmark A at 99.99,7", point(100.0, 7.0)),
+    ("{square}\nmark A at 99.98,7", point(99.98, 7.0)),
+    ("{book}\nunfold\nmark A at 0.005,99.995", point(0.0, 100.0)),
+    ("{square}\nfold 100,100 to 50,50\nmark A at 50.004,49.996 behind", point(50.0, 50.0)),
+    ("{square}\nfold 100,100 to 50,50\nmark A at 49.996,70 behind", point(50.0, 70.0)),
+  )
+  expect is_same_place(follow(place).marks[0].spot, expected)
+}
+
+test "a mark needs paper" {
+  steps = each("mark A at 100.02,0", "punch 0,0 1\nmark A at 0,0")
+  expect last_spot("{square}\n{steps}") == "there's no paper at that point"
+}
+
+test "a mark is refused between flaps, even if they cross or miss by a hair" {
+  right = each("0", "-0.03", "0.01")
+  steps = "fold -100,0 to 0,0\nfold 100,9 to {right},9"
+  expect last_spot("{square}\n{steps}\nmark A at 0,20") == side_by_side
+  expect last_spot("{doors}\nmark A at 0,20 behind") == "0,20"
+  expect last_spot("{square}\nfold -100,0 to 0,0\nfold 100,0 to -1,0\nmark A at 0,20") == "99,20"
+}
+
+test "flaps that overlap somewhere else are still side by side where they only meet" {
+  tabbed = "sheet polygon -100,-50 100,-50 100,30 120,30 120,50 -100,50"
+  steps = "{tabbed}\nfold -100,0 to 0,0\nfold 100,0 to 0,0"
+  expect last_spot("{steps}\nmark A at 0,0") == side_by_side
+  expect last_spot("{steps}\nmark A at 0,40") == "100,40"
+}
+
+test "flaps that meet at one spot of the sheet can be marked there" {
+  nose = "{square}\nfold -100,100 to 0,0\nfold 100,100 to 0,0"
+  expect last_spot("{nose}\nmark A at 0,100") == "0,100"
+  expect last_spot("{nose}\nmark A at 0,50") == side_by_side
+}
+
+test "a flap's edge is marked, though it lies along an opened crease" {
+  expect last_spot("{book}\nunfold\nfold 100,0 to 0,0\nmark A at 0,20") == "100,20"
+}
+
+test "a folded edge is marked on its outer layer, from either end" {
+  napkin = "{book}\nfold 0,-100 to 0,100"
+  expect last_spot("{napkin}\nmark A at 30,0 {each("", "behind")}") == "30,0"
+  expect last_spot("{napkin}\nmark A at 0,0") == "0,0"
+}
+
+test "a mark can go anywhere beside a hole, however finely that has divided the layers" (
+  degrees: u8,
+  gap: u8,
+) {
+  at = point(50.0, 0.0) + geometry.polar(2.02 + F64(gap) / 200.0, F64(degrees))
+  done = follow("{book}\npunch 50,0 4\nmark A at {typed(at)}")
+  expect done.marks is [mark] and is_same_place(mark.spot, point(-at.x, at.y))
+}
+
+test "a mark travels with its paper" {
+  marked = "{square}\nmark A at -70,20\nfold -100,0 to 100,0"
+  expect first_position(marked) == "70,20"
+  expect first_position("{marked}\nflip") == "30,20"
+  expect first_position("{marked}\nflip up\nunfold") == "-70,-20"
+  expect first_position("{marked}\nfold bottom 1 at 100,0 to 0,0 behind") == "70,20"
+}
+
+test "a mark leaves with its scrap, but stays on the kept paper's edge" {
+  (x, expected) = each((33.0, "33,0"), (33.333, "33.33,0"), (33.35, "cut off"), (90.0, "cut off"))
+  cut = each("trim 90,0 along 33.33,0 33.33,1", "snip 33.33,-200 40,-200 40,200 33.33,200")
+  expect first_position("{square}\nmark A at {x},0\n{cut}") == expected
+}
+
+test "a mark keeps to one side, where the paper touches itself but isn't joined" {
+  // A hole reaches the top edge at the mark, and then the tip on one side of it is turned down.
+  holed = "{square}\nmark A at 0,100\nsnip 0,100 -40,0 40,0"
+  found = [-30, 30].map(x => first_position("{holed}\nfold top flap at {x},90 along 0,80 1,80"))
+  expect found.sorted() == ["0,100", "0,60"]
+}
