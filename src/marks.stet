@@ -6,7 +6,7 @@ import ./pile { Layer, is_same_spot, reach }
 import ./plan { Marking }
 import ./refusal { Refusal }
 import ./shape { Shape }
-import ./snapping { corners, outlines }
+import ./snapping { corners, outlines, snap }
 import ./tile { sides }
 
 // Paper can touch itself at a point without being joined there. So `inward` points from `spot`
@@ -41,7 +41,15 @@ pub fn Mark.position(self, stack: [Facet]) -> Point? {
 }
 
 pub fn place(marking: Marking, stack: [Facet]) -> Mark {
-  aimed = marking.at
+  aimed = match marking.site {
+    :at(at) => at
+    :near(at) => nearest_corner(at, corners(stack))
+    :between(fraction, ends) => {
+      landmarks = corners(stack)
+      snap(ends.from, landmarks).mix(snap(ends.to, landmarks), fraction)
+    }
+  }
+
   layers = pile.outermost(stack, aimed, marking.end)
   layer = layers.first() else fail Refusal.no_paper(aimed)
   if layers.any(other => not is_same_spot(other.spot, layer.spot)) {
@@ -60,6 +68,16 @@ pub fn place(marking: Marking, stack: [Facet]) -> Mark {
     spot: to_sheet.apply(at),
     inward: to_sheet.apply(inside) - to_sheet.apply(at),
   }
+}
+
+fn nearest_corner(at: Point, landmarks: [Point]) -> Point {
+  nearest = landmarks.min_by(corner => distance(corner, at)) else panic("paper has corners")
+  rival = landmarks.first_where(corner => {
+    distance(corner, at) <= distance(nearest, at) + tolerance and distance(corner, nearest) > reach
+  })
+
+  if rival is some(other) { fail Refusal.corners_tie(nearest, other) }
+  nearest
 }
 
 // Puts a place on a corner or an edge that it all but reaches, but never off the layer. The

@@ -108,3 +108,28 @@ test "a mark keeps to one side, where the paper touches itself but isn't joined"
   found = [-30, 30].map(x => first_position("{holed}\nfold top flap at {x},90 along 0,80 1,80"))
   expect found.sorted() == ["0,100", "0,60"]
 }
+
+test "near means the nearest corner of any layer, and marks the outermost layer there" {
+  expect last_spot("{square}\nmark A near 500,-1") == "100,-100"
+  expect last_spot("{book}\nmark A near 90,90") == "-100,100"
+  expect last_spot("{book}\nmark A near 90,90 behind") == "100,100"
+  expect last_spot("{square}\nfold 100,100 to 50,50 behind\nmark A near 40,40") == "50,50"
+  expect last_spot("{square}\nsnip 0,0 30,0 0,30\nmark A near 25,5") == "30,0"
+}
+
+test "the end of an opened crease is a corner, and a seam between tiles isn't" {
+  expect last_spot("{book}\nunfold\nmark A near 10,80") == "0,100"
+  expect last_spot("{square}\nsnip 0,0 30,0 0,30\nmark A near 100,1") == "30,0"
+}
+
+test "near is refused between two corners, unless they're in one place" {
+  expect last_spot("{square}\nmark A near 0,{each(0, 90, 500)}") == "two corners are equally near"
+  expect last_spot("{square}\nmark A near 0.01,90") == "100,100"
+  expect last_spot("{square}\nfold -100,0 to 99.996,0\nmark A near 99.998,110") == "-100,100"
+}
+
+test "a fraction is measured from the first point" {
+  (fraction, expected) = each(("0/1", "-100,100"), ("1/3", "-33.33,100"), ("1/1", "100,100"))
+  expect last_spot("{square}\nmark A {fraction} from -100,100 to 100,100") == expected
+  expect last_spot("{square}\nmark A 1/2 from 90,0 to 130,0") == "there's no paper at that point"
+}

@@ -36,7 +36,9 @@ pub type Aim = to(Point) | along(Segment)
 pub type Turn = sideways | upward
 
 // A line that makes a mark, on the outermost layer at that end of the stack.
-pub data Marking { line_number: Int, steps_before: Int, name: Text, at: Point, end: End }
+pub data Marking { line_number: Int, steps_before: Int, name: Text, site: Site, end: End }
+
+pub type Site = at(Point) | near(Point) | between(fraction: F64, Segment)
 
 // The line number is none if the mistake is something that no line says.
 pub data PlanError { line_number: Int?, message: Text }
@@ -88,10 +90,21 @@ fn Plan.read_marking(self, line_number: Int, edit input: Words) -> Marking {
   name = input.name()
   if @has_mark(name) { fail Mistake { message: "{name} is already marked" } }
 
-  input.keyword("at")
-  at = input.point()
+  site = read_site(edit input)
   end: End = if input.accept("behind") { :bottom } else { :top }
-  Marking { line_number, steps_before: @steps.size, name, at, end }
+  Marking { line_number, steps_before: @steps.size, name, site, end }
+}
+
+fn read_site(edit input: Words) -> Site {
+  if input.accept("at") { return :at(input.point()) }
+  if input.accept("near") { return :near(input.point()) }
+
+  fraction = input.accept_fraction()
+    else fail input.unexpected("\"at\", \"near\" or a fraction from 0/1 to 1/1")
+  input.keyword("from")
+  from = input.point()
+  input.keyword("to")
+  :between(fraction, Segment { from, to: read_point_apart(edit input, from) })
 }
 
 fn read_sheet(edit input: Words) -> Shape {

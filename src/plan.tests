@@ -46,8 +46,18 @@ test "a mistake is explained, with its line" {
 test "a mark has a name of its own, and isn't a step" {
   plan = parse("sheet square 10\nflip\nmark Éck2 at 1,2 behind\nflip")
   expect plan.steps.size == 2
-    and plan.markings
-      == [Marking { line_number: 3, steps_before: 1, name: "Éck2", at: at(1, 2), end: :bottom }]
+    and plan.markings == [
+      Marking { line_number: 3, steps_before: 1, name: "Éck2", site: :at(at(1, 2)), end: :bottom },
+    ]
   expect complaint("mark A at 0,0\nmark A at 1,1") == "2: A is already marked"
   expect complaint("mark {each("a", "2A", "A-B", "A_", "")} at 0,0").contains("expected a name")
+}
+
+test "a mark's fraction is from 0/1 to 1/1" {
+  expect complaint("sheet square 9\nmark A {each("0/1", "1/1", "7/7", "5/12")} from 0,0 to 1,0")
+    == "none"
+  expect complaint(
+    "mark A {each("4/3", "1/0", "0/0", "-1/2", "0.5", "1/", "1/2/3")} from 0,0 to 1,0"
+  ).contains("a fraction from 0/1 to 1/1")
+  expect complaint("mark A 1/2 from 1,1 to 1,1").contains("at least 0.1 apart")
 }

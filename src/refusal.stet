@@ -12,6 +12,7 @@ pub type Refusal =
   | cut_misses
   | cut_takes_all
   | no_paper(Point)
+  | corners_tie(Point, Point)
   | flaps_meet(Point, flaps: List<Shape>)
 
 pub fn Refusal.reason(self) -> Text {
@@ -24,6 +25,7 @@ pub fn Refusal.reason(self) -> Text {
     :nothing_to_unfold => "there's no fold to open"
     :cut_misses => "the cut takes nothing off"
     :cut_takes_all => "the cut would leave nothing"
+    :corners_tie(_, _) => "two corners are equally near"
     :flaps_meet(_, _) => "flaps meet there side by side, so no one spot is outermost"
   }
 }
@@ -32,6 +34,7 @@ pub fn Refusal.reason(self) -> Text {
 pub fn Refusal.places(self) -> List<Point> {
   match self {
     :no_paper(at) | :flaps_meet(at, _) => [at]
+    :corners_tie(one, other) => [one, other]
     else => []
   }
 }

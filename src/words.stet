@@ -65,6 +65,16 @@ pub fn Words.point(edit self) -> Point {
 
 pub fn Words.name(edit self) -> Text { @read("a name such as A or Tip2", parse_name) }
 
+// Takes the next word only if it's a fraction from 0/1 to 1/1.
+pub fn Words.accept_fraction(edit self) -> F64? {
+  (above, below) = (try @rest.last()).cut('/')
+  (part, whole) = (try above.parse_digits(10), try (try below).parse_digits(10))
+  if whole == 0 or part > whole { return none }
+
+  _ = @rest.pop()
+  F64(part) / F64(whole)
+}
+
 // Reads the rest of the line.
 pub fn Words.polygon(edit self) -> List<Point> {
   var corners = List<Point>()
