@@ -142,15 +142,17 @@ fn opened_sheet(done: Lesson, pattern: [Crease]) -> Shot {
   }
 }
 
-fn refused_step(done: Lesson, step: Step, move: Move, why: Refusal) -> Shot {
+fn refused_step(done: Lesson, step: Step, move: Move?, why: Refusal) -> Shot {
   facets = done.paper.facets
-  view = Camera.framing(guide.reach(move, facets))
+  reach = move.map(found => guide.reach(found, facets)) else table_corners(facets)
+  view = Camera.framing(reach + why.places())
+  aim: Html = if move is some(found) { guide.draw(view, found, facets) } else { "" }
   Shot {
     view,
     picture: Html.join([
       stage.stack(view, silhouettes(facets), done.plan),
       stage.obstacle(view, why),
-      guide.draw(view, move, facets),
+      aim,
     ]),
     card: Card {
       heading: "Step {done.scenes.size + 1} is refused",

@@ -2,10 +2,10 @@
 import ./creases { Crease }
 import ./facet { Facet, table_corners }
 import ./fold { Fold }
-import ./geometry { Bounds, Line, Segment, point }
-import ./marks { Mark }
+import ./geometry { Bounds, Line, point }
+import ./marks { Mark, Marked }
 import ./paper { Cut, Paper, Snip }
-import ./plan { Action, Marking, Plan, Step, Turn }
+import ./plan { Action, Ends, Marking, Plan, Step, Turn }
 import ./refusal { Refusal }
 import ./snapping { corners, crossings, settle, snap, snap_cut, snap_ends }
 import ./swing { Swing }
@@ -18,9 +18,10 @@ pub type Change = swung(Swing) | snipped(Snip)
 
 pub data Scene { move: Move, before: List<Facet>, change: Change, after: List<Facet> }
 
+// A refused step has no move if its points couldn't be found.
 pub type Ending =
   | opened(opening: List<Scene>, creases: List<Crease>)
-  | refused(Step, Move, Refusal)
+  | refused(Step, Move?, Refusal)
   | mark_refused(Marking, Refusal)
 
 // `scenes` has one for each of the plan's steps that was done, `marks` has those that were made,
@@ -53,7 +54,7 @@ pub fn follow(take instructions: Plan) -> Lesson {
 
     if instructions.markings.get(made.size) is some(marking)
         and (marking.steps_before <= scenes.size or scenes.size == instructions.steps.size) {
-      mark = marks.place(marking, sheet.facets) catch why {
+      mark = Marked { stack: sheet.facets, marks: made }.new_mark(marking) catch why {
         ending: Ending = :mark_refused(marking, why)
         return Lesson { plan: instructions, scenes, marks: made, ending, paper: sheet }
       }
@@ -63,7 +64,11 @@ pub fn follow(take instructions: Plan) -> Lesson {
     }
 
     step = instructions.steps.get(scenes.size) else break
-    move = locate(step.action, sheet.facets)
+    move = locate(step.action, Marked { stack: sheet.facets, marks: made }) catch why {
+      ending: Ending = :refused(step, none, why)
+      return Lesson { plan: instructions, scenes, marks: made, ending, paper: sheet }
+    }
+
     scene = perform(edit sheet, move, scenes) catch why {
       ending: Ending = :refused(step, move, why)
       return Lesson { plan: instructions, scenes, marks: made, ending, paper: sheet }
@@ -151,18 +156,20 @@ fn open_out(edit sheet: Paper, steps: [Scene]) -> List<Scene> {
   scenes
 }
 
-fn locate(action: Action, facets: [Facet]) -> Move {
+fn locate(action: Action, marked: Marked) -> Move {
+  facets = marked.stack
   match action {
-    :fold(grip, typed, aim, direction) => {
+    :fold(grip, lifted, aim, direction) => {
       landmarks = corners(facets)
       (from, axis) = match aim {
         :to(target) => {
-          path = snap_ends(Segment { from: typed, to: target }, landmarks)
+          path = snap_ends(marked.segment(Ends { from: lifted, to: target }), landmarks)
           (path.from, Line.between(path.from, path.to))
         }
-        :along(segment) => {
-          side = snap(typed, landmarks)
-          (side, snap_ends(segment, landmarks).line().facing(side))
+        :along(ends) => {
+          at = marked.point(lifted)
+          side = snap(at, landmarks)
+          (side, snap_ends(marked.segment_beside(at, ends), landmarks).line().facing(side))
         }
       }
 
@@ -171,11 +178,11 @@ fn locate(action: Action, facets: [Facet]) -> Move {
     }
     :unfold => :unfold
     :flip(turn) => :flip(flip_axis(turn, facets))
-    :snip(polygon) => :snip(:inside(snap_cut(polygon, facets)))
-    :punch(rim) => :snip(:inside(rim))
-    :trim(scrap, along) => {
-      landmarks = corners(facets)
-      line = snap_ends(along, landmarks).line().facing(scrap)
+    :snip(polygon) => :snip(:inside(snap_cut(polygon.map(place => marked.point(place)), facets)))
+    :punch(center, diameter) => :snip(:inside(plan.circle(marked.point(center), diameter)))
+    :trim(side, ends) => {
+      (scrap, landmarks) = (marked.point(side), corners(facets))
+      line = snap_ends(marked.segment_beside(scrap, ends), landmarks).line().facing(scrap)
       :snip(:beyond(settle(line, scrap, landmarks, crossings(line, facets))))
     }
   }

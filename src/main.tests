@@ -252,3 +252,49 @@ test "a refused mark has no number in the report, and stops the plan" with scena
     expect outcome.stdout.contains("The marks:\n  A 9,0\n\n")
   })
 }
+
+test "a letter is folded in thirds by its marks" with scenarios {
+  input = """
+    sheet rectangle 210 297
+    mark A at -105,148.5
+    mark B at -105,-148.5
+    mark M 1/3 from A to B
+    mark K 2/3 from A to B
+    fold B to M
+    fold A to K
+    mark U at 20,10 behind
+    mark V at 20,10
+    flip
+    unfold
+    """
+  expected = """
+    Folding, layer by layer
+
+    1. Fold it over along the line (moves 1 of 2 facets)
+    2. Fold it over along the line (moves 1 of 3 facets)
+    3. Turn it over (moves 3 of 3 facets)
+    4. Open the fold (moves 1 of 3 facets)
+
+    The stack, from the top down:
+      back  33.33%  -105,-49.5 105,-49.5 105,49.5 -105,49.5
+      front 33.33%  105,-49.5 105,49.5 -105,49.5 -105,-49.5
+      back  33.33%  -105,49.5 105,49.5 105,148.5 -105,148.5
+
+    The marks:
+      A 105,148.5
+      B 105,49.5
+      M 105,49.5
+      K 105,-49.5
+      U -20,10
+      V -20,89
+
+    100% of the sheet is in 3 facets, and 0% in 0 scraps.
+
+    """
+  expect_report(input, expected)
+}
+
+test "a mark that was cut off can't be used" with scenarios {
+  input = "sheet square 200\nmark A at 100,100\nfold -100,0 to 100,0\npunch A 20\nfold A to 0,0"
+  expect_refusal(input, 5, "A was cut off")
+}

@@ -1,13 +1,14 @@
 // Named spots of the paper. A mark is kept as a place in the opened sheet, as a pencil dot is, and
 // the paper knows nothing of it.
 import ./facet { Facet }
-import ./geometry { Point, distance, tolerance }
+import ./geometry { Point, Segment, distance, tolerance }
 import ./pile { Layer, is_same_spot, reach }
-import ./plan { Marking }
+import ./plan { Ends, Marking }
 import ./refusal { Refusal }
 import ./shape { Shape }
 import ./snapping { corners, outlines, snap }
 import ./tile { sides }
+import ./words { Place, smallest_length }
 
 // Paper can touch itself at a point without being joined there. So `inward` points from `spot`
 // into the paper, and says which side the mark is on.
@@ -40,23 +41,52 @@ pub fn Mark.position(self, stack: [Facet]) -> Point? {
   stack[try @holder(stack)].placement.apply(@spot)
 }
 
-pub fn place(marking: Marking, stack: [Facet]) -> Mark {
+// The paper at one moment, with the marks that have been made on it so far.
+pub data Marked { stack: [Facet], marks: [Mark] }
+
+pub fn Marked.point(self, place: Place) -> Point {
+  match place {
+    :typed(at) => at
+    :named(name) => {
+      mark = @marks.first_where(one => one.name == name) else panic("the plan's names are checked")
+      mark.position(@stack) else fail Refusal.cut_off(name)
+    }
+  }
+}
+
+pub fn Marked.segment(self, ends: Ends) -> Segment {
+  found = Segment { from: @point(ends.from), to: @point(ends.to) }
+  if found.length() < smallest_length - tolerance { fail Refusal.too_close(found.from) }
+  found
+}
+
+// A line that has the point clearly on one side.
+pub fn Marked.segment_beside(self, side: Point, ends: Ends) -> Segment {
+  found = @segment(ends)
+  if found.line().height(side).abs() < smallest_length - tolerance {
+    fail Refusal.on_the_line(side)
+  }
+
+  found
+}
+
+pub fn Marked.new_mark(self, marking: Marking) -> Mark {
   aimed = match marking.site {
-    :at(at) => at
-    :near(at) => nearest_corner(at, corners(stack))
+    :at(place) => @point(place)
+    :near(place) => nearest_corner(@point(place), corners(@stack))
     :between(fraction, ends) => {
-      landmarks = corners(stack)
-      snap(ends.from, landmarks).mix(snap(ends.to, landmarks), fraction)
+      (path, landmarks) = (@segment(ends), corners(@stack))
+      snap(path.from, landmarks).mix(snap(path.to, landmarks), fraction)
     }
   }
 
-  layers = pile.outermost(stack, aimed, marking.end)
+  layers = pile.outermost(@stack, aimed, marking.end)
   layer = layers.first() else fail Refusal.no_paper(aimed)
   if layers.any(other => not is_same_spot(other.spot, layer.spot)) {
     fail Refusal.flaps_meet(aimed, layers.map(flap => flap.facet.on_table()))
   }
 
-  at = settled(aimed, layer, stack)
+  at = settled(aimed, layer, @stack)
   tile = layer.near.tiles.min_by(one => one.distance_to(at)) else panic("the layer is at the place")
 
   // This is off center, so that a symmetrical cut doesn't leave two sides that are as good.

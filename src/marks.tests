@@ -1,6 +1,7 @@
 // The places that are expected here were worked out by hand.
 import ./geometry { point }
 import ./helpers { is_same_place, typed }
+import ./report
 import ./rounded_plans { follow, rounded }
 
 // Where the plan's last mark is on the opened sheet, or why the plan is refused.
@@ -132,4 +133,48 @@ test "a fraction is measured from the first point" {
   (fraction, expected) = each(("0/1", "-100,100"), ("1/3", "-33.33,100"), ("1/1", "100,100"))
   expect last_spot("{square}\nmark A {fraction} from -100,100 to 100,100") == expected
   expect last_spot("{square}\nmark A 1/2 from 90,0 to 130,0") == "there's no paper at that point"
+}
+
+// A is on the book's cover, which has taken it from -70,20 to 70,20.
+const marked_book = "{square}\nmark A at -70,20\nfold -100,0 to 100,0"
+
+const uses_of_a: List<Text> = [
+  "fold A to 10,10",
+  "fold top 1 at 100,20 to A",
+  "fold top flap at A along 50,0 50,1",
+  "fold 90,90 along A 0,50 behind",
+  "trim A along 50,0 50,1",
+  "trim 90,90 along 0,50 A",
+  "snip 0,0 A 0,50",
+  "punch A 5",
+  "mark B at A behind",
+  "mark B near A",
+  "mark B 1/4 from A to 0,0",
+]
+
+test "a name means where its spot lies just then" {
+  line = uses_of_a[each(0..uses_of_a.size)]
+  named = follow("{marked_book}\n{line}")
+  expect named.ending is :opened(_, _)
+  expect report.write(named) == report.write(follow("{marked_book}\n{line.replace("A", "70,20")}"))
+}
+
+test "every use of a mark that was cut off is refused" {
+  line = uses_of_a[each(0..uses_of_a.size)]
+  expect last_spot("{marked_book}\npunch A 1\n{line}") == "A was cut off"
+}
+
+test "marks that turn out too close together, or on the line whose side they pick, are refused" {
+  marked = "{marked_book}\nmark B at 70,20.09 behind"
+  close = each("fold A to B", "fold A to A", "fold 9,9 along A B", "mark C 1/2 from A to 70,20")
+  expect last_spot("{marked}\n{close}") == "the two points have to be at least 0.1 apart"
+
+  on_line = each("fold A along 0,20 1,20", "trim B along A 0,20", "fold 70,90 along A 70,0")
+  expect last_spot("{marked}\n{on_line}").contains("can't be on it")
+}
+
+test "a step whose points can't be found still has its caption" {
+  done = follow("{marked_book}\npunch A 1\nfold top flap at A to 0,0 behind")
+  expect report.write(done)
+    .contains("3. Fold the top flap behind along the line (refused: A was cut off)")
 }

@@ -2,10 +2,11 @@
 import colors { Color }
 import ./facet { Face }
 import ./fold { End, Grip }
-import ./geometry { Point, Segment, distance, point, polar }
+import ./geometry { Line, Point, distance, point, polar }
+import ./refusal { Refusal }
 import ./shape { Shape }
 import ./swing { Direction }
-import ./words { Mistake, Words, smallest_length }
+import ./words { Mistake, Place, Words, smallest_length }
 
 pub data Plan {
   title: Text = "Folding, layer by layer",
@@ -23,22 +24,41 @@ pub fn Plan.color(self, face: Face) -> Color {
 pub data Step { line_number: Int, action: Action, caption: Text? }
 
 pub type Action =
-  | fold(grip: Grip, from: Point, aim: Aim, direction: Direction)
+  | fold(grip: Grip, from: Place, aim: Aim, direction: Direction)
   | unfold
   | flip(Turn)
-  | snip(List<Point>)
-  | punch(rim: List<Point>)
-  | trim(scrap: Point, along: Segment)
+  | snip(List<Place>)
+  | punch(center: Place, diameter: F64)
+  | trim(scrap: Place, along: Ends)
+
+pub data Ends { from: Place, to: Place }
 
 // A fold's line is given by where it takes the lifted point, or by two points on it.
-pub type Aim = to(Point) | along(Segment)
+pub type Aim = to(Place) | along(Ends)
 
 pub type Turn = sideways | upward
 
 // A line that makes a mark, on the outermost layer at that end of the stack.
 pub data Marking { line_number: Int, steps_before: Int, name: Text, site: Site, end: End }
 
-pub type Site = at(Point) | near(Point) | between(fraction: F64, Segment)
+pub type Site = at(Place) | near(Place) | between(fraction: F64, Ends)
+
+pub fn Action.places(self) -> List<Place> {
+  match self {
+    :fold(_, from, :to(target), _) => [from, target]
+    :fold(_, side, :along(ends), _) | :trim(side, ends) => [side, ends.from, ends.to]
+    :unfold | :flip(_) => []
+    :snip(polygon) => polygon
+    :punch(center, _) => [center]
+  }
+}
+
+fn Site.places(self) -> List<Place> {
+  match self {
+    :at(place) | :near(place) => [place]
+    :between(_, ends) => [ends.from, ends.to]
+  }
+}
 
 // The line number is none if the mistake is something that no line says.
 pub data PlanError { line_number: Int?, message: Text }
@@ -78,7 +98,9 @@ fn Plan.add_line(edit self, line_number: Int, line: Str) {
   } else if input.accept("mark") {
     @markings.push(@read_marking(line_number, edit input))
   } else {
-    @steps.push(Step { line_number, action: read_action(edit input), caption })
+    action = read_action(edit input)
+    @check_names(action.places())
+    @steps.push(Step { line_number, action, caption })
   }
 
   if not input.is_empty() { fail input.unexpected("nothing more") }
@@ -86,25 +108,34 @@ fn Plan.add_line(edit self, line_number: Int, line: Str) {
 
 fn Plan.has_mark(self, name: Str) -> Bool { @markings.any(marking => marking.name == name) }
 
+fn Plan.check_names(self, places: [Place]) {
+  for place in places {
+    if place is :named(name) and not @has_mark(name) {
+      fail Mistake { message: "{name} hasn't been marked yet" }
+    }
+  }
+}
+
 fn Plan.read_marking(self, line_number: Int, edit input: Words) -> Marking {
   name = input.name()
   if @has_mark(name) { fail Mistake { message: "{name} is already marked" } }
 
   site = read_site(edit input)
+  @check_names(site.places())
   end: End = if input.accept("behind") { :bottom } else { :top }
   Marking { line_number, steps_before: @steps.size, name, site, end }
 }
 
 fn read_site(edit input: Words) -> Site {
-  if input.accept("at") { return :at(input.point()) }
-  if input.accept("near") { return :near(input.point()) }
+  if input.accept("at") { return :at(input.place()) }
+  if input.accept("near") { return :near(input.place()) }
 
   fraction = input.accept_fraction()
     else fail input.unexpected("\"at\", \"near\" or a fraction from 0/1 to 1/1")
   input.keyword("from")
-  from = input.point()
+  from = input.place()
   input.keyword("to")
-  :between(fraction, Segment { from, to: read_point_apart(edit input, from) })
+  :between(fraction, Ends { from, to: read_point_apart(edit input, from) })
 }
 
 fn read_sheet(edit input: Words) -> Shape {
@@ -116,7 +147,7 @@ fn read_sheet(edit input: Words) -> Shape {
   } else if input.accept("circle") {
     circle(point(0.0, 0.0), input.length())
   } else if input.accept("polygon") {
-    input.polygon()
+    input.polygon((edit rest) => rest.point())
   } else {
     fail input.unexpected("square, rectangle, circle or polygon")
   }
@@ -136,10 +167,10 @@ fn read_action(edit input: Words) -> Action {
     return :flip(if input.accept("up") { :upward } else { :sideways })
   }
 
-  if input.accept("snip") { return :snip(input.polygon()) }
-  if input.accept("punch") { return :punch(circle(input.point(), input.length())) }
+  if input.accept("snip") { return :snip(input.polygon((edit rest) => rest.place())) }
+  if input.accept("punch") { return :punch(input.place(), input.length()) }
   if input.accept("trim") {
-    scrap = input.point()
+    scrap = input.place()
     input.keyword("along")
     return :trim(scrap, read_line_beside(edit input, scrap))
   }
@@ -149,7 +180,7 @@ fn read_action(edit input: Words) -> Action {
 
 fn read_fold(edit input: Words) -> Action {
   grip = read_grip(edit input)
-  from = input.point()
+  from = input.place()
   aim: Aim = if input.accept("to") {
     :to(read_point_apart(edit input, from))
   } else if input.accept("along") {
@@ -172,24 +203,26 @@ fn read_grip(edit input: Words) -> Grip {
   :everything
 }
 
-fn read_point_apart(edit input: Words, other: Point) -> Point {
-  found = input.point()
-  if distance(found, other) < smallest_length {
-    fail Mistake { message: "the two points have to be at least {smallest_length} apart" }
+// Where a mark will lie isn't known yet, so this and the next only check typed points.
+fn read_point_apart(edit input: Words, other: Place) -> Place {
+  found = input.place()
+  if (found, other) is (:typed(a), :typed(b)) and distance(a, b) < smallest_length {
+    fail Mistake { message: Refusal.too_close(a).reason() }
   }
 
   found
 }
 
 // Reads a line that has the point clearly on one side.
-fn read_line_beside(edit input: Words, side: Point) -> Segment {
-  from = input.point()
-  along = Segment { from, to: read_point_apart(edit input, from) }
-  if along.line().height(side).abs() < smallest_length {
-    fail Mistake { message: "the first point picks a side of the line, so it can't be on it" }
+fn read_line_beside(edit input: Words, side: Place) -> Ends {
+  from = input.place()
+  to = read_point_apart(edit input, from)
+  if (side, from, to) is (:typed(at), :typed(a), :typed(b))
+      and Line.through(a, b).height(at).abs() < smallest_length {
+    fail Mistake { message: Refusal.on_the_line(at).reason() }
   }
 
-  along
+  Ends { from, to }
 }
 
 fn rectangle(width: F64, height: F64) -> List<Point> {
@@ -198,6 +231,6 @@ fn rectangle(width: F64, height: F64) -> List<Point> {
 }
 
 // With 48 sides, there's a corner at every multiple of 15 degrees, and of 22.5.
-fn circle(center: Point, diameter: F64) -> List<Point> {
+pub fn circle(center: Point, diameter: F64) -> List<Point> {
   List.filled_by(48, i => center + polar(diameter / 2.0, F64(i) * 7.5))
 }

@@ -16,16 +16,19 @@ test "a whole plan" {
   expect plan.steps == [Step { line_number: 6, action: :flip(:sideways), caption: "Over!" }]
 }
 
+fn typed(x: Int, y: Int) -> Place { :typed(at(x, y)) }
+
 test "each kind of step" {
-  upright = Segment { from: at(0, 0), to: at(0, 1) }
-  expect action("fold -5,0 to 5,0") == :fold(:everything, at(-5, 0), :to(at(5, 0)), :over)
+  upright = Ends { from: typed(0, 0), to: typed(0, 1) }
+  expect action("fold -5,0 to 5,0") == :fold(:everything, typed(-5, 0), :to(typed(5, 0)), :over)
   expect action("fold bottom 2 at 1,1 along 0,0 0,1 behind")
-    == :fold(:layers(:bottom, 2), at(1, 1), :along(upright), :behind)
+    == :fold(:layers(:bottom, 2), typed(1, 1), :along(upright), :behind)
   expect action("fold top flap at 1,1 to 0,0") is :fold(:flap(:top), _, _, _)
   expect action("unfold") == :unfold and action("flip up") == :flip(:upward)
-  expect action("snip 0,0 1,0 0,1") == :snip([at(0, 0), at(1, 0), at(0, 1)])
-  expect action("punch 2@90 2") is :punch(rim) and is_same_place(rim[0], at(1, 2))
-  expect action("trim 3,3 along 0,0 0,1") == :trim(at(3, 3), upright)
+  expect action("snip 0,0 1,0 0,1") == :snip([typed(0, 0), typed(1, 0), typed(0, 1)])
+  expect action("punch 2@90 2") is :punch(:typed(center), size)
+    and is_same_place(circle(center, size)[0], at(1, 2))
+  expect action("trim 3,3 along 0,0 0,1") == :trim(typed(3, 3), upright)
 }
 
 test "a mistake is explained, with its line" {
@@ -47,7 +50,13 @@ test "a mark has a name of its own, and isn't a step" {
   plan = parse("sheet square 10\nflip\nmark Éck2 at 1,2 behind\nflip")
   expect plan.steps.size == 2
     and plan.markings == [
-      Marking { line_number: 3, steps_before: 1, name: "Éck2", site: :at(at(1, 2)), end: :bottom },
+      Marking {
+        line_number: 3,
+        steps_before: 1,
+        name: "Éck2",
+        site: :at(typed(1, 2)),
+        end: :bottom,
+      },
     ]
   expect complaint("mark A at 0,0\nmark A at 1,1") == "2: A is already marked"
   expect complaint("mark {each("a", "2A", "A-B", "A_", "")} at 0,0").contains("expected a name")
@@ -60,4 +69,25 @@ test "a mark's fraction is from 0/1 to 1/1" {
     "mark A {each("4/3", "1/0", "0/0", "-1/2", "0.5", "1/", "1/2/3")} from 0,0 to 1,0"
   ).contains("a fraction from 0/1 to 1/1")
   expect complaint("mark A 1/2 from 1,1 to 1,1").contains("at least 0.1 apart")
+}
+
+test "a name can stand for any point, but only once it's marked" {
+  line = each(
+    "fold A to 1,1",
+    "fold top 1 at 1,1 to A",
+    "fold A along 0,0 0,1",
+    "fold 1,1 along A 0,1",
+    "trim A along 0,0 0,1",
+    "trim 1,1 along 0,0 A",
+    "snip 0,0 1,0 A",
+    "punch A 2",
+    "mark B at A",
+    "mark B near A",
+    "mark B 1/2 from A to 1,1",
+    "mark B 1/2 from 1,1 to A",
+  )
+  expect complaint("sheet square 9\nmark A at 0,0\n{line}") == "none"
+  expect complaint("sheet square 9\n{line}\nmark A at 0,0") == "2: A hasn't been marked yet"
+  expect complaint("mark A near A") == "1: A hasn't been marked yet"
+  expect complaint("mark A at 0,0\nsheet polygon A 1,0 0,1").contains("expected a point")
 }

@@ -1,6 +1,7 @@
 // Why a step can't be done, or a mark made, with real paper.
 import ./geometry { Point, Segment }
 import ./shape { Shape }
+import ./words { smallest_length }
 
 // The shapes, the segments and the points are where the obstacle lies on the table.
 pub type Refusal =
@@ -14,6 +15,9 @@ pub type Refusal =
   | no_paper(Point)
   | corners_tie(Point, Point)
   | flaps_meet(Point, flaps: List<Shape>)
+  | cut_off(name: Text)
+  | too_close(Point)
+  | on_the_line(Point)
 
 pub fn Refusal.reason(self) -> Text {
   match self {
@@ -27,13 +31,16 @@ pub fn Refusal.reason(self) -> Text {
     :cut_takes_all => "the cut would leave nothing"
     :corners_tie(_, _) => "two corners are equally near"
     :flaps_meet(_, _) => "flaps meet there side by side, so no one spot is outermost"
+    :cut_off(name) => "{name} was cut off"
+    :too_close(_) => "the two points have to be at least {smallest_length} apart"
+    :on_the_line(_) => "the first point picks a side of the line, so it can't be on it"
   }
 }
 
 // The places on the table that it's about.
 pub fn Refusal.places(self) -> List<Point> {
   match self {
-    :no_paper(at) | :flaps_meet(at, _) => [at]
+    :no_paper(at) | :flaps_meet(at, _) | :too_close(at) | :on_the_line(at) => [at]
     :corners_tie(one, other) => [one, other]
     else => []
   }

@@ -1,30 +1,52 @@
 // The phrases that the report and the animation share.
 import ./facet { Facet, whole_sheet }
+import ./fold { Grip }
 import ./lesson { Change, Move }
 import ./paper { Paper }
-import ./plan { Step }
+import ./plan { Action, Step }
+import ./swing { Direction }
 
 // The teacher's own words for a step, if she gave any.
-pub fn caption(step: Step, move: Move) -> Text { step.caption else instruction(move) }
+pub fn caption(step: Step, move: Move?) -> Text {
+  step.caption else move.map(instruction) else intention(step.action)
+}
 
 pub fn instruction(move: Move) -> Text {
   match move {
-    :fold(request) => {
-      what: Text = match request.grip {
-        :everything => "it"
-        :layers(end, 1) => "the {end.name} layer"
-        :layers(end, count) => "the {end.name} {count} layers"
-        :flap(end) => "the {end.name} flap"
-      }
-
-      "Fold {what} {request.direction.name} along the line"
-    }
-    :unfold => "Open the fold"
+    :fold(request) => folding(request.grip, request.direction)
+    :unfold => unfolding
     :take_back(step) => "Take back step {step}"
-    :flip(_) => "Turn it over"
-    :snip(:inside(_)) => "Snip through every layer"
-    :snip(:beyond(_)) => "Cut along the line"
+    :flip(_) => flipping
+    :snip(:inside(_)) => snipping
+    :snip(:beyond(_)) => trimming
   }
+}
+
+// The same, for a step whose points couldn't be found.
+fn intention(action: Action) -> Text {
+  match action {
+    :fold(grip, _, _, direction) => folding(grip, direction)
+    :unfold => unfolding
+    :flip(_) => flipping
+    :snip(_) | :punch(_, _) => snipping
+    :trim(_, _) => trimming
+  }
+}
+
+const unfolding = "Open the fold"
+const flipping = "Turn it over"
+const snipping = "Snip through every layer"
+const trimming = "Cut along the line"
+
+fn folding(grip: Grip, direction: Direction) -> Text {
+  what: Text = match grip {
+    :everything => "it"
+    :layers(end, 1) => "the {end.name} layer"
+    :layers(end, count) => "the {end.name} {count} layers"
+    :flap(end) => "the {end.name} flap"
+  }
+
+  "Fold {what} {direction.name} along the line"
 }
 
 pub fn effect(change: Change) -> Text {

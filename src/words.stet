@@ -9,6 +9,9 @@ const largest_number = 100_000.0
 
 pub data Mistake { message: Text }
 
+// A point on the table, or wherever a mark lies at the time.
+pub type Place = typed(Point) | named(Text)
+
 pub type Words { rest: List<Text> }  // The next word is last.
 
 pub fn Words.new(line: Str) -> Words {
@@ -59,8 +62,18 @@ pub fn Words.color(edit self) -> Color {
   @read("a color such as gold or #ffd700", word => colors.parse(word))
 }
 
-pub fn Words.point(edit self) -> Point {
-  @read("a point such as 20,-35 or 40@60, with numbers up to {largest_number}", parse_point)
+const a_point = "a point such as 20,-35 or 40@60, with numbers up to {largest_number}"
+
+pub fn Words.point(edit self) -> Point { @read(a_point, parse_point) }
+
+pub fn Words.place(edit self) -> Place {
+  @read("{a_point}, or a mark's name", word => {
+    if parse_name(word) is some(name) {
+      Place.named(name)
+    } else {
+      Place.typed(try parse_point(word))
+    }
+  })
 }
 
 pub fn Words.name(edit self) -> Text { @read("a name such as A or Tip2", parse_name) }
@@ -76,9 +89,9 @@ pub fn Words.accept_fraction(edit self) -> F64? {
 }
 
 // Reads the rest of the line.
-pub fn Words.polygon(edit self) -> List<Point> {
-  var corners = List<Point>()
-  while corners.size < 3 or not @is_empty() { corners.push(@point()) }
+pub fn Words.polygon<T: Owned>(edit self, corner: fn(edit Words) -> T fails Mistake) -> List<T> {
+  var corners = List<T>()
+  while corners.size < 3 or not @is_empty() { corners.push(corner(edit self)) }
   corners
 }
 
