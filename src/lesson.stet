@@ -2,17 +2,21 @@
 import ./creases { Crease }
 import ./facet { Facet, table_corners }
 import ./fold { Fold }
-import ./geometry { Bounds, Line, point }
+import ./geometry { Bounds, Line, Point, distance, point, tolerance }
 import ./marks { Mark, Marked }
 import ./paper { Cut, Paper, Snip }
 import ./plan { Action, Ends, Marking, Plan, Step, Turn }
 import ./refusal { Refusal }
 import ./snapping { corners, crossings, settle, snap, snap_cut, snap_ends }
 import ./swing { Swing }
+import ./words { smallest_length }
 
 // An action, once its points and lines have been found on the paper. An unfold that has to bend a
 // crease is called taking back the step that opened it.
 pub type Move = fold(Fold) | unfold | take_back(step: Int) | flip(Line) | snip(Cut)
+
+// A mark that a fold has to take to a point.
+data Errand { mark: Mark, goal: Point }
 
 pub type Change = swung(Swing) | snipped(Snip)
 
@@ -64,12 +68,12 @@ pub fn follow(take instructions: Plan) -> Lesson {
     }
 
     step = instructions.steps.get(scenes.size) else break
-    move = locate(step.action, Marked { stack: sheet.facets, marks: made }) catch why {
+    (move, errand) = locate(step.action, Marked { stack: sheet.facets, marks: made }) catch why {
       ending: Ending = :refused(step, none, why)
       return Lesson { plan: instructions, scenes, marks: made, ending, paper: sheet }
     }
 
-    scene = perform(edit sheet, move, scenes) catch why {
+    scene = perform_with(errand, edit sheet, move, scenes) catch why {
       ending: Ending = :refused(step, move, why)
       return Lesson { plan: instructions, scenes, marks: made, ending, paper: sheet }
     }
@@ -89,16 +93,41 @@ pub fn follow(take instructions: Plan) -> Lesson {
   }
 }
 
+fn perform_with(errand: Errand?, edit sheet: Paper, move: Move, steps: [Scene]) -> Scene {
+  claim if fails { identical(sheet, old sheet) }
+  claim if succeeds { is_filmed(result, old sheet, sheet) }
+
+  // A fold that takes a mark somewhere puts it there, within 0.1 mm, or is refused.
+  claim if succeeds and errand is some(asked) {
+    asked.mark.position(sheet.facets) is some(at) and distance(at, asked.goal) <= 0.1
+  }
+
+  Errand { mark, goal } = errand else return perform(edit sheet, move, steps)
+  var folded = sheet
+  scene = perform(edit folded, move, steps)
+
+  // A mark that starts 0.1 mm from its goal is near enough, even if it's left behind.
+  has_arrived = mark.position(folded.facets) is some(end)
+    and distance(end, goal) <= smallest_length
+    and mark.position(sheet.facets) is some(start)
+    and distance(start, end) > tolerance
+  if not has_arrived { fail Refusal.stays_behind(mark.name) }
+
+  sheet = folded
+  scene
+}
+
+// Whether the scene is what happened to the paper.
+spec fn is_filmed(scene: Scene, before: Paper, after: Paper) -> Bool {
+  identical(scene.before, before.facets)
+    and identical(scene.after, after.facets)
+    and if scene.change is :swung(motion) { identical(scene.after, motion.landed()) }
+}
+
 fn perform(edit sheet: Paper, move: Move, steps: [Scene]) -> Scene {
   // A step that's refused leaves the paper as it was.
   claim if fails { identical(sheet, old sheet) }
-
-  // The scene that's filmed is what happened to the paper.
-  claim if succeeds {
-    identical(result.before, (old sheet).facets)
-      and identical(result.after, sheet.facets)
-      and if result.change is :swung(motion) { identical(result.after, motion.landed()) }
-  }
+  claim if succeeds { is_filmed(result, old sheet, sheet) }
 
   before = sheet.facets
   change: Change = match move {
@@ -156,14 +185,17 @@ fn open_out(edit sheet: Paper, steps: [Scene]) -> List<Scene> {
   scenes
 }
 
-fn locate(action: Action, marked: Marked) -> Move {
+fn locate(action: Action, marked: Marked) -> (Move, Errand?) {
   facets = marked.stack
-  match action {
+  var errand: Errand? = none
+  move: Move = match action {
     :fold(grip, lifted, aim, direction) => {
       landmarks = corners(facets)
       (from, axis) = match aim {
         :to(target) => {
-          path = snap_ends(marked.segment(Ends { from: lifted, to: target }), landmarks)
+          asked = marked.segment(Ends { from: lifted, to: target })
+          if lifted is :named(name) { errand = Errand { mark: marked.named(name), goal: asked.to } }
+          path = snap_ends(asked, landmarks)
           (path.from, Line.between(path.from, path.to))
         }
         :along(ends) => {
@@ -186,6 +218,8 @@ fn locate(action: Action, marked: Marked) -> Move {
       :snip(:beyond(settle(line, scrap, landmarks, crossings(line, facets))))
     }
   }
+
+  (move, errand)
 }
 
 // The stack turns about its own middle, so that it stays where it is.

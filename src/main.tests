@@ -298,3 +298,14 @@ test "a mark that was cut off can't be used" with scenarios {
   input = "sheet square 200\nmark A at 100,100\nfold -100,0 to 100,0\npunch A 20\nfold A to 0,0"
   expect_refusal(input, 5, "A was cut off")
 }
+
+test "a fold that wouldn't move its mark is refused" with scenarios {
+  input = """
+    sheet polygon 0,-100 100,0 0,100 -100,0
+    mark S at 0,-100
+    mark T at 0,100
+    fold S to T
+    fold top 1 at T to 0,20
+    """
+  expect_refusal(input, 5, "T would stay behind")
+}

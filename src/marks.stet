@@ -44,13 +44,14 @@ pub fn Mark.position(self, stack: [Facet]) -> Point? {
 // The paper at one moment, with the marks that have been made on it so far.
 pub data Marked { stack: [Facet], marks: [Mark] }
 
+pub fn Marked.named(self, name: Str) -> Mark {
+  @marks.first_where(mark => mark.name == name) else panic("the plan's names are checked")
+}
+
 pub fn Marked.point(self, place: Place) -> Point {
   match place {
     :typed(at) => at
-    :named(name) => {
-      mark = @marks.first_where(one => one.name == name) else panic("the plan's names are checked")
-      mark.position(@stack) else fail Refusal.cut_off(name)
-    }
+    :named(name) => @named(name).position(@stack) else fail Refusal.cut_off(name)
   }
 }
 

@@ -178,3 +178,19 @@ test "a step whose points can't be found still has its caption" {
   expect report.write(done)
     .contains("3. Fold the top flap behind along the line (refused: A was cut off)")
 }
+
+// U is under the book's cover.
+const under_cover = "{book}\nmark U at 80,0 behind"
+
+test "a mark can't stay behind, however short its way" {
+  fold = "fold top {each("1", "flap")} at U to {each("20,0", "79.9,0")}"
+  done = follow("{under_cover}\n{fold}")
+  expect done.ending is :refused(_, _, :stays_behind("U"))
+  expect done.paper.facets == done.scenes[0].after
+}
+
+test "a mark only has to move in a fold that says where to, and that could be made" {
+  expect first_position("{under_cover}\nfold top 2 at U to 20,0") == "20,0"
+  expect first_position("{under_cover}\nfold top 1 at U along 60,0 60,1") == "80,0"
+  expect last_spot("{under_cover}\nfold top 1 at U to 20,0 behind").contains("pass through")
+}

@@ -18,6 +18,7 @@ pub type Refusal =
   | cut_off(name: Text)
   | too_close(Point)
   | on_the_line(Point)
+  | stays_behind(name: Text)
 
 pub fn Refusal.reason(self) -> Text {
   match self {
@@ -34,6 +35,7 @@ pub fn Refusal.reason(self) -> Text {
     :cut_off(name) => "{name} was cut off"
     :too_close(_) => "the two points have to be at least {smallest_length} apart"
     :on_the_line(_) => "the first point picks a side of the line, so it can't be on it"
+    :stays_behind(name) => "{name} would stay behind"
   }
 }
 
