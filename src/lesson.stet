@@ -3,9 +3,10 @@ import ./creases { Crease }
 import ./facet { Facet, table_corners }
 import ./fold { Fold }
 import ./geometry { Bounds, Line, Point, distance, point, tolerance }
+import ./landing
 import ./marks { Mark, Marked }
 import ./paper { Cut, Paper, Snip }
-import ./plan { Action, Ends, Marking, Plan, Step, Turn }
+import ./plan { Action, Marking, Plan, Step, Turn }
 import ./refusal { Refusal }
 import ./snapping { corners, crossings, settle, snap, snap_cut, snap_ends }
 import ./swing { Swing }
@@ -193,7 +194,7 @@ fn locate(action: Action, marked: Marked) -> (Move, Errand?) {
       landmarks = corners(facets)
       (from, axis) = match aim {
         :to(target) => {
-          asked = marked.segment(Ends { from: lifted, to: target })
+          asked = landing.path(lifted, target, marked, landmarks)
           if lifted is :named(name) { errand = Errand { mark: marked.named(name), goal: asked.to } }
           path = snap_ends(asked, landmarks)
           (path.from, Line.between(path.from, path.to))

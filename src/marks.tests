@@ -5,7 +5,7 @@ import ./report
 import ./rounded_plans { follow, rounded }
 
 // Where the plan's last mark is on the opened sheet, or why the plan is refused.
-pub fn last_spot(text: Str) -> Text {
+fn last_spot(text: Str) -> Text {
   done = follow(text)
   match done.ending {
     :opened(_, _) => rounded(done.marks[done.marks.size - 1].spot)
@@ -147,6 +147,9 @@ const uses_of_a: List<Text> = [
   "trim 90,90 along 0,50 A",
   "snip 0,0 A 0,50",
   "punch A 5",
+  "fold A onto 0,0 0,1",
+  "fold 100,100 onto A 0,20",
+  "fold 100,100 onto 0,0 0,1 about A",
   "mark B at A behind",
   "mark B near A",
   "mark B 1/4 from A to 0,0",

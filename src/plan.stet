@@ -34,7 +34,10 @@ pub type Action =
 pub data Ends { from: Place, to: Place }
 
 // A fold's line is given by where it takes the lifted point, or by two points on it.
-pub type Aim = to(Place) | along(Ends)
+pub type Aim = to(Target) | along(Ends)
+
+// The crease that takes a point onto a line may have to run through a pivot.
+pub type Target = point(Place) | line(Ends, about: Place?)
 
 pub type Turn = sideways | upward
 
@@ -45,7 +48,9 @@ pub type Site = at(Place) | near(Place) | between(fraction: F64, Ends)
 
 pub fn Action.places(self) -> List<Place> {
   match self {
-    :fold(_, from, :to(target), _) => [from, target]
+    :fold(_, from, :to(:point(target)), _) => [from, target]
+    :fold(_, from, :to(:line(ends, none)), _) => [from, ends.from, ends.to]
+    :fold(_, from, :to(:line(ends, some(pivot))), _) => [from, ends.from, ends.to, pivot]
     :fold(_, side, :along(ends), _) | :trim(side, ends) => [side, ends.from, ends.to]
     :unfold | :flip(_) => []
     :snip(polygon) => polygon
@@ -182,11 +187,14 @@ fn read_fold(edit input: Words) -> Action {
   grip = read_grip(edit input)
   from = input.place()
   aim: Aim = if input.accept("to") {
-    :to(read_point_apart(edit input, from))
+    :to(:point(read_point_apart(edit input, from)))
+  } else if input.accept("onto") {
+    ends = read_line(edit input)
+    :to(:line(ends, if input.accept("about") { input.place() } else { none }))
   } else if input.accept("along") {
     :along(read_line_beside(edit input, from))
   } else {
-    fail input.unexpected("\"to\" or \"along\"")
+    fail input.unexpected("\"to\", \"onto\" or \"along\"")
   }
 
   :fold(grip, from, aim, if input.accept("behind") { :behind } else { :over })
@@ -203,7 +211,7 @@ fn read_grip(edit input: Words) -> Grip {
   :everything
 }
 
-// Where a mark will lie isn't known yet, so this and the next only check typed points.
+// Where a mark will lie isn't known yet, so only typed points are checked as they're read.
 fn read_point_apart(edit input: Words, other: Place) -> Place {
   found = input.place()
   if (found, other) is (:typed(a), :typed(b)) and distance(a, b) < smallest_length {
@@ -213,16 +221,20 @@ fn read_point_apart(edit input: Words, other: Place) -> Place {
   found
 }
 
+fn read_line(edit input: Words) -> Ends {
+  from = input.place()
+  Ends { from, to: read_point_apart(edit input, from) }
+}
+
 // Reads a line that has the point clearly on one side.
 fn read_line_beside(edit input: Words, side: Place) -> Ends {
-  from = input.place()
-  to = read_point_apart(edit input, from)
-  if (side, from, to) is (:typed(at), :typed(a), :typed(b))
+  ends = read_line(edit input)
+  if (side, ends.from, ends.to) is (:typed(at), :typed(a), :typed(b))
       and Line.through(a, b).height(at).abs() < smallest_length {
     fail Mistake { message: Refusal.on_the_line(at).reason() }
   }
 
-  Ends { from, to }
+  ends
 }
 
 fn rectangle(width: F64, height: F64) -> List<Point> {

@@ -20,9 +20,12 @@ fn typed(x: Int, y: Int) -> Place { :typed(at(x, y)) }
 
 test "each kind of step" {
   upright = Ends { from: typed(0, 0), to: typed(0, 1) }
-  expect action("fold -5,0 to 5,0") == :fold(:everything, typed(-5, 0), :to(typed(5, 0)), :over)
+  expect action("fold -5,0 to 5,0")
+    == :fold(:everything, typed(-5, 0), :to(:point(typed(5, 0))), :over)
   expect action("fold bottom 2 at 1,1 along 0,0 0,1 behind")
     == :fold(:layers(:bottom, 2), typed(1, 1), :along(upright), :behind)
+  expect action("fold 1,1 onto 0,0 0,1 about 0,5 behind")
+    == :fold(:everything, typed(1, 1), :to(:line(upright, typed(0, 5))), :behind)
   expect action("fold top flap at 1,1 to 0,0") is :fold(:flap(:top), _, _, _)
   expect action("unfold") == :unfold and action("flip up") == :flip(:upward)
   expect action("snip 0,0 1,0 0,1") == :snip([typed(0, 0), typed(1, 0), typed(0, 1)])
@@ -37,7 +40,7 @@ test "a mistake is explained, with its line" {
   expect complaint("sheet circle 1\nsheet circle 1") == "2: the plan already has a sheet"
   expect complaint("sheet polygon 0,0 1,1 2,2") == "1: the corners don't enclose one piece"
   expect complaint("sheet polygon 0,0 0,0 0,0") == "1: the corners don't enclose one piece"
-  expect complaint("fold 1,1") == "1: expected \"to\" or \"along\", but the line ends"
+  expect complaint("fold 1,1") == "1: expected \"to\", \"onto\" or \"along\", but the line ends"
   expect complaint("fold 1,1 to 1,1") == "1: the two points have to be at least 0.1 apart"
   expect complaint("fold 1,1 along 0,0 2,2").contains("can't be on it")
   expect complaint("fold top 0 at 1,1 to 0,0").contains("a number of layers")
@@ -81,6 +84,10 @@ test "a name can stand for any point, but only once it's marked" {
     "trim 1,1 along 0,0 A",
     "snip 0,0 1,0 A",
     "punch A 2",
+    "fold A onto 0,0 0,1",
+    "fold 1,1 onto 0,0 A",
+    "fold 1,1 onto A 0,1 about 2,2",
+    "fold 1,1 onto 0,0 0,1 about A",
     "mark B at A",
     "mark B near A",
     "mark B 1/2 from A to 1,1",

@@ -19,6 +19,8 @@ pub type Refusal =
   | too_close(Point)
   | on_the_line(Point)
   | stays_behind(name: Text)
+  | falls_short(from: Point, nearest: Point)
+  | barely_moves(Point)
 
 pub fn Refusal.reason(self) -> Text {
   match self {
@@ -36,14 +38,18 @@ pub fn Refusal.reason(self) -> Text {
     :too_close(_) => "the two points have to be at least {smallest_length} apart"
     :on_the_line(_) => "the first point picks a side of the line, so it can't be on it"
     :stays_behind(name) => "{name} would stay behind"
+    :falls_short(_, _) => "the point can't reach the line by a crease through the pivot"
+    :barely_moves(_) => "the point would move less than {smallest_length} mm"
   }
 }
 
 // The places on the table that it's about.
 pub fn Refusal.places(self) -> List<Point> {
   match self {
-    :no_paper(at) | :flaps_meet(at, _) | :too_close(at) | :on_the_line(at) => [at]
-    :corners_tie(one, other) => [one, other]
+    :no_paper(at) | :flaps_meet(at, _) | :too_close(at) | :on_the_line(at) | :barely_moves(at) => [
+      at,
+    ]
+    :corners_tie(one, other) | :falls_short(one, other) => [one, other]
     else => []
   }
 }
