@@ -18,6 +18,15 @@ pub type Pinch = everything | layers(End, Few) | flap(End)
 // `rules_back` counts the rules from the pile to the fold line.
 pub data Attempt { pile: u8, heading: Heading, rules_back: Few, pinch: Pinch, direction: Direction }
 
+// As a plan has it.
+pub fn Attempt.grip(self) -> Text {
+  match @pinch {
+    :everything => ""
+    :layers(end, count) => "{end.name} {count} at"
+    :flap(end) => "{end.name} flap at"
+  }
+}
+
 pub type Move =
   | fold(Attempt)
   | unfold

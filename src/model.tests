@@ -262,6 +262,49 @@ pub fn Model.largest_pieces(self) -> List<Set<Int>> {
   parts.filter(piece => parts.all(other => other.size <= piece.size))
 }
 
+// The triangle's corners, the middles of its sides and its own middle, each as it is in the opened
+// sheet and as it lies now. All are doubled, to keep them whole.
+pub fn Triangle.spots(self) -> List<(Spot, Spot)> {
+  doubled = [@home, @now].map(corners => {
+    middle = center(corners)
+    var spots: List<Spot> = [(2 * middle.0, 2 * middle.1)]
+    for i, (x, y) in corners {
+      next = corners[(i + 1) % 3]
+      spots += [(2 * x, 2 * y), (x + next.0, y + next.1)]
+    }
+
+    spots
+  })
+
+  List.filled_by(7, i => (doubled[0][i], doubled[1][i]))
+}
+
+// Triangles that lie flat together have the same.
+fn Triangle.turn(self) -> (Bool, Int, Int) {
+  (a, b) = (@home[1].0 - @home[0].0, @home[1].1 - @home[0].1)
+  (x, y) = (@now[1].0 - @now[0].0, @now[1].1 - @now[0].1)
+  if @is_face_up {
+    (true, a * x + b * y, a * y - b * x)
+  } else {
+    (false, a * x - b * y, a * y + b * x)
+  }
+}
+
+// The spots of the sheet that a pencil could mark at that place, both doubled. Paper that lies flat
+// around the place has to be outermost in each of its piles.
+pub fn Model.under_pencil(self, place: Spot, is_from_above: Bool) -> List<Spot> {
+  var is_open = Map<(Spot, (Bool, Int, Int)), Bool>()
+  for _, pile in @piles {
+    for i, id in pile {
+      (home, _) = @triangles[id].spots().first_where(((_, now)) => now == place) else continue
+      edit open = is_open.get_or_insert((home, @triangles[id].turn()), true)
+      if i != (if is_from_above { pile.size - 1 } else { 0 }) { open = false }
+    }
+  }
+
+  Set.of(is_open.filter_map((key, open) => if open { key.0 } else { none })).keys()
+}
+
 // Where on the table the edge of a piece with no crease across it turns.
 pub fn Model.corners(self) -> Set<Spot> {
   var found = Set<Spot>()

@@ -10,7 +10,7 @@ import ./model { Rule, Spot }
 import ./plan
 
 // How the points of a step were typed.
-type Typing =
+pub type Typing =
   | exactly
   | corner_to_corner  // one corner onto another, with both a hair off
   | through_corners   // the line through two corners, with both a hair off
@@ -18,13 +18,15 @@ type Typing =
   | at_corners        // a snip, with those of its points that are at corners a hair off
 
 // A plan flips the stack about its own middle, so `table` takes the pair's places to the plan's.
-data Teacher { pair: Pair, rng: random.Rng, table: Placement = Placement {} }
+pub data Teacher { pair: Pair, rng: random.Rng, table: Placement = Placement {} }
 
-fn Teacher.place(self, spot: Spot) -> Point { @table.apply(@pair.point(spot)) }
+pub fn Teacher.place(self, spot: Spot) -> Point { @table.apply(@pair.point(spot)) }
 
-fn Teacher.exact(self, spots: [Spot]) -> Text { spots.map(spot => typed(@place(spot))).join(" ") }
+pub fn Teacher.exact(self, spots: [Spot]) -> Text {
+  spots.map(spot => typed(@place(spot))).join(" ")
+}
 
-fn Teacher.rough(edit self, spot: Spot) -> Text {
+pub fn Teacher.rough(edit self, spot: Spot) -> Text {
   typed(@place(spot) + polar(0.0099, 360.0 * @rng.float()))
 }
 
@@ -53,12 +55,6 @@ fn Teacher.along(edit self, rule: Rule, from: Spot) -> (Text, Typing) {
 fn Teacher.fold(edit self, attempt: Attempt) -> (Text, Typing) {
   from = @pair.spot(attempt.pile)
   rule = @pair.rule(attempt.pile, attempt.heading, attempt.rules_back)
-  grip: Text = match attempt.pinch {
-    :everything => ""
-    :layers(end, count) => "{end.name} {count} at"
-    :flap(end) => "{end.name} flap at"
-  }
-
   corners = @pair.model.corners()
   matched =
     corners.keys().first_where(one => rule.height(one) > 0 and corners.has(rule.mirror(one)))
@@ -70,7 +66,7 @@ fn Teacher.fold(edit self, attempt: Attempt) -> (Text, Typing) {
     @along(rule, from)
   }
 
-  ("fold {grip} {aim} {if attempt.direction is :behind { "behind" } else { "" }}", typing)
+  ("fold {attempt.grip()} {aim} {if attempt.direction is :behind { "behind" } else { "" }}", typing)
 }
 
 fn Teacher.snip(edit self, polygon: [Spot]) -> (Text, Typing) {
@@ -100,7 +96,7 @@ fn Teacher.flip(edit self, heading: Int) -> Text {
 }
 
 // Returns the line of the plan for a move that the pair is about to make.
-fn Teacher.write(edit self, move: Move) -> (Text, Typing) {
+pub fn Teacher.write(edit self, move: Move) -> (Text, Typing) {
   match move {
     :fold(attempt) => @fold(attempt)
     :unfold => ("unfold", :exactly)
@@ -129,7 +125,7 @@ fn Teacher.compare_piles(self, facets: [Facet]) {
 }
 
 // What the plan has to say of a step that isn't a fold, if it can't be done.
-fn reason_against(move: Move, before: Pair, after: Pair) -> Text? {
+pub fn reason_against(move: Move, before: Pair, after: Pair) -> Text? {
   left = after.model.ids().size
   match move {
     :fold(_) | :flip(_) => none
