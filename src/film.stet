@@ -3,11 +3,13 @@ import markup
 import ./camera { Camera }
 import ./card { Card }
 import ./creases { Crease }
+import ./dots
 import ./facet { Facet, table_corners }
 import ./fall { Fall }
 import ./flight { Flight }
 import ./guide
 import ./lesson { Lesson, Move, Scene }
+import ./marks { Mark }
 import ./plan { Marking, Plan, Step }
 import ./refusal { Refusal }
 import ./section
@@ -30,20 +32,24 @@ pub fn write(done: Lesson) -> Text {
   start = done.scenes.first()?.before else done.paper.facets
   var reel = Reel { plan: done.plan, stack: silhouettes(start) }
   for i, scene in done.scenes {
+    reel.marks = done.marks.filter(mark => mark.steps_before <= i)
     caption = wording.caption(done.plan.steps[i], scene.move)
     reel.play(scene, "Step {i + 1} of {done.plan.steps.size}", caption, reading_time(caption))
   }
 
+  reel.marks = done.marks
   match done.ending {
     :opened(opening, pattern) => {
       for scene in opening {
         reel.play(scene, "Opening out", wording.instruction(scene.move), 600ms)
       }
 
-      reel.finish(opened_sheet(done, pattern), repeats: true)
+      reel.finish(opened_sheet(done, pattern), done.paper.facets, repeats: true)
     }
-    :refused(step, move, why) => reel.finish(refused_step(done, step, move, why), repeats: false)
-    :mark_refused(marking, why) => reel.finish(refused_mark(done, marking, why), repeats: false)
+    :refused(step, move, why) =>
+      reel.finish(refused_step(done, step, move, why), done.paper.facets, repeats: false)
+    :mark_refused(marking, why) =>
+      reel.finish(refused_mark(done, marking, why), done.paper.facets, repeats: false)
   }
 
   // The clip hides what's off the stage, when the window isn't the picture's shape.
@@ -61,10 +67,11 @@ pub fn write(done: Lesson) -> Text {
 
 fn reading_time(caption: Str) -> Duration { 1200ms + 25ms * caption.char_count() }
 
-// The film so far, and where it has left the paper and the camera.
+// The film so far, and where it has left the paper, its marks and the camera.
 type Reel {
   plan: Plan,
   stack: List<Silhouette>,
+  marks: List<Mark> = [],
   footage: Html = "",
   length: Duration = 0s,
   view: Camera? = none,
@@ -79,6 +86,8 @@ fn Reel.play(edit self, scene: Scene, heading: Str, caption: Str, pause: Duratio
     smil.during(waiting, stage.stack(view, @stack, @plan)),
     smil.during(@gliding().then(pause), guide.preview(view, scene)),
     action,
+    @while_marked(waiting, dots.at_rest(view, @marks, scene.before)),
+    @while_marked(moving.then(rest_time), dots.at_rest(view, @marks, scene.after)),
   ])
   figure: Html = if scene.change is :swung(motion) { section.draw(motion) } else { "" }
   words = Card { heading, caption, detail: "This {wording.effect(scene.change)}.", figure }
@@ -87,6 +96,10 @@ fn Reel.play(edit self, scene: Scene, heading: Str, caption: Str, pause: Duratio
   @length = whole.end()
   @stack = after
   @view = view
+}
+
+fn Reel.while_marked(self, span: Span, content: Html) -> Html {
+  if @marks.is_empty() { "" } else { smil.during(span, content) }
 }
 
 // Draws the paper as it moves, and as it rests after that.
@@ -106,7 +119,8 @@ fn Reel.animate(self, scene: Scene, after: [Silhouette], moving: Span) -> (Camer
   }
 }
 
-fn Reel.finish(edit self, last: Shot, repeats: Bool) {
+fn Reel.finish(edit self, take last: Shot, facets: [Facet], repeats: Bool) {
+  last.picture.add(dots.at_rest(last.view, @marks, facets))
   @footage.add(smil.from_then_on(@length, @compose(last)))
   @footage.add(smil.clock(@length + ending_time, repeats))
 }

@@ -41,6 +41,11 @@ pub fn Mark.position(self, stack: [Facet]) -> Point? {
   stack[try @holder(stack)].placement.apply(@spot)
 }
 
+// Whether other paper lies over the mark, which is at that place.
+pub fn Mark.is_covered(self, stack: [Facet], at: Point) -> Bool {
+  not pile.outermost(stack, at, :top).any(layer => is_same_spot(layer.spot, @spot))
+}
+
 // The paper at one moment, with the marks that have been made on it so far.
 pub data Marked { stack: [Facet], marks: [Mark] }
 

@@ -18,6 +18,14 @@ path { stroke-linejoin: round; stroke-linecap: round }
 .obstacle { fill: #ff2d20; fill-opacity: .5; stroke: #ff2d20; stroke-width: 2.5; animation: pulse .7s infinite alternate }
 @keyframes pulse { to { fill-opacity: .2 } }
 .rip { fill: none; stroke: #ff2d20; stroke-width: 9 }
+.dot { fill: #22201c; stroke: #fff; stroke-width: 1.5 }
+.ring, .rim { display: none; fill: none; stroke: #22201c; stroke-width: 1.8 }
+.rim { stroke: #fff; stroke-width: 3.8 }
+.hollow .dot { display: none }
+.hollow .ring, .hollow .rim { display: inline }
+.leader { stroke: #8a857a; stroke-width: 1.2 }
+text.mark { font: bold 15px Menlo, Consolas, "Liberation Mono", monospace; text-anchor: middle; fill: #22201c; stroke: #fff; stroke-width: 3.5; stroke-linejoin: round; paint-order: stroke }
+text.hollow { font-style: italic; fill: #6b655a }
 .card { fill: #2b2925 }
 .board { fill: #faf6ee }
 .title { font-family: Georgia, "Liberation Serif", serif; font-weight: bold }

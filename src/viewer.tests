@@ -20,15 +20,48 @@ pub data Mark {
   slides: List<Point> = [],  // how far it has slid at each frame, if it's a scrap that does
 }
 
+// One of the teacher's marks: its dot, or else its name. The frames are spread over `shown`.
+pub data Token {
+  name: Text? = none,
+  shown: Period,
+  places: List<Point>,
+  are_hollow: List<Bool>,
+  is_fading: Bool = false,
+}
+
+// A mark at one moment. `label` is the middle of its name.
+pub data Sighting { name: Text, at: Point, label: Point, is_hollow: Bool, is_fading: Bool }
+
 data Label { shown: Period, at: Point, millimeters: F64 }
 
 // A time in which nothing appears or vanishes. The marks are in the order that they're painted.
-pub data Take { period: Period, marks: List<Mark>, origin: Point, scale: F64 }
+pub data Take { period: Period, marks: List<Mark>, tokens: List<Token>, origin: Point, scale: F64 }
 
 pub fn Take.pixel(self, at: Point) -> Point { @origin + point(at.x, -at.y) * @scale }
 
 pub fn Take.with_class(self, class: Str) -> List<Mark> {
   @marks.filter(mark => mark.class == class)
+}
+
+// The marks that show at that part of the way through the take, from 0 to 1.
+pub fn Take.sightings(self, part: F64) -> List<Sighting> {
+  (dots, names) =
+    (@tokens.filter(one => one.name is none), @tokens.filter(one => one.name is not none))
+  expect dots.size == names.size and @tokens.all(token => token.shown == @period)
+  List.filled_by(dots.size, i => {
+    expect frame(names[i].are_hollow, part) == frame(dots[i].are_hollow, part)
+    Sighting {
+      name: names[i].name else "",
+      at: frame(dots[i].places, part),
+      label: frame(names[i].places, part),
+      is_hollow: frame(dots[i].are_hollow, part),
+      is_fading: dots[i].is_fading,
+    }
+  })
+}
+
+pub fn frame<T: Copy>(frames: [T], part: F64) -> T {
+  frames[(F64(frames.size - 1) * part).round().to_int() else panic("it's from 0 to 1")]
 }
 
 // What an element's contents inherit from it.
@@ -77,7 +110,12 @@ pub fn outline(path: Str) -> Outline {
 
 const read_classes: List<Text> = ["paper", "obstacle", "rip", "crease valley", "crease mountain"]
 
-data Reader { scopes: List<Scope> = [Scope {}], marks: List<Mark> = [], labels: List<Label> = [] }
+data Reader {
+  scopes: List<Scope> = [Scope {}],
+  marks: List<Mark> = [],
+  tokens: List<Token> = [],
+  labels: List<Label> = [],
+}
 
 fn Reader.read(edit self, tag: Str, text: Str) {
   if tag.starts_with("/") {
@@ -105,6 +143,15 @@ fn Reader.read(edit self, tag: Str, text: Str) {
       fills,
       is_fading: scope.is_fading,
       slides: scope.slides,
+    })
+  } else if is_on_stage and class.starts_with("mark") {
+    // It's only ever shifted, so a name is upright.
+    shift = attribute(tag, "transform")?.strip_prefix("translate(") else panic("it's shifted")
+    @tokens.push(Token {
+      name: if tag.starts_with("text ") { text } else { none },
+      shown: scope.shown,
+      places: points(shift.trim_suffix(")")),
+      are_hollow: [class == "mark hollow"],
     })
   } else if is_on_stage and scope.class == "ruler" {
     at = point(number(attribute(tag, "x")), number(attribute(tag, "y")))
@@ -156,7 +203,8 @@ fn Reader.take_during(self, period: Period) -> Take {
     across.sum(label => label.at.x - label.millimeters * scale) / F64(across.size),
     up.sum(label => label.at.y - 4.0 + label.millimeters * scale) / F64(up.size),
   )
-  Take { period, marks: @marks.filter(mark => mark.shown.has(period.start)), origin, scale }
+  marks = @marks.filter(mark => mark.shown.has(period.start))
+  Take { period, marks, tokens: @tokens.filter(one => one.shown.has(period.start)), origin, scale }
 }
 
 // The whole film. The last take never ends.
