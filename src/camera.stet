@@ -76,8 +76,10 @@ fn PathData.add(edit self, count_of_tenths: Int) {
 
 // SVG path data for separate strokes.
 pub fn Camera.strokes(self, segments: [Segment]) -> Text {
-  segments.map(segment => "M{pair(@pixel(segment.from))} {pair(@pixel(segment.to))}").join("")
+  segments.map(one => stroke(Segment { from: @pixel(one.from), to: @pixel(one.to) })).join("")
 }
+
+pub fn stroke(pixels: Segment) -> Text { "M{pair(pixels.from)} {pair(pixels.to)}" }
 
 pub fn pair(pixel: Point) -> Text { "{decimal(pixel.x, 1)},{decimal(pixel.y, 1)}" }
 

@@ -5,6 +5,7 @@ import ./facet { Facet }
 import ./geometry { Bounds, Point, Segment }
 import ./labels { dot_radius }
 import ./marks { Mark }
+import ./smil { Span }
 
 // `at` is on the table.
 pub data Dot { name: Text, at: Point, is_hollow: Bool }
@@ -41,11 +42,22 @@ fn poses(view: Camera, dots: [Dot]) -> List<Pose> {
 // Marks are drawn over all the paper, and their names over all the marks.
 data Picture { leaders: Html = "", dots: Html = "", names: Html = "" }
 
-fn Picture.add(edit self, name: Str, pose: Pose) {
-  @leaders.add("<path class='leader' d='M{pair(pose.leader().from)} {pair(pose.leader().to)}'/>")
-  @dots.add("<g class='{pose.class()}' transform='translate({pair(pose.at)})'>{circles}</g>")
+// The mark is drawn in its first pose. If it has more, they're spread over the span.
+fn Picture.add(edit self, name: Str, track: [Pose], span: Span?) {
+  var stretch: Html = "", travel: Html = "", follow: Html = ""
+  if span is some(playing) {
+    effects = smil.hollow_out(playing, track.map(pose => pose.is_hollow))
+    stretch = smil.restroke(playing, track.map(pose => pose.leader()))
+    travel = "{effects}{smil.shift(playing, track.map(pose => pose.at))}"
+    follow = "{effects}{smil.shift(playing, track.map(pose => pose.box.center()))}"
+  }
+
+  pose = track[0]
+  (dot, label) = (pair(pose.at), pair(pose.box.center()))
+  @leaders.add("<path class='leader' d='{camera.stroke(pose.leader())}'>{stretch}</path>")
+  @dots.add("<g class='{pose.class()}' transform='translate({dot})'>{travel}{circles}</g>")
   @names.add(
-    "<text class='{pose.class()}' transform='translate({pair(pose.box.center())})' y='5'>{name}</text>"
+    "<text class='{pose.class()}' transform='translate({label})' y='5'>{name}{follow}</text>"
   )
 }
 
@@ -58,6 +70,16 @@ fn Picture.html(self) -> Html { "{@leaders}{@dots}{@names}" }
 pub fn at_rest(view: Camera, made: [Mark], stack: [Facet]) -> Html {
   dots = made.filter_map(mark => Dot.of(mark, stack))
   var picture = Picture {}
-  for i, pose in poses(view, dots) { picture.add(dots[i].name, pose) }
+  for i, pose in poses(view, dots) { picture.add(dots[i].name, [pose], none) }
   picture.html()
+}
+
+// Each frame has the same marks. Their names make way for each other as they go.
+pub fn in_motion(view: Camera, span: Span, frames: [List<Dot>]) -> Html {
+  if frames[0].is_empty() { return "" }
+
+  laid_out = frames.map(dots => poses(view, dots))
+  var picture = Picture {}
+  for i, dot in frames[0] { picture.add(dot.name, laid_out.map(frame => frame[i]), span) }
+  smil.during(span, picture.html())
 }

@@ -1,8 +1,11 @@
 // Watches films of marked plans.
+import random
 import ./film
 import ./geometry { distance, point }
+import ./helpers { typed }
 import ./rounded_plans { follow }
-import ./viewer { Sighting, Take, blur }
+import ./viewer { Sighting, Take, blur, frame, is_near_edge, windings }
+import ./whole_plans { random_plan }
 
 fn watch(steps: Str) -> List<Take> {
   viewer.watch(film.write(follow("sheet square 200\n{steps}")))
@@ -67,4 +70,97 @@ test "names are readable where many marks meet, even at the edge of the stage" {
 
 test "a name with room around it is right beside its dot" {
   expect watch(book)[0].sightings(0.0).all(one => distance(one.at, one.label) < 20.0)
+}
+
+test "a mark turns hollow as a flap comes over it, or as it goes behind" {
+  over = watch(book)
+  expect [names(over[1], 1.0), names(over[2], 0.0), names(over[2], 1.0)] == ["A B", "A B", "A (B)"]
+
+  behind = watch("{book} behind")
+  expect [names(behind[1], 0.5), names(behind[2], 1.0)] == ["A B", "(A) B"]
+}
+
+test "a mark stays on its corner all through a swing, and its name stays readable" {
+  steps =
+    "mark A at -100,100\nmark B at 100,100\nmark C at 100,100\nfold A to B {each("", "behind")}"
+  for half in watch(steps)[1..3] {
+    flap = half.with_class("paper").first_where(one => one.poses.size > 1) else panic("it swings")
+    for i, pose in flap.poses {
+      seen = half.sightings(F64(i) / 10.0)
+      expect pose[0].any(corner => distance(corner, seen[0].at) <= 0.15)
+      expect_readable(seen)
+    }
+  }
+}
+
+// Marks a few places that are well inside their layers, before each step.
+fn with_marks(plain: Str, edit rng: random.Rng) -> Text {
+  var text = ""
+  for i, line in plain.lines() {
+    text += "{line}\n"
+    done = follow(text)
+    stack = done.scenes.last()?.after else done.paper.facets
+    tile = stack[rng.below(stack.size)].on_table().tiles[0]
+    at = typed(tile.center().mix(tile.corners[0], 0.5 * rng.float()))
+    text += "mark M{i} at {at} {["", "behind"][rng.below(2)]}\n"
+  }
+
+  text
+}
+
+// Each mark is on paper in every frame. It's solid if that's one layer, and hollow if the paper
+// that moves as it does is under other paper. Returns how many were hollow for that reason.
+fn check_half(half: Take) -> Int {
+  var eclipsed = 0
+  for i in 0..=10 {
+    part = F64(i) / 10.0
+    layers = half.with_class("paper")
+    for j, one in half.sightings(part) {
+      if layers.any(layer => is_near_edge(frame(layer.poses, part), one.at)) { continue }
+
+      pile = layers.filter(layer => windings(frame(layer.poses, part), one.at) != 0)
+      is_moving = half.sightings(0.0)[j].at != half.sightings(1.0)[j].at
+      own = pile.filter(layer => (layer.poses.size > 1) == is_moving)
+      expect not own.is_empty()
+      if (pile[pile.size - 1].poses.size > 1) != is_moving {
+        expect one.is_hollow
+        eclipsed += 1
+      } else if own.size == 1 {
+        expect not one.is_hollow
+      }
+    }
+  }
+
+  eclipsed
+}
+
+// Nothing jumps or blinks between the end of one take and the start of the next.
+fn expect_continuous(first: Take, second: Take) {
+  (ending, starting) = (first.sightings(1.0), second.sightings(0.0))
+  expect names(first, 1.0) == names(second)
+  for i, one in ending { expect distance(one.at, starting[i].at) <= 0.15 }
+}
+
+test "in random films, marks ride on their paper, and are hollow just while it's covered" {
+  set_time_limit(120s)
+  var rng = random.new(9), eclipsed = 0
+  for _ in 0..25 {
+    done = follow(with_marks(random_plan(edit rng, tries: 8), edit rng))
+    :opened(opening, _) = done.ending else panic("each mark has a spot")
+    takes = viewer.watch(film.write(done))
+    var start = 0
+    for scene in done.scenes + opening {
+      if scene.change is :snipped(_) {
+        start += 3
+        continue
+      }
+
+      expect_continuous(takes[start], takes[start + 1])
+      expect_continuous(takes[start + 2], takes[start + 3])
+      eclipsed += check_half(takes[start + 1]) + check_half(takes[start + 2])
+      start += 4
+    }
+  }
+
+  expect eclipsed >= 200
 }

@@ -109,7 +109,8 @@ fn Reel.animate(self, scene: Scene, after: [Silhouette], moving: Span) -> (Camer
       flap = Flight(motion)
       view = Camera.framing(flap.reach())
       landed = smil.during(moving.then(rest_time), stage.stack(view, after, @plan))
-      (view, "{smil.during(moving, flap.draw(view, moving, @plan))}{landed}")
+      flying = smil.during(moving, flap.draw(view, moving, @plan))
+      (view, "{flying}{flap.draw_marks(view, moving, @marks, scene.before)}{landed}")
     }
     :snipped(snip) => {
       view = Camera.framing(table_corners(scene.before))

@@ -3,8 +3,10 @@ import colors { Color }
 import markup
 import math { pi }
 import ./camera { Camera }
-import ./facet { table_corners }
-import ./geometry { Bounds, Point, point }
+import ./dots { Dot }
+import ./facet { Facet, table_corners }
+import ./geometry { Bounds, Point, hair, point, tolerance }
+import ./marks { Mark }
 import ./plan { Plan }
 import ./smil { Span }
 import ./stage { Silhouette, silhouettes }
@@ -33,13 +35,17 @@ pub fn Flight.reach(self) -> List<Point> {
     + frames(0.0, 1.0).flat_map(progress => corners.map(at => @seen(at, progress)))
 }
 
+// The time before the flap is edge-on, and the time after.
+fn Flight.halves(self, span: Span) -> (Span, Span) {
+  rise_ms = (F64(span.length.ms()) * @edge_on()).to_int() else panic("progress is from 0 to 1")
+  rising = Span { start: span.start, length: Duration.from_ms(rise_ms) }
+  (rising, rising.then(span.length - rising.length))
+}
+
 pub fn Flight.draw(self, view: Camera, span: Span, instructions: Plan) -> Html {
   // As the flap passes edge-on, its other side comes into view, with its layers in reverse order.
   turning = @edge_on()
-  rise_ms = (F64(span.length.ms()) * turning).to_int() else panic("progress is from 0 to 1")
-  rising = Span { start: span.start, length: Duration.from_ms(rise_ms) }
-  falling = rising.then(span.length - rising.length)
-
+  (rising, falling) = @halves(span)
   layers = silhouettes(@motion.flap)
   var up: Html = "", down: Html = ""
   for layer in layers {
@@ -82,6 +88,63 @@ fn Flight.shadow(self, view: Camera, span: Span, layers: [Silhouette]) -> Html {
   "<path class='shadow'>{smil.morph(span, view, poses)}</path>"
 }
 
+// `before` is the whole stack at takeoff.
+pub fn Flight.draw_marks(self, view: Camera, span: Span, made: [Mark], before: [Facet]) -> Html {
+  if made.is_empty() { return "" }
+
+  (parted, after) = (@motion.still + @motion.flap, @motion.landed())
+  turned = @motion.flap.map(facet => facet.turned_over(@motion.axis)).reversed()
+  riders = made.filter_map(mark => {
+    is_carried = (try mark.holder(parted)) >= @motion.still.size
+    start = try Dot.of(mark, before)
+    end = try Dot.of(mark, after)
+    Rider {
+      start,
+      end,
+      is_carried,
+      is_buried_rising: mark.is_covered(
+        if is_carried { @motion.flap } else { @motion.still },
+        start.at,
+      ),
+      is_buried_falling: mark.is_covered(if is_carried { turned } else { @motion.still }, end.at),
+    }
+  })
+
+  (rising, falling) = @halves(span)
+  up = frames(0.0, @edge_on()).map(progress => riders.map(one => @dot(one, progress, true)))
+  down = frames(@edge_on(), 1.0).map(progress => riders.map(one => @dot(one, progress, false)))
+  "{dots.in_motion(view, rising, up)}{dots.in_motion(view, falling, down)}"
+}
+
+// A mark during a swing. It's buried if it's covered by paper that moves as it does.
+data Rider {
+  start: Dot,
+  end: Dot,
+  is_carried: Bool,
+  is_buried_rising: Bool,
+  is_buried_falling: Bool,
+}
+
+fn Flight.dot(self, rider: Rider, progress: F64, is_rising: Bool) -> Dot {
+  // Paper that's lying flat, or at the hinge, is covered as it is at rest.
+  at = if rider.is_carried { @seen(rider.start.at, progress) } else { rider.start.at }
+  if angle(progress).sin() <= tolerance or @motion.axis.height(rider.start.at).abs() <= hair {
+    return Dot { ..if is_rising { rider.start } else { rider.end }, at }
+  }
+
+  is_eclipsed = match @motion.direction {
+    :over => not rider.is_carried and has_paper(@motion.flap, @in_line_with(at, progress))
+    :behind => rider.is_carried and has_paper(@motion.still, at)
+  }
+
+  is_buried = if is_rising { rider.is_buried_rising } else { rider.is_buried_falling }
+  Dot { name: rider.start.name, at, is_hollow: is_buried or is_eclipsed }
+}
+
+fn has_paper(facets: [Facet], at: Point) -> Bool {
+  facets.any(facet => facet.shape.contains(facet.placement.inverse().apply(at)))
+}
+
 // The place on the table under a point of the flap, and its height above that.
 fn Flight.lifted(self, at: Point, progress: F64) -> (Point, F64) {
   axis = @motion.axis
@@ -94,6 +157,13 @@ fn Flight.lifted(self, at: Point, progress: F64) -> (Point, F64) {
 fn Flight.seen(self, at: Point, progress: F64) -> Point {
   (under, height) = @lifted(at, progress)
   @eye + (under - @eye) * (@eye_height / (@eye_height - height))
+}
+
+// This undoes `seen`. The point is as it lay before takeoff, and may be far from any paper.
+fn Flight.in_line_with(self, at: Point, progress: F64) -> Point {
+  (axis, lift) = (@motion.axis, @upward() * angle(progress).sin() / @eye_height)
+  radius = axis.height(at) / (angle(progress).cos() + lift * (axis.height(at) - axis.height(@eye)))
+  axis.nearest(at.mix(@eye, lift * radius)) + axis.normal * radius
 }
 
 // Where the shadow of a point of the flap falls.

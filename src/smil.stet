@@ -3,7 +3,7 @@
 import colors { Color }
 import markup
 import ./camera { Camera }
-import ./geometry { Point }
+import ./geometry { Point, Segment }
 
 pub data Span { start: Duration, length: Duration }
 
@@ -48,6 +48,16 @@ pub fn morph(span: Span, view: Camera, outlines: [List<List<Point>>]) -> Html {
 
 pub fn recolor(span: Span, fills: [Color]) -> Html {
   animation("animate attributeName='fill'", span, fills.map(fill => "{fill}"))
+}
+
+pub fn restroke(span: Span, pixels: [Segment]) -> Html {
+  animation("animate attributeName='d'", span, pixels.map(camera.stroke))
+}
+
+// Says at each frame whether a mark is hollow.
+pub fn hollow_out(span: Span, are_hollow: [Bool]) -> Html {
+  classes: List<Text> = are_hollow.map(is_hollow => if is_hollow { "mark hollow" } else { "mark" })
+  animation("animate attributeName='class'", span, classes)
 }
 
 pub fn shift(span: Span, pixels: [Point]) -> Html {

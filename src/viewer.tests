@@ -126,7 +126,9 @@ fn Reader.read(edit self, tag: Str, text: Str) {
   if tag.starts_with("animate ") and attribute(tag, "id") is none { return @animate(tag) }
 
   if tag.starts_with("animateTransform ") and attribute(tag, "type") == "translate" {
-    @scopes[@scopes.size - 1].shifts = points((attribute(tag, "values") else "").replace(";", " "))
+    edit scope = @scopes[@scopes.size - 1]
+    scope.shifts = points((attribute(tag, "values") else "").replace(";", " "))
+    if scope.class.starts_with("mark") { @tokens[@tokens.size - 1].places = scope.shifts }
     return
   }
 
@@ -179,6 +181,9 @@ fn Reader.animate(edit self, tag: Str) {
   } else if name == "display" {
     expect values[0] == "none" and start == 0
     scope.shown.start = max(scope.shown.start, period.end)
+  } else if name == "class" {
+    expect period == scope.shown
+    @tokens[@tokens.size - 1].are_hollow = values.map(class => class == "mark hollow")
   } else if name == "opacity" {
     scope.is_fading = true
     scope.slides = scope.shifts
