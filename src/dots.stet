@@ -8,7 +8,7 @@ import ./marks { Mark }
 import ./smil { Span }
 
 // `at` is on the table.
-pub data Dot { name: Text, at: Point, is_hollow: Bool }
+pub data Dot { name: Text, at: Point, is_hollow: Bool, is_fading: Bool = false }
 
 // It's none if the mark isn't on that paper.
 pub fn Dot.of(mark: Mark, stack: [Facet]) -> Dot? {
@@ -43,21 +43,22 @@ fn poses(view: Camera, dots: [Dot]) -> List<Pose> {
 data Picture { leaders: Html = "", dots: Html = "", names: Html = "" }
 
 // The mark is drawn in its first pose. If it has more, they're spread over the span.
-fn Picture.add(edit self, name: Str, track: [Pose], span: Span?) {
+fn Picture.add(edit self, dot: Dot, track: [Pose], span: Span?) {
   var stretch: Html = "", travel: Html = "", follow: Html = ""
   if span is some(playing) {
-    effects = smil.hollow_out(playing, track.map(pose => pose.is_hollow))
-    stretch = smil.restroke(playing, track.map(pose => pose.leader()))
+    fading: Html = if dot.is_fading { smil.fade(playing) } else { "" }
+    effects: Html = "{fading}{smil.hollow_out(playing, track.map(pose => pose.is_hollow))}"
+    stretch = "{fading}{smil.restroke(playing, track.map(pose => pose.leader()))}"
     travel = "{effects}{smil.shift(playing, track.map(pose => pose.at))}"
     follow = "{effects}{smil.shift(playing, track.map(pose => pose.box.center()))}"
   }
 
   pose = track[0]
-  (dot, label) = (pair(pose.at), pair(pose.box.center()))
+  (at, label) = (pair(pose.at), pair(pose.box.center()))
   @leaders.add("<path class='leader' d='{camera.stroke(pose.leader())}'>{stretch}</path>")
-  @dots.add("<g class='{pose.class()}' transform='translate({dot})'>{travel}{circles}</g>")
+  @dots.add("<g class='{pose.class()}' transform='translate({at})'>{travel}{circles}</g>")
   @names.add(
-    "<text class='{pose.class()}' transform='translate({label})' y='5'>{name}{follow}</text>"
+    "<text class='{pose.class()}' transform='translate({label})' y='5'>{dot.name}{follow}</text>"
   )
 }
 
@@ -70,7 +71,7 @@ fn Picture.html(self) -> Html { "{@leaders}{@dots}{@names}" }
 pub fn at_rest(view: Camera, made: [Mark], stack: [Facet]) -> Html {
   dots = made.filter_map(mark => Dot.of(mark, stack))
   var picture = Picture {}
-  for i, pose in poses(view, dots) { picture.add(dots[i].name, [pose], none) }
+  for i, pose in poses(view, dots) { picture.add(dots[i], [pose], none) }
   picture.html()
 }
 
@@ -80,6 +81,6 @@ pub fn in_motion(view: Camera, span: Span, frames: [List<Dot>]) -> Html {
 
   laid_out = frames.map(dots => poses(view, dots))
   var picture = Picture {}
-  for i, dot in frames[0] { picture.add(dot.name, laid_out.map(frame => frame[i]), span) }
+  for i, dot in frames[0] { picture.add(dot, laid_out.map(frame => frame[i]), span) }
   smil.during(span, picture.html())
 }

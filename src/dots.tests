@@ -150,12 +150,12 @@ test "in random films, marks ride on their paper, and are hollow just while it's
     takes = viewer.watch(film.write(done))
     var start = 0
     for scene in done.scenes + opening {
+      expect_continuous(takes[start], takes[start + 1])
       if scene.change is :snipped(_) {
         start += 3
         continue
       }
 
-      expect_continuous(takes[start], takes[start + 1])
       expect_continuous(takes[start + 2], takes[start + 3])
       eclipsed += check_half(takes[start + 1]) + check_half(takes[start + 2])
       start += 4
@@ -163,4 +163,32 @@ test "in random films, marks ride on their paper, and are hollow just while it's
   }
 
   expect eclipsed >= 200
+}
+
+test "a mark slides away and fades with its scrap, and one on the kept edge stays" {
+  [before, falling, after, ..] =
+    watch("mark A at 90,0\nmark E at 50,0\ntrim A along E 50,1") else panic("a cut has three takes")
+  (start, end) = (before.sightings(0.0), falling.sightings(1.0))
+  scrap = falling.with_class("paper").first_where(one => one.is_fading) else panic("it has a scrap")
+  expect distance(end[0].at, start[0].at + frame(scrap.slides, 1.0)) <= 0.15 and end[0].is_fading
+  expect end[1].at == start[1].at and not end[1].is_fading
+  expect names(after) == "E"
+}
+
+test "a mark is hollow until the scrap that covers it has slid off" {
+  steps = "mark A at 60,60\nfold 100,100 to 50,50\ntrim 100,100 along 48,100 100,48"
+  falling = watch(steps)[5]
+  expect [names(falling, 0.0), names(falling, 1.0)] == ["(A)", "A"]
+}
+
+test "a mark on a scrap that's trapped in a fold fades where it lies" {
+  steps = """
+    mark A at -90,90
+    fold -100,100 to -40,40
+    fold 100,0 to -172,0
+    trim -100,100 along -38,100 -100,38
+    """
+  falling = watch(steps)[9]
+  expect falling.sightings(1.0) == falling.sightings(0.0)
+  expect falling.sightings(0.0) is [one] and one.is_fading and one.is_hollow
 }

@@ -1,8 +1,10 @@
 // Scraps falling away from the paper that's kept.
 import markup
 import ./camera { Camera }
+import ./dots { Dot }
 import ./facet { Facet }
 import ./geometry { Point, Segment, point }
+import ./marks { Mark }
 import ./panel
 import ./paper { Snip }
 import ./plan { Plan }
@@ -51,6 +53,34 @@ pub fn Fall.draw(self, span: Span, shown: [Silhouette], instructions: Plan) -> H
   }
 
   picture
+}
+
+// A mark that's cut off leaves with its scrap.
+pub fn Fall.draw_marks(self, span: Span, made: [Mark]) -> Html {
+  if made.is_empty() { return "" }
+
+  kept = @layers.filter(layer => layer.fate is :kept).map(layer => layer.facet)
+  frames = slides(@view).map(slide => {
+    stack = @layers.map(layer => layer.after(slide))
+    made.filter_map(mark => {
+      at = mark.position(kept)
+      place = at else try mark.position(stack)
+      Dot {
+        name: mark.name,
+        at: place,
+        is_hollow: mark.is_covered(stack, place),
+        is_fading: at is none,
+      }
+    })
+  })
+
+  dots.in_motion(@view, span, frames)
+}
+
+fn Layer.after(self, slide: Point) -> Facet {
+  var facet = @facet
+  if @fate is :slides { facet.placement.origin += slide }
+  facet
 }
 
 // How far a scrap has slid at each frame, in pixels.

@@ -114,8 +114,10 @@ fn Reel.animate(self, scene: Scene, after: [Silhouette], moving: Span) -> (Camer
     }
     :snipped(snip) => {
       view = Camera.framing(table_corners(scene.before))
-      picture = Fall(view, snip, scene.after).draw(moving, after, @plan)
-      (view, smil.during(Span { ..moving, length: moving.length + rest_time }, picture))
+      scraps = Fall(view, snip, scene.after)
+      whole = Span { ..moving, length: moving.length + rest_time }
+      picture = smil.during(whole, scraps.draw(moving, after, @plan))
+      (view, "{picture}{scraps.draw_marks(moving, @marks)}")
     }
   }
 }

@@ -184,6 +184,8 @@ fn Reader.animate(edit self, tag: Str) {
   } else if name == "class" {
     expect period == scope.shown
     @tokens[@tokens.size - 1].are_hollow = values.map(class => class == "mark hollow")
+  } else if name == "opacity" and scope.class.starts_with("mark") {
+    @tokens[@tokens.size - 1].is_fading = true
   } else if name == "opacity" {
     scope.is_fading = true
     scope.slides = scope.shifts
