@@ -72,8 +72,31 @@ fn edges(done: Lesson) -> List<List<Point>> {
   outline.loops(Shape { tiles: done.paper.facets.flat_map(facet => facet.shape.tiles) })
 }
 
+const typed_cup = """
+  sheet polygon 0,-100 100,0 0,100 -100,0
+  fold 0,-100 to 0,100
+  fold 100,0 to -41.42,58.58
+  fold -100,0 to 41.42,58.58
+  fold top 1 at 0,100 to 0,17.16
+  flip
+  fold 0,100 to 0,17.16
+  """
+
+const typed_dart = """
+  sheet rectangle 210 297
+  fold -105,148.5 to 0,43.5
+  fold 105,148.5 to 0,43.5
+  fold -105,43.5 to 0,0
+  fold 105,43.5 to 0,0
+  fold -50,0 to 50,0
+  fold top flap at 100,-140 along 20,0 20,100
+  fold bottom flap at 100,-140 along 20,0 20,100 behind
+  """
+
 test "the cup has a point turned down on each side of its crossed corners" {
-  cup = finished(example("cup"))
+  // The example finds its corners by one more crease, which halves the front's right corner.
+  (text, guide) = each((typed_cup, ""), (example("cup"), "100,0 -41.4,-58.6"))
+  cup = finished(text)
   expect_pin(
     cup,
     "0,40",
@@ -83,12 +106,13 @@ test "the cup has a point turned down on each side of its crossed corners" {
       """,
   )
   expect_creases(cup, valleys: "-100,0 100,0; 17.2,0 41.4,58.6; -17.2,0 -41.4,58.6", mountains: """
-    17.2,0 41.4,-58.6; -17.2,0 -41.4,-58.6; -41.4,58.6 41.4,58.6; -41.4,-58.6 41.4,-58.6
+    17.2,0 41.4,-58.6; -17.2,0 -41.4,-58.6; -41.4,58.6 41.4,58.6; -41.4,-58.6 41.4,-58.6;
+    {guide}
     """)
 }
 
 test "the dart has four layers in each wing and eight in its body, creased first or not" {
-  dart = finished("{each("", "fold -50,0 to 50,0\nunfold")}\n{example("dart")}")
+  dart = finished("{each("", "fold -50,0 to 50,0\nunfold")}\n{typed_dart}")
   expect_pin(
     dart,
     "13.8,60.3",
@@ -99,6 +123,13 @@ test "the dart has four layers in each wing and eight in its body, creased first
       back 26.2,60.3; front 88.2,122.3; back 80.9,104.7; front 43.8,67.6
       """,
   )
+}
+
+test "the marked dart has each wing's corner on its keel" {
+  dart = finished(example("dart"))
+  corners = dart.marks.last_items(2).filter_map(mark => mark.position(dart.scenes[6].after))
+  expect corners.size == 2 and corners.all(at => is_about(at, points("0,-148.5")[0]))
+  expect_pin(dart, "10,-140", "front -95,-140; back -10,-140; front 10,-140; back 95,-140")
 }
 
 test "the snowflake has twelve wedges, three rings of six holes, and one in the middle" {

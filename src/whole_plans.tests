@@ -91,8 +91,8 @@ test "each example ends as it should" {
   })
 
   expect endings.join("\n") == """
-    cup.fold: 100% of the sheet is in 8 facets, and 0% in 0 scraps
-    dart.fold: 100% of the sheet is in 16 facets, and 0% in 0 scraps
+    cup.fold: 100% of the sheet is in 10 facets, and 0% in 0 scraps
+    dart.fold: 100% of the sheet is in 12 facets, and 0% in 0 scraps
     snowflake.fold: 25.28% of the sheet is in 12 facets, and 74.72% in 72 scraps
     torn.fold: the sheet would tear where the flap is joined to a layer that's held down
     trapped.fold: the flap would pass through 1 layer
