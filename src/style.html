@@ -25,7 +25,7 @@ path { stroke-linejoin: round; stroke-linecap: round }
 .hollow .ring, .hollow .rim { display: inline }
 .leader { stroke: #8a857a; stroke-width: 1.2 }
 text.mark { font: bold 15px Menlo, Consolas, "Liberation Mono", monospace; text-anchor: middle; fill: #22201c; stroke: #fff; stroke-width: 3.5; stroke-linejoin: round; paint-order: stroke }
-text.hollow { font-style: italic; fill: #6b655a }
+text.hollow { font-style: italic; fill: #4a463e }
 .card { fill: #2b2925 }
 .board { fill: #faf6ee }
 .title { font-family: Georgia, "Liberation Serif", serif; font-weight: bold }
