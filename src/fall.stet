@@ -3,7 +3,7 @@ import markup
 import ./camera { Camera }
 import ./dots { Dot }
 import ./facet { Facet }
-import ./geometry { Point, Segment, point }
+import ./geometry { Bounds, Point, Segment, point }
 import ./marks { Mark }
 import ./panel
 import ./paper { Snip }
@@ -105,13 +105,18 @@ fn painting_order(stack: [Facet], is_loose: [Bool]) -> List<Int> {
 // A closed fold's edge on the table, and the positions of the layers that it joins.
 data FoldedEdge { lower: Int, upper: Int, along: Segment }
 
+// A layer on the table. Its box rules out most overlaps quickly, which matters in a thick stack.
+data Footprint { shape: Shape, box: Bounds }
+
 // Lets each loose piece fade where it lies, if sliding would take paper through a folded edge.
 fn hold_back(edit layers: List<Layer>, path: [Point]) {
   if layers.map(layer => layer.fate is :slides).is_sorted() { return }
 
   joints = shape.joints(layers.map(layer => layer.facet.shape))
   pieces = shape.groups(layers.size, joints)
-  shapes = layers.map(layer => layer.facet.on_table())
+  footprints = layers
+    .map(layer => layer.facet.on_table())
+    .map(region => Footprint { box: Bounds.around(region.corners()), shape: region })
   edges = joints
     .filter(joint => layers[joint.first].facet.face != layers[joint.second].facet.face)
     .map(joint => FoldedEdge {
@@ -123,7 +128,7 @@ fn hold_back(edit layers: List<Layer>, path: [Point]) {
   // A piece that's held back may be in the way of another.
   loop {
     is_sliding = layers.map(layer => layer.fate is :slides)
-    stuck = Set.of(edges.flat_map(edge => edge.stopped(shapes, is_sliding, path)))
+    stuck = Set.of(edges.flat_map(edge => edge.stopped(footprints, is_sliding, path)))
     if stuck.is_empty() { return }
     for piece in pieces.filter(one => one.any(i => stuck.has(i))) {
       for i in piece { layers[i].fate = :fades }
@@ -131,20 +136,26 @@ fn hold_back(edit layers: List<Layer>, path: [Point]) {
   }
 }
 
-// The sliding layers that this edge stops. If it's the edge that slides, those are its own.
-fn FoldedEdge.stopped(self, layers: [Shape], is_sliding: [Bool], path: [Point]) -> List<Int> {
-  inside = List
-    .filled_by(@upper - @lower - 1, i => @lower + 1 + i)
-    .filter(i => is_sliding[i] != is_sliding[@lower])
-  if inside.is_empty() { return [] }
+// The sliding layers that this edge stops. If it's the edge that slides, that's one of its own.
+fn FoldedEdge.stopped(self, layers: [Footprint], is_sliding: [Bool], path: [Point]) -> List<Int> {
+  is_moving = is_sliding[@lower]
+  if not is_sliding[@lower + 1..@upper].has(not is_moving) { return [] }
 
-  if is_sliding[@lower] {
-    swept = @swept(path)
-    return if inside.any(i => layers[i].overlaps(swept)) { [@lower] } else { [] }
+  swept = @swept(if is_moving { copy path } else { path.map(slide => -slide) })
+  if swept.is_empty() { return [] }
+
+  var found = List<Int>()
+  reach = Bounds.around(swept.corners())
+  for i in @lower + 1..@upper {
+    if is_sliding[i] != is_moving
+        and layers[i].box.touches(reach)
+        and layers[i].shape.overlaps(swept) {
+      if is_moving { return [@lower] }
+      found.push(i)
+    }
   }
 
-  swept = @swept(path.map(slide => -slide))
-  inside.filter(i => layers[i].overlaps(swept))
+  found
 }
 
 // All that the edge passes over. Its tiles may overlap each other.

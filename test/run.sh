@@ -53,6 +53,20 @@ echo 'snip 4,4 12,4 12,12 4,12' >> thick
 expect_exit 0 "$PROGRAM" thick --out thick.svg
 expect_text thick.svg '75% of the sheet is in 4,096'
 
+# Marks are followed through all those layers, and a slot leaves thousands of scraps in the folds.
+{
+  echo 'mark Far at 1021,1021'
+  grep -v snip thick
+  printf 'mark Top at 2,3\nmark Corner near 17,17 behind\nsnip 7,-1 9,-1 9,17 7,17\n'
+} > marked
+expect_exit 0 timeout 60 "$PROGRAM" marked --out marked.svg
+expect_text marked.svg '>Corner<'
+expect_exit 0 "$PROGRAM" marked --text
+
+# Of the equal strips, the leftmost is kept. It runs from 9 to 23, in the layer that never moved.
+expect_text out 'Top cut off'
+expect_text out 'Corner 16,16'
+
 # At this edge, the outermost layers are wrapped around all the others.
 echo 'fold top flap at 0,8 to 4,8' >> thick
 expect_exit 0 "$PROGRAM" thick --text
