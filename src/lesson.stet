@@ -187,6 +187,13 @@ fn open_out(edit sheet: Paper, steps: [Scene]) -> List<Scene> {
 }
 
 fn locate(action: Action, marked: Marked) -> (Move, Errand?) {
+  // Each fold that takes a mark to a point or onto a line has that for its errand.
+  claim if succeeds and action is :fold(_, :named(name), :to(target), _) {
+    result.1 is some(errand)
+      and errand.mark.name == name
+      and if target is :point(place) { identical(errand.goal, marked.point(place)) }
+  }
+
   facets = marked.stack
   var errand: Errand? = none
   move: Move = match action {

@@ -54,6 +54,17 @@ pub fn Marked.named(self, name: Str) -> Mark {
 }
 
 pub fn Marked.point(self, place: Place) -> Point {
+  claim if place is :typed(at) { succeeds and identical(result, at) }
+
+  // A name means where that mark lies now, and is only refused if it has been cut off.
+  claim if place is :named(name) {
+    mark = @named(name)
+    mark.name == name and match mark.position(@stack) {
+      some(at) => succeeds and identical(result, at)
+      none => fails Refusal.cut_off(_)
+    }
+  }
+
   match place {
     :typed(at) => at
     :named(name) => @named(name).position(@stack) else fail Refusal.cut_off(name)
