@@ -81,6 +81,8 @@
 - In an `onto` fold, a typed point within 0.01 mm of a corner means that corner, but the line runs
   exactly through any mark that gives it. If P falls short by 0.01 mm or less, it lands on the point
   of the line that's nearest to C.
+- A name moves aside for other names and dots, with a line back to its own. There's room for about 70
+  at one place, and after that they overlap. A hollow mark's name is in italics.
 - A refused plan lists and shows only the marks that were made before it stopped.
 - A circle has 48 sides.
 - The film repeats, unless it ends in a refusal. A viewer that can't animate shows its last picture.
