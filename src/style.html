@@ -18,8 +18,8 @@ path { stroke-linejoin: round; stroke-linecap: round }
 .obstacle { fill: #ff2d20; fill-opacity: .5; stroke: #ff2d20; stroke-width: 2.5; animation: pulse .7s infinite alternate }
 @keyframes pulse { to { fill-opacity: .2 } }
 .rip { fill: none; stroke: #ff2d20; stroke-width: 9 }
-.dot { fill: #22201c; stroke: #fff; stroke-width: 1.5 }
-.ring, .rim { display: none; fill: none; stroke: #22201c; stroke-width: 1.8 }
+.dot { fill: #a838f0; stroke: #fff; stroke-width: 1.5 }
+.ring, .rim { display: none; fill: none; stroke: #a838f0; stroke-width: 1.8 }
 .rim { stroke: #fff; stroke-width: 3.8 }
 .hollow .dot { display: none }
 .hollow .ring, .hollow .rim { display: inline }
