@@ -1,11 +1,15 @@
 # Notes
 
 ## Open questions
-- Which piece should a cut keep if equally large ones reach just as far left and just as far down, as
-  when a wedge is cut from that corner? Here it's the one whose center of area is farthest left, and
-  then farthest down, so that an opened crease can't change it.
-- Is `mark M 1/2 from A to B` a mistake if A lies on B just then? Here it's refused, as two points
-  that are too close together, since the teacher probably meant an edge that's now folded.
+- What should `open step N` do if its flap swings freely, but another closed fold could then not be
+  opened in its turn? Passing over fold N would break rule 9, and refusing would break rule 5. Here
+  the flap opens, and until the others are free again, `unfold` and the ending take that step back
+  before they go on, as they do when such a fold is opened by hand.
+- What's the caption of an `open step N` that bends flat paper, as when step N lifted back one of a
+  fold's two layers? Here it's "Take back step N", since rule 10 rules out "Open the fold".
+- Should `open step N` swing a flap whose hem has been folded back past its crease? In the hand, the
+  hem would go round behind the sheet as the rest goes over. Here it's refused, since a flap only
+  ever swings from one side of its line, and the teacher can open the hem first.
 
 ## What must always hold
 1. No paper appears or vanishes: the facets and the scraps together are the whole sheet.
@@ -24,6 +28,8 @@
 12. A mark never leaves its spot: on the opened sheet, it's where a pencil dot would be.
 13. A fold that takes a mark to a point or onto a line puts it there, within 0.1 mm, or is refused.
 14. Once placed, a mark that nothing uses never changes a fold or a cut.
+15. `open step N` moves no paper but what step N moved.
+16. On the latest closed fold, `open step N` leaves the paper exactly as `unfold` would.
 
 ## Other rules
 - A facet is a connected piece with no crease across it. A crease that's been opened still parts two,
@@ -39,7 +45,8 @@
   through, only the tear is shown.
 - When a cut parts the sheet, the largest piece is kept, and the others are scraps. Pieces that touch
   only at a point have come apart. Of those that are equally large, to a millionth of the sheet, it's
-  the one that reaches farthest left on the sheet as first laid out, and then farthest down.
+  the one that reaches farthest left on the sheet as first laid out, and then farthest down. If
+  those tie too, it's the one whose center of area is farthest left, and then farthest down.
 - Scraps fall in front of the stack, unless kept paper covers one that has come loose. Then the loose
   ones each slide out at their own depth, and may fade before much of them shows.
 - A loose piece fades where it lies, all of it, if sliding would take it through a folded edge, or
@@ -49,8 +56,14 @@
   at once, or if another closed fold, later or earlier, could then not be opened in its turn.
 - A fold can be opened in its turn if its flap can swing back as a `fold` would swing it: about one
   line, from one side of that line, with nothing in the way, and leaving its crease as it was before.
-- An unfold or a step of the ending that bends a flat crease is captioned "Take back step N", unless
-  the teacher wrote a caption. N counts every step, with the flips and cuts.
+- `open step N` holds down all the paper that step N didn't move, so a layer that's wrapped in the
+  flap blocks it. It's refused as a tear if a later fold has bent its crease out of line, and what
+  rips is all that's off the crease's longest straight part. Otherwise it's refused for the layers
+  that cover the flap, or else for any of the flap that reaches back past the crease.
+- For `open step N`, a fold isn't closed once any part of its crease has been opened, even by a
+  `fold` that stayed a fold of its own.
+- An unfold, an `open step` or a step of the ending that bends a flat crease is captioned "Take back
+  step N", unless the teacher wrote a caption. N counts every step, with the flips and cuts.
 - A fold whose flap has been cut off no longer counts as closed. If only its flap is left, undoing it
   turns the paper over.
 - In a fold or a trim, a point within 0.01 mm of a corner means that corner. If only one of a line's
@@ -77,7 +90,8 @@
 - A mark is hollow if a new mark there would go on another layer. So a flap's edge covers it, a flap
   beside it doesn't, and one that's `behind` a single layer is solid.
 - Two typed points that are too close together, or a typed point on a typed line whose side it picks,
-  make the plan unreadable. If any of them is a name, the step or the mark is refused.
+  make the plan unreadable. If any of them is a name, the step or the mark is refused. So is a
+  fraction of the way between two marks that lie together.
 - In an `onto` fold, a typed point within 0.01 mm of a corner means that corner, but the line runs
   exactly through any mark that gives it. If P falls short by 0.01 mm or less, it lands on the point
   of the line that's nearest to C.
