@@ -1,7 +1,7 @@
 // The folds that are still closed, which can always be opened one by one, latest first.
 import ./facet { Facet, table_corners }
 import ./geometry { Line, Placement, distance, hair, tolerance }
-import ./shape
+import ./shape { Joint }
 import ./swing { Direction, Swing }
 import ./travel
 
@@ -56,18 +56,30 @@ fn ClosedFold.is_opened_by(self, motion: Swing) -> Bool {
   @moved(motion.still, but_not: motion.flap) and (motion.direction != @direction) == is_same_side
 }
 
-// Returns the other folds, where they'll lie in their turns, if the swing opens the one at `early`
-// and they can all be opened after it. Even an earlier one can be trapped, since two flaps that
-// land out of turn may swap places.
+// Returns the other folds, if the swing opens the one at `early` and they can all be opened after
+// it.
 fn open_early(folds: [ClosedFold], early: Int, motion: Swing) -> List<ClosedFold>? {
   before = motion.still + motion.flap
+  found = try folds[early].found_in(before, opened_out(folds[early + 1..], before))
+  if not found.is_opened_by(motion) { return none }
 
-  // The paper is opened out twice over: as it would have been without the swing, and as it will be.
-  var planned = before, actual = motion.landed(), left = List<ClosedFold>()
-  for i, closed in reverse folds {
-    if i == early {
-      if not (try closed.found_in(before, planned)).is_opened_by(motion) { return none }
-    } else {
+  without(folds, [found.id], before, motion.landed())
+}
+
+fn opened_out(folds: [ClosedFold], take stack: List<Facet>) -> List<Facet> {
+  var opened = stack
+  for closed in reverse folds { opened = closed.opening(opened).landed() }
+  opened
+}
+
+// Returns the folds that don't have those ids, where they'll lie in their turns, if just they can
+// be opened from `stack`. All of the folds can be from `whole`, which has the same facets. Even an
+// earlier one can be trapped, since two flaps that land out of turn may swap places.
+fn without(folds: [ClosedFold], ids: [Int], whole: [Facet], stack: [Facet]) -> List<ClosedFold>? {
+  // The paper is opened out twice over: by every fold, and by just those that are left.
+  var planned = copy whole, actual = copy stack, left = List<ClosedFold>()
+  for closed in reverse folds {
+    if not ids.has(closed.id) {
       found = try closed.found_in(actual, planned)
       if not found.is_clear(actual) { return none }
       actual = found.opening(actual).landed()
@@ -83,8 +95,7 @@ fn open_early(folds: [ClosedFold], early: Int, motion: Swing) -> List<ClosedFold
 // Where the fold is in the stack, given the same facets as they lie when it's ready to be opened.
 // It's none if parts of its crease have been moved apart, or bent another way.
 fn ClosedFold.found_in(self, stack: [Facet], ready: [Facet]) -> ClosedFold? {
-  places = shape.joints(stack.map(facet => facet.shape))
-    .filter(joint => stack[joint.first].folds.has(@id) != stack[joint.second].folds.has(@id))
+  places = @crease(stack)
     .flat_map(joint => [joint.first, joint.second])
     .map(i => @carried_by(stack[i], ready))
 
@@ -92,6 +103,12 @@ fn ClosedFold.found_in(self, stack: [Facet], ready: [Facet]) -> ClosedFold? {
   // it.
   first = places.first() else return self
   if places.all(place => place.is_same_swing(first)) { first } else { none }
+}
+
+// The joints between its flap and the rest.
+fn ClosedFold.crease(self, stack: [Facet]) -> List<Joint> {
+  shape.joints(stack.map(facet => facet.shape))
+    .filter(joint => stack[joint.first].folds.has(@id) != stack[joint.second].folds.has(@id))
 }
 
 fn ClosedFold.carried_by(self, facet: Facet, ready: [Facet]) -> ClosedFold {
