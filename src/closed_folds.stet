@@ -1,12 +1,17 @@
 // The folds that are still closed, which can always be opened one by one, latest first.
 import ./facet { Facet, table_corners }
-import ./geometry { Line, Placement, distance, hair, tolerance }
+import ./geometry { Line, Placement, Segment, distance, hair, tolerance }
+import ./refusal { Refusal }
 import ./shape { Joint }
 import ./swing { Direction, Swing }
 import ./travel
 
 // `axis` and `direction` are of the swing that will open it, once every later fold is open.
 pub data ClosedFold { id: Int, axis: Line, direction: Direction }
+
+fn ClosedFold.undoing(motion: Swing, id: Int) -> ClosedFold {
+  ClosedFold { id, axis: motion.axis.opposite(), direction: motion.direction }
+}
 
 pub fn ClosedFold.opening(self, stack: [Facet]) -> Swing {
   Swing {
@@ -37,7 +42,7 @@ pub fn after(folds: [ClosedFold], id: Int, motion: Swing) -> List<ClosedFold> {
     if folds[i].has_sides_of(motion) and open_early(folds, i, motion) is some(left) { return left }
   }
 
-  folds + [ClosedFold { id, axis: motion.axis.opposite(), direction: motion.direction }]
+  folds + [ClosedFold.undoing(motion, id)]
 }
 
 fn ClosedFold.moved(self, these: [Facet], but_not: [Facet]) -> Bool {
@@ -133,4 +138,72 @@ fn ClosedFold.is_clear(self, stack: [Facet]) -> Bool {
 
   table_corners(@opening(stack).flap).all(at => @axis.height(at) >= -hair)
     and travel.covering(stack.map(facet => facet.on_table()), moves, @direction).is_empty()
+}
+
+// A stretch of a fold's crease, on the table. `held` is the position of the facet there that the
+// fold didn't move, and `fold` has the swing that would open just this stretch.
+data Hinge { along: Segment, held: Int, fold: ClosedFold }
+
+// Where the fold lies now, if its flap can swing back while the later ones stay closed. It's none
+// if any of its crease has been opened.
+pub fn out_of_turn(folds: [ClosedFold], id: Int, stack: [Facet]) -> ClosedFold? {
+  early = try folds.find_where(closed => closed.id == id)
+  hinges = try folds[early].hinges(stack, opened_out(folds[early + 1..], stack))
+
+  // If only its flap is left, undoing it turns the paper over.
+  Hinge { fold, .. } = hinges.max_by(one => {
+    hinges.sum(other => if other.fold.is_same_swing(one.fold) { other.along.length() } else { 0.0 })
+  }) else return folds[early]
+
+  bent = hinges.filter(hinge => not hinge.fold.is_same_swing(fold))
+  check_untorn(
+    bent.filter(hinge => not [hinge.along.from, hinge.along.to].all(end => fold.axis.touches(end))),
+    stack,
+  )
+  fold.check_way(stack)
+
+  // These are on the line, but have been doubled back, so they'd have to swing the other way.
+  check_untorn(bent, stack)
+  fold
+}
+
+// It's none if some of the crease isn't bent as the fold left it. `ready` is as for `found_in`.
+fn ClosedFold.hinges(self, stack: [Facet], ready: [Facet]) -> List<Hinge>? {
+  var hinges = List<Hinge>()
+  for Joint { first, second, along } in @crease(stack) {
+    (moved, held) = if stack[first].folds.has(@id) { (first, second) } else { (second, first) }
+    fold = @carried_by(stack[held], ready)
+    if @carried_by(stack[moved], ready).direction != fold.direction { return none }
+
+    hinges.push(Hinge { along: stack[held].placement.apply_to_segment(along), held, fold })
+  }
+
+  hinges
+}
+
+fn check_untorn(ripped: [Hinge], stack: [Facet]) {
+  if ripped.is_empty() { return }
+
+  held = Set.of(ripped.map(hinge => hinge.held)).map(i => stack[i].on_table())
+  fail Refusal.would_tear(held, ripped.map(hinge => hinge.along))
+}
+
+// Refuses a flap that's covered, or that isn't all on one side of its line.
+fn ClosedFold.check_way(self, stack: [Facet]) {
+  moves = stack.map(facet => facet.folds.has(@id))
+  beyond = stack.map(facet => facet.on_table().split(@axis).1)
+  covers = travel.covering(beyond, moves, @direction)
+  if not covers.is_empty() { fail Refusal.blocked(covers.map(i => beyond[i])) }
+
+  overhangs = @opening(stack).flap
+    .map(facet => facet.on_table().split(@axis).0)
+    .filter(part => part.corners().any(at => @axis.height(at) < -hair))
+  if not overhangs.is_empty() { fail Refusal.overhangs(overhangs) }
+}
+
+// What's closed once `motion`, which has the id `own_id`, has opened the fold `id` out of turn. If
+// that traps another fold, it has to be taken back first, like a fold of its own.
+pub fn after_opening(folds: [ClosedFold], id: Int, own_id: Int, motion: Swing) -> List<ClosedFold> {
+  without(folds, [id], motion.still + motion.flap, motion.landed())
+    else (folds + [ClosedFold.undoing(motion, own_id)])
 }

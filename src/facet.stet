@@ -33,6 +33,8 @@ pub fn Facet.turned_over(self, axis: Line) -> Facet {
   Facet { ..self, placement: @placement.reflected(axis), face: @face.opposite() }
 }
 
+pub fn Facet.moved_by(self, id: Int) -> Facet { Facet { ..self, folds: @folds + [id] } }
+
 pub spec fn total_share(facets: [Facet]) -> Int { facets.sum(facet => facet.share) }
 
 // What a fold or a snip does to one facet's shape. Either part may be empty.

@@ -26,7 +26,7 @@ pub fn Paper.fold(edit self, axis: Line, direction: Direction, divisions: [Divis
 
   parts = separate(@facets, divisions)
   id = @folds_made
-  flap = parts.leaving.map(facet => Facet { ..facet, folds: facet.folds + [id] })
+  flap = parts.leaving.map(facet => facet.moved_by(id))
   motion = Swing { axis, direction, still: parts.staying, flap }
   @facets = motion.landed()
   @closed_folds = closed_folds.after(@closed_folds, id, motion)
@@ -34,7 +34,7 @@ pub fn Paper.fold(edit self, axis: Line, direction: Direction, divisions: [Divis
   motion
 }
 
-// The id of the fold that `unfold` would open, which is how many folds were made before it.
+// The id of the fold that `unfold` would open. Each fold has one, as does opening one out of turn.
 pub fn Paper.latest_closed(self) -> Int? { @closed_folds.last()?.id }
 
 // Opens the latest fold that's still closed. Nothing can be in its way, since every later fold is
@@ -54,6 +54,18 @@ pub fn Paper.unfold(edit self) -> Swing? {
 
   motion = (try @closed_folds.pop()).opening(@facets)
   @facets = motion.landed()
+  motion
+}
+
+// Opens that fold, and no other. It's none if that one isn't closed.
+pub fn Paper.open(edit self, id: Int) -> Swing? {
+  if @latest_closed() == id { return @unfold() }
+
+  back = (try closed_folds.out_of_turn(@closed_folds, id, @facets)).opening(@facets)
+  motion = Swing { ..back, flap: back.flap.map(facet => facet.moved_by(@folds_made)) }
+  @facets = motion.landed()
+  @closed_folds = closed_folds.after_opening(@closed_folds, id, @folds_made, motion)
+  @folds_made += 1
   motion
 }
 

@@ -1,4 +1,5 @@
 import ./helpers { GridPoint, at, is_near, rectangle }
+import ./refusal { Refusal }
 
 fn square() -> Paper { Paper(Shape.inside(rectangle(-5, -5, 5, 5))) }
 
@@ -69,4 +70,39 @@ test "a snip goes through every layer" {
   var paper = square()
   paper.fold_left(0, :over)
   expect percents(paper.snip(:inside(rectangle(1, 1, 2, 3))).scraps()) == [2, 2]
+}
+
+fn Paper.fold_beyond(edit self, from: Point, to: Point) {
+  axis = Line.through(from, to)
+  _ = @fold(axis, :over, @facets.map(facet => Cut.beyond(axis).divide(facet)))
+}
+
+// The left door is 2 wide, and the right one's crease is at x.
+fn doors(x: Int) -> Paper {
+  var paper = square()
+  paper.fold_left(-3, :over)
+  paper.fold_beyond(at(x, 1), at(x, 0))
+  paper
+}
+
+test "the first of two doors opens alone, and then only the second is closed" {
+  var paper = doors(2)
+  expect paper.open(0)?.direction == :over
+  expect paper.layers() == "50 front, 30 back, 20 front"
+  expect paper.open(0) is none
+  expect paper.unfold() is some(motion) and percents(motion.flap) == [30]
+  expect paper.unfold() is none
+}
+
+test "a door doesn't open through the one that covers it" {
+  var paper = doors(1)
+  expect paper.open(0) fails Refusal.blocked([_])
+  expect paper == doors(1)
+}
+
+test "a fold doesn't open once a corner has been folded across its crease" {
+  var paper = square()
+  paper.fold_left(0, :over)
+  paper.fold_beyond(at(0, 3), at(2, 5))
+  expect paper.open(0) fails Refusal.would_tear([_], [_])
 }

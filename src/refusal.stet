@@ -7,6 +7,7 @@ import ./words { smallest_length }
 pub type Refusal =
   | would_tear(pinned: List<Shape>, creases: List<Segment>)
   | blocked(covers: List<Shape>)
+  | overhangs(parts: List<Shape>)
   | line_misses
   | too_few_layers(found: Int)
   | nothing_to_unfold
@@ -26,6 +27,7 @@ pub fn Refusal.reason(self) -> Text {
   match self {
     :would_tear(_, _) => "the sheet would tear where the flap is joined to a layer that's held down"
     :blocked(covers) => "the flap would pass through {covers.size.with_noun("layer", "layers")}"
+    :overhangs(_) => "part of the flap has been folded back past its crease"
     :line_misses => "the line doesn't cross the paper"
     :too_few_layers(0) | :no_paper(_) => "there's no paper at that point"
     :too_few_layers(found) => "that point has only {found.with_noun("layer", "layers")}"

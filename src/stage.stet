@@ -45,7 +45,7 @@ pub fn obstacle(view: Camera, why: Refusal) -> Html {
     :would_tear(pinned, ripped) => {
       "{highlight(view, pinned)}<path class='rip' d='{view.strokes(ripped)}'/>"
     }
-    :blocked(shapes) | :flaps_meet(_, shapes) => highlight(view, shapes)
+    :blocked(shapes) | :overhangs(shapes) | :flaps_meet(_, shapes) => highlight(view, shapes)
     else => ""
   }
 
