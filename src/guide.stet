@@ -14,7 +14,7 @@ const overhang = 18.0
 // Shows a move that's about to be made.
 pub fn preview(view: Camera, scene: Scene) -> Html {
   match scene.change {
-    :swung(motion) if scene.move is :unfold | :take_back(_) => {
+    :swung(motion) if scene.move is :unfold | :open(_) | :take_back(_) => {
       arrow(view, motion.axis, tip(motion.axis, table_corners(motion.flap)), motion.direction)
     }
     :swung(motion) => "{tint(view, motion.flap)}{draw(view, scene.move, motion.flap)}"
@@ -33,7 +33,7 @@ pub fn draw(view: Camera, move: Move, affected: [Facet]) -> Html {
       line = marked(view.strokes([stretch(view, request.axis, affected)]), "crease {kind}")
       "{line}{arrow(view, request.axis, from, request.direction)}"
     }
-    :unfold | :take_back(_) => ""
+    :unfold | :open(_) | :take_back(_) => ""
     :flip(axis) => arrow(view, axis, tip(axis, corners), :over)
     :snip(:inside(polygon)) =>
       "{marked(view.trace([polygon]), "cut")}{scissors(view, tile.sides(polygon))}"
@@ -49,7 +49,7 @@ pub fn reach(move: Move, facets: [Facet]) -> List<Point> {
   corners = table_corners(facets)
   aimed_at: List<Point> = match move {
     :fold(request) => [request.from, request.axis.reflect(request.from)]
-    :unfold | :take_back(_) | :flip(_) => []
+    :unfold | :open(_) | :take_back(_) | :flip(_) => []
     :snip(:inside(polygon)) => polygon
     :snip(:beyond(line)) => [line.nearest(Bounds.around(corners).center())]
   }

@@ -12,9 +12,15 @@ import ./snapping { corners, crossings, settle, snap, snap_cut, snap_ends }
 import ./swing { Swing }
 import ./words { smallest_length }
 
-// An action, once its points and lines have been found on the paper. An unfold that has to bend a
-// crease is called taking back the step that opened it.
-pub type Move = fold(Fold) | unfold | take_back(step: Int) | flip(Line) | snip(Cut)
+// An action, once its points and lines have been found on the paper. Undoing a step that opened a
+// crease bends it again, and is called taking that step back.
+pub type Move =
+  | fold(Fold)
+  | unfold
+  | open(step: Int)
+  | take_back(step: Int)
+  | flip(Line)
+  | snip(Cut)
 
 // A mark that a fold has to take to a point.
 data Errand { mark: Mark, goal: Point }
@@ -134,6 +140,7 @@ fn perform(edit sheet: Paper, move: Move, steps: [Scene]) -> Scene {
   change: Change = match move {
     :fold(request) => :swung(request.make(edit sheet))
     :unfold | :take_back(_) => return unfold(edit sheet, steps) else fail Refusal.nothing_to_unfold
+    :open(step) => return open(edit sheet, step, steps) else fail Refusal.not_closed(step)
     :flip(axis) => :swung(sheet.flip(axis))
     :snip(cut) => {
       var snipped = sheet
@@ -153,14 +160,24 @@ fn unfold(edit sheet: Paper, steps: [Scene]) -> Scene? {
   id = try sheet.latest_closed()
   before = sheet.facets
   motion = try sheet.unfold()
-  folds = List.filled_by(steps.size, i => i).filter(i => steps[i].move is :fold(_))
-  move: Move = if creases.pressed_by(motion).is_empty() {
-    :unfold
-  } else {
-    :take_back(folds[id] + 1)
-  }
-
+  made = steps.find_where(scene => scene.latest_fold() == id) else panic("a step made each fold")
+  move: Move = if bends_paper(motion) { :take_back(made + 1) } else { :unfold }
   Scene { move, before, change: :swung(motion), after: sheet.facets }
+}
+
+fn open(edit sheet: Paper, step: Int, steps: [Scene]) -> Scene? {
+  id = steps[step - 1].latest_fold() else panic("the plan's step numbers are checked")
+  before = sheet.facets
+  motion = try sheet.open(id)
+  move: Move = if bends_paper(motion) { :take_back(step) } else { :open(step) }
+  Scene { move, before, change: :swung(motion), after: sheet.facets }
+}
+
+fn bends_paper(motion: Swing) -> Bool { not creases.pressed_by(motion).is_empty() }
+
+// The id of the last fold to have moved the flap, which is the scene's own if it makes one.
+fn Scene.latest_fold(self) -> Int? {
+  if @change is :swung(motion) { motion.flap[0].folds.last() } else { none }
 }
 
 // Opens every fold, and turns the sheet face up.
@@ -217,6 +234,7 @@ fn locate(action: Action, marked: Marked) -> (Move, Errand?) {
       :fold(Fold { axis: settled, from, grip, direction })
     }
     :unfold => :unfold
+    :open(step) => :open(step)
     :flip(turn) => :flip(flip_axis(turn, facets))
     :snip(polygon) => :snip(:inside(snap_cut(polygon.map(place => marked.point(place)), facets)))
     :punch(center, diameter) => :snip(:inside(plan.circle(marked.point(center), diameter)))

@@ -26,6 +26,7 @@ pub data Step { line_number: Int, action: Action, caption: Text? }
 pub type Action =
   | fold(grip: Grip, from: Place, aim: Aim, direction: Direction)
   | unfold
+  | open(step: Int)
   | flip(Turn)
   | snip(List<Place>)
   | punch(center: Place, diameter: F64)
@@ -52,7 +53,7 @@ pub fn Action.places(self) -> List<Place> {
     :fold(_, from, :to(:line(ends, none)), _) => [from, ends.from, ends.to]
     :fold(_, from, :to(:line(ends, some(pivot))), _) => [from, ends.from, ends.to, pivot]
     :fold(_, side, :along(ends), _) | :trim(side, ends) => [side, ends.from, ends.to]
-    :unfold | :flip(_) => []
+    :unfold | :open(_) | :flip(_) => []
     :snip(polygon) => polygon
     :punch(center, _) => [center]
   }
@@ -105,6 +106,7 @@ fn Plan.add_line(edit self, line_number: Int, line: Str) {
   } else {
     action = read_action(edit input)
     @check_names(action.places())
+    if action is :open(step) { @check_fold(step) }
     @steps.push(Step { line_number, action, caption })
   }
 
@@ -118,6 +120,12 @@ fn Plan.check_names(self, places: [Place]) {
     if place is :named(name) and not @has_mark(name) {
       fail Mistake { message: "{name} hasn't been marked yet" }
     }
+  }
+}
+
+fn Plan.check_fold(self, step: Int) {
+  if @steps.get(step - 1)?.action is not some(:fold(_, _, _, _)) {
+    fail Mistake { message: "step {step} isn't an earlier fold" }
   }
 }
 
@@ -168,6 +176,11 @@ fn read_sheet(edit input: Words) -> Shape {
 fn read_action(edit input: Words) -> Action {
   if input.accept("fold") { return read_fold(edit input) }
   if input.accept("unfold") { return :unfold }
+  if input.accept("open") {
+    input.keyword("step")
+    return :open(input.step_number())
+  }
+
   if input.accept("flip") {
     return :flip(if input.accept("up") { :upward } else { :sideways })
   }
@@ -180,7 +193,7 @@ fn read_action(edit input: Words) -> Action {
     return :trim(scrap, read_line_beside(edit input, scrap))
   }
 
-  fail input.unexpected("title, sheet, colors, mark, fold, unfold, flip, snip, punch or trim")
+  fail input.unexpected("title, sheet, colors, mark, fold, unfold, open, flip, snip, punch or trim")
 }
 
 fn read_fold(edit input: Words) -> Action {

@@ -98,3 +98,15 @@ test "a name can stand for any point, but only once it's marked" {
   expect complaint("mark A near A") == "1: A hasn't been marked yet"
   expect complaint("mark A at 0,0\nsheet polygon A 1,0 0,1").contains("expected a point")
 }
+
+test "only an earlier fold can be opened, and a mark has no number" {
+  start = "sheet square 9\nflip\nmark A at 0,0\nfold A to 1,1\nopen step 2\nunfold"
+  expect parse(start).steps[2].action == :open(2)
+
+  step = each(1, 3, 4, 5, 6, Int.max_value())
+  expect complaint("{start}\nopen step {step}\nfold A to 2,2")
+    == "7: step {step} isn't an earlier fold"
+  expect complaint("{start}\nopen step {each("", "0", "-2", "2.0", "A", "99999999999999999999")}")
+    .starts_with("7: expected the number of an earlier fold")
+  expect complaint("{start}\nopen 2") == "7: expected \"step\", but found \"2\""
+}

@@ -11,6 +11,7 @@ pub type Refusal =
   | line_misses
   | too_few_layers(found: Int)
   | nothing_to_unfold
+  | not_closed(step: Int)
   | cut_misses
   | cut_takes_all
   | no_paper(Point)
@@ -32,6 +33,7 @@ pub fn Refusal.reason(self) -> Text {
     :too_few_layers(0) | :no_paper(_) => "there's no paper at that point"
     :too_few_layers(found) => "that point has only {found.with_noun("layer", "layers")}"
     :nothing_to_unfold => "there's no fold to open"
+    :not_closed(step) => "step {step} isn't a closed fold"
     :cut_misses => "the cut takes nothing off"
     :cut_takes_all => "the cut would leave nothing"
     :corners_tie(_, _) => "two corners are equally near"

@@ -15,6 +15,7 @@ pub fn instruction(move: Move) -> Text {
   match move {
     :fold(request) => folding(request.grip, request.direction)
     :unfold => unfolding
+    :open(step) => opening(step)
     :take_back(step) => "Take back step {step}"
     :flip(_) => flipping
     :snip(:inside(_)) => snipping
@@ -27,6 +28,7 @@ fn intention(action: Action) -> Text {
   match action {
     :fold(grip, _, _, direction) => folding(grip, direction)
     :unfold => unfolding
+    :open(step) => opening(step)
     :flip(_) => flipping
     :snip(_) | :punch(_, _) => snipping
     :trim(_, _) => trimming
@@ -37,6 +39,8 @@ const unfolding = "Open the fold"
 const flipping = "Turn it over"
 const snipping = "Snip through every layer"
 const trimming = "Cut along the line"
+
+fn opening(step: Int) -> Text { "{unfolding} of step {step}" }
 
 fn folding(grip: Grip, direction: Direction) -> Text {
   what: Text = match grip {

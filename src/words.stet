@@ -44,12 +44,9 @@ pub fn Words.keyword(edit self, word: Str) {
   if not @accept(word) { fail @unexpected("\"{word}\"") }
 }
 
-pub fn Words.count(edit self) -> Int {
-  @read("\"flap\" or a number of layers", word => {
-    count = try word.to_int()
-    if count >= 1 { count } else { none }
-  })
-}
+pub fn Words.count(edit self) -> Int { @read("\"flap\" or a number of layers", parse_count) }
+
+pub fn Words.step_number(edit self) -> Int { @read("the number of an earlier fold", parse_count) }
 
 pub fn Words.length(edit self) -> F64 {
   @read("a length from {smallest_length} to {largest_number}", word => {
@@ -93,6 +90,11 @@ pub fn Words.polygon<T: Owned>(edit self, corner: fn(edit Words) -> T fails Mist
   var corners = List<T>()
   while corners.size < 3 or not @is_empty() { corners.push(corner(edit self)) }
   corners
+}
+
+fn parse_count(word: Str) -> Int? {
+  count = try word.to_int()
+  if count >= 1 { count } else { none }
 }
 
 fn parse_number(word: Str) -> F64? {
