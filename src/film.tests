@@ -71,6 +71,11 @@ test "a fold's line and arrows say which way it goes, and which way it opens" {
   expect values_after(behind, "class='arrow ") == ["behind", "behind"]
 }
 
+test "opening the latest fold by its number is filmed as an unfold is" {
+  steps = book + each("", "flip\n")
+  expect film_of(steps + "open step 1: Open it") == film_of(steps + "unfold: Open it")
+}
+
 test "only the flap is tinted" {
   svg = film_of(book + "fold top 1 at 100,100 to 50,50")
   dog_ear = values_after(svg, "class='tint' d='")[1]

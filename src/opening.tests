@@ -152,7 +152,7 @@ test "so is opening a fold over a later one" {
 }
 
 // The film's captions from the plan's last step on, up to the picture of the opened sheet.
-fn last_captions(text: Str) -> List<Text> {
+pub fn last_captions(text: Str) -> List<Text> {
   done = follow(text)
   cards = film.write(done).split_text("<text class='heading'").list()
   cards[done.scenes.size..cards.size - 1].map(words => {

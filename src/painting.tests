@@ -171,8 +171,8 @@ fn Audience.check_ending(edit self, last: Take, done: Lesson) {
       check_highlight(last, held, stack)
       check_strokes(last, "rip", rips)
     }
-    :refused(_, _, :blocked(shapes)) | :mark_refused(_, :flaps_meet(_, shapes)) =>
-      check_highlight(last, shapes, stack)
+    :refused(_, _, :blocked(shapes) | :overhangs(shapes))
+      | :mark_refused(_, :flaps_meet(_, shapes)) => check_highlight(last, shapes, stack)
     :refused(_, _, _) | :mark_refused(_, _) => expect last.with_class("obstacle").is_empty()
   }
 }
@@ -210,6 +210,18 @@ test "the films of random plans show their layers, and what's in the way of a la
 test "a scrap of a flap that's far from its fold line stays in view as that's undone" {
   var audience = Audience {}
   audience.watch("sheet rectangle 200 10\nfold -100,0 along 80,0 80,1\ntrim 0,0 along 240,0 240,1")
+}
+
+test "the film shows an earlier fold opening, or what keeps it shut" {
+  var audience = Audience {}
+  door = "sheet rectangle 200 100\nfold -100,0 to 0,0"
+  since = each(
+    "fold top 1 at -5,45 along -20,50 0,30\nfold 100,0 to 0,0",
+    "fold 100,0 to -20,0",
+    "fold -50,50 to -30,30",
+    "fold top 1 at -5,0 along -30,0 -30,1",
+  )
+  audience.watch("{door}\n{since}\n{each("", "flip")}\nopen step 1")
 }
 
 // The take in which the scraps fall, for a plan of folds that ends with a cut.
