@@ -7,9 +7,11 @@ import ./swing { Direction, Swing }
 import ./travel
 
 // `axis` and `direction` are of the swing that will open it, once every later fold is open.
-pub data ClosedFold { id: Int, axis: Line, direction: Direction }
+// Opening a fold out of turn can trap another. Then that swing is kept as a fold of its own, to be
+// taken back first, and `opens` is the id of the one that it opened.
+pub data ClosedFold { id: Int, axis: Line, direction: Direction, opens: Int? = none }
 
-fn ClosedFold.undoing(motion: Swing, id: Int) -> ClosedFold {
+pub fn ClosedFold.undoing(motion: Swing, id: Int) -> ClosedFold {
   ClosedFold { id, axis: motion.axis.opposite(), direction: motion.direction }
 }
 
@@ -32,14 +34,15 @@ pub fn ClosedFold.turned_over(self, line: Line) -> ClosedFold {
 // either of its sides, and the rest can still be opened, then neither of the two is closed.
 pub fn after(folds: [ClosedFold], id: Int, motion: Swing) -> List<ClosedFold> {
   // The paper lies as it did before the latest fold, or else just turned over.
-  if folds.last() is some(latest) and latest.is_opened_by(motion) {
+  if folds.last() is some(latest) and latest.opens is none and latest.is_opened_by(motion) {
     earlier = folds[..folds.size - 1]
     if latest.moved(motion.flap, but_not: motion.still) { return copy earlier }
     return earlier.map(closed => closed.turned_over(motion.axis))
   }
 
   for i in reverse 0..folds.size - 1 {
-    if folds[i].has_sides_of(motion) and open_early(folds, i, motion) is some(left) { return left }
+    if folds[i].opens is not none or not folds[i].has_sides_of(motion) { continue }
+    if open_early(folds, i, motion) is some(left) { return left }
   }
 
   folds + [ClosedFold.undoing(motion, id)]
@@ -147,6 +150,8 @@ data Hinge { along: Segment, held: Int, fold: ClosedFold }
 // Where the fold lies now, if its flap can swing back while the later ones stay closed. It's none
 // if any of its crease has been opened.
 pub fn out_of_turn(folds: [ClosedFold], id: Int, stack: [Facet]) -> ClosedFold? {
+  if folds.any(closed => closed.opens == id) { return none }
+
   early = try folds.find_where(closed => closed.id == id)
   hinges = try folds[early].hinges(stack, opened_out(folds[early + 1..], stack))
 
@@ -201,9 +206,17 @@ fn ClosedFold.check_way(self, stack: [Facet]) {
   if not overhangs.is_empty() { fail Refusal.overhangs(overhangs) }
 }
 
-// What's closed once `motion`, which has the id `own_id`, has opened the fold `id` out of turn. If
-// that traps another fold, it has to be taken back first, like a fold of its own.
-pub fn after_opening(folds: [ClosedFold], id: Int, own_id: Int, motion: Swing) -> List<ClosedFold> {
-  without(folds, [id], motion.still + motion.flap, motion.landed())
-    else (folds + [ClosedFold.undoing(motion, own_id)])
+// Leaves out the folds that were opened out of turn, and the swings that opened them, if the rest
+// can be opened without taking those back. Some can only go together.
+pub fn tidied(folds: [ClosedFold], stack: [Facet]) -> List<ClosedFold> {
+  pairs: List<List<Int>> = folds.filter_map(closed => [try closed.opens, closed.id])
+  if pairs.size > 1 and without(folds, pairs.flat_map(ids => ids), stack, stack) is some(left) {
+    return left
+  }
+
+  for ids in reverse pairs {
+    if without(folds, ids, stack, stack) is some(left) { return tidied(left, stack) }
+  }
+
+  copy folds
 }

@@ -107,3 +107,31 @@ test "a fold that opens over another is taken back, so that nothing blocks an un
   expect outcome("{arms}\nopen step 1") == "step 1 isn't a closed fold"
   expect outcome("{arms}\nopen step 2") == "the flap would pass through 1 layer"
 }
+
+test "it isn't taken back once the fold that it trapped has been cut off" {
+  steps = "{arms}\ntrim 0,0 along -61,-20 61,-20"
+  expect outcome("{steps}\nunfold") == "there's no fold to open"
+}
+
+test "folding its flap down again is a new fold" {
+  steps = "{arms}\nfold top 1 at -50,-10 along -60,-20 -40,-20"
+  expect outcome("{steps}\nopen step 1") == "step 1 isn't a closed fold"
+  expect outcome("{steps}\nopen step 4") == "moves 1 of 3 facets"
+}
+
+test "folds that can't be opened latest first can all be opened in an order that works" {
+  // With the right tip opened first, the left one lands over the right door.
+  steps = """
+    sheet rectangle 240 100
+    fold -120,0 to 20,0
+    fold 120,0 to -20,0
+    fold top 1 at -10,0 along 30,0 30,1
+    fold top 1 at 10,0 along -30,0 -30,1
+    open step 3
+    """
+  expect last_captions(steps)[1] == "Take back step 5"
+
+  rest = each("open step 2\nopen step 4\nopen step 1", "open step 2\nunfold\nunfold")
+  expect last_captions("{steps}\n{rest}").size == 1
+  expect outcome("{steps}\n{rest}\nunfold") == "there's no fold to open"
+}

@@ -29,7 +29,7 @@ pub fn Paper.fold(edit self, axis: Line, direction: Direction, divisions: [Divis
   flap = parts.leaving.map(facet => facet.moved_by(id))
   motion = Swing { axis, direction, still: parts.staying, flap }
   @facets = motion.landed()
-  @closed_folds = closed_folds.after(@closed_folds, id, motion)
+  @closed_folds = closed_folds.tidied(closed_folds.after(@closed_folds, id, motion), @facets)
   @folds_made += 1
   motion
 }
@@ -64,7 +64,8 @@ pub fn Paper.open(edit self, id: Int) -> Swing? {
   back = (try closed_folds.out_of_turn(@closed_folds, id, @facets)).opening(@facets)
   motion = Swing { ..back, flap: back.flap.map(facet => facet.moved_by(@folds_made)) }
   @facets = motion.landed()
-  @closed_folds = closed_folds.after_opening(@closed_folds, id, @folds_made, motion)
+  @closed_folds.push(ClosedFold { ..ClosedFold.undoing(motion, @folds_made), opens: id })
+  @closed_folds = closed_folds.tidied(@closed_folds, @facets)
   @folds_made += 1
   motion
 }
@@ -123,6 +124,7 @@ pub fn Paper.snip(edit self, cut: Cut) -> Snip {
   // A fold whose whole flap has been cut off has nothing left to open.
   @closed_folds.retain(closed => shaken.staying.any(facet => facet.folds.has(closed.id)))
   @facets = shaken.staying
+  @closed_folds = closed_folds.tidied(@closed_folds, @facets)
   @scraps += snipped.leaving + shaken.leaving
   is_loose = divisions.map(division => division.stays.is_empty())
   Snip { cut_out: snipped.leaving, loose: shaken.leaving, is_loose }
