@@ -60,8 +60,8 @@
   flap blocks it. It's refused as a tear if a later fold has bent its crease out of line, and what
   rips is all that's off the crease's longest straight part. Otherwise it's refused for the layers
   that cover the flap, or else for any of the flap that reaches back past the crease.
-- For `open step N`, a fold isn't closed once any part of its crease has been opened, even by a
-  `fold` that stayed a fold of its own.
+- For `open step N`, a fold isn't closed while any part of its crease is open or folded the other
+  way, even by a `fold` that stayed a fold of its own.
 - An unfold, an `open step` or a step of the ending that bends a flat crease is captioned "Take back
   step N", unless the teacher wrote a caption. N counts every step, with the flips and cuts.
 - A fold whose flap has been cut off no longer counts as closed. If only its flap is left, undoing it

@@ -180,6 +180,10 @@ fn ClosedFold.hinges(self, stack: [Facet], ready: [Facet]) -> List<Hinge>? {
     fold = @carried_by(stack[held], ready)
     if @carried_by(stack[moved], ready).direction != fold.direction { return none }
 
+    // If the flap is on the wrong side of the paper, it has been opened and folded the other way.
+    is_shut = stack[moved].face != stack[held].face
+    if is_shut and (moved > held) != (fold.direction == :over) { return none }
+
     hinges.push(Hinge { along: stack[held].placement.apply_to_segment(along), held, fold })
   }
 

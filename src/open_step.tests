@@ -119,6 +119,12 @@ test "folding its flap down again is a new fold" {
   expect outcome("{steps}\nopen step 4") == "moves 1 of 3 facets"
 }
 
+test "a fold isn't closed once it has been opened by hand and folded the other way" {
+  opened = arms.replace("open step 1", "fold top 1 at -50,-30 along -60,-20 -40,-20")
+  steps = "{opened}\nfold -50,-10 along -60,-20 -40,-20 behind"
+  expect outcome("{steps}\nopen step 1") == "step 1 isn't a closed fold"
+}
+
 test "folds that can't be opened latest first can all be opened in an order that works" {
   // With the right tip opened first, the left one lands over the right door.
   steps = """
