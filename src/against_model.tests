@@ -79,8 +79,12 @@ pub data Verdict { outcome: Outcome, has_caught: Bool, refusal: Refusal? }
 
 // A fold that the model can undo, with its hinge as it was before. If the hinge is cut off, undoing
 // it turns the paper over about `rule`. That's left to the program once a fold is opened out of
-// turn.
-pub data Closed { moving: Set<Int>, hinge: List<Edge>, rule: Rule? }
+// turn. An `open step` that has to be taken back is one too, and `opens` is the number that it
+// gave.
+pub data Closed { step: Int, moving: Set<Int>, hinge: List<Edge>, rule: Rule?, opens: Int? = none }
+
+// A fold's id in the program, and its hinge as it left it.
+pub data Made { id: Int, hinge: List<Edge> }
 
 // The program's sheet lies at a slant, so that its coordinates are inexact.
 pub data Pair {
@@ -91,6 +95,8 @@ pub data Pair {
   swings: List<Swing> = [],
   closed: List<Closed> = [],
   opened_early: Int = 0,  // how many folds were opened by hand while a later one was closed
+  steps: Int = 0,
+  folds: Map<Int, Made> = Map(),  // by the step's number
 }
 
 pub fn Pair.new(sheet: Sheet, degrees: u8) -> Pair {
@@ -147,9 +153,12 @@ fn Pair.fold(edit self, attempt: Attempt) -> Verdict {
 
   has_caught = moving != @model.dragged(rule, lifted)
   if expected is :done {
-    made = Closed { moving, hinge: @model.hinge(moving), rule }
+    made = Closed { step: @steps, moving, hinge: @model.hinge(moving), rule }
     @model.turn(rule, moving, is_over)
     @remember(made, rule)
+    @forget_opened()
+    id = @swings.last()?.flap[0].folds.last() else panic("it has just been made")
+    @folds[@steps] = Made { id, hinge: @model.hinge(moving) }
   }
 
   Verdict { outcome: expected, has_caught, refusal }
@@ -159,6 +168,8 @@ fn Pair.fold(edit self, attempt: Attempt) -> Verdict {
 // be opened.
 fn Pair.remember(edit self, take made: Closed, rule: Rule) {
   for i in reverse 0..@closed.size {
+    if @closed[i].opens is not none { continue }
+
     others = @closed[..i] + @closed[i + 1..]
     if @closed[i].hinge != @model.hinge(made.moving) or not can_open(@model, others) { continue }
 
@@ -241,6 +252,104 @@ fn Pair.unfold(edit self) {
   }
 }
 
+// Does `open step N`, and returns why that's refused, if it is.
+pub fn Pair.open(edit self, step: Int) -> Refusal? {
+  @steps += 1
+  closed = @closed.first_where(one => one.step == step and @is_as_left(one))
+  motion = @real.open(@folds[step].id) catch refusal {
+    @check_obstacle(closed else panic("it's only in the way of a closed fold"), refusal)
+    return refusal
+  }
+
+  expect (motion is none) == (closed is none)
+  (some(made), some(Closed { moving, hinge, .. })) = (motion, closed) else return :not_closed(step)
+  @swings.push(made)
+  taking_back = Closed {
+    step: @steps,
+    moving,
+    hinge: @model.hinge(moving),
+    rule: none,
+    opens: step,
+  }
+
+  if hinge.is_empty() {
+    @model.turn(@rule_of(made.axis), moving, true)
+  } else {
+    @model = @model.restored(moving, hinge) else panic("the model can't open it")
+  }
+
+  if @closed.last()?.step == step {
+    _ = @closed.pop()
+  } else {
+    @closed.push(taking_back)
+    @forget_opened()
+  }
+
+  none
+}
+
+// Whether no `open step` has opened the fold, and all of its hinge is as it left it.
+fn Pair.is_as_left(self, closed: Closed) -> Bool {
+  not @closed.any(other => other.opens == closed.step)
+    and @model.hinge(closed.moving).all(edge => @folds[closed.step].hinge.has(edge))
+}
+
+// The model can't open the fold either, and what's blamed is really there.
+fn Pair.check_obstacle(self, closed: Closed, refusal: Refusal) {
+  Closed { moving, hinge, .. } = closed
+  expect @model.restored(moving, hinge) is none
+
+  rules = hinge.map(edge => {
+    @model.rule_along(edge, if moving.has(edge.one) { edge.one } else { edge.other })
+  })
+
+  match refusal {
+    :blocked(shown) => expect rules.any(rule => [true, false].any(is_over => {
+      @piles_in(shown) == @piles_of(@model.covers(rule, moving, is_over), beyond: rule)
+    }))
+    :overhangs(shown) => expect rules.any(rule => {
+      near = Rule { a: -rule.a, b: -rule.b, c: -rule.c }
+      @piles_in(shown) == @piles_of([moving], beyond: near)
+    })
+    :would_tear(_, rips) => {
+      // Either the hinge isn't straight, or it's flat and has been doubled back.
+      expect rules.any(rule => rule != rules[0]) or hinge.any(edge => edge.crease is not none)
+      edges = hinge.map(edge => {
+        ends = edge.ends.map(end => @point(@model.place(edge.one, end)))
+        Segment { from: ends[0], to: ends[1] }
+      })
+
+      expect rips.all(rip => edges.any(edge => edge.shared_with(rip) is not none))
+      expect 0.0 < total_length(rips) < total_length(edges) - 1.0
+    }
+    else => panic("opening a fold is never refused for that")
+  }
+}
+
+fn Pair.piles_in(self, shapes: [Shape]) -> List<Spot> {
+  @model.piles.keys().filter(spot => shapes.any(shape => shape.contains(@point(spot))))
+}
+
+fn Pair.piles_of(self, layers: [Set<Int>], beyond: Rule) -> List<Spot> {
+  @model.piles.keys().filter(spot => {
+    beyond.height(spot) > 0 and layers.any(layer => @model.pile(spot).any(id => layer.has(id)))
+  })
+}
+
+// A fold that was opened by its number is passed over once the rest can be opened without it.
+fn Pair.forget_opened(edit self) {
+  opened = @closed.filter_map(closed => closed.opens)
+  if opened.is_empty() { return }
+
+  for steps in [copy opened] + opened.reversed().map(step => List.filled(1, step)) {
+    others = @closed.filter(closed => not steps.has(closed.opens else closed.step))
+    if can_open(@model, others) {
+      @closed = others.map(closed => Closed { ..closed, rule: none })
+      return @forget_opened()
+    }
+  }
+}
+
 fn Pair.rule_of(self, line: Line) -> Rule {
   (a, b) = headings.max_by(((x, y)) => @point((x, y)).normalize_or_zero().dot(line.normal))
     else panic("there are headings")
@@ -299,6 +408,8 @@ fn Pair.cut(edit self, cut: Cut, taken: [Int]) {
   for edit closed in @closed {
     closed.hinge.retain(edge => left.has(edge.one) and left.has(edge.other))
   }
+
+  @forget_opened()
 }
 
 // How far left a piece of the sheet reaches, and how far down, and then where its middle is.
@@ -354,6 +465,7 @@ pub fn Pair.compare_creases(self, found: [Crease]) {
 
 // Returns how it ended, if it's a fold.
 pub fn Pair.step(edit self, move: Move) -> Verdict? {
+  @steps += 1
   match move {
     :fold(attempt) => return @fold(attempt)
     :unfold => @unfold()
@@ -367,7 +479,7 @@ pub fn Pair.step(edit self, move: Move) -> Verdict? {
 }
 
 // Opens every fold, and checks the flat sheet.
-fn Pair.finish(edit self) {
+pub fn Pair.finish(edit self) {
   while not @closed.is_empty() {
     @unfold()
     @compare_piles(@real.facets)

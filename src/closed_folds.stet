@@ -2,7 +2,7 @@
 import ./facet { Facet, table_corners }
 import ./geometry { Line, Placement, Segment, distance, hair, tolerance }
 import ./refusal { Refusal }
-import ./shape { Joint }
+import ./shape { Joint, Shape }
 import ./swing { Direction, Swing }
 import ./travel
 
@@ -121,9 +121,13 @@ fn ClosedFold.crease(self, stack: [Facet]) -> List<Joint> {
 
 fn ClosedFold.carried_by(self, facet: Facet, ready: [Facet]) -> ClosedFold {
   was = ready.first_where(other => other.shape == facet.shape) else panic("it has the same facets")
+  axis = facet.placement.apply_to_line(was.placement.inverse().apply_to_line(@axis))
+
+  // If rounding were left to stretch the normal, each swing about it would multiply the error.
+  stretch = axis.normal.length()
   ClosedFold {
     ..self,
-    axis: facet.placement.apply_to_line(was.placement.inverse().apply_to_line(@axis)),
+    axis: Line { normal: axis.normal / stretch, offset: axis.offset / stretch },
     direction: if facet.face == was.face { @direction } else { @direction.opposite() },
   }
 }
@@ -199,10 +203,15 @@ fn check_untorn(ripped: [Hinge], stack: [Facet]) {
 
 // Refuses a flap that's covered, or that isn't all on one side of its line.
 fn ClosedFold.check_way(self, stack: [Facet]) {
-  moves = stack.map(facet => facet.folds.has(@id))
-  beyond = stack.map(facet => facet.on_table().split(@axis).1)
-  covers = travel.covering(beyond, moves, @direction)
-  if not covers.is_empty() { fail Refusal.blocked(covers.map(i => beyond[i])) }
+  // As for a fold, each piece of a facet that's beyond the line is a layer.
+  var layers = List<Shape>(), moves = List<Bool>()
+  for facet in stack {
+    layers += facet.on_table().split(@axis).1.pieces()
+    moves.grow_to(layers.size, facet.folds.has(@id))
+  }
+
+  covers = travel.covering(layers, moves, @direction)
+  if not covers.is_empty() { fail Refusal.blocked(covers.map(i => layers[i])) }
 
   overhangs = @opening(stack).flap
     .map(facet => facet.on_table().split(@axis).0)

@@ -72,7 +72,7 @@ pub fn Model.new(outline: [Spot]) -> Model {
 // The triangles that haven't been cut off.
 pub fn Model.ids(self) -> List<Int> { @piles.values().flat_map(pile => pile) }
 
-fn Model.place(self, id: Int, corner: Spot) -> Spot {
+pub fn Model.place(self, id: Int, corner: Spot) -> Spot {
   @triangles[id].now[@triangles[id].home.find(corner) else panic("it's a corner of the triangle")]
 }
 

@@ -1,5 +1,6 @@
 // `open step N`, where later folds are in its way or it's in theirs.
-import ./geometry { Bounds }
+import ./geometry { Bounds, polar }
+import ./helpers { at, typed }
 import ./opening { last_captions }
 import ./report
 import ./rounded_plans { follow, outcome }
@@ -140,4 +141,19 @@ test "folds that can't be opened latest first can all be opened in an order that
   rest = each("open step 2\nopen step 4\nopen step 1", "open step 2\nunfold\nunfold")
   expect last_captions("{steps}\n{rest}").size == 1
   expect outcome("{steps}\n{rest}\nunfold") == "there's no fold to open"
+}
+
+fn slanted(spots: [(Int, Int)]) -> Text {
+  spots.map(((x, y)) => typed(at(x, y).rotate(polar(1.0, 17.0)))).join(" ")
+}
+
+test "rounding doesn't build up as a slanted fan's forty pleats are opened, first to last" {
+  var folding = "sheet polygon {slanted([(-800, 0), (20, 0), (20, 30), (-800, 30)])}", opening = ""
+  for step in 1..=40 {
+    (side, crease) = if step % 2 == 1 { (-50, 0) } else { (50, 20) }
+    folding += "\nfold {slanted([(side, 15)])} along {slanted([(crease, 0), (crease, 30)])}"
+    opening += "\nopen step {step}"
+  }
+
+  expect outcome("{folding}{opening}\nunfold") == "there's no fold to open"
 }

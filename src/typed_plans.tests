@@ -110,7 +110,7 @@ pub fn Teacher.write(edit self, move: Move) -> (Text, Typing) {
   }
 }
 
-fn Teacher.compare_piles(self, facets: [Facet]) {
+pub fn Teacher.compare_piles(self, facets: [Facet]) {
   back = @table.inverse()
   @pair.compare_piles(facets.map(facet => {
     Placement { origin, x_axis, y_axis } = facet.placement
