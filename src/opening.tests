@@ -243,9 +243,13 @@ fn bends_flat_paper(scene: Scene) -> Bool {
   })
 }
 
+fn is_in_flap(facet: Facet, motion: Swing) -> Bool {
+  motion.flap.any(moved => moved.shape == facet.shape)
+}
+
 // Nothing that stays is in the flap's way, and all of the flap starts on one side of the line.
 fn check_clear(scene: Scene, motion: Swing) {
-  moves = scene.before.map(facet => motion.flap.has(facet))
+  moves = scene.before.map(facet => is_in_flap(facet, motion))
   for upper, facet in scene.before {
     for lower in 0..upper {
       if moves[lower] != moves[upper]
@@ -275,7 +279,7 @@ fn check_undoing(done: Lesson) -> Int {
       :swung(undone) = done.scenes[number - 1].change else panic("that step is a fold")
       for facet in scene.before {
         inside = facet.shape.tiles[0].center()
-        expect undone.flap.any(moved => moved.shape.contains(inside)) == motion.flap.has(facet)
+        expect undone.flap.any(moved => moved.shape.contains(inside)) == is_in_flap(facet, motion)
       }
 
       taken_back += 1
@@ -301,4 +305,59 @@ test "at any angle, an unfold is never blocked, its caption is true, and the she
   }
 
   expect taken_back >= 10
+}
+
+// `done` is the plan with an `open step` added, which has to move just what that step did. Returns
+// whether it's the swing that `unfold` would make.
+fn check_opening(text: Str, step: Int, done: Lesson) -> Bool {
+  scene = done.scenes[done.scenes.size - 1]
+  (:swung(made), :swung(motion)) =
+    (done.scenes[step - 1].change, scene.change) else panic("both are swings")
+  for facet in scene.before {
+    inside = facet.shape.tiles[0].center()
+    was_moved = made.flap.any(moved => moved.shape.contains(inside))
+    expect was_moved == is_in_flap(facet, motion)
+    expect was_moved != scene.after.has(facet)
+  }
+
+  unfolded = follow("{text}\nunfold")
+  is_latest = unfolded.scenes[done.scenes.size - 1].change == scene.change
+  if is_latest {
+    expect unfolded.paper == done.paper and unfolded.ending == done.ending
+  }
+
+  is_latest
+}
+
+test "at any angle, `open step` moves just that step's paper, and leaves no unfold blocked" {
+  set_time_limit(120s)
+  var rng = random.new(6), openings = List<Bool>()
+  for _ in 0..60 {
+    // It starts with five corners folded in, some of which overlap.
+    corners = List.filled_by(5, i => polar(100.0, 72.0 * F64(i)))
+    var text = "sheet polygon {corners.map(typed).join(" ")}"
+    for corner in corners {
+      target = corner * 0.4 + polar(25.0, 360.0 * rng.float())
+      text += "\nfold {typed(corner)} to {typed(target)} {["", "behind"][rng.below(2)]}"
+    }
+
+    var done = follow(text)
+    for _ in 0..12 {
+      folds = List.filled_by(done.scenes.size, i => i).filter(i => done.scenes[i].move is :fold(_))
+      step = if rng.below(3) == 0 { rng.choice(folds).map(i => i + 1) } else { none }
+      line = step.map(number => "open step {number}")
+        else random_step(edit rng, done.scenes.last()?.after else done.paper.facets)
+      tried = follow("{text}\n{line}")
+      if tried.ending is not :opened(_, _) { continue }
+
+      if step is some(number) { openings.push(check_opening(text, number, tried)) }
+      (text, done) = ("{text}\n{line}", tried)
+    }
+
+    check_rules(done)
+    _ = check_undoing(done)
+  }
+
+  expect openings.count(is_latest => is_latest) >= 30
+  expect openings.count(is_latest => not is_latest) >= 30
 }
