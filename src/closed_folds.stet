@@ -154,6 +154,8 @@ data Hinge { along: Segment, held: Int, fold: ClosedFold }
 // Where the fold lies now, if its flap can swing back while the later ones stay closed. It's none
 // if any of its crease has been opened.
 pub fn out_of_turn(folds: [ClosedFold], id: Int, stack: [Facet]) -> ClosedFold? {
+  claim if succeeds and result is some(found) { found.id == id }
+
   if folds.any(closed => closed.opens == id) { return none }
 
   early = try folds.find_where(closed => closed.id == id)
@@ -178,6 +180,10 @@ pub fn out_of_turn(folds: [ClosedFold], id: Int, stack: [Facet]) -> ClosedFold? 
 
 // It's none if some of the crease isn't bent as the fold left it. `ready` is as for `found_in`.
 fn ClosedFold.hinges(self, stack: [Facet], ready: [Facet]) -> List<Hinge>? {
+  claim if result is some(found) {
+    every hinge in found { hinge.fold.id == @id }
+  }
+
   var hinges = List<Hinge>()
   for Joint { first, second, along } in @crease(stack) {
     (moved, held) = if stack[first].folds.has(@id) { (first, second) } else { (second, first) }

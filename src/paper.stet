@@ -1,6 +1,6 @@
 // The sheet as it lies on the table, and all that has been cut from it.
 import ./closed_folds { ClosedFold }
-import ./facet { Division, Facet, is_parted, separate, total_share, whole_sheet }
+import ./facet { Division, Facet, is_parted, lies, separate, total_share, whole_sheet }
 import ./geometry { Bounds, Line, Point, tolerance }
 import ./shape { Shape }
 import ./swing { Direction, Swing }
@@ -59,15 +59,40 @@ pub fn Paper.unfold(edit self) -> Swing? {
 
 // Opens that fold, and no other. It's none if that one isn't closed.
 pub fn Paper.open(edit self, id: Int) -> Swing? {
+  claim if fails { identical(self, old self) }
+
+  // Just the facets that the fold moved swing back, and the rest stay as they are.
+  claim if succeeds {
+    stack = (old self).facets
+    match result {
+      none => identical(self, old self)
+      some(motion) => identical(@facets, motion.landed())
+        and identical(lies(motion.flap), lies(stack.filter(facet => facet.folds.has(id))))
+        and identical(motion.still, stack.filter(facet => not facet.folds.has(id)))
+    }
+  }
+
   if @latest_closed() == id { return @unfold() }
 
   back = (try closed_folds.out_of_turn(@closed_folds, id, @facets)).opening(@facets)
+  prove total_share(back.still) + total_share(back.flap) == total_share(@facets)
   motion = Swing { ..back, flap: back.flap.map(facet => facet.moved_by(@folds_made)) }
+  prove total_share(motion.still) + total_share(motion.flap) == total_share(@facets)
   @facets = motion.landed()
   @closed_folds.push(ClosedFold { ..ClosedFold.undoing(motion, @folds_made), opens: id })
   @closed_folds = closed_folds.tidied(@closed_folds, @facets)
   @folds_made += 1
   motion
+}
+
+// On the latest closed fold, `open` is never refused, and does exactly what `unfold` does.
+pub fn opens_latest_as_unfold(paper: Paper) -> ProofOnly<Bool> {
+  claim succeeds and result
+
+  id = paper.latest_closed() else return proof_only(true)
+  var opened = paper, unfolded = paper
+  (one, other) = (opened.open(id), unfolded.unfold())
+  proof_only(one is not none and identical(one, other) and identical(opened, unfolded))
 }
 
 // Turns the whole stack over.
