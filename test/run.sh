@@ -67,6 +67,18 @@ expect_exit 0 "$PROGRAM" marked --text
 expect_text out 'Top cut off'
 expect_text out 'Corner 16,16'
 
+# The last halving opens with its dog-ear, but the one before it is wrapped in that one.
+{
+  grep -v snip thick
+  echo 'fold top 2048 at 0.5,0.5 along 0,2 2,0'
+} > eared
+{ cat eared; echo 'open step 12'; } > opened
+expect_exit 0 timeout 60 "$PROGRAM" opened --text
+expect_text out 'Open the fold of step 12 (moves 4,096 of 6,144 facets)'
+{ cat eared; echo 'open step 11'; } > opened
+expect_exit 1 timeout 60 "$PROGRAM" opened --text
+expect_text err 'line 15: refused: the flap would pass through 2,048 layers'
+
 # At this edge, the outermost layers are wrapped around all the others.
 echo 'fold top flap at 0,8 to 4,8' >> thick
 expect_exit 0 "$PROGRAM" thick --text
