@@ -3,8 +3,8 @@
 ## Open questions
 - What should `open step N` do if its flap swings freely, but another closed fold could then not be
   opened in its turn? Passing over fold N would break rule 9, and refusing would break rule 5. Here
-  the flap opens, and until the others are free again, `unfold` and the ending take that step back
-  before they go on, as they do when such a fold is opened by hand.
+  the flap opens, and until the others are free again, that step counts as a closed fold of its own,
+  as it would if it were done by hand. So `unfold` and the ending take it back before they go on.
 - What's the caption of an `open step N` that bends flat paper, as when step N lifted back one of a
   fold's two layers? Here it's "Take back step N", since rule 10 rules out "Open the fold".
 - Should `open step N` swing a flap whose hem has been folded back past its crease? In the hand, the
