@@ -92,3 +92,90 @@ NOTES.md gives a rule or an open question for each of these, but each could surp
 - **A door whose hem sticks out past its crease can't be opened,** though the ticket says that it
   takes along whatever has been folded on it. Try `sheet rectangle 200 100`, `fold -100,0 to 0,0`,
   `fold top 1 at 0,0 to -60,0` and `open step 1`. A shirt's sleeve is folded that way.
+
+## 2027-01-08, a second review, at 6046358
+
+### What I tried
+- About 70 frames of films in Chromium, at rest and in mid-swing, with side views, colored paper,
+  titles in capitals and a film's second showing. That found bugs 3 to 5.
+- 2,000 plans of whole folds and cuts, and some 50 fans and 40 snowflakes, each given both exactly and
+  to two places, comparing their opened sheets. That found bugs 1 and 2. Of the random plans, 117
+  differed. I read nine, and all had edges that rounding had moved, some by over 0.1 mm.
+- 6,000 plans that go by marks, each also turned and moved on the table. None crashed. Apart from
+  cuts that kept a different piece, as a tie may, two differed, and I didn't find out why. One counted
+  3 or 4 layers in the way, and in the other a snip with no width took scraps.
+- 35 heavy plans: doilies that are opened, folded again and marked, fringes, rolls, and an outline of
+  1,000 corners. The slowest took 13 s.
+- Pipes, `-`, closed input, and outputs that can't be written. None lost the plan.
+
+### Bugs
+The first two go away with seven decimal places, as the kite's do above, but these plans only fold
+every layer. README.md says that two places are enough. The counts are for 25 strips of 200 to 500 mm,
+in 6, 7, 9 or 12 pleats whose width has to be rounded.
+
+**1. A plain fan gets creases that were never made.**
+- Input: a strip in six pleats.
+
+      sheet polygon 0,0 200,0 200,100 0,100
+      fold 0,0 along 33.33,0 33.33,100
+      fold 50,0 along 66.67,0 66.67,100 behind
+      fold 80,0 along 100,0 100,100
+      fold 120,0 along 133.33,0 133.33,100 behind
+      fold 150,0 along 166.67,0 166.67,100
+
+- Right: six facets, with three valleys and two mountains (NOTES.md, rule 6).
+- Seen: exit 0, and nine facets. The opened sheet has a valley down its left edge, and a valley and
+  two mountains on top of each other at 66.67. There are extra facets in 22 of the 25 fans, or in 14
+  if they're folded with `to`.
+- A snowflake does it too, in 2 of 21 sizes. This one has 14 facets for 12, and the crease from its
+  center to the right is both a valley and a mountain.
+
+      sheet square 140
+      fold 0,-70 to 0,70
+      fold 70,0 along 0,0 40.41,70
+      fold -70,0 along 0,0 -40.41,70 behind
+      fold -40.41,70 to 40.41,70
+
+**2. A notch in a fan's folded edge leaves threads of paper across its holes.**
+- Input:
+
+      sheet polygon 0,0 400,0 400,100 0,100
+      fold 0,0 to 133.33,0
+      fold 66.67,0 to 200,0 behind
+      fold 133.33,0 to 266.67,0
+      fold 200,0 to 333.33,0 behind
+      fold 266.67,0 to 400,0
+      snip 400,30 367,50 400,70
+
+- Right: two diamond holes, and an open notch at each end (rule 6).
+- Seen: exit 0. A thread with a mountain crease on it runs across each diamond, and another closes
+  the left notch. Such a notch leaves threads in 1 of the 25 fans, or in 5 if they're folded with
+  `along`.
+
+**3. Red paper hides the obstacle, and red or blue paper hides creases.**
+- Input: examples/trapped.fold, with the line `colors white red` added.
+- Right: the flap that's in the way stands out. SPEC.md asks for "the obstacle highlighted".
+- Seen: it's red on red, and can hardly be told from the flap that it blocks.
+- Input: `sheet square 200`, `colors crimson white`, `fold -100,0 to 100,0` and
+  `fold 0,100 to 0,-100`.
+- Right: the opened sheet shows three valleys and a mountain.
+- Seen: the mountain is all but invisible. With `royalblue` for the front, the valleys are.
+
+**4. The side view shows one layer passing through another.**
+- Input: examples/cup.fold, at step 8, "The layers from the side, before".
+- Right: the point that's about to be turned down is the top layer, and stays outside the fold that's
+  under it (rule 4).
+- Seen: the point is drawn at the level of the bottom layer, and its join to the top one cuts through
+  that fold's loop. The first two steps of the ending show the same.
+
+**5. A title in capitals loses its end.**
+- Input: any plan with `title: HOMEMADE WONTON WRAP`.
+- Right: it's wrapped or shrunk to fit, as other titles are.
+- Seen: it runs off the picture in the middle of the last A, in Chromium with the Liberation fonts.
+  `SNOWMAN CARD FOR MOM` is cut off too.
+
+### For the owner to decide
+- **Most of a round sheet's rim isn't on the paper.** NOTES.md says that a circle has 48 sides, but
+  README.md doesn't, and the picture looks round. After `sheet circle 200`, `mark A at 100@72` is
+  refused with "there's no paper at that point". So is `fold top 1 at 100@72 to 50@72`, once it's been
+  folded in half. A teacher would meet this in dividing a round wrapper into fifths.
