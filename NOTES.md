@@ -24,12 +24,13 @@
 9. Nothing ever blocks an unfold, and a plan that isn't refused ends with the sheet flat.
 10. A step that the program captions "Open the fold" never bends paper that lay flat.
 11. Making a crease and opening it again never changes whether a later fold can be made, except that
-    the crease's ends are corners, for points and lines within 0.01 mm and for `near`.
+    the crease's ends are corners, for points and lines within 0.05 mm and for `near`.
 12. A mark never leaves its spot: on the opened sheet, it's where a pencil dot would be.
 13. A fold that takes a mark to a point or onto a line puts it there, within 0.1 mm, or is refused.
 14. Once placed, a mark that nothing uses never changes a fold or a cut.
 15. `open step N` moves no paper but what step N moved.
 16. On the latest closed fold, `open step N` leaves the paper exactly as `unfold` would.
+17. A hem or a bridge of paper that the plan asks for, 0.2 mm wide or more, is never rounded away.
 
 ## Other rules
 - A facet is a connected piece with no crease across it. A crease that's been opened still parts two,
@@ -68,9 +69,13 @@
   turns the paper over.
 - In a fold or a trim, a point within 0.01 mm of a corner means that corner. If only one of a line's
   two points does, and they're close together, the other moves with it so that the line isn't tilted.
-- A fold's or a trim's line that passes that near some corners is shifted to leave them just behind.
-  It's also turned to run through the two that are farthest apart, if that moves the landing by at
-  most 0.05 mm, and the line by no more anywhere on the paper.
+- A fold's or a trim's line is put on a corner that it passes that near. It's put on one within
+  0.05 mm if that's a tip of a layer that it parts, or the end of a crease between paper that goes
+  and paper that stays. Of several, it takes the nearest, and then the one that turns it least. It's
+  only shifted, or else left alone, if the landing would be over 0.1 mm out, or the line over 0.05 mm
+  anywhere on the paper.
+- A piece that a fold or a trim would part from the sheet, and that's all less than 0.05 mm from the
+  line, goes with the paper that it's joined to. If that leaves nothing to do, the step is refused.
 - A snip's point that's within 0.01 mm of a corner or an edge is put on it, and its sides run through
   the corners that they pass that near. If several are that near, it takes the outermost. A punch
   is left where it's typed.

@@ -7,6 +7,8 @@ import ./grains { Event, Mirror, Region, trace_grain }
 import ./helpers { is_same_place, typed }
 import ./lesson { Lesson }
 import ./plan
+import ./snapping
+import ./tile
 
 // A fold that was made, and may since have been opened.
 data Pressing { earlier: List<Event>, mirror: Mirror, is_over: Bool }
@@ -125,7 +127,8 @@ fn Story.add(edit self, line: Str, event: Event) {
 }
 
 // Adds a step, aimed near the stack's corners. It may add none.
-fn Story.add_random(edit self, edit rng: random.Rng, corners: [Point]) {
+fn Story.add_random(edit self, edit rng: random.Rng, stack: [Facet]) {
+  corners = table_corners(stack)
   spots = List.filled_by(5, _ => {
     (one, other) = (corners[rng.below(corners.size)], corners[rng.below(corners.size)])
     one.mix(other, rng.float()) + anywhere(edit rng) * 0.1
@@ -136,14 +139,20 @@ fn Story.add_random(edit self, edit rng: random.Rng, corners: [Point]) {
   along = "{beyond} along {typed(spots[0])} {typed(spots[0] + mirror.across.perpendicular())}"
 
   // This model doesn't settle a line on a corner, as the program would.
-  if corners.any(corner => mirror.depth(corner).abs() <= 0.011) { return }
+  if corners.any(corner => mirror.depth(corner).abs() <= 0.051) { return }
 
   match rng.below(12) {
     0 | 1 => @add("fold {along}", :fold(mirror, true))
     2 | 3 => @add("fold {along} behind", :fold(mirror, false))
     4 | 5 => @add("fold {beyond} to {typed(spots[0] - mirror.across * 9.0)}", :fold(mirror, true))
     6 => @add("trim {along}", :cut(:beyond(mirror)))
-    7 => @add("snip {spots.map(typed).join(" ")}", :cut(:polygon(spots)))
+    7 => {
+      // Nor does it lay a cut on an edge, so it's given the program's, which has to be that near.
+      laid = snapping.snap_cut(spots, stack)
+      expect spots.all(spot => laid.any(at => distance(at, spot) <= 0.05))
+      expect laid.all(at => tile.sides(spots).any(side => distance(side.nearest(at), at) <= 0.05))
+      @add("snip {spots.map(typed).join(" ")}", :cut(:polygon(laid)))
+    }
     8 | 9 => {
       diameter = 2.0 + 50.0 * rng.float()
       @add("punch {typed(spots[0])} {diameter}", :cut(:disc(spots[0], diameter)))
@@ -179,7 +188,7 @@ fn compare(seed: Int) -> Text {
   var stack = stack_of(story.follow())
   for _ in 0..9 {
     var longer = copy story
-    longer.add_random(edit rng, table_corners(stack))
+    longer.add_random(edit rng, stack)
     done = longer.follow()
     homes = List.filled_by(40, _ => anywhere(edit rng))
     if done.ending is :refused(_, _, _) {

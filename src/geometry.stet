@@ -38,6 +38,9 @@ pub fn Line.height(self, at: Point) -> F64 { @normal.dot(at) - @offset }
 
 pub fn Line.touches(self, at: Point) -> Bool { @height(at).abs() <= tolerance }
 
+// Whether the point is less than a hair from the line, and so may be meant to be on it.
+pub fn Line.skims(self, at: Point) -> Bool { @height(at).abs() < hair - tolerance }
+
 // The same line, with its sides swapped.
 pub fn Line.opposite(self) -> Line { Line { normal: -@normal, offset: -@offset } }
 

@@ -2,7 +2,7 @@
 import ./creases { Crease }
 import ./facet { Facet, table_corners }
 import ./fold { Fold }
-import ./geometry { Bounds, Line, Point, distance, point, tolerance }
+import ./geometry { Bounds, Line, Point, Segment, distance, point, tolerance }
 import ./landing
 import ./marks { Mark, Marked }
 import ./paper { Cut, Paper, Snip }
@@ -216,22 +216,23 @@ fn locate(action: Action, marked: Marked) -> (Move, Errand?) {
   move: Move = match action {
     :fold(grip, lifted, aim, direction) => {
       landmarks = corners(facets)
-      (from, axis) = match aim {
+      (from, axis, asked) = match aim {
         :to(target) => {
-          asked = landing.path(lifted, target, marked, landmarks)
-          if lifted is :named(name) { errand = Errand { mark: marked.named(name), goal: asked.to } }
-          path = snap_ends(asked, landmarks)
-          (path.from, Line.between(path.from, path.to))
+          aimed = landing.path(lifted, target, marked, landmarks)
+          if lifted is :named(name) { errand = Errand { mark: marked.named(name), goal: aimed.to } }
+          path = snap_ends(aimed, landmarks)
+          (path.from, Line.between(path.from, path.to), aimed)
         }
         :along(ends) => {
           at = marked.point(lifted)
           side = snap(at, landmarks)
-          (side, snap_ends(marked.segment_beside(at, ends), landmarks).line().facing(side))
+          line = snap_ends(marked.segment_beside(at, ends), landmarks).line().facing(side)
+          (side, line, Segment { from: side, to: line.reflect(side) })
         }
       }
 
-      settled = settle(axis, from, landmarks, crossings(axis, facets))
-      :fold(Fold { axis: settled, from, grip, direction })
+      rough = Fold { axis, from, grip, direction }
+      :fold(Fold { ..rough, axis: settled(rough, asked, landmarks, facets) })
     }
     :unfold => :unfold
     :open(step) => :open(step)
@@ -241,11 +242,18 @@ fn locate(action: Action, marked: Marked) -> (Move, Errand?) {
     :trim(side, ends) => {
       (scrap, landmarks) = (marked.point(side), corners(facets))
       line = snap_ends(marked.segment_beside(scrap, ends), landmarks).line().facing(scrap)
-      :snip(:beyond(settle(line, scrap, landmarks, crossings(line, facets))))
+
+      // It's settled as a fold of every layer would be.
+      path = Segment { from: scrap, to: line.reflect(scrap) }
+      :snip(:beyond(settled(Fold { axis: line, from: scrap }, path, landmarks, facets)))
     }
   }
 
   (move, errand)
+}
+
+fn settled(rough: Fold, path: Segment, landmarks: [Point], facets: [Facet]) -> Line {
+  settle(rough.axis, path, rough.hinge_points(facets), landmarks, crossings(rough.axis, facets))
 }
 
 // The stack turns about its own middle, so that it stays where it is.

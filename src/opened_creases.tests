@@ -71,7 +71,7 @@ fn expect_no_change(steps: [Text], before: Int, crease: Str) {
 
   later = swings(creased.scenes[before + 1..])
   for i, motion in swings(plain.scenes[before - 1..]) {
-    // A crease's ends are corners, so a line that passes within 0.01 mm of one is settled on it.
+    // A crease's ends are corners, so a line that passes within 0.05 mm of one is settled on it.
     shift = (later[i].axis.offset - motion.axis.offset).abs()
     expect shift <= 0.05
     if not is_near(shift, 0.0) { return }

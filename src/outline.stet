@@ -22,6 +22,20 @@ pub fn loops(region: Shape) -> List<List<Point>> {
   found
 }
 
+// The corners that point outward, and so not a round hole's.
+pub fn tips(region: Shape) -> List<Point> {
+  var found = List<Point>()
+  for corners in loops(region) {
+    for i, at in corners {
+      (before, after) =
+        (corners[(i + corners.size - 1) % corners.size], corners[(i + 1) % corners.size])
+      if (at - before).cross(after - at) > 0.0 { found.push(at) }
+    }
+  }
+
+  found
+}
+
 // Edges that can be looked up by where they start. An id is a position in `all`.
 type Edges {
   all: List<Segment>,

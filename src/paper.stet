@@ -3,6 +3,7 @@ import ./closed_folds { ClosedFold }
 import ./facet { Division, Facet, is_parted, lies, separate, total_share, whole_sheet }
 import ./geometry { Bounds, Line, Point, tolerance }
 import ./shape { Shape }
+import ./slivers
 import ./swing { Direction, Swing }
 
 pub type Paper {
@@ -142,7 +143,7 @@ pub fn Paper.snip(edit self, cut: Cut) -> Snip {
     remains_of(uncut, old @facets) and remains_of(@facets, uncut)
   }
 
-  snipped = separate(@facets, @facets.map(facet => cut.divide(facet)))
+  snipped = separate(@facets, cut.divide(@facets))
   divisions = keep_largest_piece(snipped.staying)
   shaken = separate(snipped.staying, divisions)
 
@@ -155,14 +156,15 @@ pub fn Paper.snip(edit self, cut: Cut) -> Snip {
   Snip { cut_out: snipped.leaving, loose: shaken.leaving, is_loose }
 }
 
-fn Cut.divide(self, facet: Facet) -> Division {
-  to_sheet = facet.placement.inverse()
-  (stays, leaves) = match self {
-    :inside(polygon) => facet.shape.cut(polygon.map(corner => to_sheet.apply(corner)))
-    :beyond(line) => facet.shape.split(to_sheet.apply_to_line(line))
+fn Cut.divide(self, stack: [Facet]) -> List<Division> {
+  match self {
+    :inside(polygon) => stack.map(facet => {
+      to_sheet = facet.placement.inverse()
+      (stays, leaves) = facet.shape.cut(polygon.map(corner => to_sheet.apply(corner)))
+      Division { stays, leaves }
+    })
+    :beyond(line) => slivers.divide(stack, line, List.filled(stack.size, true))
   }
-
-  Division { stays, leaves }
 }
 
 fn keep_largest_piece(facets: [Facet]) -> List<Division> {

@@ -36,7 +36,7 @@ test "each share matches its piece's area" (cuts: [[GridPoint; 4]; 3]) {
 // Folds all that's to the left of x.
 fn Paper.fold_left(edit self, x: Int, direction: Direction) {
   axis = Line.through(at(x, 0), at(x, 1))
-  _ = @fold(axis, direction, @facets.map(facet => Cut.beyond(axis).divide(facet)))
+  _ = @fold(axis, direction, Cut.beyond(axis).divide(@facets))
 }
 
 fn Paper.layers(self) -> Text {
@@ -74,7 +74,7 @@ test "a snip goes through every layer" {
 
 fn Paper.fold_beyond(edit self, from: Point, to: Point) {
   axis = Line.through(from, to)
-  _ = @fold(axis, :over, @facets.map(facet => Cut.beyond(axis).divide(facet)))
+  _ = @fold(axis, :over, Cut.beyond(axis).divide(@facets))
 }
 
 // The left door is 2 wide, and the right one's crease is at x.

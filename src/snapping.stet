@@ -1,6 +1,6 @@
 // Finds what the teacher's rounded points and lines mean on the paper.
 import ./facet { Facet }
-import ./geometry { Line, Point, Segment, distance, hair }
+import ./geometry { Line, Point, Segment, distance, hair, tolerance }
 import ./outline
 import ./tile { sides, signed_area }
 
@@ -45,32 +45,44 @@ pub fn crossings(line: Line, facets: [Facet]) -> List<Point> {
   facets.flat_map(facet => facet.on_table().split(line).1.corners()).filter(at => line.touches(at))
 }
 
-// A line that all but runs along an edge or a crease is meant to. Left a hair away, it would catch
-// a sliver of that layer. A fold would be refused for that, and a trim would shave the crease open.
-pub fn settle(axis: Line, from: Point, landmarks: [Point], on_paper: [Point]) -> Line {
-  // The teacher's line is only changed near a corner. Then the landing moves 0.05 mm at most, and
-  // so does the line, wherever it's on the paper.
+// A line that all but runs through corners is meant to. It's put on the `hinge_points` that it
+// skims, and on any corner that it's as near as a typed point would be. `path` is from the lifted
+// point to where it's asked to land.
+pub fn settle(
+  axis: Line,
+  path: Segment,
+  hinge_points: [Point],
+  landmarks: [Point],
+  on_paper: [Point],
+) -> Line {
+  // The teacher's line is only changed near a corner. Then the landing is within 0.1 mm of hers,
+  // and the line moves 0.05 mm at most, wherever it's on the paper.
   claim identical(result, axis)
-    or (landmarks.any(at => axis.height(at).abs() <= 0.01)
-      and distance(result.reflect(from), axis.reflect(from)) <= 0.05
+    or ((hinge_points.any(at => axis.height(at).abs() <= 0.05)
+        or landmarks.any(at => axis.height(at).abs() <= 0.01))
+      and distance(result.reflect(path.from), path.to) <= 0.1
       and on_paper.all(at => result.height(at).abs() <= 0.05))
 
-  near = landmarks
-    .filter(at => axis.height(at).abs() <= snap_distance)
-    .sorted_by(at => at.cross(axis.normal))
-  if near.is_empty() { return axis }
+  needed = hinge_points.filter(at => axis.skims(at))
+  near = landmarks.filter(at => axis.height(at).abs() <= snap_distance)
+  anchor = nearest_to(axis, needed) else nearest_to(axis, near) else return axis
 
   // Turning to follow a short edge can move things too far, and then the line is only shifted.
-  var choices = List<Line>()
-  if near is [first, .., last] and distance(first, last) > hair {
-    choices.push(clear_of(near, Line.through(first, last).facing(from)))
-  }
-
-  choices.push(clear_of(near, axis))
-  choices.first_where(line => {
-    distance(line.reflect(from), axis.reflect(from)) <= hair
+  turned = [needed, near].filter_map(others => least_turned(axis, anchor, others))
+  (turned + [clear_of([anchor], axis)]).map(line => clear_of(needed, line)).first_where(line => {
+    distance(line.reflect(path.from), path.to) <= 2.0 * hair - tolerance
       and on_paper.all(at => line.height(at).abs() <= hair)
   }) else axis
+}
+
+fn nearest_to(line: Line, places: [Point]) -> Point? { places.min_by(at => line.height(at).abs()) }
+
+// Of the lines from the anchor through one of the others, the one that's most like the axis.
+fn least_turned(axis: Line, anchor: Point, others: [Point]) -> Line? {
+  others
+    .filter(at => distance(at, anchor) > hair)
+    .map(at => Line.through(anchor, at).facing(anchor + axis.normal))
+    .min_by(line => distance(line.normal, axis.normal))
 }
 
 // Earlier rounding may have left the corners a little out of line, so this leaves them all behind.
