@@ -76,9 +76,9 @@
   anywhere on the paper.
 - A piece that a fold or a trim would part from the sheet, and that's all less than 0.05 mm from the
   line, goes with the paper that it's joined to. If that leaves nothing to do, the step is refused.
-- A snip's point that's within 0.01 mm of a corner or an edge is put on it, and its sides run through
-  the corners that they pass that near. If several are that near, it takes the outermost. A punch
-  is left where it's typed.
+- A snip's point that's within 0.05 mm of a corner or an edge is put on it, and its sides run through
+  the corners that they pass that near. If several are that near, it takes the outermost, or at the
+  stack's rim, the one that's farthest off the paper. A punch is left where it's typed.
 - A grip is on every layer that comes within 0.05 mm of its point. Where flaps meet there side by
   side, it takes the one toward the fold line, or both if the way to the line runs between them.
 - Layers that cross by no more than 0.05 mm lie side by side, so neither covers or catches the other.

@@ -1,6 +1,6 @@
 // Finds what the teacher's rounded points and lines mean on the paper.
 import ./facet { Facet }
-import ./geometry { Line, Point, Segment, distance, hair, tolerance }
+import ./geometry { Line, Point, Segment, distance, hair, point, tolerance }
 import ./outline
 import ./tile { sides, signed_area }
 
@@ -104,28 +104,45 @@ pub fn snap_cut(typed: [Point], facets: [Facet]) -> List<Point> {
   for i, blade in blades {
     outward = blade.line().normal * side
     away = outward + blades[(i + blades.size - 1) % blades.size].line().normal * side
-    cut.push(out_to_edge(outermost(blade.from, away, landmarks), away, edges))
-    cut += passed(blade, outward, landmarks).map(corner => out_to_edge(corner, outward, edges))
+    start = outermost(blade.from, away, landmarks) else blade.from
+    cut.push(out_to_edge(blade.from, start, away, edges))
+    for corner in passed(blade, outward, landmarks) {
+      cut.push(out_to_edge(blade.nearest(corner), corner, outward, edges))
+    }
   }
 
   cut
 }
 
-fn out_to_edge(at: Point, outward: Point, edges: [Segment]) -> Point {
-  outermost(at, outward, edges.map(edge => edge.nearest(at)))
+// Takes a point of the cut on from `start`, but never more than a hair from where it was typed.
+fn out_to_edge(typed: Point, start: Point, outward: Point, edges: [Segment]) -> Point {
+  near = edges.filter(edge => distance(edge.nearest(typed), typed) <= hair)
+  var at = outermost(typed, outward, near.map(edge => edge.nearest(start))) else start
+
+  // At the stack's rim, it goes past every layer, so that a cut that's flush with it shaves none.
+  rims = near.map(edge => edge.line())
+  var inward = point(0.0, 0.0)
+  for rim in rims { inward += rim.normal }
+  if rims.any(rim => rim.normal.dot(inward) <= tolerance) { return at }
+
+  for rim in rims {
+    if rim.height(at) > tolerance and distance(rim.nearest(at), typed) <= hair {
+      at = rim.nearest(at)
+    }
+  }
+
+  at
 }
 
-// The farthest out of the places that are near the point, or the point itself if none is.
-fn outermost(at: Point, outward: Point, places: [Point]) -> Point {
-  places.filter(place => distance(place, at) <= snap_distance).max_by(place => place.dot(outward))
-    else at
+// The farthest out of the places that are within a hair of the point.
+fn outermost(at: Point, outward: Point, places: [Point]) -> Point? {
+  places.filter(place => distance(place, at) <= hair).max_by(place => place.dot(outward))
 }
 
 // The corners that a blade all but runs through between its ends, in order.
 fn passed(blade: Segment, outward: Point, landmarks: [Point]) -> List<Point> {
   near = landmarks.filter(at => {
-    hair < blade.progress(at) < blade.length() - hair
-      and distance(blade.nearest(at), at) <= snap_distance
+    hair < blade.progress(at) < blade.length() - hair and distance(blade.nearest(at), at) <= hair
   })
 
   var found = List<Point>()
