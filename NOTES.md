@@ -86,7 +86,7 @@
   go up to 100,000, and a size, or the gap between a line's two points, is at least 0.1.
 - A name's letters and digits can be from any alphabet. Words after a colon on a mark's line are
   ignored, as they are on the sheet's.
-- A mark goes on the outermost layer that comes within 0.01 mm of its place. Flaps that meet side by
+- A mark goes on the outermost layer that comes within 0.05 mm of its place. Flaps that meet side by
   side only refuse it if they're different spots of the sheet, so a dart's nose can be marked.
 - For `near`, corners within 0.01 mm of each other are in one place. Two are equally near if they
   agree to a millionth of a millimeter.

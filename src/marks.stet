@@ -1,14 +1,17 @@
 // Named spots of the paper. A mark is kept as a place in the opened sheet, as a pencil dot is, and
 // the paper knows nothing of it.
 import ./facet { Facet }
-import ./geometry { Point, Segment, distance, tolerance }
-import ./pile { Layer, is_same_spot, reach }
+import ./geometry { Point, Segment, distance, hair, tolerance }
+import ./pile { Layer, is_same_spot }
 import ./plan { Ends, Marking }
 import ./refusal { Refusal }
 import ./shape { Shape }
-import ./snapping { corners, outlines, snap }
+import ./snapping { corners, outlines, snap, snap_distance }
 import ./tile { sides }
 import ./words { Place, smallest_length }
+
+// A corner or an edge this near a place is at that place.
+const reach = snap_distance + tolerance
 
 // Paper can touch itself at a point without being joined there. So `inward` points from `spot`
 // into the paper, and says which side the mark is on.
@@ -138,6 +141,15 @@ fn settled(place: Point, layer: Layer, stack: [Facet]) -> Point {
     else nearest_on(layer, place, corners(near))
     else nearest_on(layer, place, along_edges([layer.facet], place))
     else nearest_on(layer, place, along_edges(near, place))
+    else onto(layer, place)
+}
+
+// The layer may fall a hair short of the place. Then this is its corner there, or else its edge.
+fn onto(layer: Layer, place: Point) -> Point {
+  if layer.near.contains(place) { return place }
+
+  corners([layer.facet]).filter(at => distance(at, place) <= hair).min_by(at => distance(at, place))
+    else along_edges([layer.facet], place).min_by(at => distance(at, place))
     else place
 }
 

@@ -44,8 +44,18 @@ test "a place within 0.01 mm of a corner or an edge is put on it" {
   expect is_same_place(follow(place).marks[0].spot, expected)
 }
 
+test "a mark that misses the outermost layer by a hair goes on its corner, or else its edge" {
+  (place, expected) = each(
+    ("{square}\nmark A at 100.04,7", point(100.0, 7.0)),
+    ("{square}\nmark A at 100.03,99.97", point(100.0, 100.0)),
+    ("{square}\nfold -100,0 to 0,0\nmark A at 0.04,7", point(-100.0, 7.0)),
+    ("{square}\nfold -100,0 to 0,0\nmark A at 0.06,7", point(0.06, 7.0)),
+  )
+  expect is_same_place(follow(place).marks[0].spot, expected)
+}
+
 test "a mark needs paper" {
-  steps = each("mark A at 100.02,0", "punch 0,0 1\nmark A at 0,0")
+  steps = each("mark A at 100.06,0", "punch 0,0 1\nmark A at 0,0")
   expect last_spot("{square}\n{steps}") == "there's no paper at that point"
 }
 

@@ -3,20 +3,16 @@ import ./facet { Facet }
 import ./fold { End }
 import ./geometry { Point, distance, hair, tolerance }
 import ./shape { Shape }
-import ./snapping { snap_distance }
 
-// Paper this near a place is at that place.
-pub const reach = snap_distance + tolerance
-
-// A facet that's at the place. `near` has just the tiles that reach there, on the table, and `spot`
-// is where the place is in the opened sheet.
+// A facet that's within a hair of the place. `near` has just the tiles that are, on the table, and
+// `spot` is where the place is in the opened sheet.
 pub data Layer { facet: Facet, near: Shape, spot: Point }
 
 // The layers at the place that nothing covers there, as seen from that end of the stack.
 pub fn outermost(stack: [Facet], place: Point, end: End) -> List<Layer> {
   var layers = stack.filter_map(facet => {
     spot = facet.placement.inverse().apply(place)
-    near = facet.shape.within(reach, of: spot)
+    near = facet.shape.within(hair, of: spot)
     if near.is_empty() { none } else { Layer { facet, near: near.placed(facet.placement), spot } }
   })
 
