@@ -12,10 +12,13 @@ fn style_of(svg: Str, class: Str) -> Text {
   class.words().filter_map(name => "{(try svg.cut_text("\n.{name} \{").1).cut('}').0};").join("")
 }
 
+fn last_picture(svg: Str) -> Str {
+  svg.split_text("class='grid'").last() else panic("it has a picture")
+}
+
 // All that the film's last picture draws, from the bottom up.
 fn strokes(svg: Str) -> List<Stroke> {
-  last = svg.split_text("class='grid'").last() else panic("it has a picture")
-  last.split('<').filter_map(tag => {
+  last_picture(svg).split('<').filter_map(tag => {
     class = try attribute(tag, "class")
     place = try (attribute(tag, "d") else attribute(tag, "transform"))
     Stroke { class, place, style: style_of(svg, class) }
@@ -79,4 +82,32 @@ test "a mountain shows on crimson paper" {
 
 test "a valley shows on royal blue paper" {
   expect_visible(quarters, "crease valley", color("royalblue"))
+}
+
+const torn = "sheet square 200\nfold -100,0 to 100,0\nfold top 1 at 0,100 to 50,50"
+
+test "all that a film points at shows on paper of any color" (red: u8, green: u8, blue: u8) {
+  (steps, class) = each(
+    (quarters, "crease valley"),
+    (quarters, "crease mountain"),
+    (trapped, "obstacle"),
+    (trapped, "crease valley"),
+    ("{torn} behind", "crease mountain"),
+    (torn, "obstacle"),
+    (torn, "rip"),
+    ("sheet square 200\nmark A near 0,90", "obstacle"),
+  )
+  expect_visible(steps, class, colors.rgb(red, green, blue))
+}
+
+test "the key draws each crease as the sheet does" {
+  svg = film.write(follow(quarters))
+  (sheet, some(card)) = last_picture(svg).cut_text("class='card") else panic("it has a card")
+  classes = [sheet, card].map(part => {
+    part.split('<')
+      .filter(tag => tag.starts_with("path "))
+      .filter_map(tag => attribute(tag, "class"))
+  })
+
+  expect classes[0].filter(class => class != "paper").sorted() == classes[1].sorted()
 }
