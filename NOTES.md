@@ -31,6 +31,7 @@
 15. `open step N` moves no paper but what step N moved.
 16. On the latest closed fold, `open step N` leaves the paper exactly as `unfold` would.
 17. A hem or a bridge of paper that the plan asks for, 0.2 mm wide or more, is never rounded away.
+18. The obstacle and both kinds of crease can be seen on paper of any color.
 
 ## Other rules
 - A facet is a connected piece with no crease across it. A crease that's been opened still parts two,

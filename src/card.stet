@@ -5,6 +5,7 @@ import unicode/wrapping
 import ./creases { Kind }
 import ./facet { Face }
 import ./plan { Plan }
+import ./stage
 
 pub const width = 264.0
 
@@ -39,7 +40,7 @@ pub fn crease_key() -> Html {
   var key: Html = ""
   for i, kind in Kind.all {
     y = 350 + 30 * i
-    key.add("<path class='crease {kind.name}' d='M0,{y}h70'/>")
+    key.add(stage.marked("M0,{y}h70", "crease {kind.name}"))
     key.add("<text class='label' x='90' y='{y + 4}'>{kind.name} crease</text>")
   }
 

@@ -5,6 +5,7 @@ import ./facet { Facet, table_corners }
 import ./geometry { Bounds, Line, Point, Segment, tolerance }
 import ./lesson { Move, Scene }
 import ./outline
+import ./stage { marked }
 import ./swing { Direction }
 import ./tile
 
@@ -96,9 +97,4 @@ fn scissors(view: Camera, path: [Segment]) -> Html {
   degrees = heading.y.atan2(heading.x).to_degrees().round()
   icon = marked("M2,-6 -20,4a5,5 0 1 0 .1,.05M2,6 -20,-4a5,5 0 1 1 .1,-.05", "arrow")
   "<g transform='translate({pair(view.pixel(first.from))}) rotate({degrees})'>{icon}</g>"
-}
-
-// A pale edge makes the mark show on both the paper and the mat.
-fn marked(path: Str, class: Str) -> Html {
-  "<path class='halo' d='{path}'/><path class='{class}' d='{path}'/>"
 }

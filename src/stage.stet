@@ -26,37 +26,59 @@ fn paper(view: Camera, layer: Silhouette, color: Color) -> Html {
   "<path class='paper' fill='{color}' d='{view.trace(layer.loops)}'/>"
 }
 
+// A pale edge makes a line show on the mat, and on paper of any color.
+pub fn marked(path: Str, class: Str) -> Html { "{halo(path)}<path class='{class}' d='{path}'/>" }
+
+fn halo(path: Str) -> Html { "<path class='halo' d='{path}'/>" }
+
 // `placement` is where the opened sheet lies.
 pub fn crease_pattern(view: Camera, pattern: [Crease], placement: Placement) -> Html {
-  var drawn: Html = ""
+  // The halos all go first, so that none covers a crease.
+  var halos: Html = "", lines: Html = ""
   for kind in Kind.all {
     segments = pattern
       .filter(crease => crease.kind == kind)
       .map(crease => placement.apply_to_segment(crease.along))
-    drawn.add("<path class='crease {kind.name}' d='{view.strokes(segments)}'/>")
+    path = view.strokes(segments)
+    halos.add(halo(path))
+    lines.add("<path class='crease {kind.name}' d='{path}'/>")
   }
 
-  drawn
+  "{halos}{lines}"
 }
+
+// The style fills an obstacle with these. Where the red ones are lost, the white ones show.
+const stripes: Html = """
+  <pattern id='stripes' width='16' height='16' patternUnits='userSpaceOnUse' patternTransform='rotate(35)'>
+  <rect class='stripe-edge' width='10' height='16'/><rect class='stripe' x='3' width='4' height='16'/>
+  </pattern>
+  """
 
 // It's drawn over the whole stack, so that it shows even if it's buried.
 pub fn obstacle(view: Camera, why: Refusal) -> Html {
   layers: Html = match why {
     :would_tear(pinned, ripped) => {
-      "{highlight(view, pinned)}<path class='rip' d='{view.strokes(ripped)}'/>"
+      path = view.strokes(ripped)
+      "{highlight(view, pinned)}<path class='rip-edge' d='{path}'/><path class='rip' d='{path}'/>"
     }
     :blocked(shapes) | :overhangs(shapes) | :flaps_meet(_, shapes) => highlight(view, shapes)
     else => ""
   }
 
-  rings: List<Html> = why.places().map(
-    at => "<circle class='obstacle' r='9' transform='translate({camera.pair(view.pixel(at))})'/>"
-  )
-  "{layers}{rings}"
+  rings = why.places().map(at => ring(camera.pair(view.pixel(at))))
+  "{stripes}{layers}{rings}"
 }
 
 fn highlight(view: Camera, layers: [Shape]) -> Html {
-  "<path class='obstacle' d='{view.trace(layers.flat_map(outline.loops))}'/>"
+  path = view.trace(layers.flat_map(outline.loops))
+  "<path class='obstacle-edge' d='{path}'/><path class='obstacle' d='{path}'/>"
+}
+
+fn ring(pixel: Str) -> Html {
+  """
+    <circle class='obstacle-edge' r='9' transform='translate({pixel})'/>
+    <circle class='obstacle' r='9' transform='translate({pixel})'/>
+    """
 }
 
 // The cutting mat's lines. They run well past the stage, for when the camera moves in.

@@ -15,9 +15,13 @@ path { stroke-linejoin: round; stroke-linecap: round }
 .over { fill: #22201c }
 .behind { fill: #fff }
 .cut { stroke-dasharray: 3 5 }
-.obstacle { fill: #ff2d20; fill-opacity: .5; stroke: #ff2d20; stroke-width: 2.5; animation: pulse .7s infinite alternate }
-@keyframes pulse { to { fill-opacity: .2 } }
+.obstacle { fill: url(#stripes); stroke: #ff2d20; stroke-width: 2.5; animation: pulse .7s infinite alternate }
+@keyframes pulse { to { fill-opacity: .6 } }
+.obstacle-edge { fill: none; stroke: #fff; stroke-width: 7 }
+.stripe { fill: #ff2d20 }
+.stripe-edge { fill: #fff }
 .rip { fill: none; stroke: #ff2d20; stroke-width: 9 }
+.rip-edge { fill: none; stroke: #1a0503; stroke-width: 17 }
 .dot { fill: #a838f0; stroke: #fff; stroke-width: 1.5 }
 .ring, .rim { display: none; fill: none; stroke: #a838f0; stroke-width: 1.8 }
 .rim { stroke: #fff; stroke-width: 3.8 }
