@@ -1,0 +1,73 @@
+// Reads the side view back from its SVG, and checks that its lines keep clear of each other.
+import ./geometry { Point, point }
+import ./lesson { Lesson }
+import ./rounded_plans { follow }
+import ./section
+import ./whole_plans { examples }
+
+// A straight run has two points, and a bend has many.
+type Trace = List<Point>
+
+fn trace(run: Str) -> Trace {
+  numbers = run.split_in(ascii_set(", C")).map(word => word.to_float() else panic("it's a number"))
+  points = numbers.chunks(2).map(pair => point(pair[0], pair[1]))
+  [a, b, c, d] = points else return points
+  List.filled_by(14, i => {
+    (t, u) = (F64(i) / 13.0, 1.0 - F64(i) / 13.0)
+    a * (u * u * u) + b * (3.0 * u * u * t) + c * (3.0 * u * t * t) + d * (t * t * t)
+  })
+}
+
+// The lines of the picture before the swing, and of the one after it.
+fn pictures(svg: Str) -> List<List<Trace>> {
+  svg.split_text("<g fill='none'").list()[1..].map(picture => {
+    picture.split_text(" d='M").list()[1..].flat_map(path => path.cut('\'').0.split('M').map(trace))
+  })
+}
+
+// Whether the ends of one step are clearly on opposite sides of the other.
+fn straddles(step: [Point], other: [Point]) -> Bool {
+  sides = step.map(end => (other[1] - other[0]).cross(end - other[0]))
+  min(sides[0], sides[1]) < -0.000001 and max(sides[0], sides[1]) > 0.000001
+}
+
+fn runs_along(one: [Point], other: [Point]) -> Bool {
+  shared = min(max(one[0].x, one[1].x), max(other[0].x, other[1].x))
+    - max(min(one[0].x, one[1].x), min(other[0].x, other[1].x))
+  shared > 0.001 and [one[1], other[0], other[1]].all(end => (end.y - one[0].y).abs() < 0.000001)
+}
+
+fn crosses(one: Trace, other: Trace) -> Bool {
+  for i in 1..one.size {
+    for j in 1..other.size {
+      (mine, theirs) = (one[i - 1..=i], other[j - 1..=j])
+      if runs_along(mine, theirs) or (straddles(mine, theirs) and straddles(theirs, mine)) {
+        return true
+      }
+    }
+  }
+
+  false
+}
+
+// Checks each step, and each of the ending's.
+fn expect_clear(done: Lesson) {
+  opening: List<lesson.Scene> = if done.ending is :opened(scenes, _) { scenes } else { [] }
+  for scene in done.scenes + opening {
+    :swung(motion) = scene.change else continue
+    both = pictures(section.draw(motion).text())
+    expect both.size == 2
+    for lines in both {
+      expect not lines.is_empty()
+      for i, line in lines {
+        expect line.all(at => 0.0 <= at.x <= 264.0 and 0.0 <= at.y <= 84.0)
+        expect lines[..i].first_where(other => crosses(line, other)) is none
+      }
+    }
+  }
+}
+
+test "the cup's last point stays outside the fold that's under it" {
+  (_, bytes) = examples.first_where(((name, _)) => name == "cup.fold") else panic("it's an example")
+  expect_clear(follow(bytes.utf8() else panic("an example is text")))
+}
