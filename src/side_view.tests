@@ -1,9 +1,11 @@
 // Reads the side view back from its SVG, and checks that its lines keep clear of each other.
+import random
 import ./geometry { Point, point }
 import ./lesson { Lesson }
 import ./rounded_plans { follow }
 import ./section
-import ./whole_plans { examples }
+import ./two_places { near_misses }
+import ./whole_plans { examples, random_plan }
 
 // A straight run has two points, and a bend has many.
 type Trace = List<Point>
@@ -70,4 +72,43 @@ fn expect_clear(done: Lesson) {
 test "the cup's last point stays outside the fold that's under it" {
   (_, bytes) = examples.first_where(((name, _)) => name == "cup.fold") else panic("it's an example")
   expect_clear(follow(bytes.utf8() else panic("an example is text")))
+}
+
+test "no layer crosses another in a random plan" (seed: u64) {
+  var rng = random.new(seed)
+  expect_clear(follow(random_plan(edit rng, tries: 8)))
+}
+
+test "no layer crosses another where the folds just miss the corners" (seed: u64) {
+  expect_clear(follow(near_misses(seed)))
+}
+
+test "no layer crosses another where one sticks out of a fold by a hair" (degrees: u8) {
+  // A door reaches past the spine, and then the card is folded across that at some slant.
+  steps =
+    "fold -100,0 to 0.04,0\nfold 50,0 along 0,0 0,1\nfold 200@{degrees} to 199@{180 + Int(degrees)}"
+  expect_clear(follow("sheet square 200\n{steps}"))
+}
+
+test "a pleated strip is one unbroken line, even where its folds meet or are close" (seed: u64) {
+  var rng = random.new(seed), text = "sheet rectangle 200 20"
+  for _ in 0..7 {
+    x = F64(rng.below(9) * 10 - 40) + [0.0, 0.0, 0.5][rng.below(3)]
+    grip = ["", "top flap at", "bottom flap at"][rng.below(3)]
+    from = x + [-5.0, 5.0][rng.below(2)]
+    step = "fold {grip} {from},0 along {x},0 {x},1 {["", "behind"][rng.below(2)]}"
+    longer = "{text}\n{if rng.below(5) == 0 { "unfold" } else { step }}"
+    if follow(longer).ending is :opened(_, _) { text = longer }
+  }
+
+  done = follow(text)
+  expect_clear(done)
+  for scene in done.scenes {
+    :swung(motion) = scene.change else continue
+    for lines in pictures(section.draw(motion).text()) {
+      ends = lines.flat_map(line => [line[0], line[line.size - 1]])
+      expect lines.count(line => line.size == 2) == scene.after.size
+      expect ends.count(end => ends.count(other => other == end) == 1) == 2
+    }
+  }
 }

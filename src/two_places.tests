@@ -225,7 +225,8 @@ test "a bridge of 0.2 mm is kept, beside a folded edge or between two cuts" (
   }
 }
 
-test "folds that just miss the corners never tear the sheet, and it opens flat" (seed: u64) {
+// Its lines all just miss two corners. The steps that are refused are left out.
+pub fn near_misses(seed: u64) -> Text {
   var rng = random.new(seed), text = "sheet square 200"
   for _ in 0..7 {
     corners = snapping.corners(follow(text).scenes.last()?.after else follow(text).paper.facets)
@@ -247,5 +248,9 @@ test "folds that just miss the corners never tear the sheet, and it opens flat" 
     if follow(longer).ending is :opened(_, _) { text = longer }
   }
 
-  check_rules(follow(text))
+  text
+}
+
+test "folds that just miss the corners never tear the sheet, and it opens flat" (seed: u64) {
+  check_rules(follow(near_misses(seed)))
 }
