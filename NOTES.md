@@ -32,6 +32,7 @@
 16. On the latest closed fold, `open step N` leaves the paper exactly as `unfold` would.
 17. A hem or a bridge of paper that the plan asks for, 0.2 mm wide or more, is never rounded away.
 18. The obstacle and both kinds of crease can be seen on paper of any color.
+19. In the side view, no layer crosses another.
 
 ## Other rules
 - A facet is a connected piece with no crease across it. A crease that's been opened still parts two,
@@ -104,5 +105,7 @@
 - A name moves aside for other names and dots, with a line back to its own. There's room for about 70
   at one place, and after that they overlap. A hollow mark's name is in italics.
 - A refused plan lists and shows only the marks that were made before it stopped.
+- The side view leaves room for each fold's loop, so it isn't quite to scale. Edges that are within
+  0.1 mm of each other are drawn at one place, so paper that's narrower than that is left out.
 - A circle has 48 sides.
 - The film repeats, unless it ends in a refusal. A viewer that can't animate shows its last picture.

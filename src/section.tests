@@ -7,25 +7,37 @@ fn last_swing(steps: Str) -> Swing {
   motion
 }
 
+fn strips(stack: [Facet], slice: Line) -> List<Strip> {
+  found = runs(stack, slice)
+  Picture(found, stops(found)).strips
+}
+
 test "a letter fold is three layers, with the top one joined to the bottom" {
   motion = last_swing("fold -6,0 to 2,0\nfold 6,0 to -2,0")
-  found = strips(motion.landed(), slice_through(motion))
+  found = strips(motion.landed(), slices(motion)[0])
   expect found.map(strip => strip.level) == [0, 1, 2]
-  expect found[1].left.is_joined_to(found[0].left) and found[2].right.is_joined_to(found[0].right)
-  expect not found[2].right.is_joined_to(found[1].right)
+  expect found[1].run.left.is_joined_to(found[0].run.left)
+    and found[2].run.right.is_joined_to(found[0].run.right)
+  expect not found[2].run.right.is_joined_to(found[1].run.right)
 }
 
 test "two doors lie at the same level, and aren't joined where they meet" {
   motion = last_swing("fold -6,0 to 0,0\nfold 6,0 to 0,0")
-  found = strips(motion.landed(), slice_through(motion))
+  found = strips(motion.landed(), slices(motion)[0])
   expect found.map(strip => strip.level) == [0, 1, 1]
-  expect not found[1].right.is_joined_to(found[2].left)
+  expect not found[1].run.right.is_joined_to(found[2].run.left)
+}
+
+test "a layer is level across an opened crease, though only one side of that lies on others" {
+  motion = last_swing("fold -6,0 to -4,0\nfold 6,0 to 0,0\nunfold\nfold 6,0 to -6,0")
+  found = strips(motion.landed(), slices(motion)[0])
+  expect found.map(strip => strip.level) == [0, 1, 2, 2]
 }
 
 test "the slice goes through the hinge, and not through a notch in it" {
   motion = last_swing("fold -6,0 to 6,0\nsnip 0,-4 1,-4 1,4 0,4\nunfold")
-  found = strips(motion.still + motion.flap, slice_through(motion))
-  expect found[0].left.is_joined_to(found[1].left)
+  found = strips(motion.still + motion.flap, slices(motion)[0])
+  expect found[0].run.left.is_joined_to(found[1].run.left)
 }
 
 // The color of each strip that a pin meets in the first or second picture, from the top down.

@@ -4,6 +4,7 @@ import ./geometry { Point, point }
 import ./lesson { Lesson }
 import ./rounded_plans { follow }
 import ./section
+import ./tile { Tile }
 import ./two_places { near_misses }
 import ./whole_plans { examples, random_plan }
 
@@ -52,15 +53,26 @@ fn crosses(one: Trace, other: Trace) -> Bool {
   false
 }
 
+fn width(tile: Tile) -> F64 {
+  reaches = tile.edges().filter_map(edge => {
+    tile.corners.map(at => edge.line().height(at)).max_by(reach => reach)
+  })
+
+  reaches.min_by(reach => reach) else 0.0
+}
+
 // Checks each step, and each of the ending's.
 fn expect_clear(done: Lesson) {
   opening: List<lesson.Scene> = if done.ending is :opened(scenes, _) { scenes } else { [] }
   for scene in done.scenes + opening {
     :swung(motion) = scene.change else continue
     both = pictures(section.draw(motion).text())
-    expect both.size == 2
+
+    // A flap that's a tapering thread may be under 0.1 mm wide where it's sliced, and then it's
+    // left out.
+    is_thread = motion.flap.all(facet => facet.shape.tiles.all(tile => width(tile) < 1.0))
+    expect is_thread or (both.size == 2 and both.all(lines => not lines.is_empty()))
     for lines in both {
-      expect not lines.is_empty()
       for i, line in lines {
         expect line.all(at => 0.0 <= at.x <= 264.0 and 0.0 <= at.y <= 84.0)
         expect lines[..i].first_where(other => crosses(line, other)) is none
@@ -81,6 +93,17 @@ test "no layer crosses another in a random plan" (seed: u64) {
 
 test "no layer crosses another where the folds just miss the corners" (seed: u64) {
   expect_clear(follow(near_misses(seed)))
+}
+
+test "a sheet has a side view, though its hinge is only a hair long" {
+  text = """
+    sheet square 200
+    fold 99.999,-99.992 to -99.998,99.946 behind
+    fold -99.992,-99.998 to 100.022,99.976 behind
+    fold 0.016,-0.011 to -99.998,100.006 behind
+    trim -99.984,99.989 along 0.008,199.991 -49.99,49.973
+    """
+  expect_clear(follow(text))
 }
 
 test "no layer crosses another where one sticks out of a fold by a hair" (degrees: u8) {
