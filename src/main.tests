@@ -690,3 +690,15 @@ test "a hem and a bridge of a quarter of a millimeter are kept" with scenarios {
     """
   expect_report(input, expected)
 }
+
+test "a flap is blocked on red paper, under a title in capitals" with scenarios {
+  input = """
+    title: HOMEMADE WONTON WRAP
+    sheet rectangle 240 120
+    colors white red
+    fold -120,0 to 20,0
+    fold 120,0 to 0,0
+    fold top flap at -20,0 along -50,0 -50,1
+    """
+  expect_refusal(input, 6, "the flap would pass through 1 layer")
+}
