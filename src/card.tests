@@ -64,3 +64,16 @@ fn expect_card_fits(text: Str) {
 test "a title in capitals keeps its end" {
   expect_card_fits(each("HOMEMADE WONTON WRAP", "SNOWMAN CARD FOR MOM"))
 }
+
+type Repeats = Int where 0 <= it <= 12
+
+test "any letters fit, in words of any length" (runs: [(u8, Repeats, Bool); 8]) {
+  alphabet = sans.flat_map(((alike, _)) => alike.char_list())
+  var text = ""
+  for (letter, repeats, ends_word) in runs {
+    text += "{alphabet[Int(letter) % alphabet.size]}".repeat(repeats)
+    if ends_word { text += " " }
+  }
+
+  expect_card_fits(text)
+}
