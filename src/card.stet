@@ -17,14 +17,19 @@ pub data Card {
   is_warning: Bool = false,
 }
 
+// `breadth` is how wide its letters may be, next to those of the plain font in style.html.
+data Font { size: F64, breadth: F64 = 1.0 }
+
+const title_font = Font { size: 22.0, breadth: 1.17 }
+
 pub fn Card.draw(self, instructions: Plan) -> Html {
   """
     <g class='card {if @is_warning { "warning" } else { "" }}' transform='translate(668)'>
     <rect class='board' x='-28' width='320' height='640'/>
-    <g class='title'>{paragraph(instructions.title, top: 26.0, height: 60.0, font_size: 22.0)}</g>
+    <g class='title'>{paragraph(instructions.title, top: 26.0, height: 60.0, font: title_font)}</g>
     <text class='heading' y='122'>{@heading}</text>
-    {paragraph(@caption, top: 132.0, height: 104.0, font_size: 20.0)}
-    <g class='detail'>{paragraph(@detail, top: 244.0, height: 76.0, font_size: 14.0)}</g>
+    {paragraph(@caption, top: 132.0, height: 104.0, font: Font { size: 20.0 })}
+    <g class='detail'>{paragraph(@detail, top: 244.0, height: 76.0, font: Font { size: 14.0 })}</g>
     {@figure}{swatch(instructions, :front, 0)}{swatch(instructions, :back, 90)}</g>
     """
 }
@@ -48,14 +53,14 @@ pub fn crease_key() -> Html {
 }
 
 // Wraps the text, in a smaller font if that's what it takes to fit.
-fn paragraph(text: Str, top: F64, height: F64, font_size: F64) -> Html {
-  var size = font_size
-  while not fits(wrap(text, size), size, height) { size *= 0.9 }
+fn paragraph(text: Str, top: F64, height: F64, font: Font) -> Html {
+  var fitted = font
+  while not fits(wrap(text, fitted), fitted, height) { fitted.size *= 0.9 }
 
   var rows: Html = ""
-  for i, row in wrap(text, size) {
-    y = top + size * (1.0 + line_spacing * F64(i))
-    rows.add("<text y='{y.round_to(1)}' font-size='{size.round_to(1)}'>{row}</text>")
+  for i, row in wrap(text, fitted) {
+    y = top + fitted.size * (1.0 + line_spacing * F64(i))
+    rows.add("<text y='{y.round_to(1)}' font-size='{fitted.size.round_to(1)}'>{row}</text>")
   }
 
   rows
@@ -67,15 +72,15 @@ const line_spacing = 1.28
 // written without spaces, a whole sentence is one word.
 const smallest_whole_word = 15.0
 
-fn wrap(text: Str, size: F64) -> List<Text> {
-  rows = wrapping.at_spaces(text, width, word => measure(word, size))
-  if size > smallest_whole_word { rows } else { rows.flat_map(row => split(row, size)) }
+fn wrap(text: Str, font: Font) -> List<Text> {
+  rows = wrapping.at_spaces(text, width, word => font.measure(word))
+  if font.size > smallest_whole_word { rows } else { rows.flat_map(row => split(row, font)) }
 }
 
-fn split(text: Str, size: F64) -> List<Text> {
+fn split(text: Str, font: Font) -> List<Text> {
   var rows = List<Text>(), row = ""
   for letter in unicode.graphemes(text) {
-    if not row.is_empty() and measure("{row}{letter}", size) > width {
+    if not row.is_empty() and font.measure("{row}{letter}") > width {
       rows.push(row)
       row = ""
     }
@@ -86,27 +91,47 @@ fn split(text: Str, size: F64) -> List<Text> {
   rows + [row]
 }
 
-fn fits(rows: [Text], size: F64, height: F64) -> Bool {
-  F64(rows.size) * size * line_spacing <= height and rows.all(row => measure(row, size) <= width)
+fn fits(rows: [Text], font: Font, height: F64) -> Bool {
+  F64(rows.size) * font.size * line_spacing <= height
+    and rows.all(row => font.measure(row) <= width)
 }
 
-// The viewer chooses the font, so this is a generous guess.
-fn measure(text: Str, size: F64) -> F64 { F64(unicode.display_width(text)) * size * 0.55 }
+// A letter with an accent is as wide as it is without.
+fn Font.measure(self, text: Str) -> F64 {
+  unicode.nfd(text).char_list().sum(letter_width) * @size * @breadth
+}
+
+// As a part of the font's size. The viewer chooses the font, so these are generous guesses.
+fn letter_width(letter: Char) -> F64 {
+  if unicode.char_width(letter) == 0 { return 0.0 }
+
+  match letter {
+    ' ' | '\'' | '’' | ',' | '.' | 'i' | 'j' | 'l' => 0.3
+    '!' | '(' | ')' | '-' | ':' | ';' | 'I' | 'f' | 't' => 0.36
+    'c' | 'r' | 's' | 'v' | 'x' | 'y' | 'z' => 0.5
+    '%' | '@' | 'M' | 'W' => 1.05
+    '&' | 'm' | 'φ' | 'ψ' | 'ω' | 'ж' | 'м' | 'ф' | 'ш' | 'щ' | 'ъ' | 'ы' | 'ю' => 0.88
+    'A'..='Z' | 'w' => 0.8
+    '!'..='~' | 'α'..='ω' | 'а'..='я' => 0.6
+    '\u{590}'..='\u{9ff}' | '\u{e00}'..='\u{eff}' => 0.8  // from Hebrew to Bengali, Thai and Lao
+    else => 1.25
+  }
+}
 
 test "a long caption shrinks, and loses no word" {
-  drawn = paragraph("fold ".repeat(100), 0.0, 100.0, 20.0)
+  drawn = paragraph("fold ".repeat(100), 0.0, 100.0, Font { size: 20.0 })
   expect drawn.text().count("fold") == 100 and not drawn.text().contains("font-size='20'")
 }
 
 test "a caption with no spaces is wrapped, and can still be read" {
   caption = each("紙を半分に折って、角を合わせます。", "พับกระดาษครึ่งหนึ่งแล้วรีดรอยพับ").repeat(3)
-  drawn = paragraph(caption, 0.0, 104.0, 20.0).text()
+  drawn = paragraph(caption, 0.0, 104.0, Font { size: 20.0 }).text()
   sizes = drawn.split_text("font-size='").filter_map(rest => rest.cut('\'').0.to_float())
   expect sizes.size > 1 and sizes.all(size => size >= 10.0)
-  expect wrap(caption, 10.0).join("") == caption
+  expect wrap(caption, Font { size: 10.0 }).join("") == caption
 }
 
 test "a long word is shrunk rather than split" {
   title = "Weihnachtssternfaltanleitung"
-  expect paragraph(title, 0.0, 60.0, 22.0).text().contains(title)
+  expect paragraph(title, 0.0, 60.0, title_font).text().contains(title)
 }
