@@ -107,5 +107,6 @@
 - A refused plan lists and shows only the marks that were made before it stopped.
 - The side view leaves room for each fold's loop, so it isn't quite to scale. Edges that are within
   0.1 mm of each other are drawn at one place, so paper that's narrower than that is left out.
-- A circle has 48 sides.
+- A title or a caption is wrapped and shrunk by a generous guess at each letter's width, since the
+  viewer chooses the font.
 - The film repeats, unless it ends in a refusal. A viewer that can't animate shows its last picture.
