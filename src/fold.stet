@@ -95,8 +95,17 @@ pub fn Fold.make(self, edit paper: Paper) -> Swing {
   paper.fold(@axis, @direction, divisions)
 }
 
+// Whether the layers are in the stack's order, and each lies where its facet does.
+spec fn Split.lies_in(self, facets: [Facet]) -> Bool {
+  every upper, layer in @layers {
+    layer.facet < facets.size
+      and identical(layer.on_table, layer.in_sheet.placed(facets[layer.facet].placement))
+      and every lower in 0..upper { @layers[lower].facet <= layer.facet }
+  }
+}
+
 fn Fold.split(self, facets: [Facet]) -> Split {
-  claim result.near.size == facets.size
+  claim result.near.size == facets.size and result.lies_in(facets)
 
   goes = if @grip is :everything or not @is_rough(facets) {
     List.filled(facets.size, true)
@@ -155,14 +164,7 @@ pub fn Fold.hinge_points(self, facets: [Facet]) -> List<Point> {
 }
 
 fn Split.of(facets: [Facet], halves: [Division]) -> Split {
-  claim result.near.size == facets.size
-
-  // The layers are in the stack's order, and each lies where its facet does.
-  claim every upper, layer in result.layers {
-    layer.facet < facets.size
-      and identical(layer.on_table, layer.in_sheet.placed(facets[layer.facet].placement))
-      and every lower in 0..upper { result.layers[lower].facet <= layer.facet }
-  }
+  claim result.near.size == facets.size and result.lies_in(facets)
 
   var split = Split {}
   for i, facet in facets {
