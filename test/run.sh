@@ -79,6 +79,11 @@ expect_text out 'Open the fold of step 12 (moves 4,096 of 6,144 facets)'
 expect_exit 1 timeout 60 "$PROGRAM" opened --text
 expect_text err 'line 15: refused: the flap would pass through 2,048 layers'
 
+# A line that just misses the last crease still opens it, and shaves none of the folds beside it.
+{ grep -v snip thick; echo 'fold top 2048 at 8,8 along 0,16.03 9,16.03'; } > rough
+expect_exit 0 timeout 60 "$PROGRAM" rough --text
+expect_text out 'moves 2,048 of 4,096 facets'
+
 # At this edge, the outermost layers are wrapped around all the others.
 echo 'fold top flap at 0,8 to 4,8' >> thick
 expect_exit 0 "$PROGRAM" thick --text
