@@ -3,11 +3,11 @@ import random
 import ./creases { Crease }
 import ./facet { Facet, table_corners }
 import ./geometry { Point, distance, point, polar }
-import ./grains { Event, Mirror, Region, trace_grain }
-import ./helpers { is_same_place, typed }
 import ./lesson { Lesson }
 import ./plan
 import ./snapping
+import ./testing/grains { Event, Mirror, Region, trace_grain }
+import ./testing/helpers { is_same_place, typed }
 import ./tile
 
 // A fold that was made, and may since have been opened.

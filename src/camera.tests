@@ -1,6 +1,6 @@
 import ./geometry { polar }
-import ./helpers { GridPoint }
-import ./viewer
+import ./testing/helpers { GridPoint }
+import ./testing/viewer
 
 const view = Camera { center: point(0.0, 0.0), scale: 25.0 }
 

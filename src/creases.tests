@@ -1,7 +1,7 @@
 import ./fold { Fold }
 import ./geometry { Point }
-import ./helpers { at, rectangle }
 import ./paper { Paper }
+import ./testing/helpers { at, rectangle }
 
 fn square() -> Paper { Paper(Shape.inside(rectangle(-4, -4, 4, 4))) }
 

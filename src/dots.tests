@@ -2,9 +2,9 @@
 import random
 import ./film
 import ./geometry { distance, point }
-import ./helpers { typed }
 import ./rounded_plans { follow }
-import ./viewer { Sighting, Take, blur, frame, is_near_edge, windings }
+import ./testing/helpers { typed }
+import ./testing/viewer { Sighting, Take, blur, frame, is_near_edge, windings }
 import ./whole_plans { random_plan }
 
 fn watch(steps: Str) -> List<Take> {

@@ -1,5 +1,5 @@
-import ./helpers { GridPoint, at, typed }
-import ./viewer
+import ./testing/helpers { GridPoint, at, typed }
+import ./testing/viewer
 
 fn film_of(steps: Str) -> Text {
   write(lesson.follow(plan.parse("sheet square 200\n{steps}")))

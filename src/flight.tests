@@ -1,7 +1,7 @@
 import ./facet { Facet }
-import ./helpers { GridLine, GridPoint, is_near, is_same_place, rectangle }
 import ./shape { Shape }
 import ./swing { Direction }
+import ./testing/helpers { GridLine, GridPoint, is_near, is_same_place, rectangle }
 import ./tile { signed_area }
 
 fn square_flight(axis: GridLine, direction: Direction) -> Flight {

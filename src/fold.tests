@@ -1,4 +1,4 @@
-import ./helpers { at, is_near, rectangle }
+import ./testing/helpers { at, rectangle }
 
 fn carry(from: Point, to: Point, grip: Grip = :everything) -> Fold {
   Fold { axis: Line.between(from, to), from, grip }

@@ -1,4 +1,4 @@
-import ./helpers { GridLine, GridPoint, at, is_near, is_same_place }
+import ./testing/helpers { GridLine, GridPoint, at, is_near, is_same_place }
 
 test "beyond a line is on its left" {
   expect Line.through(at(0, 1), at(5, 1)).height(at(2, 4)) == 3.0

@@ -2,9 +2,9 @@
 import random
 import ./facet { Facet }
 import ./geometry { Point, distance, polar }
-import ./helpers { typed }
 import ./report
 import ./rounded_plans { follow, outcome, rounded }
+import ./testing/helpers { typed }
 import ./whole_plans { random_plan }
 
 test "a flap's tip is lifted, and not the layer under it, when it's folded to one side" {

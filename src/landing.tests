@@ -1,6 +1,6 @@
-import ./helpers { GridLine, GridPoint, is_near }
 import ./report
 import ./rounded_plans { follow, rounded }
+import ./testing/helpers { GridLine, GridPoint, is_near }
 
 const marked_corner = "sheet square 200\nmark P at 100,100"
 

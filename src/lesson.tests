@@ -1,4 +1,4 @@
-import ./helpers { at, is_same_place }
+import ./testing/helpers { at, is_same_place }
 
 fn square(steps: Str) -> Lesson { follow(plan.parse("sheet square 200\n{steps}")) }
 

@@ -1,10 +1,10 @@
 // `open step N`, where later folds are in its way or it's in theirs.
 import ./geometry { Bounds, polar }
-import ./helpers { at, typed }
 import ./opening { last_captions }
 import ./report
 import ./rounded_plans { follow, outcome }
 import ./shape { Shape }
+import ./testing/helpers { at, typed }
 
 const door = "sheet rectangle 200 100\nfold -100,0 to 0,0"
 const book = "sheet square 200\nfold -100,0 to 100,0"

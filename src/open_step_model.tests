@@ -1,9 +1,9 @@
 // Random plans that open folds by their numbers, compared with the model after each step.
 import random
-import ./against_model { Pair, Sheet }
 import ./refusal { Refusal }
 import ./rounded_plans { follow }
-import ./typed_plans { Teacher, reason_against }
+import ./testing/pair { Pair, Sheet }
+import ./testing/teacher { Teacher, reason_against }
 
 // What came of an `open step`.
 type Event = latest | early | trapping | not_closed | would_tear | blocked | overhangs

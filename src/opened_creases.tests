@@ -1,11 +1,11 @@
 // Paper that lies flat across an opened crease folds just as if it had never been creased.
 import random
 import ./geometry { point, polar }
-import ./helpers { is_near, typed }
 import ./lesson { Lesson, Scene }
 import ./report
 import ./rounded_plans { follow, outcome }
 import ./swing { Swing }
+import ./testing/helpers { is_near, typed }
 
 test "a ribbon is caught, though one side of its crease is under the flap and the other over it" {
   steps = """

@@ -3,13 +3,13 @@ import random
 import ./facet { Facet, table_corners }
 import ./film
 import ./geometry { polar }
-import ./helpers { typed }
 import ./lesson { Lesson, Scene }
 import ./plan { Step }
 import ./report
 import ./rounded_plans { follow }
 import ./shape
 import ./swing { Swing }
+import ./testing/helpers { typed }
 import ./whole_plans { check_rules }
 import ./wording
 

@@ -1,5 +1,5 @@
 import ./geometry { polar }
-import ./helpers { GridPoint, is_near, rectangle }
+import ./testing/helpers { GridPoint, is_near, rectangle }
 import ./tile { signed_area }
 
 fn square() -> Shape { Shape.inside(rectangle(-8, -8, 8, 8)) }

@@ -4,12 +4,12 @@ import random
 import ./facet { Face, Facet }
 import ./film
 import ./geometry { Point, Segment, distance, point, polar }
-import ./helpers { typed }
 import ./lesson { Lesson, Scene }
 import ./plan
 import ./shape { Shape }
 import ./swing { Swing }
-import ./viewer { Mark, Outline, Take, area, blur, is_near_edge, windings }
+import ./testing/helpers { typed }
+import ./testing/viewer { Mark, Outline, Take, area, blur, is_near_edge, windings }
 import ./whole_plans { examples, random_plan }
 
 // A flap is shaded as it tilts, but it's still clear which of these it is.

@@ -1,4 +1,4 @@
-import ./helpers { rectangle }
+import ./testing/helpers { rectangle }
 
 fn strips(spans: [(Int, Int)]) -> List<Shape> {
   spans.map(((left, right)) => Shape.inside(rectangle(left, 0, right, 1)))

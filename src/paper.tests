@@ -1,5 +1,5 @@
-import ./helpers { GridPoint, at, is_near, rectangle }
 import ./refusal { Refusal }
+import ./testing/helpers { GridPoint, at, is_near, rectangle }
 
 fn square() -> Paper { Paper(Shape.inside(rectangle(-5, -5, 5, 5))) }
 

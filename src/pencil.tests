@@ -1,14 +1,14 @@
 // Makes marks as random plans go along, and compares them with pencil dots on the model's
 // triangles. They go on corners, edges and creases, and their places are typed a hair off.
 import random
-import ./against_model { Attempt, Move, Pair, Sheet, random_move_or_cut }
 import ./facet { Facet }
 import ./geometry { Point, distance, polar }
-import ./helpers { is_same_place, typed }
 import ./lesson { Lesson }
-import ./model { Spot, center }
 import ./rounded_plans { follow }
-import ./typed_plans { Teacher, reason_against }
+import ./testing/helpers { is_same_place, typed }
+import ./testing/model { Spot, center }
+import ./testing/pair { Attempt, Move, Pair, Sheet, random_move_or_cut }
+import ./testing/teacher { Teacher, reason_against }
 import ./whole_plans { random_plan }
 
 // The model doubles the spots that can be marked. `dots` has each mark's spot in the opened sheet.

@@ -1,4 +1,4 @@
-import ./helpers { at, is_same_place }
+import ./testing/helpers { at, is_same_place }
 
 fn action(line: Str) -> Action { parse("sheet square 10\n{line}").steps[0].action }
 

@@ -1,10 +1,10 @@
 // Plans whose points are rounded to two places, as they are when the teacher reads them off --text.
 import ./geometry { Line, Point, point, polar }
-import ./helpers { typed }
 import ./lesson { Lesson }
 import ./outline
 import ./plan
 import ./shape { Shape }
+import ./testing/helpers { typed }
 import ./wording { decimal }
 
 pub fn follow(text: Str) -> Lesson { lesson.follow(plan.parse(text)) }

@@ -1,6 +1,6 @@
 import random
 import ./geometry { polar, tolerance }
-import ./helpers { GridPoint, at, is_near, rectangle }
+import ./testing/helpers { GridPoint, at, is_near, rectangle }
 
 fn square() -> Shape { Shape.inside(rectangle(-8, -8, 8, 8)) }
 

@@ -1,4 +1,4 @@
-import ./helpers { GridLine, at, is_near }
+import ./testing/helpers { GridLine, at, is_near }
 
 fn box(left: Int, bottom: Int, right: Int, top: Int) -> Tile {
   Tile.filling(Bounds { low: at(left, bottom), high: at(right, top) })

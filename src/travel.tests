@@ -1,5 +1,5 @@
 import ./geometry { Segment }
-import ./helpers { at, rectangle }
+import ./testing/helpers { at, rectangle }
 
 fn layer(left: Int, right: Int) -> Shape { Shape.inside(rectangle(left, 0, right, 1)) }
 

@@ -2,12 +2,12 @@
 import random
 import ./creases { Kind }
 import ./geometry { Line, distance, point, polar }
-import ./helpers { typed }
 import ./lesson { Lesson }
 import ./outline
 import ./rounded_plans { follow, rounded }
 import ./shape { Shape }
 import ./snapping
+import ./testing/helpers { typed }
 import ./whole_plans { check_rules }
 import ./wording
 

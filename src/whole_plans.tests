@@ -3,10 +3,10 @@ import random
 import ./facet { Facet, whole_sheet }
 import ./film
 import ./geometry { distance, point }
-import ./helpers { is_near }
 import ./lesson { Lesson }
 import ./plan
 import ./shape
+import ./testing/helpers { is_near }
 import ./wording
 
 fn follow(text: Str) -> Lesson { lesson.follow(plan.parse(text)) }

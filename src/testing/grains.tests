@@ -1,6 +1,6 @@
 // A second model, for any outline and any angle. It knows nothing of facets, and only follows one
 // grain of the sheet at a time, so its folds have to take every layer.
-import ./geometry { Point }
+import ../geometry { Point }
 
 // A line, by a point on it and a direction across it that has length 1.
 pub data Mirror { through: Point, across: Point }

@@ -1,5 +1,5 @@
 // What the other tests share.
-import ./geometry { Line, Point, distance, point }
+import ../geometry { Line, Point, distance, point }
 
 pub type Coordinate = Int where -12 <= it <= 12
 

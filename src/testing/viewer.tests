@@ -1,7 +1,7 @@
 // Reads a film back from its SVG, as a browser would show it. It shares no code with the drawing,
 // and finds places on the table as the teacher does, by the rulers.
 import colors { Color }
-import ./geometry { Point, distance, point }
+import ../geometry { Point, distance, point }
 
 // The runs of points in a path, in pixels.
 pub type Outline = List<List<Point>>
