@@ -4,10 +4,10 @@ import ./creases { Crease }
 import ./facet { Facet, table_corners }
 import ./geometry { Point, distance, point, polar }
 import ./lesson { Lesson }
-import ./plan
 import ./snapping
 import ./testing/grains { Event, Mirror, Region, trace_grain }
 import ./testing/helpers { is_same_place, typed }
+import ./testing/plans { follow }
 import ./tile
 
 // A fold that was made, and may since have been opened.
@@ -21,8 +21,6 @@ fn Pressing.kind_at(self, home: Point) -> Str {
 
 // `events` leaves out the folds that have been opened.
 data Story { text: Text, sheet: Region, events: List<Event> = [], pressings: List<Pressing> = [] }
-
-fn Story.follow(self) -> Lesson { lesson.follow(plan.parse(@text)) }
 
 fn Story.is_paper(self, home: Point) -> Bool {
   @sheet.has(home) and not trace_grain(home, @events).is_cut
@@ -185,11 +183,11 @@ fn random_sheet(edit rng: random.Rng) -> Story {
 // Returns the plan, without the steps that were refused.
 fn compare(seed: Int) -> Text {
   var rng = random.new(u64(seed)), story = random_sheet(edit rng)
-  var stack = stack_of(story.follow())
+  var stack = stack_of(follow(story.text))
   for _ in 0..9 {
     var longer = copy story
     longer.add_random(edit rng, stack)
-    done = longer.follow()
+    done = follow(longer.text)
     homes = List.filled_by(40, _ => anywhere(edit rng))
     if done.ending is :refused(_, _, _) {
       longer.check_refusal(stack, homes)

@@ -1,12 +1,11 @@
 // Reads a film's style, and checks that what it points at can be seen on the paper.
 import colors { Color }
 import ./film
-import ./rounded_plans { follow }
+import ./testing/plans { follow }
+import ./testing/viewer { attribute, color }
 
 // A path or a ring, with the style of each of its classes. `place` is the same if its shape is.
 data Stroke { class: Text, place: Text, style: Text }
-
-fn attribute(tag: Str, name: Str) -> Str? { (try tag.cut_text(" {name}='").1).cut('\'').0 }
 
 fn style_of(svg: Str, class: Str) -> Text {
   class.words().filter_map(name => "{(try svg.cut_text("\n.{name} \{").1).cut('}').0};").join("")
@@ -30,8 +29,6 @@ fn Stroke.property(self, name: Str) -> Str? {
 }
 
 fn Stroke.width(self) -> F64 { @property("stroke-width")?.to_float() else 0.0 }
-
-fn color(text: Str?) -> Color { colors.parse(text else "") else panic("it's a color") }
 
 // From 0 for black to 1 for white, once the ink is laid on that ground.
 fn luminance(ink: Color, opacity: F64, ground: Color) -> F64 {

@@ -2,8 +2,8 @@
 import random
 import ./film
 import ./geometry { distance, point }
-import ./rounded_plans { follow }
 import ./testing/helpers { typed }
+import ./testing/plans { follow }
 import ./testing/viewer { Sighting, Take, blur, frame, is_near_edge, windings }
 import ./whole_plans { random_plan }
 

@@ -1,9 +1,8 @@
 import ./testing/helpers { GridPoint, at, typed }
+import ./testing/plans { follow }
 import ./testing/viewer
 
-fn film_of(steps: Str) -> Text {
-  write(lesson.follow(plan.parse("sheet square 200\n{steps}")))
-}
+fn film_of(steps: Str) -> Text { write(follow("sheet square 200\n{steps}")) }
 
 const book = "fold -100,0 to 100,0\n"
 

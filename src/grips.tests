@@ -3,8 +3,8 @@ import random
 import ./facet { Facet }
 import ./geometry { Point, distance, polar }
 import ./report
-import ./rounded_plans { follow, outcome, rounded }
-import ./testing/helpers { typed }
+import ./testing/helpers { rounded, typed }
+import ./testing/plans { follow, outcome }
 import ./whole_plans { random_plan }
 
 test "a flap's tip is lifted, and not the layer under it, when it's folded to one side" {

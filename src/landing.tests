@@ -1,6 +1,6 @@
 import ./report
-import ./rounded_plans { follow, rounded }
-import ./testing/helpers { GridLine, GridPoint, is_near }
+import ./testing/helpers { GridLine, GridPoint, is_near, rounded }
+import ./testing/plans { follow }
 
 const marked_corner = "sheet square 200\nmark P at 100,100"
 

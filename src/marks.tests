@@ -1,8 +1,8 @@
 // The places that are expected here were worked out by hand.
 import ./geometry { point }
 import ./report
-import ./rounded_plans { follow, rounded }
-import ./testing/helpers { is_same_place, typed }
+import ./testing/helpers { is_same_place, rounded, typed }
+import ./testing/plans { follow }
 
 // Where the plan's last mark is on the opened sheet, or why the plan is refused.
 fn last_spot(text: Str) -> Text {

@@ -1,10 +1,9 @@
 // `open step N`, where later folds are in its way or it's in theirs.
 import ./geometry { Bounds, polar }
-import ./opening { last_captions }
 import ./report
-import ./rounded_plans { follow, outcome }
 import ./shape { Shape }
-import ./testing/helpers { at, typed }
+import ./testing/helpers { at, slanted }
+import ./testing/plans { follow, last_captions, outcome }
 
 const door = "sheet rectangle 200 100\nfold -100,0 to 0,0"
 const book = "sheet square 200\nfold -100,0 to 100,0"
@@ -143,15 +142,14 @@ test "folds that can't be opened latest first can all be opened in an order that
   expect outcome("{steps}\n{rest}\nunfold") == "there's no fold to open"
 }
 
-fn slanted(spots: [(Int, Int)]) -> Text {
-  spots.map(((x, y)) => typed(at(x, y).rotate(polar(1.0, 17.0)))).join(" ")
-}
-
 test "rounding doesn't build up as a slanted fan's forty pleats are opened, first to last" {
-  var folding = "sheet polygon {slanted([(-800, 0), (20, 0), (20, 30), (-800, 30)])}", opening = ""
+  slant = polar(1.0, 17.0)
+  sheet = slanted(slant, [(-800.0, 0.0), (20.0, 0.0), (20.0, 30.0), (-800.0, 30.0)])
+  var folding = "sheet polygon {sheet}", opening = ""
   for step in 1..=40 {
-    (side, crease) = if step % 2 == 1 { (-50, 0) } else { (50, 20) }
-    folding += "\nfold {slanted([(side, 15)])} along {slanted([(crease, 0), (crease, 30)])}"
+    (side, crease) = if step % 2 == 1 { (-50.0, 0.0) } else { (50.0, 20.0) }
+    line = slanted(slant, [(crease, 0.0), (crease, 30.0)])
+    folding += "\nfold {slanted(slant, [(side, 15.0)])} along {line}"
     opening += "\nopen step {step}"
   }
 

@@ -1,8 +1,8 @@
 // Random plans that open folds by their numbers, compared with the model after each step.
 import random
 import ./refusal { Refusal }
-import ./rounded_plans { follow }
 import ./testing/pair { Pair, Sheet }
+import ./testing/plans { follow, outcome }
 import ./testing/teacher { Teacher, reason_against }
 
 // What came of an `open step`.

@@ -3,9 +3,9 @@ import random
 import ./geometry { point, polar }
 import ./lesson { Lesson, Scene }
 import ./report
-import ./rounded_plans { follow, outcome }
 import ./swing { Swing }
 import ./testing/helpers { is_near, typed }
+import ./testing/plans { follow, outcome }
 
 test "a ribbon is caught, though one side of its crease is under the flap and the other over it" {
   steps = """

@@ -1,16 +1,14 @@
 // A teacher can open a fold by hand, with a `fold` along its crease, as well as by `unfold`.
 import random
 import ./facet { Facet, table_corners }
-import ./film
 import ./geometry { polar }
 import ./lesson { Lesson, Scene }
 import ./plan { Step }
 import ./report
-import ./rounded_plans { follow }
 import ./shape
 import ./swing { Swing }
 import ./testing/helpers { typed }
-import ./whole_plans { check_rules }
+import ./testing/plans { check_rules, follow, last_captions }
 import ./wording
 
 fn opening_steps(done: Lesson) -> Int {
@@ -149,16 +147,6 @@ test "so is opening a fold over a later one" {
     100% of the sheet is in 3 facets, and 0% in 0 scraps.
 
     """
-}
-
-// The film's captions from the plan's last step on, up to the picture of the opened sheet.
-pub fn last_captions(text: Str) -> List<Text> {
-  done = follow(text)
-  cards = film.write(done).split_text("<text class='heading'").list()
-  cards[done.scenes.size..cards.size - 1].map(words => {
-    rows = words.cut_text("<g class='detail'>").0.split_text("font-size=").list()[1..]
-    rows.map(row => (row.cut('>').1 else "").cut('<').0).join(" ")
-  })
 }
 
 const open = "Open the fold"

@@ -5,12 +5,12 @@ import ./facet { Face, Facet }
 import ./film
 import ./geometry { Point, Segment, distance, point, polar }
 import ./lesson { Lesson, Scene }
-import ./plan
 import ./shape { Shape }
 import ./swing { Swing }
 import ./testing/helpers { typed }
+import ./testing/plans { examples, follow }
 import ./testing/viewer { Mark, Outline, Take, area, blur, is_near_edge, windings }
-import ./whole_plans { examples, random_plan }
+import ./whole_plans { random_plan }
 
 // A flap is shaded as it tilts, but it's still clear which of these it is.
 const blue_and_red = "colors #0000ff #ff0000"
@@ -178,7 +178,7 @@ fn Audience.check_ending(edit self, last: Take, done: Lesson) {
 }
 
 fn Audience.watch(edit self, text: Str) {
-  done = lesson.follow(plan.parse("{text}\n{blue_and_red}"))
+  done = follow("{text}\n{blue_and_red}")
   takes = viewer.watch(film.write(done))
   opening: List<Scene> = if done.ending is :opened(scenes, _) { scenes } else { [] }
   var watched = 0
@@ -226,7 +226,7 @@ test "the film shows an earlier fold opening, or what keeps it shut" {
 
 // The take in which the scraps fall, for a plan of folds that ends with a cut.
 fn last_fall(text: Str) -> Take {
-  done = lesson.follow(plan.parse("{text}\n{blue_and_red}"))
+  done = follow("{text}\n{blue_and_red}")
   viewer.watch(film.write(done))[4 * (done.scenes.size - 1) + 1]
 }
 
@@ -248,7 +248,7 @@ test "the films of plans whose last cut takes a crease off show their layers" {
   var audience = Audience {}, rng = random.new(8), trimmed = 0
   for _ in 0..50 {
     text = random_plan(edit rng, tries: 6)
-    for scene in lesson.follow(plan.parse(text)).scenes.last_items(2) {
+    for scene in follow(text).scenes.last_items(2) {
       :fold(request) = scene.move else continue
       (outside, inward) = (request.axis.nearest(request.from), -request.axis.normal * 3.0)
       line = "{typed(outside + inward)} {typed(outside + inward + inward.perpendicular())}"

@@ -4,10 +4,10 @@ import random
 import ./facet { Facet }
 import ./geometry { Point, distance, polar }
 import ./lesson { Lesson }
-import ./rounded_plans { follow }
 import ./testing/helpers { is_same_place, typed }
 import ./testing/model { Spot, center }
 import ./testing/pair { Attempt, Move, Pair, Sheet, random_move_or_cut }
+import ./testing/plans { follow }
 import ./testing/teacher { Teacher, reason_against }
 import ./whole_plans { random_plan }
 

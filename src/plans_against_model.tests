@@ -1,11 +1,8 @@
 // Random plans whose points are a hair off the corners, compared with the model of triangles.
 import random
-import ./lesson { Lesson }
-import ./plan
 import ./testing/pair { Pair, Sheet, random_move_or_cut }
+import ./testing/plans { follow }
 import ./testing/teacher { Teacher, Typing, reason_against }
-
-fn follow(text: Str) -> Lesson { lesson.follow(plan.parse(text)) }
 
 // Returns how each step was typed. One that's refused is left out of the plan from then on.
 fn compare(seed: u64) -> List<Typing> {

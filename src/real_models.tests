@@ -4,13 +4,12 @@ import ./facet { Face }
 import ./geometry { Point, Segment, distance }
 import ./lesson { Lesson }
 import ./outline
-import ./plan
 import ./shape { Shape }
-import ./whole_plans { check_rules, examples }
+import ./testing/plans { check_rules, example, follow }
 import ./words { Words }
 
 fn folded(text: Str) -> Lesson {
-  done = lesson.follow(plan.parse(text))
+  done = follow(text)
   check_rules(done)
   done
 }
@@ -19,11 +18,6 @@ fn finished(text: Str) -> Lesson {
   done = folded(text)
   expect done.ending is :opened(_, _)
   done
-}
-
-fn example(name: Str) -> Text {
-  (_, bytes) = examples.first_where(file => file.0 == "{name}.fold") else panic("it's an example")
-  bytes.utf8() else panic("an example is text")
 }
 
 fn points(text: Str) -> List<Point> {

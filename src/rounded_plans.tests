@@ -1,22 +1,10 @@
 // Plans whose points are rounded to two places, as they are when the teacher reads them off --text.
-import ./geometry { Line, Point, point, polar }
-import ./lesson { Lesson }
+import ./geometry { Line, point, polar }
 import ./outline
-import ./plan
 import ./shape { Shape }
-import ./testing/helpers { typed }
+import ./testing/helpers { rounded, slanted, typed }
+import ./testing/plans { follow, outcome }
 import ./wording { decimal }
-
-pub fn follow(text: Str) -> Lesson { lesson.follow(plan.parse(text)) }
-
-pub fn rounded(at: Point) -> Text { "{decimal(at.x, 2)},{decimal(at.y, 2)}" }
-
-// What the plan's last step does, or why the plan is refused.
-pub fn outcome(text: Str) -> Text {
-  done = follow(text)
-  if done.ending is :refused(_, _, why) { return why.reason() }
-  wording.effect(done.scenes[done.scenes.size - 1].change)
-}
 
 test "a kite's first flap turns back, though the second crosses its edge by a hair" {
   kite = "sheet square 120\nfold 60,-60 to 24.85,24.85\nfold -60,60 to 24.85,24.85"
@@ -151,10 +139,6 @@ test "a cut that's flush with a fold leaves its flap on" {
     """
   cut = each("trim 90,50 along 66.66,-10 66.66,110", "snip 66.66,-10 150,-10 150,110 66.66,110")
   expect outcome("{pleated}\n{cut}") == "takes off 1 scrap"
-}
-
-fn slanted(slant: Point, spots: [(F64, F64)]) -> Text {
-  spots.map(((x, y)) => typed(point(x, y).rotate(slant))).join(" ")
 }
 
 test "a cut along a folded edge goes through it in every layer, wherever the cut's points are" (

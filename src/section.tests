@@ -1,8 +1,7 @@
-import ./lesson
-import ./plan
+import ./testing/plans { follow }
 
 fn last_swing(steps: Str) -> Swing {
-  scenes = lesson.follow(plan.parse("sheet square 12\n{steps}")).scenes
+  scenes = follow("sheet square 12\n{steps}").scenes
   :swung(motion) = scenes[scenes.size - 1].change else panic("the last step is a fold")
   motion
 }

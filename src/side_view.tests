@@ -2,11 +2,11 @@
 import random
 import ./geometry { Point, point }
 import ./lesson { Lesson }
-import ./rounded_plans { follow }
 import ./section
+import ./testing/plans { example, follow }
 import ./tile { Tile }
 import ./two_places { near_misses }
-import ./whole_plans { examples, random_plan }
+import ./whole_plans { random_plan }
 
 // A straight run has two points, and a bend has many.
 type Trace = List<Point>
@@ -82,8 +82,7 @@ fn expect_clear(done: Lesson) {
 }
 
 test "the cup's last point stays outside the fold that's under it" {
-  (_, bytes) = examples.first_where(((name, _)) => name == "cup.fold") else panic("it's an example")
-  expect_clear(follow(bytes.utf8() else panic("an example is text")))
+  expect_clear(follow(example("cup")))
 }
 
 test "no layer crosses another in a random plan" (seed: u64) {

@@ -4,11 +4,10 @@ import ./creases { Kind }
 import ./geometry { Line, distance, point, polar }
 import ./lesson { Lesson }
 import ./outline
-import ./rounded_plans { follow, rounded }
 import ./shape { Shape }
 import ./snapping
-import ./testing/helpers { typed }
-import ./whole_plans { check_rules }
+import ./testing/helpers { rounded, typed }
+import ./testing/plans { check_rules, follow }
 import ./wording
 
 // The same plan, with each of its points turned about 0,0 and perhaps rounded.

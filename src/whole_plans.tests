@@ -1,44 +1,7 @@
 // Runs whole plans, at angles and places that the model of ruled triangles can't follow.
 import random
-import ./facet { Facet, whole_sheet }
-import ./film
-import ./geometry { distance, point }
-import ./lesson { Lesson }
-import ./plan
-import ./shape
-import ./testing/helpers { is_near }
+import ./testing/plans { check_rules, example, examples, follow }
 import ./wording
-
-fn follow(text: Str) -> Lesson { lesson.follow(plan.parse(text)) }
-
-// Facets that are joined in the sheet are still joined on the table.
-fn is_untorn(facets: [Facet]) -> Bool {
-  shape.joints(facets.map(facet => facet.shape)).all(joint => {
-    one = facets[joint.first].placement.apply_to_segment(joint.along)
-    other = facets[joint.second].placement.apply_to_segment(joint.along)
-    distance(one.from, other.from) + distance(one.to, other.to) < 0.0001
-  })
-}
-
-pub fn check_rules(done: Lesson) {
-  expect done.scenes.all(scene => is_untorn(scene.after))
-
-  pieces = done.paper.facets + done.paper.scraps
-  for piece in pieces {
-    expect is_near(F64(piece.share) / F64(whole_sheet), piece.shape.area() / done.plan.sheet.area())
-  }
-
-  var rng = random.new(0)
-  for _ in 0..100 {
-    spot = point(rng.float() - 0.5, rng.float() - 0.5) * 220.0
-    expect pieces.count(piece => piece.shape.contains(spot))
-      == if done.plan.sheet.contains(spot) { 1 } else { 0 }
-  }
-
-  if done.ending is :opened(_, _) { expect done.paper.facets.all(facet => facet.face == :front) }
-  svg = film.write(done)
-  expect not svg.contains("NaN") and not svg.contains("Infinity")
-}
 
 fn random_step(edit rng: random.Rng) -> Text {
   spots = List.filled_by(4, _ => "{rng.below(11) * 10}@{rng.below(48) * 15 / 2}")
@@ -74,8 +37,6 @@ test "random plans never tear the sheet or lose any of it" {
 
   expect steps_done >= 200
 }
-
-pub const examples = embed "../examples/"
 
 test "each example ends as it should" {
   endings = examples.map(((name, bytes)) => {

@@ -1,5 +1,6 @@
-// What the other tests share.
+// Points and lines for tests, and the ways that a plan spells them.
 import ../geometry { Line, Point, distance, point }
+import ../wording { decimal }
 
 pub type Coordinate = Int where -12 <= it <= 12
 
@@ -15,6 +16,14 @@ pub fn GridLine.line(self) -> Line { Line.through(@from.point(), @to.point()) }
 
 // As a plan has it, with every digit.
 pub fn typed(spot: Point) -> Text { "{spot.x},{spot.y}" }
+
+// As the teacher reads it off --text.
+pub fn rounded(spot: Point) -> Text { "{decimal(spot.x, 2)},{decimal(spot.y, 2)}" }
+
+// The points as a plan has them, turned about 0,0 so that the x axis runs along `slant`.
+pub fn slanted(slant: Point, spots: [(F64, F64)]) -> Text {
+  spots.map(((x, y)) => typed(point(x, y).rotate(slant))).join(" ")
+}
 
 pub fn is_near(a: F64, b: F64) -> Bool { (a - b).abs() < 0.000001 }
 

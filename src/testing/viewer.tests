@@ -74,11 +74,11 @@ data Scope {
   slides: List<Point> = [],
 }
 
-fn attribute(tag: Str, name: Str) -> Str? { (try tag.cut_text(" {name}='").1).cut('\'').0 }
+pub fn attribute(tag: Str, name: Str) -> Str? { (try tag.cut_text(" {name}='").1).cut('\'').0 }
 
 fn number(text: Str?) -> F64 { text?.to_float() else panic("it's a number") }
 
-fn color(text: Str) -> Color { colors.parse(text) else panic("it's a color") }
+pub fn color(text: Str?) -> Color { colors.parse(text else "") else panic("it's a color") }
 
 fn milliseconds(text: Str?) -> Int {
   text?.trim_prefix("clock.begin+").trim_suffix("ms").to_int() else panic("it's a time")
@@ -192,7 +192,11 @@ fn Reader.animate(edit self, tag: Str) {
   } else if scope.class == "paper" {
     edit mark = @marks[@marks.size - 1]
     mark.playing.push(period)
-    if name == "d" { mark.poses = values.map(outline) } else { mark.fills = values.map(color) }
+    if name == "d" {
+      mark.poses = values.map(outline)
+    } else {
+      mark.fills = values.map(fill => color(fill))
+    }
   }
 }
 
