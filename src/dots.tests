@@ -4,8 +4,8 @@ import ./film
 import ./geometry { distance, point }
 import ./testing/helpers { typed }
 import ./testing/plans { follow }
+import ./testing/random_plans { random_plan }
 import ./testing/viewer { Sighting, Take, blur, frame, is_near_edge, windings }
-import ./whole_plans { random_plan }
 
 fn watch(steps: Str) -> List<Take> {
   viewer.watch(film.write(follow("sheet square 200\n{steps}")))

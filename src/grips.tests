@@ -5,7 +5,7 @@ import ./geometry { Point, distance, polar }
 import ./report
 import ./testing/helpers { rounded, typed }
 import ./testing/plans { follow, outcome }
-import ./whole_plans { random_plan }
+import ./testing/random_plans { random_plan }
 
 test "a flap's tip is lifted, and not the layer under it, when it's folded to one side" {
   folded = "sheet polygon -100,0 100,-80 100,80\nfold -100,0 to 60,0"

@@ -6,6 +6,7 @@ import ./report
 import ./swing { Swing }
 import ./testing/helpers { is_near, typed }
 import ./testing/plans { follow, outcome }
+import ./testing/random_plans { Draft }
 
 test "a ribbon is caught, though one side of its crease is under the flap and the other over it" {
   steps = """
@@ -54,8 +55,6 @@ fn verdict(done: Lesson) -> Text {
   }
 }
 
-fn can_fold(steps: [Text]) -> Bool { verdict(follow(steps.join("\n"))) == "folds" }
-
 fn swings(scenes: [Scene]) -> List<Swing> {
   scenes.filter_map(scene => if scene.change is :swung(motion) { motion } else { none })
 }
@@ -63,7 +62,7 @@ fn swings(scenes: [Scene]) -> List<Swing> {
 // Makes a crease before one of the steps, through every layer, and opens it again.
 fn expect_no_change(steps: [Text], before: Int, crease: Str) {
   start = steps[..before] + ["{crease}"]
-  if not can_fold(start) { return }
+  if verdict(follow(start.join("\n"))) != "folds" { return }
 
   plain = follow(steps.join("\n"))
   creased = follow((start + ["unfold"] + steps[before..]).join("\n"))
@@ -118,17 +117,18 @@ test "making a crease and opening it never changes what a later fold does" {
   grips = ["", "top 1 at", "top 2 at", "top 3 at", "top flap at", "bottom 2 at", "bottom flap at"]
   var rng = random.new(6), folds_made = 0
   for _ in 0..220 {
-    var steps: List<Text> = ["sheet square 160"]
+    var draft = Draft("sheet square 160")
     for _ in 0..12 {
-      longer = steps + [fold_on_grid(edit rng, grips[rng.below(grips.size)])]
+      steps: List<Text> = draft.text.lines().map(line => "{line}")
+      step = fold_on_grid(edit rng, grips[rng.below(grips.size)])
       for _ in 0..3 {
-        expect_no_change(longer, 1 + rng.below(steps.size), fold_on_grid(edit rng, ""))
+        expect_no_change(steps + [step], 1 + rng.below(steps.size), fold_on_grid(edit rng, ""))
       }
 
-      if can_fold(longer) { steps = longer }
+      _ = draft.try_step(step)
     }
 
-    folds_made += steps.size - 1
+    folds_made += draft.done.scenes.size
   }
 
   expect folds_made >= 500

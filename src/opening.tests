@@ -9,6 +9,7 @@ import ./shape
 import ./swing { Swing }
 import ./testing/helpers { typed }
 import ./testing/plans { check_rules, follow, last_captions }
+import ./testing/random_plans { Draft }
 import ./wording
 
 fn opening_steps(done: Lesson) -> Int {
@@ -281,15 +282,15 @@ test "at any angle, an unfold is never blocked, its caption is true, and the she
   set_time_limit(120s)
   var rng = random.new(5), taken_back = 0
   for _ in 0..60 {
-    var text = "sheet polygon -100,-100 100,-100 30,0 100,100 -100,100", done = follow(text)
+    var draft = Draft("sheet polygon -100,-100 100,-100 30,0 100,100 -100,100")
     for _ in 0..14 {
-      longer = "{text}\n{random_step(edit rng, done.scenes.last()?.after else done.paper.facets)}"
-      tried = follow(longer)
-      if tried.ending is :opened(_, _) { (text, done) = (longer, tried) }
+      _ = draft.try_step(
+        random_step(edit rng, draft.done.scenes.last()?.after else draft.done.paper.facets)
+      )
     }
 
-    check_rules(done)
-    taken_back += check_undoing(done)
+    check_rules(draft.done)
+    taken_back += check_undoing(draft.done)
   }
 
   expect taken_back >= 10
@@ -329,21 +330,20 @@ test "at any angle, `open step` moves just that step's paper, and leaves no unfo
       text += "\nfold {typed(corner)} to {typed(target)} {["", "behind"][rng.below(2)]}"
     }
 
-    var done = follow(text)
+    var draft = Draft(text)
     for _ in 0..12 {
+      (before, done) = (draft.text, draft.done)
       folds = List.filled_by(done.scenes.size, i => i).filter(i => done.scenes[i].move is :fold(_))
       step = if rng.below(3) == 0 { rng.choice(folds).map(i => i + 1) } else { none }
       line = step.map(number => "open step {number}")
         else random_step(edit rng, done.scenes.last()?.after else done.paper.facets)
-      tried = follow("{text}\n{line}")
-      if tried.ending is not :opened(_, _) { continue }
-
-      if step is some(number) { openings.push(check_opening(text, number, tried)) }
-      (text, done) = ("{text}\n{line}", tried)
+      if draft.try_step(line) and step is some(number) {
+        openings.push(check_opening(before, number, draft.done))
+      }
     }
 
-    check_rules(done)
-    _ = check_undoing(done)
+    check_rules(draft.done)
+    _ = check_undoing(draft.done)
   }
 
   expect openings.count(is_latest => is_latest) >= 30

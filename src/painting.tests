@@ -9,8 +9,8 @@ import ./shape { Shape }
 import ./swing { Swing }
 import ./testing/helpers { typed }
 import ./testing/plans { examples, follow }
+import ./testing/random_plans { random_plan }
 import ./testing/viewer { Mark, Outline, Take, area, blur, is_near_edge, windings }
-import ./whole_plans { random_plan }
 
 // A flap is shaded as it tilts, but it's still clear which of these it is.
 const blue_and_red = "colors #0000ff #ff0000"

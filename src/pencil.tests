@@ -8,8 +8,8 @@ import ./testing/helpers { is_same_place, typed }
 import ./testing/model { Spot, center }
 import ./testing/pair { Attempt, Move, Pair, Sheet, random_move_or_cut }
 import ./testing/plans { follow }
+import ./testing/random_plans { random_plan }
 import ./testing/teacher { Teacher, reason_against }
-import ./whole_plans { random_plan }
 
 // The model doubles the spots that can be marked. `dots` has each mark's spot in the opened sheet.
 data Class { teacher: Teacher, text: Text, dots: List<Spot> = [], seen: List<Text> = [] }

@@ -5,7 +5,8 @@ import ./geometry { Point, Segment, distance }
 import ./lesson { Lesson }
 import ./outline
 import ./shape { Shape }
-import ./testing/plans { check_rules, example, follow }
+import ./testing/plans { check_rules, example, examples, follow }
+import ./wording
 import ./words { Words }
 
 fn folded(text: Str) -> Lesson {
@@ -337,4 +338,27 @@ test "one cut makes a five-pointed star from a circle" {
   )
   expect edges(star) is [edge]
     and are_about(edge, points("90@0 34@36 90@72 34@108 90@144 34@180 90@216 34@252 90@288 34@324"))
+}
+
+test "each example ends as it should" {
+  endings = examples.map(((name, bytes)) => {
+    done = follow(bytes.utf8() else panic("an example is text"))
+    check_rules(done)
+    ending = if done.ending is :refused(_, _, why) {
+      why.reason()
+    } else {
+      wording.account(done.paper)
+    }
+
+    "{name}: {ending}"
+  })
+
+  expect endings.join("\n") == """
+    cup.fold: 100% of the sheet is in 10 facets, and 0% in 0 scraps
+    dart.fold: 100% of the sheet is in 12 facets, and 0% in 0 scraps
+    snowflake.fold: 25.28% of the sheet is in 12 facets, and 74.72% in 72 scraps
+    torn.fold: the sheet would tear where the flap is joined to a layer that's held down
+    trapped.fold: the flap would pass through 1 layer
+    wrapper.fold: 100% of the sheet is in 16 facets, and 0% in 0 scraps
+    """
 }

@@ -4,9 +4,8 @@ import ./geometry { Point, point }
 import ./lesson { Lesson }
 import ./section
 import ./testing/plans { example, follow }
+import ./testing/random_plans { Draft, near_misses, random_plan }
 import ./tile { Tile }
-import ./two_places { near_misses }
-import ./whole_plans { random_plan }
 
 // A straight run has two points, and a bend has many.
 type Trace = List<Point>
@@ -113,19 +112,17 @@ test "no layer crosses another where one sticks out of a fold by a hair" (degree
 }
 
 test "a pleated strip is one unbroken line, even where its folds meet or are close" (seed: u64) {
-  var rng = random.new(seed), text = "sheet rectangle 200 20"
+  var rng = random.new(seed), draft = Draft("sheet rectangle 200 20")
   for _ in 0..7 {
     x = F64(rng.below(9) * 10 - 40) + [0.0, 0.0, 0.5][rng.below(3)]
     grip = ["", "top flap at", "bottom flap at"][rng.below(3)]
     from = x + [-5.0, 5.0][rng.below(2)]
     step = "fold {grip} {from},0 along {x},0 {x},1 {["", "behind"][rng.below(2)]}"
-    longer = "{text}\n{if rng.below(5) == 0 { "unfold" } else { step }}"
-    if follow(longer).ending is :opened(_, _) { text = longer }
+    _ = draft.try_step(if rng.below(5) == 0 { "unfold" } else { step })
   }
 
-  done = follow(text)
-  expect_clear(done)
-  for scene in done.scenes {
+  expect_clear(draft.done)
+  for scene in draft.done.scenes {
     :swung(motion) = scene.change else continue
     for lines in pictures(section.draw(motion).text()) {
       ends = lines.flat_map(line => [line[0], line[line.size - 1]])

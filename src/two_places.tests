@@ -1,13 +1,11 @@
 // Real models of any size, each typed both exactly and to two places. The two have to agree.
-import random
 import ./creases { Kind }
-import ./geometry { Line, distance, point, polar }
+import ./geometry { distance, point, polar }
 import ./lesson { Lesson }
 import ./outline
 import ./shape { Shape }
-import ./snapping
 import ./testing/helpers { rounded, typed }
-import ./testing/plans { check_rules, follow }
+import ./testing/plans { follow }
 import ./wording
 
 // The same plan, with each of its points turned about 0,0 and perhaps rounded.
@@ -222,34 +220,4 @@ test "a bridge of 0.2 mm is kept, beside a folded edge or between two cuts" (
     at = point(edge - width / 2.0, y).rotate(polar(1.0, F64(degrees)))
     expect done.paper.facets.any(facet => facet.shape.contains(at))
   }
-}
-
-// Its lines all just miss two corners. The steps that are refused are left out.
-pub fn near_misses(seed: u64) -> Text {
-  var rng = random.new(seed), text = "sheet square 200"
-  for _ in 0..7 {
-    corners = snapping.corners(follow(text).scenes.last()?.after else follow(text).paper.facets)
-    [one, other, side] = List.filled_by(3, _ => {
-      corners[rng.below(corners.size)] + polar(0.06 * rng.float(), 360.0 * rng.float())
-    }) else panic("there are three")
-
-    if distance(one, other) < 1.0 or Line.through(one, other).height(side).abs() < 1.0 { continue }
-
-    aim = "{typed(side)} along {typed(one)} {typed(other)}"
-    longer = text
-      + [
-        "\nfold {aim}",
-        "\nfold top flap at {aim}",
-        "\nfold bottom 1 at {aim} behind",
-        "\nfold {typed(one)} to {typed(other)} behind",
-        "\ntrim {aim}",
-      ][rng.below(5)]
-    if follow(longer).ending is :opened(_, _) { text = longer }
-  }
-
-  text
-}
-
-test "folds that just miss the corners never tear the sheet, and it opens flat" (seed: u64) {
-  check_rules(follow(near_misses(seed)))
 }
