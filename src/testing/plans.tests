@@ -2,12 +2,12 @@
 import random
 import ../facet { Facet, whole_sheet }
 import ../film
-import ../geometry { distance, point }
+import ../geometry { distance, point, polar }
 import ../lesson { Lesson }
 import ../plan
 import ../shape
 import ../wording
-import ./helpers { is_near }
+import ./helpers { is_near, rounded, typed }
 
 pub fn follow(text: Str) -> Lesson { lesson.follow(plan.parse(text)) }
 
@@ -63,4 +63,20 @@ pub fn check_rules(done: Lesson) {
   if done.ending is :opened(_, _) { expect done.paper.facets.all(facet => facet.face == :front) }
   svg = film.write(done)
   expect not svg.contains("NaN") and not svg.contains("Infinity")
+}
+
+// The same plan, with each of its points turned about 0,0 and perhaps rounded.
+pub fn retyped(text: Str, degrees: F64, is_rounded: Bool) -> Text {
+  text.lines()
+    .map(line => {
+      line.words()
+        .map(word => {
+          (x, some(y)) = word.cut(',') else return "{word}"
+          (some(across), some(up)) = (x.to_float(), y.to_float()) else panic("it's a point")
+          at = point(across, up).rotate(polar(1.0, degrees))
+          if is_rounded { rounded(at) } else { typed(at) }
+        })
+        .join(" ")
+    })
+    .join("\n")
 }

@@ -1,4 +1,4 @@
-// Runs whole plans, at angles and places that the model of ruled triangles can't follow.
+// What holds for any plan, at angles and places that the model of ruled triangles can't follow.
 import random
 import ./testing/plans { check_rules, follow }
 import ./testing/random_plans { near_misses, random_plan }

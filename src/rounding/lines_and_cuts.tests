@@ -1,10 +1,10 @@
-// Plans whose points are rounded to two places, as they are when the teacher reads them off --text.
-import ./geometry { Line, point, polar }
-import ./outline
-import ./shape { Shape }
-import ./testing/helpers { rounded, slanted, typed }
-import ./testing/plans { follow, outcome }
-import ./wording { decimal }
+// Where one fold's line or one cut ends up, when the teacher's points are a little off.
+import ../geometry { Line, point, polar }
+import ../outline
+import ../shape { Shape }
+import ../testing/helpers { rounded, slanted, typed }
+import ../testing/plans { follow, outcome }
+import ../wording { decimal }
 
 test "a kite's first flap turns back, though the second crosses its edge by a hair" {
   kite = "sheet square 120\nfold 60,-60 to 24.85,24.85\nfold -60,60 to 24.85,24.85"
