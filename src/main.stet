@@ -62,7 +62,7 @@ fn report_error(exit_code: u8, message: Str) -> u8 {
   io.report(exit_code, "folding: {system.unquoted_line(message)}")
 }
 
-fn main() -> u8 {
+pub fn main() -> u8 {
   options = cli.read<Options>("folding") catch e { return cli.report(e) }
   run(options) catch failure {
     return match failure {
