@@ -55,3 +55,34 @@ test "bad input writes nothing" with scenarios {
 test "output that can't be saved has its own exit code" with scenarios {
   with_card(() => { expect run_command("card -o nowhere/saved").exit_code == 3 })
 }
+
+test "a plan is read from its file, and is never saved over" with scenarios {
+  window = """
+    # A card with a window.
+    title: Window card
+    sheet rectangle 200 100
+    colors white #bcdcf5
+
+    fold -100,0 to 100,0: Close the card
+    snip 40,-10 60,-10 60,10 40,10
+
+    """
+  expected = """
+    Window card
+
+    1. Close the card (moves 1 of 2 facets)
+    2. Snip through every layer (takes off 2 scraps)
+
+    The stack, from the top down:
+      back     48%  0,50 0,-50 100,-50 100,50 | 40,10 60,10 60,-10 40,-10
+      front    48%  40,10 60,10 60,-10 40,-10 | 100,-50 100,50 0,50 0,-50
+
+    96% of the sheet is in 2 facets, and 4% in 2 scraps.
+
+    """
+  with_files([("card.fold", window)], () => {
+    expect run_command("card.fold --text") == CommandResult { stdout: expected }
+    expect run_command("card.fold --out card.fold")
+      == CommandResult { exit_code: 2, stderr: "folding: --out would overwrite the plan\n" }
+  })
+}

@@ -59,6 +59,12 @@ test "a mark needs paper" {
   expect last_spot("{square}\n{steps}") == "there's no paper at that point"
 }
 
+test "a circle's rim is only on the paper at its corners" {
+  expect last_spot("sheet circle 200\nmark A at 100@75") == "25.88,96.59"
+  step = each("mark A at 100@72", "fold top 1 at 100@72 to 50@72")
+  expect last_spot("sheet circle 200\n{step}") == "there's no paper at that point"
+}
+
 test "a mark is refused between flaps, even if they cross or miss by a hair" {
   right = each("0", "-0.03", "0.01")
   steps = "fold -100,0 to 0,0\nfold 100,9 to {right},9"

@@ -76,6 +76,11 @@ test "a fold isn't closed once one of its layers has been lifted back" {
   expect last_captions("{lifted}\nopen step 3\nopen step 2") == ["Open the fold of step 2", open]
 }
 
+test "shutting a lifted layer by hand takes back the lifting, and so isn't a closed fold" {
+  shut = "{lifted}\nfold top 1 at 95,95 along 60,100 100,60"
+  expect outcome("{shut}\nopen step 4") == "step 4 isn't a closed fold"
+}
+
 test "undoing a step that lifted a layer back isn't called opening it" {
   since = each("", "fold top 1 at 100,-100 to 80,-80")
   expect last_captions("{lifted}\n{since}\nopen step 3")[0] == "Take back step 3"
@@ -117,6 +122,11 @@ test "folding its flap down again is a new fold" {
   steps = "{arms}\nfold top 1 at -50,-10 along -60,-20 -40,-20"
   expect outcome("{steps}\nopen step 1") == "step 1 isn't a closed fold"
   expect outcome("{steps}\nopen step 4") == "moves 1 of 3 facets"
+}
+
+test "a fold that opens another by hand, and traps a third, can be undone by its number" {
+  opened = arms.replace("open step 1", "fold top 1 at -50,-30 along -60,-20 -40,-20")
+  expect last_captions("{opened}\nopen step 3") == ["Take back step 3", open, open]
 }
 
 test "a fold isn't closed once it has been opened by hand and folded the other way" {

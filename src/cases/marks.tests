@@ -1,6 +1,6 @@
 // The command's answers to plans with marks.
 import server/scenarios { run_command }
-import ../testing/command { expect_refusal, expect_report, with_tool }
+import ../testing/command { expect_refusal, expect_refused_report, expect_report, with_tool }
 
 test "a letter is folded in thirds by its marks" with scenarios {
   input = """
@@ -216,4 +216,61 @@ test "a fold that wouldn't move its mark is refused" with scenarios {
 test "a point that can't reach its line is refused" with scenarios {
   input = "sheet square 200\nfold 100,100 onto -100,-100 -100,100 about 50,100"
   expect_refusal(input, 2, "the point can't reach the line by a crease through the pivot")
+}
+
+test "marks go through a fold, a flip and a trim" with scenarios {
+  input = """
+    sheet polygon 0,0 100,0 100,60 0,60
+    mark A at 0,0
+    mark B at 0,60
+    mark C at 100,60
+    fold A to 0,40
+    flip up
+    trim 100,30 along 80,0 80,60
+    """
+  expected = """
+    Folding, layer by layer
+
+    1. Fold it over along the line (moves 1 of 2 facets)
+    2. Turn it over (moves 2 of 2 facets)
+    3. Cut along the line (takes off 2 scraps)
+
+    The stack, from the top down:
+      back  53.33%  80,20 80,60 0,60 0,20
+      front 26.67%  0,60 0,40 80,40 80,60
+
+    The marks:
+      A 0,40
+      B 0,20
+      C cut off
+
+    80% of the sheet is in 2 facets, and 20% in 2 scraps.
+
+    """
+  expect_report(input, expected)
+}
+
+test "the report stops at a mark that's between two corners" with scenarios {
+  input = """
+    sheet square 200
+    mark A near 90,90
+    mark B near 0,90
+    flip
+    """
+  reason = "two corners are equally near"
+  expected = """
+    Folding, layer by layer
+
+    Mark B (refused: {reason})
+
+    The stack, from the top down:
+      front   100%  -100,100 -100,-100 100,-100 100,100
+
+    The marks:
+      A 100,100
+
+    100% of the sheet is in 1 facet, and 0% in 0 scraps.
+
+    """
+  expect_refused_report(input, 3, reason, expected)
 }

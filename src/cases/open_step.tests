@@ -1,6 +1,6 @@
 // The command's answers to plans with `open step N`.
 import server/scenarios { CommandResult, run_command }
-import ../testing/command { expect_refusal, expect_report, with_tool }
+import ../testing/command { expect_refusal, expect_refused_report, expect_report, with_tool }
 
 test "the first door of a gate card opens by its step's number" with scenarios {
   input = """
@@ -179,4 +179,84 @@ test "opening a step that isn't a fold makes the plan unreadable" with scenarios
     expect run_command("--text", input: "{gate}\nflip\nopen step 3")
       == CommandResult { exit_code: 2, stderr: "folding: line 5: step 3 isn't an earlier fold\n" }
   })
+}
+
+test "a door doesn't open while its hem sticks out past its crease" with scenarios {
+  input = """
+    sheet rectangle 200 100
+    fold -100,0 to 0,0
+    fold top 1 at 0,0 to -60,0
+    open step 1
+    """
+  reason = "part of the flap has been folded back past its crease"
+  expected = """
+    Folding, layer by layer
+
+    1. Fold it over along the line (moves 1 of 2 facets)
+    2. Fold the top layer over along the line (moves 1 of 3 facets)
+    3. Open the fold of step 1 (refused: {reason})
+
+    The stack, from the top down:
+      front    15%  -60,50 -60,-50 -30,-50 -30,50
+      back     10%  -30,-50 -30,50 -50,50 -50,-50
+      front    75%  -50,50 -50,-50 100,-50 100,50
+
+    100% of the sheet is in 3 facets, and 0% in 0 scraps.
+
+    """
+  expect_refused_report(input, 4, reason, expected)
+}
+
+test "a card doesn't open once a corner has been folded across its spine" with scenarios {
+  input = """
+    sheet square 200
+    fold -100,0 to 100,0
+    fold 0,100 to 40,60
+    open step 1
+    """
+  reason = "the sheet would tear where the flap is joined to a layer that's held down"
+  expected = """
+    Folding, layer by layer
+
+    1. Fold it over along the line (moves 1 of 2 facets)
+    2. Fold it over along the line (moves 2 of 4 facets)
+    3. Open the fold of step 1 (refused: {reason})
+
+    The stack, from the top down:
+      back      2%  40,100 0,60 40,60
+      front     2%  40,100 0,60 40,60
+      back     48%  100,-100 100,100 40,100 0,60 0,-100
+      front    48%  0,60 0,-100 100,-100 100,100 40,100
+
+    100% of the sheet is in 4 facets, and 0% in 0 scraps.
+
+    """
+  expect_refused_report(input, 4, reason, expected)
+}
+
+test "unfold first takes back an opening that trapped another fold" with scenarios {
+  input = """
+    sheet polygon -60,-60 60,-60 60,100 40,100 40,-40 -40,-40 -40,0 -60,0
+    fold top flap at -50,-10 along -60,-20 -40,-20
+    fold top flap at 50,90 along 40,0 60,-20
+    open step 1
+    unfold
+    """
+  expected = """
+    Folding, layer by layer
+
+    1. Fold the top flap over along the line (moves 1 of 2 facets)
+    2. Fold the top flap over along the line (moves 1 of 3 facets)
+    3. Open the fold of step 1 (moves 1 of 3 facets)
+    4. Take back step 3 (moves 1 of 3 facets)
+
+    The stack, from the top down:
+      back   6.67%  -60,-40 -40,-40 -40,-20 -60,-20
+      back  36.67%  60,-20 40,0 -60,0 -60,-20
+      front 56.67%  40,0 40,-40 -40,-40 -40,-20 -60,-20 -60,-60 60,-60 60,-20
+
+    100% of the sheet is in 3 facets, and 0% in 0 scraps.
+
+    """
+  expect_report(input, expected)
 }

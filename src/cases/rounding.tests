@@ -1,6 +1,6 @@
 // The command's answers to plans that are typed to two places.
 import server/scenarios
-import ../testing/command { expect_facets, expect_refusal, expect_report }
+import ../testing/command { expect_facets, expect_refusal, expect_refused_report, expect_report }
 
 const fan = """
   sheet polygon 0,0 200,0 200,100 0,100
@@ -85,4 +85,31 @@ test "a hem and a bridge of a quarter of a millimeter are kept" with scenarios {
 
     """
   expect_report(input, expected)
+}
+
+test "a snip is laid on the fold, and a trim of only a sliver is refused" with scenarios {
+  input = """
+    sheet square 200
+    fold -100,0 to 100,0
+    snip 0.04,-20 30,0 0.04,20
+    unfold
+    trim 150,0 along 99.97,-100 99.97,100
+    """
+  reason = "the cut takes nothing off"
+  expected = """
+    Folding, layer by layer
+
+    1. Fold it over along the line (moves 1 of 2 facets)
+    2. Snip through every layer (takes off 2 scraps)
+    3. Open the fold (moves 1 of 2 facets)
+    4. Cut along the line (refused: {reason})
+
+    The stack, from the top down:
+      front  48.5%  -100,-100 0,-100 0,-20 -30,0 0,20 0,100 -100,100
+      front  48.5%  0,-20 0,-100 100,-100 100,100 0,100 0,20 30,0
+
+    97% of the sheet is in 2 facets, and 3% in 2 scraps.
+
+    """
+  expect_refused_report(input, 5, reason, expected)
 }

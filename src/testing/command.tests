@@ -15,6 +15,17 @@ pub fn expect_report(input: Str, expected: Str) {
   })
 }
 
+// The report is written as far as the refusal.
+pub fn expect_refused_report(input: Str, line_number: Int, reason: Str, expected: Str) {
+  with_tool(() => {
+    expect run_command("--text", input: input) == CommandResult {
+      exit_code: 1,
+      stdout: expected,
+      stderr: "folding: line {line_number}: refused: {reason}\n",
+    }
+  })
+}
+
 // The film is written as far as the refusal, and ends with its reason.
 pub fn expect_refusal(input: Str, line_number: Int, reason: Str) {
   with_tool(() => {
