@@ -4,7 +4,7 @@ import ./creases { Crease }
 import ./facet { Facet, table_corners }
 import ./geometry { Point, distance, point, polar }
 import ./lesson { Lesson }
-import ./snapping
+import ./rounding/snapping
 import ./testing/grains { Event, Mirror, Region, trace_grain }
 import ./testing/helpers { is_same_place, typed }
 import ./testing/plans { follow }

@@ -1,7 +1,8 @@
 // The folds that are still closed, which can always be opened one by one, latest first.
 import ./facet { Facet, table_corners }
-import ./geometry { Line, Placement, Segment, distance, hair, tolerance }
+import ./geometry { Line, Placement, Segment, distance, tolerance }
 import ./refusal { Refusal }
+import ./rounding/margins { hair }
 import ./shape { Joint, Shape }
 import ./swing { Direction, Swing }
 import ./travel

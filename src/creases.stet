@@ -1,6 +1,7 @@
 // The creases that a run of swings leaves in the sheet.
 import ./facet { Facet }
-import ./geometry { Line, Segment, hair, tolerance }
+import ./geometry { Line, Segment, tolerance }
+import ./rounding/margins { hair }
 import ./shape { Shape }
 import ./swing { Swing }
 

@@ -5,9 +5,10 @@ import math { pi }
 import ./camera { Camera }
 import ./dots { Dot }
 import ./facet { Facet, table_corners }
-import ./geometry { Bounds, Point, hair, point, tolerance }
+import ./geometry { Bounds, Point, point, tolerance }
 import ./marks { Mark }
 import ./plan { Plan }
+import ./rounding/margins { hair }
 import ./smil { Span }
 import ./stage { Silhouette, silhouettes }
 import ./swing { Swing }

@@ -1,12 +1,13 @@
 // Works out what a fold that's asked for does to each facet.
 import ./facet { Division, Facet, is_parted, table_corners }
-import ./geometry { Line, Point, Segment, hair }
+import ./geometry { Line, Point, Segment }
 import ./outline
 import ./panel
 import ./paper { Paper }
 import ./refusal { Refusal }
+import ./rounding/margins { hair, skims }
+import ./rounding/slivers
 import ./shape { Joint, Shape }
-import ./slivers
 import ./swing { Direction, Swing }
 import ./tile { Tile }
 import ./travel { Hold, Obstacle, are_covers, are_ripped, is_flap, is_pinned_once, is_possible }
@@ -118,7 +119,7 @@ fn Fold.split(self, facets: [Facet]) -> Split {
 
 // Whether the line misses any corner by less than a hair.
 fn Fold.is_rough(self, facets: [Facet]) -> Bool {
-  table_corners(facets).any(at => @axis.skims(at) and not @axis.touches(at))
+  table_corners(facets).any(at => skims(@axis, at) and not @axis.touches(at))
 }
 
 // Which facets would move if the line were a hair further on, clear of all that it skims. It's none

@@ -5,9 +5,6 @@ import vectors { Vec2 }
 // without it an edge that lands on a fold line would be shaved into a sliver.
 pub const tolerance = 0.000001
 
-// Paper that's meant to meet may miss or cross by this much, since a plan's points are rounded.
-pub const hair = 0.05
-
 pub type Point = Vec2<F64>
 
 pub fn point(x: F64, y: F64) -> Point { Point { x, y } }
@@ -37,9 +34,6 @@ pub fn Line.between(from: Point, to: Point) -> Line {
 pub fn Line.height(self, at: Point) -> F64 { @normal.dot(at) - @offset }
 
 pub fn Line.touches(self, at: Point) -> Bool { @height(at).abs() <= tolerance }
-
-// Whether the point is less than a hair from the line, and so may be meant to be on it.
-pub fn Line.skims(self, at: Point) -> Bool { @height(at).abs() < hair - tolerance }
 
 // The same line, with its sides swapped.
 pub fn Line.opposite(self) -> Line { Line { normal: -@normal, offset: -@offset } }

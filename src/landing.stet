@@ -3,11 +3,9 @@ import ./geometry { Point, Segment, distance, tolerance }
 import ./marks { Marked }
 import ./plan { Ends, Target }
 import ./refusal { Refusal }
-import ./snapping { snap, snap_ends }
+import ./rounding/margins { shortfall }
+import ./rounding/snapping { snap, snap_ends }
 import ./words { Place, smallest_length }
-
-// A point that falls this far short of a line still reaches it.
-const shortfall = 0.01
 
 // From the lifted point to its landing. `landmarks` are the paper's corners.
 pub fn path(lifted: Place, target: Target, marked: Marked, landmarks: [Point]) -> Segment {

@@ -8,9 +8,9 @@ import ./marks { Mark, Marked }
 import ./paper { Cut, Paper, Snip }
 import ./plan { Action, Marking, Plan, Step, Turn }
 import ./refusal { Refusal }
-import ./snapping { corners, crossings, settle, snap, snap_cut, snap_ends }
+import ./rounding/margins { landing_margin }
+import ./rounding/snapping { corners, crossings, settle, snap, snap_cut, snap_ends }
 import ./swing { Swing }
-import ./words { smallest_length }
 
 // An action, once its points and lines have been found on the paper. Undoing a step that opened a
 // crease bends it again, and is called taking that step back.
@@ -115,7 +115,7 @@ fn perform_with(errand: Errand?, edit sheet: Paper, move: Move, steps: [Scene]) 
 
   // A mark that starts 0.1 mm from its goal is near enough, even if it's left behind.
   has_arrived = mark.position(folded.facets) is some(end)
-    and distance(end, goal) <= smallest_length
+    and distance(end, goal) <= landing_margin
     and mark.position(sheet.facets) is some(start)
     and distance(start, end) > tolerance
   if not has_arrived { fail Refusal.stays_behind(mark.name) }

@@ -1,17 +1,15 @@
 // Named spots of the paper. A mark is kept as a place in the opened sheet, as a pencil dot is, and
 // the paper knows nothing of it.
 import ./facet { Facet }
-import ./geometry { Point, Segment, distance, hair, tolerance }
+import ./geometry { Point, Segment, distance, tolerance }
 import ./pile { Layer, is_same_spot }
 import ./plan { Ends, Marking }
 import ./refusal { Refusal }
+import ./rounding/margins { hair, mark_reach }
+import ./rounding/snapping { corners, outlines, snap }
 import ./shape { Shape }
-import ./snapping { corners, outlines, snap, snap_distance }
 import ./tile { sides }
 import ./words { Place, smallest_length }
-
-// A corner or an edge this near a place is at that place.
-const reach = snap_distance + tolerance
 
 // Paper can touch itself at a point without being joined there. So `inward` points from `spot`
 // into the paper, and says which side the mark is on.
@@ -24,7 +22,7 @@ pub type Mark {
 
 // The position of the facet that the mark is on. It's none if the mark has been cut off.
 pub fn Mark.holder(self, stack: [Facet]) -> Int? {
-  near = stack.map(facet => facet.shape.within(reach, of: @spot))
+  near = stack.map(facet => facet.shape.within(mark_reach, of: @spot))
   gaps = near.map(part => part.distance_to(@spot))
   least = try gaps.min_by(gap => gap)
   List
@@ -123,7 +121,8 @@ pub fn Marked.new_mark(self, marking: Marking) -> Mark {
 fn nearest_corner(at: Point, landmarks: [Point]) -> Point {
   nearest = landmarks.min_by(corner => distance(corner, at)) else panic("paper has corners")
   rival = landmarks.first_where(corner => {
-    distance(corner, at) <= distance(nearest, at) + tolerance and distance(corner, nearest) > reach
+    distance(corner, at) <= distance(nearest, at) + tolerance
+      and distance(corner, nearest) > mark_reach
   })
 
   if rival is some(other) { fail Refusal.corners_tie(nearest, other) }
@@ -134,7 +133,7 @@ fn nearest_corner(at: Point, landmarks: [Point]) -> Point {
 // layer's own come first, since rounding may have left another's a hair inside them.
 fn settled(place: Point, layer: Layer, stack: [Facet]) -> Point {
   near = stack.filter(facet => {
-    not facet.shape.within(reach, of: facet.placement.inverse().apply(place)).is_empty()
+    not facet.shape.within(mark_reach, of: facet.placement.inverse().apply(place)).is_empty()
   })
 
   nearest_on(layer, place, corners([layer.facet]))
@@ -155,7 +154,7 @@ fn onto(layer: Layer, place: Point) -> Point {
 
 fn nearest_on(layer: Layer, place: Point, choices: [Point]) -> Point? {
   choices
-    .filter(at => distance(at, place) <= reach and layer.near.contains(at))
+    .filter(at => distance(at, place) <= mark_reach and layer.near.contains(at))
     .min_by(at => distance(at, place))
 }
 

@@ -2,8 +2,8 @@
 import ./closed_folds { ClosedFold }
 import ./facet { Division, Facet, is_parted, lies, separate, total_share, whole_sheet }
 import ./geometry { Bounds, Line, Point, tolerance }
+import ./rounding/slivers
 import ./shape { Shape }
-import ./slivers
 import ./swing { Direction, Swing }
 
 pub type Paper {

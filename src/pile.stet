@@ -1,7 +1,8 @@
 // The layers at one place on the table, and which of them a pencil could reach.
 import ./facet { Facet }
 import ./fold { End }
-import ./geometry { Point, distance, hair, tolerance }
+import ./geometry { Point, distance, tolerance }
+import ./rounding/margins { flat_turn, hair }
 import ./shape { Shape }
 
 // A facet that's within a hair of the place. `near` has just the tiles that are, on the table, and
@@ -43,5 +44,5 @@ fn Layer.is_stacked_with(self, other: Layer) -> Bool {
 
 fn Layer.is_flat_with(self, other: Layer) -> Bool {
   turn = distance(@facet.placement.x_axis, other.facet.placement.x_axis)
-  @facet.face == other.facet.face and is_same_spot(@spot, other.spot) and turn < 0.001
+  @facet.face == other.facet.face and is_same_spot(@spot, other.spot) and turn < flat_turn
 }

@@ -5,8 +5,9 @@ import markup
 import ./camera { pair }
 import ./card
 import ./facet { Facet }
-import ./geometry { Line, Point, distance, hair, point, tolerance }
+import ./geometry { Line, Point, distance, point, tolerance }
 import ./outline
+import ./rounding/margins { hair }
 import ./swing { Swing }
 
 // A stretch of the slice, by how far along it each end is.

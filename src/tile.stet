@@ -1,5 +1,6 @@
 // Convex polygons, which every shape is built from because a line parts one in at most two.
-import ./geometry { Bounds, Line, Placement, Point, Segment, distance, hair, point, tolerance }
+import ./geometry { Bounds, Line, Placement, Point, Segment, distance, point, tolerance }
+import ./rounding/margins { hair }
 
 // The corners run counterclockwise, so the inside is beyond the line of every edge.
 pub type Tile { pub readonly corners: List<Point> } where corners.size >= 3

@@ -2,7 +2,7 @@
 import random
 import ../geometry { Line, distance, polar }
 import ../lesson { Lesson }
-import ../snapping
+import ../rounding/snapping
 import ./helpers { typed }
 import ./plans { follow }
 

@@ -1,5 +1,5 @@
-import ./geometry { point }
-import ./testing/helpers { at }
+import ../geometry { point }
+import ../testing/helpers { at }
 
 test "a point means the nearest corner, but only within 0.01 mm" {
   landmarks = [point(0.0, 0.008), point(0.005, 0.0), point(-0.009, 0.0)]

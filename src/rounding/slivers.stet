@@ -1,8 +1,9 @@
 // Parts the stack along a line, without shaving off the slivers that rounding leaves across it.
-import ./facet { Division, Facet }
-import ./geometry { Line }
-import ./shape { Shape }
-import ./tile { Tile }
+import ../facet { Division, Facet }
+import ../geometry { Line }
+import ../shape { Shape }
+import ../tile { Tile }
+import ./margins { skims }
 
 // What's short of the line in each facet stays, and what's beyond it leaves, but a sliver goes with
 // the paper on the other side. `goes` says which facets are going to move. A sliver that joins one
@@ -28,11 +29,11 @@ fn find(side: [Shape], lines: [Line]) -> List<List<Part>> {
   var parts = List<Part>()
   for facet, region in side {
     for tile in region.tiles {
-      if tile.corners.any(at => lines[facet].skims(at)) { parts.push(Part { facet, tile }) }
+      if tile.corners.any(at => skims(lines[facet], at)) { parts.push(Part { facet, tile }) }
     }
   }
 
-  are_thin = parts.map(part => part.tile.corners.all(at => lines[part.facet].skims(at)))
+  are_thin = parts.map(part => part.tile.corners.all(at => skims(lines[part.facet], at)))
   if not are_thin.has(true) { return [] }
 
   shape.connected_groups(parts.map(part => Shape { tiles: [part.tile] }))

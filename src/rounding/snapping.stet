@@ -1,11 +1,9 @@
 // Finds what the teacher's rounded points and lines mean on the paper.
-import ./facet { Facet }
-import ./geometry { Line, Point, Segment, distance, hair, point, tolerance }
-import ./outline
-import ./tile { sides, signed_area }
-
-// A point this near a corner means that corner, whose exact place often can't be typed.
-pub const snap_distance = 0.01
+import ../facet { Facet }
+import ../geometry { Line, Point, Segment, distance, point, tolerance }
+import ../outline
+import ../tile { sides, signed_area }
+import ./margins { hair, landing_margin, skims, snap_distance }
 
 pub fn outlines(facets: [Facet]) -> List<List<Point>> {
   facets.flat_map(facet => outline.loops(facet.on_table()))
@@ -63,14 +61,14 @@ pub fn settle(
       and distance(result.reflect(path.from), path.to) <= 0.1
       and on_paper.all(at => result.height(at).abs() <= 0.05))
 
-  needed = hinge_points.filter(at => axis.skims(at))
+  needed = hinge_points.filter(at => skims(axis, at))
   near = landmarks.filter(at => axis.height(at).abs() <= snap_distance)
   anchor = nearest_to(axis, needed) else nearest_to(axis, near) else return axis
 
   // Turning to follow a short edge can move things too far, and then the line is only shifted.
   turned = [needed, near].filter_map(others => least_turned(axis, anchor, others))
   (turned + [clear_of([anchor], axis)]).map(line => clear_of(needed, line)).first_where(line => {
-    distance(line.reflect(path.from), path.to) <= 2.0 * hair - tolerance
+    distance(line.reflect(path.from), path.to) <= landing_margin - tolerance
       and on_paper.all(at => line.height(at).abs() <= hair)
   }) else axis
 }
