@@ -1,6 +1,6 @@
 // The layers at one place on the table, and which of them a pencil could reach.
 import ./facet { Facet }
-import ./fold { End }
+import ./fingers { End }
 import ./geometry { Point, distance, tolerance }
 import ./rounding/margins { flat_turn, hair }
 import ./shape { Shape }

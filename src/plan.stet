@@ -1,7 +1,7 @@
 // The teacher's plan, and the text that it's written in. README.md describes the format.
 import colors { Color }
 import ./facet { Face }
-import ./fold { End, Grip }
+import ./fingers { End, Grip }
 import ./geometry { Line, Point, distance, point, polar }
 import ./refusal { Refusal }
 import ./shape { Shape }

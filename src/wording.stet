@@ -1,6 +1,6 @@
 // The phrases that the report and the animation share.
 import ./facet { Facet, whole_sheet }
-import ./fold { Grip }
+import ./fingers { Grip }
 import ./lesson { Change, Move }
 import ./paper { Paper }
 import ./plan { Action, Step }

@@ -2,7 +2,8 @@
 import random
 import ../creases { Crease }
 import ../facet { Facet, whole_sheet }
-import ../fold { End, Fold, Grip }
+import ../fingers { End, Grip }
+import ../fold { Fold }
 import ../geometry { Line, Point, Segment, polar }
 import ../paper { Cut, Paper }
 import ../refusal { Refusal }
