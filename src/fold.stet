@@ -9,10 +9,10 @@ import ./paper { Paper }
 import ./refusal { Refusal }
 import ./rounding/margins { hair, skims }
 import ./rounding/slivers
-import ./shape { Joint }
+import ./shape { Joint, Shape }
 import ./split { Layer, Split, are_divided, tiles_of }
 import ./swing { Direction, Swing }
-import ./travel { are_covers, are_ripped, is_flap, is_possible }
+import ./travel { Hold, are_covers, are_ripped, is_flap, is_possible }
 
 // `from` is beyond the axis, and is where the paper is picked up.
 pub data Fold { axis: Line, from: Point, grip: Grip = :everything, direction: Direction = :over }
@@ -124,13 +124,22 @@ pub fn Fold.hinge_points(self, facets: [Facet]) -> List<Point> {
   points
 }
 
+// What a fold has to go by, for each of the layers beyond its line: where it is on the table, which
+// panel it's in and what the fingers do with it. `joints` is where those layers are joined.
+data Grasp { shapes: List<Shape>, panels: List<Int>, holds: List<Hold>, joints: List<Joint> }
+
+fn Fold.grasp(self, facets: [Facet], layers: [Layer]) -> Grasp {
+  shapes = layers.map(layer => layer.on_table)
+  joints = @joints(facets, layers)
+  panels = panel.find(layers.map(layer => facets[layer.facet].face), joints)
+  holds = @grip.holds(@from, @axis, shapes, panels)
+  Grasp { shapes, panels, holds, joints }
+}
+
 // Returns whether each layer moves.
 fn Fold.choose(self, facets: [Facet], layers: [Layer]) -> List<Bool> {
   claim if succeeds {
-    shapes = layers.map(layer => layer.on_table)
-    joints = @joints(facets, layers)
-    panels = panels_of(facets, layers, joints)
-    holds = @grip.holds(@from, @axis, shapes, panels)
+    Grasp { shapes, panels, holds, joints } = @grasp(facets, layers)
     is_flap(result, shapes, panels, holds, joints)
       and is_possible(result, shapes, holds, joints, @direction)
   }
@@ -139,10 +148,7 @@ fn Fold.choose(self, facets: [Facet], layers: [Layer]) -> List<Bool> {
 
   // A tear shows just the joints between the flap and the rest, and the held layers at them.
   claim if fails Refusal.would_tear(shown, creases) {
-    shapes = layers.map(layer => layer.on_table)
-    joints = @joints(facets, layers)
-    panels = panels_of(facets, layers, joints)
-    holds = @grip.holds(@from, @axis, shapes, panels)
+    Grasp { shapes, panels, holds, joints } = @grasp(facets, layers)
     any flap: List<Bool> {
       is_flap(flap, shapes, panels, holds, joints) and any ripped: List<Joint> {
         are_ripped(ripped, flap, holds, joints)
@@ -153,10 +159,7 @@ fn Fold.choose(self, facets: [Facet], layers: [Layer]) -> List<Bool> {
 
   // A blocked fold shows just the layers in the flap's path that don't come along.
   claim if fails Refusal.blocked(shown) {
-    shapes = layers.map(layer => layer.on_table)
-    joints = @joints(facets, layers)
-    panels = panels_of(facets, layers, joints)
-    holds = @grip.holds(@from, @axis, shapes, panels)
+    Grasp { shapes, panels, holds, joints } = @grasp(facets, layers)
     any flap: List<Bool> {
       is_flap(flap, shapes, panels, holds, joints) and any blamed: List<Int> {
         are_covers(blamed, flap, shapes, @direction) and shows(shown, shapes, blamed)
@@ -164,10 +167,7 @@ fn Fold.choose(self, facets: [Facet], layers: [Layer]) -> List<Bool> {
     }
   }
 
-  shapes = layers.map(layer => layer.on_table)
-  joints = @joints(facets, layers)
-  panels = panels_of(facets, layers, joints)
-  holds = @grip.holds(@from, @axis, shapes, panels)
+  Grasp { shapes, panels, holds, joints } = @grasp(facets, layers)
   travel.travelers(shapes, panels, holds, joints, @direction) catch obstacle {
     refusal = explain(obstacle, shapes, holds)
 
@@ -189,8 +189,4 @@ fn Fold.joints(self, facets: [Facet], layers: [Layer]) -> List<Joint> {
       Joint { ..joint, along: placement.apply_to_segment(joint.along) }
     })
     .filter(joint => not @axis.touches(joint.along.from) or not @axis.touches(joint.along.to))
-}
-
-fn panels_of(facets: [Facet], layers: [Layer], joints: [Joint]) -> List<Int> {
-  panel.find(layers.map(layer => facets[layer.facet].face), joints)
 }
