@@ -1,14 +1,12 @@
 // Works out what a fold that's asked for does to each facet.
 import ./blame { explain, shows, shows_tear }
-import ./facet { Division, Facet, is_parted, table_corners }
+import ./facet { Division, Facet, is_parted }
 import ./fingers { Grip }
 import ./geometry { Line, Point }
-import ./outline
 import ./panel
 import ./paper { Paper }
 import ./refusal { Refusal }
-import ./rounding/margins { hair, skims }
-import ./rounding/slivers
+import ./rounding/nudging
 import ./shape { Joint, Shape }
 import ./split { Layer, Split, are_divided, tiles_of }
 import ./swing { Direction, Swing }
@@ -68,60 +66,7 @@ pub fn Fold.make(self, edit paper: Paper) -> Swing {
 fn Fold.split(self, facets: [Facet]) -> Split {
   claim result.near.size == facets.size and result.lies_in(facets)
 
-  goes = if @grip is :everything or not @is_rough(facets) {
-    List.filled(facets.size, true)
-  } else {
-    @rehearse(facets) else List.filled(facets.size, false)
-  }
-
-  Split.of(facets, slivers.divide(facets, @axis, goes))
-}
-
-// Whether the line misses any corner by less than a hair.
-fn Fold.is_rough(self, facets: [Facet]) -> Bool {
-  table_corners(facets).any(at => skims(@axis, at) and not @axis.touches(at))
-}
-
-// Which facets would move if the line were a hair further on, clear of all that it skims. It's none
-// if that fold would be refused.
-fn Fold.rehearse(self, facets: [Facet]) -> List<Bool>? {
-  clear = Fold { ..self, axis: Line { ..@axis, offset: @axis.offset + hair } }
-  var goes = List.filled(facets.size, false)
-  layers = Split.of(facets, slivers.divide(facets, clear.axis, goes)).layers
-  moves = clear.choose(facets, layers) catch _ { return none }
-  for i, layer in layers {
-    if moves[i] { goes[layer.facet] = true }
-  }
-
-  goes
-}
-
-// The corners where paper that would move meets paper that would stay. If the line skims one, it
-// has to run exactly through it, or it would leave a sliver there that can't be moved without a
-// tear.
-pub fn Fold.hinge_points(self, facets: [Facet]) -> List<Point> {
-  if not @is_rough(facets) { return [] }
-
-  // If the fold is going to be refused, it mustn't be for missing a crease.
-  rehearsed = @rehearse(facets)
-  is_refused = rehearsed is none
-  goes = rehearsed else List.filled(facets.size, true)
-  stays = List.filled_by(facets.size, i => {
-    is_refused or not goes[i] or facets[i].on_table().corners().any(at => @axis.height(at) < -hair)
-  })
-
-  var points = List<Point>()
-  for i, facet in facets {
-    if goes[i] and stays[i] { points += outline.tips(facet.on_table()) }
-  }
-
-  for Joint { first, second, along } in shape.joints(facets.map(facet => facet.shape)) {
-    if (goes[first] and stays[second]) or (goes[second] and stays[first]) {
-      points += [along.from, along.to].map(end => facets[first].placement.apply(end))
-    }
-  }
-
-  points
+  Split.of(facets, nudging.divide(self, facets))
 }
 
 // What a fold has to go by, for each of the layers beyond its line: where it is on the table, which
@@ -137,7 +82,7 @@ fn Fold.grasp(self, facets: [Facet], layers: [Layer]) -> Grasp {
 }
 
 // Returns whether each layer moves.
-fn Fold.choose(self, facets: [Facet], layers: [Layer]) -> List<Bool> {
+pub fn Fold.choose(self, facets: [Facet], layers: [Layer]) -> List<Bool> {
   claim if succeeds {
     Grasp { shapes, panels, holds, joints } = @grasp(facets, layers)
     is_flap(result, shapes, panels, holds, joints)

@@ -9,7 +9,8 @@ import ./paper { Cut, Paper, Snip }
 import ./plan { Action, Marking, Plan, Step, Turn }
 import ./refusal { Refusal }
 import ./rounding/margins { landing_margin }
-import ./rounding/snapping { corners, crossings, settle, snap, snap_cut, snap_ends }
+import ./rounding/nudging
+import ./rounding/snapping { corners, snap, snap_cut, snap_ends }
 import ./swing { Swing }
 
 // An action, once its points and lines have been found on the paper. Undoing a step that opened a
@@ -232,7 +233,7 @@ fn locate(action: Action, marked: Marked) -> (Move, Errand?) {
       }
 
       rough = Fold { axis, from, grip, direction }
-      :fold(Fold { ..rough, axis: settled(rough, asked, landmarks, facets) })
+      :fold(Fold { ..rough, axis: nudging.fold_line(rough, asked, landmarks, facets) })
     }
     :unfold => :unfold
     :open(step) => :open(step)
@@ -242,18 +243,11 @@ fn locate(action: Action, marked: Marked) -> (Move, Errand?) {
     :trim(side, ends) => {
       (scrap, landmarks) = (marked.point(side), corners(facets))
       line = snap_ends(marked.segment_beside(scrap, ends), landmarks).line().facing(scrap)
-
-      // It's settled as a fold of every layer would be.
-      path = Segment { from: scrap, to: line.reflect(scrap) }
-      :snip(:beyond(settled(Fold { axis: line, from: scrap }, path, landmarks, facets)))
+      :snip(:beyond(nudging.trim_line(line, scrap, landmarks, facets)))
     }
   }
 
   (move, errand)
-}
-
-fn settled(rough: Fold, path: Segment, landmarks: [Point], facets: [Facet]) -> Line {
-  settle(rough.axis, path, rough.hinge_points(facets), landmarks, crossings(rough.axis, facets))
 }
 
 // The stack turns about its own middle, so that it stays where it is.

@@ -1,9 +1,9 @@
 // Finds what the teacher's rounded points and lines mean on the paper.
 import ../facet { Facet }
-import ../geometry { Line, Point, Segment, distance, point, tolerance }
+import ../geometry { Point, Segment, distance, point, tolerance }
 import ../outline
 import ../tile { sides, signed_area }
-import ./margins { hair, landing_margin, skims, snap_distance }
+import ./margins { hair, snap_distance }
 
 pub fn outlines(facets: [Facet]) -> List<List<Point>> {
   facets.flat_map(facet => outline.loops(facet.on_table()))
@@ -36,57 +36,6 @@ pub fn snap_ends(typed: Segment, landmarks: [Point]) -> Segment {
 
   shift = (snapped.from - typed.from) + (snapped.to - typed.to)
   Segment { from: typed.from + shift, to: typed.to + shift }
-}
-
-// Points along the line, out to the ends of each stretch of it that's on paper.
-pub fn crossings(line: Line, facets: [Facet]) -> List<Point> {
-  facets.flat_map(facet => facet.on_table().split(line).1.corners()).filter(at => line.touches(at))
-}
-
-// A line that all but runs through corners is meant to. It's put on the `hinge_points` that it
-// skims, and on any corner that it's as near as a typed point would be. `path` is from the lifted
-// point to where it's asked to land.
-pub fn settle(
-  axis: Line,
-  path: Segment,
-  hinge_points: [Point],
-  landmarks: [Point],
-  on_paper: [Point],
-) -> Line {
-  // The teacher's line is only changed near a corner. Then the landing is within 0.1 mm of hers,
-  // and the line moves 0.05 mm at most, wherever it's on the paper.
-  claim identical(result, axis)
-    or ((hinge_points.any(at => axis.height(at).abs() <= 0.05)
-        or landmarks.any(at => axis.height(at).abs() <= 0.01))
-      and distance(result.reflect(path.from), path.to) <= 0.1
-      and on_paper.all(at => result.height(at).abs() <= 0.05))
-
-  needed = hinge_points.filter(at => skims(axis, at))
-  near = landmarks.filter(at => axis.height(at).abs() <= snap_distance)
-  anchor = nearest_to(axis, needed) else nearest_to(axis, near) else return axis
-
-  // Turning to follow a short edge can move things too far, and then the line is only shifted.
-  turned = [needed, near].filter_map(others => least_turned(axis, anchor, others))
-  (turned + [clear_of([anchor], axis)]).map(line => clear_of(needed, line)).first_where(line => {
-    distance(line.reflect(path.from), path.to) <= landing_margin - tolerance
-      and on_paper.all(at => line.height(at).abs() <= hair)
-  }) else axis
-}
-
-fn nearest_to(line: Line, places: [Point]) -> Point? { places.min_by(at => line.height(at).abs()) }
-
-// Of the lines from the anchor through one of the others, the one that's most like the axis.
-fn least_turned(axis: Line, anchor: Point, others: [Point]) -> Line? {
-  others
-    .filter(at => distance(at, anchor) > hair)
-    .map(at => Line.through(anchor, at).facing(anchor + axis.normal))
-    .min_by(line => distance(line.normal, axis.normal))
-}
-
-// Earlier rounding may have left the corners a little out of line, so this leaves them all behind.
-fn clear_of(near: [Point], line: Line) -> Line {
-  outermost = near.max_by(at => line.height(at)) else return line
-  Line { ..line, offset: line.offset + line.height(outermost) }
 }
 
 // Lays a cut on the corners and edges that it all but reaches. Left a hair short, it would leave a
