@@ -4,7 +4,7 @@ import ./creases { Crease }
 import ./facet { Facet, table_corners }
 import ./geometry { Point, distance, point, polar }
 import ./lesson { Lesson }
-import ./rounding/snapping
+import ./rounding/cuts
 import ./testing/grains { Event, Mirror, Region, trace_grain }
 import ./testing/helpers { is_same_place, typed }
 import ./testing/plans { follow }
@@ -146,7 +146,7 @@ fn Story.add_random(edit self, edit rng: random.Rng, stack: [Facet]) {
     6 => @add("trim {along}", :cut(:beyond(mirror)))
     7 => {
       // Nor does it lay a cut on an edge, so it's given the program's, which has to be that near.
-      laid = snapping.snap_cut(spots, stack)
+      laid = cuts.snap_cut(spots, stack)
       expect spots.all(spot => laid.any(at => distance(at, spot) <= 0.05))
       expect laid.all(at => tile.sides(spots).any(side => distance(side.nearest(at), at) <= 0.05))
       @add("snip {spots.map(typed).join(" ")}", :cut(:polygon(laid)))

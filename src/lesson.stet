@@ -8,9 +8,10 @@ import ./marks { Mark, Marked }
 import ./paper { Cut, Paper, Snip }
 import ./plan { Action, Marking, Plan, Step, Turn }
 import ./refusal { Refusal }
+import ./rounding/cuts { snap_cut }
 import ./rounding/margins { landing_margin }
 import ./rounding/nudging
-import ./rounding/snapping { corners, snap, snap_cut, snap_ends }
+import ./rounding/snapping { corners, snap, snap_ends }
 import ./swing { Swing }
 
 // An action, once its points and lines have been found on the paper. Undoing a step that opened a

@@ -2,13 +2,13 @@
 // the paper knows nothing of it.
 import ./facet { Facet }
 import ./geometry { Point, Segment, distance, tolerance }
-import ./pile { Layer, is_same_spot }
+import ./pile { is_same_spot }
 import ./plan { Ends, Marking }
 import ./refusal { Refusal }
-import ./rounding/margins { hair, mark_reach }
-import ./rounding/snapping { corners, outlines, snap }
+import ./rounding/margins { mark_reach }
+import ./rounding/snapping { corners, snap }
+import ./rounding/spots { snap_mark }
 import ./shape { Shape }
-import ./tile { sides }
 import ./words { Place, smallest_length }
 
 // Paper can touch itself at a point without being joined there. So `inward` points from `spot`
@@ -104,7 +104,7 @@ pub fn Marked.new_mark(self, marking: Marking) -> Mark {
     fail Refusal.flaps_meet(aimed, layers.map(flap => flap.facet.on_table()))
   }
 
-  at = settled(aimed, layer, @stack)
+  at = snap_mark(aimed, layer, @stack)
   tile = layer.near.tiles.min_by(one => one.distance_to(at)) else panic("the layer is at the place")
 
   // This is off center, so that a symmetrical cut doesn't leave two sides that are as good.
@@ -127,38 +127,4 @@ fn nearest_corner(at: Point, landmarks: [Point]) -> Point {
 
   if rival is some(other) { fail Refusal.corners_tie(nearest, other) }
   nearest
-}
-
-// Puts a place on a corner or an edge that it all but reaches, but never off the layer. The
-// layer's own come first, since rounding may have left another's a hair inside them.
-fn settled(place: Point, layer: Layer, stack: [Facet]) -> Point {
-  near = stack.filter(facet => {
-    not facet.shape.within(mark_reach, of: facet.placement.inverse().apply(place)).is_empty()
-  })
-
-  nearest_on(layer, place, corners([layer.facet]))
-    else nearest_on(layer, place, corners(near))
-    else nearest_on(layer, place, along_edges([layer.facet], place))
-    else nearest_on(layer, place, along_edges(near, place))
-    else onto(layer, place)
-}
-
-// The layer may fall a hair short of the place. Then this is its corner there, or else its edge.
-fn onto(layer: Layer, place: Point) -> Point {
-  if layer.near.contains(place) { return place }
-
-  corners([layer.facet]).filter(at => distance(at, place) <= hair).min_by(at => distance(at, place))
-    else along_edges([layer.facet], place).min_by(at => distance(at, place))
-    else place
-}
-
-fn nearest_on(layer: Layer, place: Point, choices: [Point]) -> Point? {
-  choices
-    .filter(at => distance(at, place) <= mark_reach and layer.near.contains(at))
-    .min_by(at => distance(at, place))
-}
-
-// The point of each edge that's nearest to the place.
-fn along_edges(facets: [Facet], place: Point) -> List<Point> {
-  outlines(facets).flat_map(points => sides(points)).map(edge => edge.nearest(place))
 }
