@@ -7,21 +7,23 @@ import ./shape { Joint, Shape }
 import ./swing { Direction, Swing }
 import ./travel
 
-// `axis` and `direction` are of the swing that will open it, once every later fold is open.
+// `step` is the number of the step that made it. `axis` and `direction` are of the swing that will
+// open it, once every later fold is open.
+//
 // Opening a fold out of turn can trap another. Then that swing is kept as a fold of its own, to be
-// taken back first, and `opens` is the id of the one that it opened.
-pub data ClosedFold { id: Int, axis: Line, direction: Direction, opens: Int? = none }
+// taken back first, and `opens` is the step of the one that it opened.
+pub data ClosedFold { step: Int, axis: Line, direction: Direction, opens: Int? = none }
 
-pub fn ClosedFold.undoing(motion: Swing, id: Int) -> ClosedFold {
-  ClosedFold { id, axis: motion.axis.opposite(), direction: motion.direction }
+pub fn ClosedFold.undoing(motion: Swing, step: Int) -> ClosedFold {
+  ClosedFold { step, axis: motion.axis.opposite(), direction: motion.direction }
 }
 
 pub fn ClosedFold.opening(self, stack: [Facet]) -> Swing {
   Swing {
     axis: @axis,
     direction: @direction,
-    still: stack.filter(facet => not facet.folds.has(@id)),
-    flap: stack.filter(facet => facet.folds.has(@id)),
+    still: stack.filter(facet => not facet.folds.has(@step)),
+    flap: stack.filter(facet => facet.folds.has(@step)),
   }
 }
 
@@ -31,9 +33,9 @@ pub fn ClosedFold.turned_over(self, line: Line) -> ClosedFold {
   ClosedFold { ..self, axis: mirror.apply_to_line(@axis), direction: @direction.opposite() }
 }
 
-// What's closed once the fold `id` has been made. If that takes back a closed fold, by moving
+// What's closed once that step's fold has been made. If that takes back a closed fold, by moving
 // either of its sides, and the rest can still be opened, then neither of the two is closed.
-pub fn after(folds: [ClosedFold], id: Int, motion: Swing) -> List<ClosedFold> {
+pub fn after(folds: [ClosedFold], step: Int, motion: Swing) -> List<ClosedFold> {
   // The paper lies as it did before the latest fold, or else just turned over.
   if folds.last() is some(latest) and latest.opens is none and latest.is_opened_by(motion) {
     earlier = folds[..folds.size - 1]
@@ -46,11 +48,11 @@ pub fn after(folds: [ClosedFold], id: Int, motion: Swing) -> List<ClosedFold> {
     if open_early(folds, i, motion) is some(left) { return left }
   }
 
-  folds + [ClosedFold.undoing(motion, id)]
+  folds + [ClosedFold.undoing(motion, step)]
 }
 
 fn ClosedFold.moved(self, these: [Facet], but_not: [Facet]) -> Bool {
-  these.all(facet => facet.folds.has(@id)) and not but_not.any(facet => facet.folds.has(@id))
+  these.all(facet => facet.folds.has(@step)) and not but_not.any(facet => facet.folds.has(@step))
 }
 
 fn ClosedFold.has_sides_of(self, motion: Swing) -> Bool {
@@ -72,7 +74,7 @@ fn open_early(folds: [ClosedFold], early: Int, motion: Swing) -> List<ClosedFold
   found = try folds[early].found_in(before, opened_out(folds[early + 1..], before))
   if not found.is_opened_by(motion) { return none }
 
-  without(folds, [found.id], before, motion.landed())
+  without(folds, [found.step], before, motion.landed())
 }
 
 fn opened_out(folds: [ClosedFold], take stack: List<Facet>) -> List<Facet> {
@@ -81,14 +83,14 @@ fn opened_out(folds: [ClosedFold], take stack: List<Facet>) -> List<Facet> {
   opened
 }
 
-// Returns the folds that don't have those ids, where they'll lie in their turns, if just they can
-// be opened from `stack`. All of the folds can be from `whole`, which has the same facets. Even an
-// earlier one can be trapped, since two flaps that land out of turn may swap places.
-fn without(folds: [ClosedFold], ids: [Int], whole: [Facet], stack: [Facet]) -> List<ClosedFold>? {
+// Returns the folds that aren't from those steps, where they'll lie in their turns, if just they
+// can be opened from `stack`. All of the folds can be from `whole`, which has the same facets. Even
+// an earlier one can be trapped, since two flaps that land out of turn may swap places.
+fn without(folds: [ClosedFold], steps: [Int], whole: [Facet], stack: [Facet]) -> List<ClosedFold>? {
   // The paper is opened out twice over: by every fold, and by just those that are left.
   var planned = copy whole, actual = copy stack, left = List<ClosedFold>()
   for closed in reverse folds {
-    if not ids.has(closed.id) {
+    if not steps.has(closed.step) {
       found = try closed.found_in(actual, planned)
       if not found.is_clear(actual) { return none }
       actual = found.opening(actual).landed()
@@ -117,7 +119,7 @@ fn ClosedFold.found_in(self, stack: [Facet], ready: [Facet]) -> ClosedFold? {
 // The joints between its flap and the rest.
 fn ClosedFold.crease(self, stack: [Facet]) -> List<Joint> {
   shape.joints(stack.map(facet => facet.shape))
-    .filter(joint => stack[joint.first].folds.has(@id) != stack[joint.second].folds.has(@id))
+    .filter(joint => stack[joint.first].folds.has(@step) != stack[joint.second].folds.has(@step))
 }
 
 fn ClosedFold.carried_by(self, facet: Facet, ready: [Facet]) -> ClosedFold {
@@ -141,7 +143,7 @@ fn ClosedFold.is_same_swing(self, other: ClosedFold) -> Bool {
 
 // Whether its flap can swing as a fold's does: from one side of the line, with nothing in the way.
 fn ClosedFold.is_clear(self, stack: [Facet]) -> Bool {
-  moves = stack.map(facet => facet.folds.has(@id))
+  moves = stack.map(facet => facet.folds.has(@step))
   if moves.all(is_moving => is_moving) { return true }
 
   table_corners(@opening(stack).flap).all(at => @axis.height(at) >= -hair)
@@ -154,12 +156,12 @@ data Hinge { along: Segment, held: Int, fold: ClosedFold }
 
 // Where the fold lies now, if its flap can swing back while the later ones stay closed. It's none
 // if any of its crease has been opened.
-pub fn out_of_turn(folds: [ClosedFold], id: Int, stack: [Facet]) -> ClosedFold? {
-  claim if succeeds and result is some(found) { found.id == id }
+pub fn out_of_turn(folds: [ClosedFold], step: Int, stack: [Facet]) -> ClosedFold? {
+  claim if succeeds and result is some(found) { found.step == step }
 
-  if folds.any(closed => closed.opens == id) { return none }
+  if folds.any(closed => closed.opens == step) { return none }
 
-  early = try folds.find_where(closed => closed.id == id)
+  early = try folds.find_where(closed => closed.step == step)
   hinges = try folds[early].hinges(stack, opened_out(folds[early + 1..], stack))
 
   // If only its flap is left, undoing it turns the paper over.
@@ -182,12 +184,12 @@ pub fn out_of_turn(folds: [ClosedFold], id: Int, stack: [Facet]) -> ClosedFold? 
 // It's none if some of the crease isn't bent as the fold left it. `ready` is as for `found_in`.
 fn ClosedFold.hinges(self, stack: [Facet], ready: [Facet]) -> List<Hinge>? {
   claim if result is some(found) {
-    every hinge in found { hinge.fold.id == @id }
+    every hinge in found { hinge.fold.step == @step }
   }
 
   var hinges = List<Hinge>()
   for Joint { first, second, along } in @crease(stack) {
-    (moved, held) = if stack[first].folds.has(@id) { (first, second) } else { (second, first) }
+    (moved, held) = if stack[first].folds.has(@step) { (first, second) } else { (second, first) }
     fold = @carried_by(stack[held], ready)
     if @carried_by(stack[moved], ready).direction != fold.direction { return none }
 
@@ -214,7 +216,7 @@ fn ClosedFold.check_way(self, stack: [Facet]) {
   var layers = List<Shape>(), moves = List<Bool>()
   for facet in stack {
     layers += facet.on_table().split(@axis).1.pieces()
-    moves.grow_to(layers.size, facet.folds.has(@id))
+    moves.grow_to(layers.size, facet.folds.has(@step))
   }
 
   covers = travel.covering(layers, moves, @direction)
@@ -229,13 +231,13 @@ fn ClosedFold.check_way(self, stack: [Facet]) {
 // Leaves out the folds that were opened out of turn, and the swings that opened them, if the rest
 // can be opened without taking those back. Some can only go together.
 pub fn tidied(folds: [ClosedFold], stack: [Facet]) -> List<ClosedFold> {
-  pairs: List<List<Int>> = folds.filter_map(closed => [try closed.opens, closed.id])
-  if pairs.size > 1 and without(folds, pairs.flat_map(ids => ids), stack, stack) is some(left) {
+  pairs: List<List<Int>> = folds.filter_map(closed => [try closed.opens, closed.step])
+  if pairs.size > 1 and without(folds, pairs.flat_map(steps => steps), stack, stack) is some(left) {
     return left
   }
 
-  for ids in reverse pairs {
-    if without(folds, ids, stack, stack) is some(left) { return tidied(left, stack) }
+  for steps in reverse pairs {
+    if without(folds, steps, stack, stack) is some(left) { return tidied(left, stack) }
   }
 
   copy folds

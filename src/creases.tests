@@ -15,7 +15,7 @@ fn describe(sheet: Paper, swings: [Swing]) -> Text {
 
 test "folding in quarters leaves three valleys and a mountain around the center" {
   var sheet = square()
-  swings = [halve(at(-4, 0)).make(edit sheet), halve(at(0, 4)).make(edit sheet)]
+  swings = [halve(at(-4, 0)).make(edit sheet, 1), halve(at(0, 4)).make(edit sheet, 2)]
   expect describe(sheet, swings) == "valley 8, valley 4, mountain 4"
 
   _ = sheet.snip(:inside(rectangle(-1, -1, 1, 1)))
@@ -25,9 +25,9 @@ test "folding in quarters leaves three valleys and a mountain around the center"
 test "a crease that's folded both ways keeps the later" {
   var sheet = square()
   swings = [
-    halve(at(-4, 0)).make(edit sheet),
+    halve(at(-4, 0)).make(edit sheet, 1),
     sheet.unfold() else panic("it was just folded"),
-    Fold { ..halve(at(-4, 0)), direction: :behind }.make(edit sheet),
+    Fold { ..halve(at(-4, 0)), direction: :behind }.make(edit sheet, 3),
   ]
   expect describe(sheet, swings) == "mountain 8"
 }

@@ -20,7 +20,7 @@ pub data Facet {
   share: Share,
   placement: Placement = Placement {},  // takes it from there to where it lies on the table
   face: Face = :front,                  // the side that's up
-  folds: List<Int> = [],                // the ids of the folds that have moved it
+  folds: List<Int> = [],                // the steps whose folds have moved it
 }
 
 pub fn Facet.on_table(self) -> Shape { @shape.placed(@placement) }
@@ -33,7 +33,7 @@ pub fn Facet.turned_over(self, axis: Line) -> Facet {
   Facet { ..self, placement: @placement.reflected(axis), face: @face.opposite() }
 }
 
-pub fn Facet.moved_by(self, id: Int) -> Facet { Facet { ..self, folds: @folds + [id] } }
+pub fn Facet.moved_by(self, step: Int) -> Facet { Facet { ..self, folds: @folds + [step] } }
 
 pub spec fn total_share(facets: [Facet]) -> Int { facets.sum(facet => facet.share) }
 

@@ -15,7 +15,8 @@ import ./travel { Hold, are_covers, are_ripped, is_flap, is_possible }
 // `from` is beyond the axis, and is where the paper is picked up.
 pub data Fold { axis: Line, from: Point, grip: Grip = :everything, direction: Direction = :over }
 
-pub fn Fold.make(self, edit paper: Paper) -> Swing {
+// `step` is the number of the step that makes it.
+pub fn Fold.make(self, edit paper: Paper, step: Int) -> Swing {
   claim if fails { identical(paper, old paper) }
 
   // The layers that are chosen swing as asked, and nothing else does.
@@ -60,7 +61,7 @@ pub fn Fold.make(self, edit paper: Paper) -> Swing {
     fail Refusal.line_misses
   }
 
-  paper.fold(@axis, @direction, divisions)
+  paper.fold(step, @axis, @direction, divisions)
 }
 
 fn Fold.split(self, facets: [Facet]) -> Split {

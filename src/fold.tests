@@ -7,7 +7,7 @@ fn carry(from: Point, to: Point, grip: Grip = :everything) -> Fold {
 // Makes the folds in an 8 by 8 square, and returns the area of each facet that the last one moves.
 fn moved(folds: [Fold], notch: List<Point> = []) -> List<F64> {
   var paper = Paper(shape.Shape.inside(rectangle(-4, -4, 4, 4)).cut(notch).0), flap = List<Facet>()
-  for fold in folds { flap = fold.make(edit paper).flap }
+  for i, fold in folds { flap = fold.make(edit paper, i + 1).flap }
   flap.map(facet => facet.shape.area().round_to(3))
 }
 

@@ -82,7 +82,7 @@ pub fn follow(take instructions: Plan) -> Lesson {
       return Lesson { plan: instructions, scenes, marks: made, ending, paper: sheet }
     }
 
-    scene = perform_with(errand, edit sheet, move, scenes) catch why {
+    scene = perform_with(errand, edit sheet, move, scenes.size + 1) catch why {
       ending: Ending = :refused(step, move, why)
       return Lesson { plan: instructions, scenes, marks: made, ending, paper: sheet }
     }
@@ -92,7 +92,7 @@ pub fn follow(take instructions: Plan) -> Lesson {
 
   swings = scenes.filter_map(scene => if scene.change is :swung(motion) { motion } else { none })
   pattern = creases.pattern(sheet.facets, swings)
-  opening = open_out(edit sheet, scenes)
+  opening = open_out(edit sheet, scenes.size)
   Lesson {
     plan: instructions,
     scenes,
@@ -102,7 +102,7 @@ pub fn follow(take instructions: Plan) -> Lesson {
   }
 }
 
-fn perform_with(errand: Errand?, edit sheet: Paper, move: Move, steps: [Scene]) -> Scene {
+fn perform_with(errand: Errand?, edit sheet: Paper, move: Move, step: Int) -> Scene {
   claim if fails { identical(sheet, old sheet) }
   claim if succeeds { is_filmed(result, old sheet, sheet) }
 
@@ -111,9 +111,9 @@ fn perform_with(errand: Errand?, edit sheet: Paper, move: Move, steps: [Scene]) 
     asked.mark.position(sheet.facets) is some(at) and distance(at, asked.goal) <= 0.1
   }
 
-  Errand { mark, goal } = errand else return perform(edit sheet, move, steps)
+  Errand { mark, goal } = errand else return perform(edit sheet, move, step)
   var folded = sheet
-  scene = perform(edit folded, move, steps)
+  scene = perform(edit folded, move, step)
 
   // A mark that starts 0.1 mm from its goal is near enough, even if it's left behind.
   has_arrived = mark.position(folded.facets) is some(end)
@@ -133,16 +133,17 @@ spec fn is_filmed(scene: Scene, before: Paper, after: Paper) -> Bool {
     and if scene.change is :swung(motion) { identical(scene.after, motion.landed()) }
 }
 
-fn perform(edit sheet: Paper, move: Move, steps: [Scene]) -> Scene {
+// `step` is the step's number, counting from 1.
+fn perform(edit sheet: Paper, move: Move, step: Int) -> Scene {
   // A step that's refused leaves the paper as it was.
   claim if fails { identical(sheet, old sheet) }
   claim if succeeds { is_filmed(result, old sheet, sheet) }
 
-  before = sheet.facets
+  (before, undone) = (sheet.facets, move.step_undone(sheet))
   change: Change = match move {
-    :fold(request) => :swung(request.make(edit sheet))
-    :unfold | :take_back(_) => return unfold(edit sheet, steps) else fail Refusal.nothing_to_unfold
-    :open(step) => return open(edit sheet, step, steps) else fail Refusal.not_closed(step)
+    :fold(request) => :swung(request.make(edit sheet, step))
+    :unfold | :take_back(_) => :swung(sheet.unfold() else fail Refusal.nothing_to_unfold)
+    :open(made_by) => :swung(sheet.open(step, made_by) else fail Refusal.not_closed(made_by))
     :flip(axis) => :swung(sheet.flip(axis))
     :snip(cut) => {
       var snipped = sheet
@@ -154,55 +155,54 @@ fn perform(edit sheet: Paper, move: Move, steps: [Scene]) -> Scene {
     }
   }
 
-  Scene { move, before, change, after: sheet.facets }
-}
-
-// `steps` has a scene for each of the plan's steps so far.
-fn unfold(edit sheet: Paper, steps: [Scene]) -> Scene? {
-  id = try sheet.latest_closed()
-  before = sheet.facets
-  motion = try sheet.unfold()
-  made = steps.find_where(scene => scene.latest_fold() == id) else panic("a step made each fold")
-  move: Move = if bends_paper(motion) { :take_back(made + 1) } else { :unfold }
-  Scene { move, before, change: :swung(motion), after: sheet.facets }
-}
-
-fn open(edit sheet: Paper, step: Int, steps: [Scene]) -> Scene? {
-  id = steps[step - 1].latest_fold() else panic("the plan's step numbers are checked")
-  before = sheet.facets
-  motion = try sheet.open(id)
-  move: Move = if bends_paper(motion) { :take_back(step) } else { :open(step) }
-  Scene { move, before, change: :swung(motion), after: sheet.facets }
-}
-
-fn bends_paper(motion: Swing) -> Bool { not creases.pressed_by(motion).is_empty() }
-
-// The id of the last fold to have moved the flap, which is the scene's own if it makes one.
-fn Scene.latest_fold(self) -> Int? {
-  if @change is :swung(motion) { motion.flap[0].folds.last() } else { none }
-}
-
-// Opens every fold, and turns the sheet face up.
-fn open_out(edit sheet: Paper, steps: [Scene]) -> List<Scene> {
-  var scenes = List<Scene>()
-  while unfold(edit sheet, steps) is some(scene) {
-    // If only the flap is left of a fold, undoing it just turns the paper over.
-    if scene.change is :swung(motion) and motion.still.is_empty() {
-      scenes.push(Scene { ..scene, move: :flip(motion.axis) })
-    } else {
-      scenes.push(scene)
-    }
+  shown: Move = if undone is some(earlier) and change.bends_paper() {
+    :take_back(earlier)
+  } else {
+    move
   }
 
-  before = sheet.facets
-  if before[0].face is :back {
+  Scene { move: shown, before, change, after: sheet.facets }
+}
+
+// The earlier step that the move would undo, if it's that kind of move.
+fn Move.step_undone(self, sheet: Paper) -> Int? {
+  match self {
+    :unfold | :take_back(_) => sheet.latest_closed()
+    :open(step) => step
+    :fold(_) | :flip(_) | :snip(_) => none
+  }
+}
+
+fn Change.bends_paper(self) -> Bool {
+  self is :swung(motion) and not creases.pressed_by(motion).is_empty()
+}
+
+// Opens every fold, and turns the sheet face up. These moves are numbered on from `last_step`.
+fn open_out(edit sheet: Paper, last_step: Int) -> List<Scene> {
+  var scenes = List<Scene>()
+  while sheet.latest_closed() is not none {
+    var scene = perform_unrefused(edit sheet, :unfold, last_step + scenes.size + 1)
+
+    // If only the flap is left of a fold, undoing it just turns the paper over.
+    if scene.change is :swung(motion) and motion.still.is_empty() {
+      scene.move = :flip(motion.axis)
+    }
+
+    scenes.push(scene)
+  }
+
+  if sheet.facets[0].face is :back {
     // This is the way that leaves it most nearly upright.
-    axis = flip_axis(if before[0].placement.x_axis.x < 0.0 { :sideways } else { :upward }, before)
-    motion = sheet.flip(axis)
-    scenes.push(Scene { move: :flip(axis), before, change: :swung(motion), after: sheet.facets })
+    turn: Turn = if sheet.facets[0].placement.x_axis.x < 0.0 { :sideways } else { :upward }
+    flip: Move = :flip(flip_axis(turn, sheet.facets))
+    scenes.push(perform_unrefused(edit sheet, flip, last_step + scenes.size + 1))
   }
 
   scenes
+}
+
+fn perform_unrefused(edit sheet: Paper, move: Move, step: Int) -> Scene {
+  perform(edit sheet, move, step) catch _ { panic("nothing blocks an unfold or a flip") }
 }
 
 fn locate(action: Action, marked: Marked) -> (Move, Errand?) {

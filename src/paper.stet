@@ -11,7 +11,6 @@ pub type Paper {
   pub readonly facets: List<Facet>,
   pub readonly scraps: List<Facet> = [],
   closed_folds: List<ClosedFold> = [],
-  folds_made: Int = 0,
 }
   claim total_share(@facets) + total_share(@scraps) == whole_sheet
 
@@ -19,24 +18,29 @@ pub fn Paper.new(sheet: Shape) -> Paper {
   Paper { facets: [Facet { shape: sheet, share: whole_sheet }] }
 }
 
-// Swings the part that leaves each facet, which has to be beyond the axis.
-pub fn Paper.fold(edit self, axis: Line, direction: Direction, divisions: [Division]) -> Swing {
+// Swings the part that leaves each facet, which has to be beyond the axis. From then on the
+// fold goes by `step`, which is the number of the step that makes it.
+pub fn Paper.fold(
+  edit self,
+  step: Int,
+  axis: Line,
+  direction: Direction,
+  divisions: [Division],
+) -> Swing {
   claim identical(@facets, result.landed())
   claim identical(result.axis, axis) and result.direction == direction
   claim is_parted(old @facets, divisions, result.still, result.flap)
 
   parts = separate(@facets, divisions)
-  id = @folds_made
-  flap = parts.leaving.map(facet => facet.moved_by(id))
+  flap = parts.leaving.map(facet => facet.moved_by(step))
   motion = Swing { axis, direction, still: parts.staying, flap }
   @facets = motion.landed()
-  @closed_folds = closed_folds.tidied(closed_folds.after(@closed_folds, id, motion), @facets)
-  @folds_made += 1
+  @closed_folds = closed_folds.tidied(closed_folds.after(@closed_folds, step, motion), @facets)
   motion
 }
 
-// The id of the fold that `unfold` would open. Each fold has one, as does opening one out of turn.
-pub fn Paper.latest_closed(self) -> Int? { @closed_folds.last()?.id }
+// The step that `unfold` would undo. That's a fold, or else one that opened a fold out of turn.
+pub fn Paper.latest_closed(self) -> Int? { @closed_folds.last()?.step }
 
 // Opens the latest fold that's still closed. Nothing can be in its way, since every later fold is
 // open again, and an earlier one only counts as open if it leaves the way clear.
@@ -47,8 +51,8 @@ pub fn Paper.unfold(edit self) -> Swing? {
   claim match (old @closed_folds).last() {
     none => result is none and identical(self, old self)
     some(closed) => result is some(motion)
-      and identical(motion.flap, (old @facets).filter(facet => facet.folds.has(closed.id)))
-      and identical(motion.still, (old @facets).filter(facet => not facet.folds.has(closed.id)))
+      and identical(motion.flap, (old @facets).filter(facet => facet.folds.has(closed.step)))
+      and identical(motion.still, (old @facets).filter(facet => not facet.folds.has(closed.step)))
       and identical(motion.axis, closed.axis)
       and motion.direction == closed.direction
   }
@@ -58,8 +62,9 @@ pub fn Paper.unfold(edit self) -> Swing? {
   motion
 }
 
-// Opens that fold, and no other. It's none if that one isn't closed.
-pub fn Paper.open(edit self, id: Int) -> Swing? {
+// Opens the fold that the step `made_by` made, and no other. It's none if that one isn't closed.
+// `step` is this step's own number, in case it has to be taken back.
+pub fn Paper.open(edit self, step: Int, made_by: Int) -> Swing? {
   claim if fails { identical(self, old self) }
 
   // Just the facets that the fold moved swing back, and the rest stay as they are.
@@ -68,31 +73,30 @@ pub fn Paper.open(edit self, id: Int) -> Swing? {
     match result {
       none => identical(self, old self)
       some(motion) => identical(@facets, motion.landed())
-        and identical(lies(motion.flap), lies(stack.filter(facet => facet.folds.has(id))))
-        and identical(motion.still, stack.filter(facet => not facet.folds.has(id)))
+        and identical(lies(motion.flap), lies(stack.filter(facet => facet.folds.has(made_by))))
+        and identical(motion.still, stack.filter(facet => not facet.folds.has(made_by)))
     }
   }
 
-  if @latest_closed() == id { return @unfold() }
+  if @latest_closed() == made_by { return @unfold() }
 
-  back = (try closed_folds.out_of_turn(@closed_folds, id, @facets)).opening(@facets)
+  back = (try closed_folds.out_of_turn(@closed_folds, made_by, @facets)).opening(@facets)
   prove total_share(back.still) + total_share(back.flap) == total_share(@facets)
-  motion = Swing { ..back, flap: back.flap.map(facet => facet.moved_by(@folds_made)) }
+  motion = Swing { ..back, flap: back.flap.map(facet => facet.moved_by(step)) }
   prove total_share(motion.still) + total_share(motion.flap) == total_share(@facets)
   @facets = motion.landed()
-  @closed_folds.push(ClosedFold { ..ClosedFold.undoing(motion, @folds_made), opens: id })
+  @closed_folds.push(ClosedFold { ..ClosedFold.undoing(motion, step), opens: made_by })
   @closed_folds = closed_folds.tidied(@closed_folds, @facets)
-  @folds_made += 1
   motion
 }
 
 // On the latest closed fold, `open` is never refused, and does exactly what `unfold` does.
-pub fn opens_latest_as_unfold(paper: Paper) -> ProofOnly<Bool> {
+pub fn opens_latest_as_unfold(paper: Paper, step: Int) -> ProofOnly<Bool> {
   claim succeeds and result
 
-  id = paper.latest_closed() else return proof_only(true)
+  latest = paper.latest_closed() else return proof_only(true)
   var opened = paper, unfolded = paper
-  (one, other) = (opened.open(id), unfolded.unfold())
+  (one, other) = (opened.open(step, latest), unfolded.unfold())
   proof_only(one is not none and identical(one, other) and identical(opened, unfolded))
 }
 
@@ -148,7 +152,7 @@ pub fn Paper.snip(edit self, cut: Cut) -> Snip {
   shaken = separate(snipped.staying, divisions)
 
   // A fold whose whole flap has been cut off has nothing left to open.
-  @closed_folds.retain(closed => shaken.staying.any(facet => facet.folds.has(closed.id)))
+  @closed_folds.retain(closed => shaken.staying.any(facet => facet.folds.has(closed.step)))
   @facets = shaken.staying
   @closed_folds = closed_folds.tidied(@closed_folds, @facets)
   @scraps += snipped.leaving + shaken.leaving

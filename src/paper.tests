@@ -34,9 +34,9 @@ test "each share matches its piece's area" (cuts: [[GridPoint; 4]; 3]) {
 }
 
 // Folds all that's to the left of x.
-fn Paper.fold_left(edit self, x: Int, direction: Direction) {
+fn Paper.fold_left(edit self, step: Int, x: Int, direction: Direction) {
   axis = Line.through(at(x, 0), at(x, 1))
-  _ = @fold(axis, direction, Cut.beyond(axis).divide(@facets))
+  _ = @fold(step, axis, direction, Cut.beyond(axis).divide(@facets))
 }
 
 fn Paper.layers(self) -> Text {
@@ -45,19 +45,19 @@ fn Paper.layers(self) -> Text {
 
 test "folded layers land in reverse order, over or behind the rest" {
   var paper = square()
-  paper.fold_left(-1, :over)
+  paper.fold_left(step: 1, x: -1, direction: :over)
   expect paper.layers() == "60 front, 40 back"
 
   var other = copy paper
-  paper.fold_left(0, :over)
-  other.fold_left(0, :behind)
+  paper.fold_left(step: 2, x: 0, direction: :over)
+  other.fold_left(step: 2, x: 0, direction: :behind)
   expect paper.layers() == "50 front, 30 back, 10 front, 10 back"
   expect other.layers() == "10 front, 10 back, 50 front, 30 back"
 }
 
 test "a fold opens behind once the stack has been flipped" {
   var paper = square()
-  paper.fold_left(-1, :over)
+  paper.fold_left(step: 1, x: -1, direction: :over)
   _ = paper.flip(Line.through(at(0, 0), at(0, 1)))
   expect paper.layers() == "40 front, 60 back"
   expect paper.unfold()?.direction == :behind
@@ -68,41 +68,41 @@ test "a fold opens behind once the stack has been flipped" {
 
 test "a snip goes through every layer" {
   var paper = square()
-  paper.fold_left(0, :over)
+  paper.fold_left(step: 1, x: 0, direction: :over)
   expect percents(paper.snip(:inside(rectangle(1, 1, 2, 3))).scraps()) == [2, 2]
 }
 
-fn Paper.fold_beyond(edit self, from: Point, to: Point) {
+fn Paper.fold_beyond(edit self, step: Int, from: Point, to: Point) {
   axis = Line.through(from, to)
-  _ = @fold(axis, :over, Cut.beyond(axis).divide(@facets))
+  _ = @fold(step, axis, :over, Cut.beyond(axis).divide(@facets))
 }
 
 // The left door is 2 wide, and the right one's crease is at x.
 fn doors(x: Int) -> Paper {
   var paper = square()
-  paper.fold_left(-3, :over)
-  paper.fold_beyond(at(x, 1), at(x, 0))
+  paper.fold_left(step: 1, x: -3, direction: :over)
+  paper.fold_beyond(2, at(x, 1), at(x, 0))
   paper
 }
 
 test "the first of two doors opens alone, and then only the second is closed" {
   var paper = doors(2)
-  expect paper.open(0)?.direction == :over
+  expect paper.open(step: 3, made_by: 1)?.direction == :over
   expect paper.layers() == "50 front, 30 back, 20 front"
-  expect paper.open(0) is none
+  expect paper.open(step: 4, made_by: 1) is none
   expect paper.unfold() is some(motion) and percents(motion.flap) == [30]
   expect paper.unfold() is none
 }
 
 test "a door doesn't open through the one that covers it" {
   var paper = doors(1)
-  expect paper.open(0) fails Refusal.blocked([_])
+  expect paper.open(step: 3, made_by: 1) fails Refusal.blocked([_])
   expect paper == doors(1)
 }
 
 test "a fold doesn't open once a corner has been folded across its crease" {
   var paper = square()
-  paper.fold_left(0, :over)
-  paper.fold_beyond(at(0, 3), at(2, 5))
-  expect paper.open(0) fails Refusal.would_tear([_], [_])
+  paper.fold_left(step: 1, x: 0, direction: :over)
+  paper.fold_beyond(2, at(0, 3), at(2, 5))
+  expect paper.open(step: 3, made_by: 1) fails Refusal.would_tear([_], [_])
 }

@@ -84,9 +84,6 @@ pub data Verdict { outcome: Outcome, has_caught: Bool, refusal: Refusal? }
 // gave.
 pub data Closed { step: Int, moving: Set<Int>, hinge: List<Edge>, rule: Rule?, opens: Int? = none }
 
-// A fold's id in the program, and its hinge as it left it.
-pub data Made { id: Int, hinge: List<Edge> }
-
 // The program's sheet lies at a slant, so that its coordinates are inexact.
 pub data Pair {
   sheet: Sheet,
@@ -97,7 +94,7 @@ pub data Pair {
   closed: List<Closed> = [],
   opened_early: Int = 0,  // how many folds were opened by hand while a later one was closed
   steps: Int = 0,
-  folds: Map<Int, Made> = Map(),  // by the step's number
+  folds: Map<Int, List<Edge>> = Map(),  // each fold's hinge as it left it, by the step's number
 }
 
 pub fn Pair.new(sheet: Sheet, degrees: u8) -> Pair {
@@ -158,8 +155,7 @@ fn Pair.fold(edit self, attempt: Attempt) -> Verdict {
     @model.turn(rule, moving, is_over)
     @remember(made, rule)
     @forget_opened()
-    id = @swings.last()?.flap[0].folds.last() else panic("it has just been made")
-    @folds[@steps] = Made { id, hinge: @model.hinge(moving) }
+    @folds[@steps] = @model.hinge(moving)
   }
 
   Verdict { outcome: expected, has_caught, refusal }
@@ -200,7 +196,7 @@ fn can_open(start: Model, folds: [Closed]) -> Bool {
 }
 
 fn Pair.try_fold(edit self, request: Fold) -> Refusal? {
-  @swings.push(request.make(edit @real) catch refusal { return refusal })
+  @swings.push(request.make(edit @real, @steps) catch refusal { return refusal })
   none
 }
 
@@ -257,7 +253,7 @@ fn Pair.unfold(edit self) {
 pub fn Pair.open(edit self, step: Int) -> Refusal? {
   @steps += 1
   closed = @closed.first_where(one => one.step == step and @is_as_left(one))
-  motion = @real.open(@folds[step].id) catch refusal {
+  motion = @real.open(@steps, step) catch refusal {
     @check_obstacle(closed else panic("it's only in the way of a closed fold"), refusal)
     return refusal
   }
@@ -292,7 +288,7 @@ pub fn Pair.open(edit self, step: Int) -> Refusal? {
 // Whether no `open step` has opened the fold, and all of its hinge is as it left it.
 fn Pair.is_as_left(self, closed: Closed) -> Bool {
   not @closed.any(other => other.opens == closed.step)
-    and @model.hinge(closed.moving).all(edge => @folds[closed.step].hinge.has(edge))
+    and @model.hinge(closed.moving).all(edge => @folds[closed.step].has(edge))
 }
 
 // The model can't open the fold either, and what's blamed is really there.
