@@ -8,10 +8,11 @@ import ./facet { Facet, table_corners }
 import ./fall { Fall }
 import ./flight { Flight }
 import ./guide
-import ./lesson { Lesson, Move, Scene }
+import ./lesson { Lesson }
 import ./marks { Mark }
 import ./plan { Marking, Plan, Step }
 import ./refusal { Refusal }
+import ./scene { Move, Scene }
 import ./section
 import ./shape { Shape }
 import ./smil { Span }

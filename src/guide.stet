@@ -3,8 +3,8 @@ import markup
 import ./camera { Camera, pair }
 import ./facet { Facet, table_corners }
 import ./geometry { Bounds, Line, Point, Segment, tolerance }
-import ./lesson { Move, Scene }
 import ./outline
+import ./scene { Move, Scene }
 import ./stage { marked }
 import ./swing { Direction }
 import ./tile

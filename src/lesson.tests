@@ -1,3 +1,4 @@
+import ./plan { Step }
 import ./testing/helpers { at, is_same_place }
 
 fn square(steps: Str) -> Lesson { follow(plan.parse("sheet square 200\n{steps}")) }

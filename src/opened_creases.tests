@@ -1,8 +1,9 @@
 // Paper that lies flat across an opened crease folds just as if it had never been creased.
 import random
 import ./geometry { point, polar }
-import ./lesson { Lesson, Scene }
+import ./lesson { Lesson }
 import ./report
+import ./scene { Scene }
 import ./swing { Swing }
 import ./testing/helpers { is_near, typed }
 import ./testing/plans { follow, outcome }

@@ -2,9 +2,10 @@
 import random
 import ./facet { Facet, table_corners }
 import ./geometry { polar }
-import ./lesson { Lesson, Scene }
+import ./lesson { Lesson }
 import ./plan { Step }
 import ./report
+import ./scene { Scene }
 import ./shape
 import ./swing { Swing }
 import ./testing/helpers { typed }

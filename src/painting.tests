@@ -4,7 +4,8 @@ import random
 import ./facet { Face, Facet }
 import ./film
 import ./geometry { Point, Segment, distance, point, polar }
-import ./lesson { Lesson, Scene }
+import ./lesson { Lesson }
+import ./scene { Scene }
 import ./shape { Shape }
 import ./swing { Swing }
 import ./testing/helpers { typed }

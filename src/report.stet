@@ -3,6 +3,7 @@ import ./facet { Facet }
 import ./geometry { Point }
 import ./lesson { Lesson }
 import ./outline
+import ./scene
 import ./wording { decimal }
 
 pub fn write(done: Lesson) -> Text {

@@ -2,6 +2,7 @@
 import random
 import ./geometry { Point, point }
 import ./lesson { Lesson }
+import ./scene { Scene }
 import ./section
 import ./testing/plans { example, follow }
 import ./testing/random_plans { Draft, near_misses, random_plan }
@@ -62,7 +63,7 @@ fn width(tile: Tile) -> F64 {
 
 // Checks each step, and each of the ending's.
 fn expect_clear(done: Lesson) {
-  opening: List<lesson.Scene> = if done.ending is :opened(scenes, _) { scenes } else { [] }
+  opening: List<Scene> = if done.ending is :opened(scenes, _) { scenes } else { [] }
   for scene in done.scenes + opening {
     :swung(motion) = scene.change else continue
     both = pictures(section.draw(motion).text())

@@ -1,9 +1,9 @@
 // The phrases that the report and the animation share.
 import ./facet { Facet, whole_sheet }
 import ./fingers { Grip }
-import ./lesson { Change, Move }
 import ./paper { Paper }
 import ./plan { Action, Step }
+import ./scene { Change, Move }
 import ./swing { Direction }
 
 // The teacher's own words for a step, if she gave any.

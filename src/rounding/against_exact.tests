@@ -3,6 +3,7 @@ import ../creases { Kind }
 import ../geometry { distance, polar }
 import ../lesson { Lesson }
 import ../outline
+import ../scene { Scene }
 import ../shape { Shape }
 import ../testing/helpers { typed }
 import ../testing/plans { follow, retyped }
@@ -10,7 +11,7 @@ import ../wording
 
 // What each step does, how the plan ends, and how many edges and holes the sheet is left with.
 fn story(done: Lesson) -> List<Text> {
-  (opening, ending): (List<lesson.Scene>, Text) = match done.ending {
+  (opening, ending): (List<Scene>, Text) = match done.ending {
     :opened(scenes, _) => (scenes.filter(scene => scene.move is not :flip(_)), "opens")
     :refused(_, _, why) | :mark_refused(_, why) => ([], why.reason())
   }
