@@ -26,8 +26,6 @@ fn Story.is_paper(self, home: Point) -> Bool {
   @sheet.has(home) and not trace_grain(home, @events).is_cut
 }
 
-fn stack_of(done: Lesson) -> List<Facet> { done.scenes.last()?.after else done.paper.facets }
-
 fn is_kept(stack: [Facet], home: Point) -> Bool { stack.any(facet => facet.shape.contains(home)) }
 
 fn anywhere(edit rng: random.Rng) -> Point { point(rng.float() - 0.5, rng.float() - 0.5) * 200.0 }
@@ -87,7 +85,7 @@ fn Story.check_creases(self, stack: [Facet], creases: [Crease], homes: [Point]) 
 }
 
 fn Story.check(self, done: Lesson, homes: [Point]) {
-  stack = stack_of(done)
+  stack = done.last_stack()
   pieces = stack + done.paper.scraps
   for home in homes {
     expect pieces.count(piece => piece.shape.contains(home)) == if @sheet.has(home) { 1 } else { 0 }
@@ -183,7 +181,7 @@ fn random_sheet(edit rng: random.Rng) -> Story {
 // Returns the plan, without the steps that were refused.
 fn compare(seed: Int) -> Text {
   var rng = random.new(u64(seed)), story = random_sheet(edit rng)
-  var stack = stack_of(follow(story.text))
+  var stack = copy follow(story.text).last_stack()
   for _ in 0..9 {
     var longer = copy story
     longer.add_random(edit rng, stack)
@@ -193,7 +191,7 @@ fn compare(seed: Int) -> Text {
       longer.check_refusal(stack, homes)
     } else {
       longer.check(done, homes)
-      (story, stack) = (longer, stack_of(done))
+      (story, stack) = (longer, copy done.last_stack())
     }
   }
 

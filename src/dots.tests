@@ -99,7 +99,7 @@ fn with_marks(plain: Str, edit rng: random.Rng) -> Text {
   for i, line in plain.lines() {
     text += "{line}\n"
     done = follow(text)
-    stack = done.scenes.last()?.after else done.paper.facets
+    stack = done.last_stack()
     tile = stack[rng.below(stack.size)].on_table().tiles[0]
     at = typed(tile.center().mix(tile.corners[0], 0.5 * rng.float()))
     text += "mark M{i} at {at} {["", "behind"][rng.below(2)]}\n"

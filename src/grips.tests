@@ -123,7 +123,7 @@ test "a grip on a layer's rim does what one just inside it does, whichever way t
   for _ in 0..40 {
     text = random_plan(edit rng, tries: 5)
     done = follow(text)
-    stack = done.scenes.last()?.after else done.paper.facets
+    stack = done.last_stack()
     for _ in 0..15 {
       if compare_grips(text, stack, edit rng) { compared += 1 }
     }

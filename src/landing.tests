@@ -8,7 +8,7 @@ const marked_corner = "sheet square 200\nmark P at 100,100"
 fn landed(text: Str) -> Text {
   done = follow(text)
   if done.ending is :refused(_, _, why) { return why.reason() }
-  done.marks[0].position(done.scenes[done.scenes.size - 1].after).map(rounded) else "cut off"
+  done.marks[0].position(done.last_stack()).map(rounded) else "cut off"
 }
 
 test "a point goes to the nearest point of the endless line" {

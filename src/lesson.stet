@@ -1,6 +1,7 @@
 // Follows a plan with paper, and keeps what happened at each step.
 import ./ending { Ending, open_out }
 import ./errand { perform_if_mark_arrives }
+import ./facet { Facet }
 import ./locating { locate }
 import ./marks { Mark, Marked }
 import ./paper { Paper }
@@ -10,6 +11,9 @@ import ./scene { Scene }
 // `scenes` has one for each of the plan's steps that was done, `marks` has those that were made,
 // and `paper` is as it lies at the end.
 pub data Lesson { plan: Plan, scenes: List<Scene>, marks: List<Mark>, ending: Ending, paper: Paper }
+
+// The stack after the last step that was done, before the ending opens it out.
+pub fn Lesson.last_stack(self) -> [Facet] { @scenes.last()?.after else @paper.facets }
 
 // Whether each scene starts with the stack that the one before it left, and ends as its swing
 // lands.

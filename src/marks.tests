@@ -16,7 +16,7 @@ fn last_spot(text: Str) -> Text {
 // Where the plan's first mark lies after its last step.
 fn first_position(text: Str) -> Text {
   done = follow(text)
-  done.marks[0].position(done.scenes[done.scenes.size - 1].after).map(rounded) else "cut off"
+  done.marks[0].position(done.last_stack()).map(rounded) else "cut off"
 }
 
 const square = "sheet square 200"

@@ -37,7 +37,7 @@ fn Class.open(edit self, step: Int) {
   }
 
   expect refusal is none and done.ending is :opened(_, _)
-  next.compare_piles(done.scenes[done.scenes.size - 1].after)
+  next.compare_piles(done.last_stack())
   if done.ending is :opened(ending, creases) {
     next.pair.compare_creases(creases)
     expect 0 <= ending.size - next.pair.closed.size <= 1  // It may have to be turned face up.

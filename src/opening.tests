@@ -285,9 +285,7 @@ test "at any angle, an unfold is never blocked, its caption is true, and the she
   for _ in 0..60 {
     var draft = Draft("sheet polygon -100,-100 100,-100 30,0 100,100 -100,100")
     for _ in 0..14 {
-      _ = draft.try_step(
-        random_step(edit rng, draft.done.scenes.last()?.after else draft.done.paper.facets)
-      )
+      _ = draft.try_step(random_step(edit rng, draft.done.last_stack()))
     }
 
     check_rules(draft.done)
@@ -336,8 +334,7 @@ test "at any angle, `open step` moves just that step's paper, and leaves no unfo
       (before, done) = (draft.text, draft.done)
       folds = List.filled_by(done.scenes.size, i => i).filter(i => done.scenes[i].move is :fold(_))
       step = if rng.below(3) == 0 { rng.choice(folds).map(i => i + 1) } else { none }
-      line = step.map(number => "open step {number}")
-        else random_step(edit rng, done.scenes.last()?.after else done.paper.facets)
+      line = step.map(number => "open step {number}") else random_step(edit rng, done.last_stack())
       if draft.try_step(line) and step is some(number) {
         openings.push(check_opening(before, number, draft.done))
       }

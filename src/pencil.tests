@@ -26,8 +26,6 @@ fn Class.places_of(self, dot: Spot) -> List<Spot> {
     .filter_map(((home, now)) => if home == dot { now } else { none })
 }
 
-fn stack_of(done: Lesson) -> List<Facet> { done.scenes.last()?.after else done.paper.facets }
-
 fn reason_of(done: Lesson) -> Text? {
   match done.ending {
     :opened(_, _) => none
@@ -42,7 +40,7 @@ fn Class.compare_dots(edit self) {
     expect is_same_place(mark.spot, @teacher.pair.point(@dots[i]) / 2.0)
 
     places = @places_of(@dots[i]).map(spot => @place(spot))
-    match mark.position(stack_of(done)) {
+    match mark.position(done.last_stack()) {
       none => expect places.is_empty()
       some(at) => expect places.any(place => is_same_place(place, at))
     }
@@ -101,7 +99,7 @@ fn Class.fold_by_mark(edit self, edit rng: random.Rng, attempt: Attempt) {
   expect reason_of(done) == expected
   @seen.push(expected else "arrives")
   if expected is none {
-    expect done.marks[@dots.size].position(stack_of(done)) is some(at)
+    expect done.marks[@dots.size].position(done.last_stack()) is some(at)
       and is_same_place(at, @teacher.place(to))
   }
 }
@@ -162,7 +160,7 @@ test "at any angle, a mark that nothing uses changes nothing, and one that's lif
     var text = ""
     for i, line in plain.lines() {
       text += "{line}\n"
-      marked = "{text}mark M{i} at {typed(somewhere_on(stack_of(follow(text)), edit rng))}\n"
+      marked = "{text}mark M{i} at {typed(somewhere_on(follow(text).last_stack(), edit rng))}\n"
       if follow(marked).ending is :opened(_, _) { text = marked }
     }
 
@@ -176,7 +174,7 @@ test "at any angle, a mark that nothing uses changes nothing, and one that's lif
       folded = follow("{text}fold {["", "top flap at"][rng.below(2)]} {mark.name} {aim}")
       if folded.ending is not :opened(_, _) { continue }
 
-      miss = (mark.position(stack_of(folded)) else panic("a fold cuts nothing off")) - goal
+      miss = (mark.position(folded.last_stack()) else panic("a fold cuts nothing off")) - goal
       expect (if aim.starts_with("to") { miss.length() } else { miss.cross(along).abs() }) <= 0.1
       arrivals += 1
     }

@@ -22,7 +22,7 @@ fn compare(seed: u64) -> List<Typing> {
       :refused(_, _, why) | :mark_refused(_, why) => expect expected == why.reason()
       :opened(_, creases) => {
         expect expected is none
-        next.compare_piles(done.scenes[done.scenes.size - 1].after)
+        next.compare_piles(done.last_stack())
         next.pair.compare_creases(creases)
         text = "{text}\n{line}"
         teacher = next

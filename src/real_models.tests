@@ -38,7 +38,7 @@ fn are_about(found: [Point], expected: [Point]) -> Bool {
 // that's up, and by where the pin's hole is in the opened sheet.
 fn expect_pin(done: Lesson, at: Str, layers: Str) {
   place = points(at)[0]
-  stack = done.scenes[done.scenes.size - 1].after
+  stack = done.last_stack()
   pile = stack.filter(facet => facet.on_table().contains(place)).reversed()
   expected = layers.replace("\n", " ").split(';').map(layer => layer.trim().cut(' '))
   expect pile.map(facet => facet.face) == expected.filter_map(((face, _)) => Face.from_name(face))

@@ -3,7 +3,6 @@ import ./facet { Facet }
 import ./geometry { Point }
 import ./lesson { Lesson }
 import ./outline
-import ./scene
 import ./wording { decimal }
 
 pub fn write(done: Lesson) -> Text {
@@ -19,7 +18,7 @@ pub fn write(done: Lesson) -> Text {
   }
 
   text += "\nThe stack, from the top down:\n"
-  stack = done.scenes.last()?.after else done.paper.facets
+  stack = done.last_stack()
   for facet in reverse stack { text += "  {describe(facet)}\n" }
   if not done.marks.is_empty() { text += "\nThe marks:\n" }
   for mark in done.marks {

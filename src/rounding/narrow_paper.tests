@@ -26,7 +26,7 @@ test "a hem of 0.2 mm is folded, whatever is beside its line" (hem: Narrow, gap:
   // One side or the other has been turned over.
   faces = [point(99.95, 20.0), point(x - 0.1, 20.0)].map(spot => {
     at = spot.rotate(polar(1.0, F64(degrees)))
-    done.scenes[done.scenes.size - 1].after.first_where(facet => facet.shape.contains(at))?.face
+    done.last_stack().first_where(facet => facet.shape.contains(at))?.face
   })
 
   expect faces[0] != faces[1]

@@ -43,7 +43,7 @@ pub fn random_plan(edit rng: random.Rng, tries: Int) -> Text {
 pub fn near_misses(seed: u64) -> Text {
   var rng = random.new(seed), draft = Draft("sheet square 200")
   for _ in 0..7 {
-    corners = snapping.corners(draft.done.scenes.last()?.after else draft.done.paper.facets)
+    corners = snapping.corners(draft.done.last_stack())
     [one, other, side] = List.filled_by(3, _ => {
       corners[rng.below(corners.size)] + polar(0.06 * rng.float(), 360.0 * rng.float())
     }) else panic("there are three")
