@@ -45,7 +45,7 @@ pub fn crease_key() -> Html {
   var key: Html = ""
   for i, kind in Kind.all {
     y = 350 + 30 * i
-    key.add(stage.marked("M0,{y}h70", "crease {kind.name}"))
+    key.add(stage.haloed("M0,{y}h70", "crease {kind.name}"))
     key.add("<text class='label' x='90' y='{y + 4}'>{kind.name} crease</text>")
   }
 

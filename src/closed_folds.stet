@@ -33,7 +33,7 @@ pub fn ClosedFold.turned_over(self, line: Line) -> ClosedFold {
 
 // What's closed once that step's fold has been made. If that takes back a closed fold, by moving
 // either of its sides, and the rest can still be opened, then neither of the two is closed.
-pub fn after(folds: [ClosedFold], step: Int, motion: Swing) -> List<ClosedFold> {
+pub fn add_or_cancel(folds: [ClosedFold], step: Int, motion: Swing) -> List<ClosedFold> {
   // The paper lies as it did before the latest fold, or else just turned over.
   if folds.last() is some(latest) and latest.opens is none and latest.is_opened_by(motion) {
     earlier = folds[..folds.size - 1]
@@ -72,7 +72,7 @@ fn open_early(folds: [ClosedFold], early: Int, motion: Swing) -> List<ClosedFold
   found = try hinges.find(folds[early], before, opened_out(folds[early + 1..], before))
   if not found.is_opened_by(motion) { return none }
 
-  without(folds, [found.step], before, motion.landed())
+  try_passing_over(folds, [found.step], before, motion.landed())
 }
 
 fn opened_out(folds: [ClosedFold], take stack: List<Facet>) -> List<Facet> {
@@ -84,7 +84,12 @@ fn opened_out(folds: [ClosedFold], take stack: List<Facet>) -> List<Facet> {
 // Returns the folds that aren't from those steps, where they'll lie in their turns, if just they
 // can be opened from `stack`. All of the folds can be from `whole`, which has the same facets. Even
 // an earlier one can be trapped, since two flaps that land out of turn may swap places.
-fn without(folds: [ClosedFold], steps: [Int], whole: [Facet], stack: [Facet]) -> List<ClosedFold>? {
+fn try_passing_over(
+  folds: [ClosedFold],
+  steps: [Int],
+  whole: [Facet],
+  stack: [Facet],
+) -> List<ClosedFold>? {
   // The paper is opened out twice over: by every fold, and by just those that are left.
   var planned = copy whole, actual = copy stack, left = List<ClosedFold>()
   for closed in reverse folds {
@@ -114,14 +119,17 @@ pub fn out_of_turn(folds: [ClosedFold], step: Int, stack: [Facet]) -> ClosedFold
 
 // Leaves out the folds that were opened out of turn, and the swings that opened them, if the rest
 // can be opened without taking those back. Some can only go together.
-pub fn tidied(folds: [ClosedFold], stack: [Facet]) -> List<ClosedFold> {
+pub fn pass_over_opened(folds: [ClosedFold], stack: [Facet]) -> List<ClosedFold> {
   pairs: List<List<Int>> = folds.filter_map(closed => [try closed.opens, closed.step])
-  if pairs.size > 1 and without(folds, pairs.flat_map(steps => steps), stack, stack) is some(left) {
+  if pairs.size > 1
+      and try_passing_over(folds, pairs.flat_map(steps => steps), stack, stack) is some(left) {
     return left
   }
 
   for steps in reverse pairs {
-    if without(folds, steps, stack, stack) is some(left) { return tidied(left, stack) }
+    if try_passing_over(folds, steps, stack, stack) is some(left) {
+      return pass_over_opened(left, stack)
+    }
   }
 
   copy folds

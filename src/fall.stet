@@ -16,23 +16,23 @@ import ./travel
 type Fate = kept | slides | fades
 
 // `position` is in the stack that the scissors left, with what they cut out on top of that.
-data Layer { facet: Facet, position: Int, fate: Fate }
+data CutFacet { facet: Facet, position: Int, fate: Fate }
 
 // The layers are in the order that they're painted.
-pub type Fall { view: Camera, snip: Snip, layers: List<Layer> }
+pub type Fall { view: Camera, snip: Snip, layers: List<CutFacet> }
 
 pub fn Fall.new(view: Camera, snip: Snip, kept: [Facet]) -> Fall {
   stack = snip.in_stack_order(kept, snip.loose)
   var layers = painting_order(stack, snip.is_loose).map(position => {
     fate: Fate = if snip.is_loose[position] { :slides } else { :kept }
-    Layer { facet: stack[position], position, fate }
+    CutFacet { facet: stack[position], position, fate }
   })
 
   hold_back(edit layers, slides(view))
 
   // Nothing can be over what the scissors cut out, since they go through every layer.
   for facet in snip.cut_out {
-    layers.push(Layer { facet, position: layers.size, fate: :slides })
+    layers.push(CutFacet { facet, position: layers.size, fate: :slides })
   }
 
   Fall { view, snip, layers }
@@ -77,7 +77,7 @@ pub fn Fall.draw_marks(self, span: Span, made: [Mark]) -> Html {
   dots.in_motion(@view, span, frames)
 }
 
-fn Layer.after(self, slide: Point) -> Facet {
+fn CutFacet.after(self, slide: Point) -> Facet {
   var facet = @facet
   if @fate is :slides { facet.placement.origin += slide }
   facet
@@ -109,7 +109,7 @@ data FoldedEdge { lower: Int, upper: Int, along: Segment }
 data Footprint { shape: Shape, box: Bounds }
 
 // Lets each loose piece fade where it lies, if sliding would take paper through a folded edge.
-fn hold_back(edit layers: List<Layer>, path: [Point]) {
+fn hold_back(edit layers: List<CutFacet>, path: [Point]) {
   if layers.map(layer => layer.fate is :slides).is_sorted() { return }
 
   joints = shape.joints(layers.map(layer => layer.facet.shape))

@@ -5,7 +5,7 @@ import ./facet { Facet, table_corners }
 import ./geometry { Bounds, Line, Point, Segment, tolerance }
 import ./outline
 import ./scene { Move, Scene }
-import ./stage { marked }
+import ./stage { haloed }
 import ./swing { Direction }
 import ./tile
 
@@ -31,16 +31,16 @@ pub fn draw(view: Camera, move: Move, affected: [Facet]) -> Html {
       kind = if request.direction is :over { "valley" } else { "mountain" }
       is_on_paper = affected.any(facet => facet.on_table().contains(request.from))
       from = if is_on_paper { request.from } else { tip(request.axis, corners) }
-      line = marked(view.strokes([stretch(view, request.axis, affected)]), "crease {kind}")
+      line = haloed(view.strokes([stretch(view, request.axis, affected)]), "crease {kind}")
       "{line}{arrow(view, request.axis, from, request.direction)}"
     }
     :unfold | :open(_) | :take_back(_) => ""
     :flip(axis) => arrow(view, axis, tip(axis, corners), :over)
     :snip(:inside(polygon)) =>
-      "{marked(view.trace([polygon]), "cut")}{scissors(view, tile.sides(polygon))}"
+      "{haloed(view.trace([polygon]), "cut")}{scissors(view, tile.sides(polygon))}"
     :snip(:beyond(line)) => {
       path = stretch(view, line, affected)
-      "{marked(view.strokes([path]), "cut")}{scissors(view, [path])}"
+      "{haloed(view.strokes([path]), "cut")}{scissors(view, [path])}"
     }
   }
 }
@@ -86,8 +86,8 @@ fn arrow(view: Camera, axis: Line, from: Point, direction: Direction) -> Html {
   bend = start.mix(end, 0.5) + (end - start).perpendicular() * 0.18
   heading = (end - bend).normalize_or_zero()
   (neck, wing) = (end - heading * 18.0, heading.perpendicular() * 7.0)
-  shaft = marked("M{pair(start)}Q{pair(bend)} {pair(neck)}", "arrow")
-  "{shaft}{marked("M{pair(end)} {pair(neck + wing)} {pair(neck - wing)}Z", "arrow {direction.name}")}"
+  shaft = haloed("M{pair(start)}Q{pair(bend)} {pair(neck)}", "arrow")
+  "{shaft}{haloed("M{pair(end)} {pair(neck + wing)} {pair(neck - wing)}Z", "arrow {direction.name}")}"
 }
 
 // They wait at the start of the cut, pointing along it.
@@ -95,6 +95,6 @@ fn scissors(view: Camera, path: [Segment]) -> Html {
   first = path.first() else return ""
   heading = view.pixel(first.to) - view.pixel(first.from)
   degrees = heading.y.atan2(heading.x).to_degrees().round()
-  icon = marked("M2,-6 -20,4a5,5 0 1 0 .1,.05M2,6 -20,-4a5,5 0 1 1 .1,-.05", "arrow")
+  icon = haloed("M2,-6 -20,4a5,5 0 1 0 .1,.05M2,6 -20,-4a5,5 0 1 1 .1,-.05", "arrow")
   "<g transform='translate({pair(view.pixel(first.from))}) rotate({degrees})'>{icon}</g>"
 }

@@ -11,7 +11,7 @@ import ./swing { Swing }
 import ./testing/helpers { typed }
 import ./testing/plans { examples, follow }
 import ./testing/random_plans { random_plan }
-import ./testing/viewer { Mark, Outline, Take, area, blur, is_near_edge, windings }
+import ./testing/viewer { DrawnPath, Outline, Take, area, blur, is_near_edge, windings }
 
 // A flap is shaded as it tilts, but it's still clear which of these it is.
 const blue_and_red = "colors #0000ff #ff0000"
@@ -27,14 +27,14 @@ fn color_of(face: Face) -> Color {
 // A layer of the picture, at one moment.
 data Painted { outline: Outline, fill: Color }
 
-fn first_moment(marks: [Mark]) -> List<Painted> {
-  marks.map(mark => Painted { outline: mark.poses[0], fill: mark.fills[0] })
+fn first_moment(paths: [DrawnPath]) -> List<Painted> {
+  paths.map(path => Painted { outline: path.poses[0], fill: path.fills[0] })
 }
 
-fn last_moment(marks: [Mark]) -> List<Painted> {
-  marks.map(mark => Painted {
-    outline: mark.poses[mark.poses.size - 1],
-    fill: mark.fills[mark.fills.size - 1],
+fn last_moment(paths: [DrawnPath]) -> List<Painted> {
+  paths.map(path => Painted {
+    outline: path.poses[path.poses.size - 1],
+    fill: path.fills[path.fills.size - 1],
   })
 }
 
@@ -66,24 +66,24 @@ fn Audience.compare_at(edit self, places: [Point], shot: Take, layers: [Painted]
 }
 
 fn Audience.check_rest(edit self, rest: Take, stack: [Facet]) {
-  marks = rest.with_class("paper")
-  expect marks.all(mark => mark.playing.is_empty())
-  @compare(rest, first_moment(marks), stack)
+  paths = rest.with_class("paper")
+  expect paths.all(path => path.playing.is_empty())
+  @compare(rest, first_moment(paths), stack)
 }
 
 // A half is painted in one order throughout. So if that's right when the flap lies flat, it's right
 // for as long as the same side faces the viewer, which has to be until the flap is edge-on.
 fn check_half(half: Take, motion: Swing, is_rising: Bool) {
-  marks = half.with_class("paper")
-  expect marks.map(mark => mark.playing.is_empty() != (motion.direction == :over)).is_sorted()
+  paths = half.with_class("paper")
+  expect paths.map(path => path.playing.is_empty() != (motion.direction == :over)).is_sorted()
 
-  flying = marks.filter(mark => not mark.playing.is_empty())
+  flying = paths.filter(path => not path.playing.is_empty())
   expect flying.size == motion.flap.size
-  for mark in flying {
-    expect mark.playing == [half.period, half.period]
-    expect mark.fills.all(fill => face_of(fill) == face_of(mark.fills[0]))
+  for path in flying {
+    expect path.playing == [half.period, half.period]
+    expect path.fills.all(fill => face_of(fill) == face_of(path.fills[0]))
 
-    poses = if is_rising { mark.poses } else { mark.poses.reversed() }
+    poses = if is_rising { path.poses } else { path.poses.reversed() }
     for i, pose in poses {
       // Rounding to a tenth of a pixel changes an area by less than that for each pixel of edge.
       slack = 0.1 * pose.sum(run => F64(run.size)) * 640.0
@@ -101,8 +101,8 @@ fn Audience.check_swing(edit self, rise: Take, fall: Take, scene: Scene, motion:
   check_half(fall, motion, is_rising: false)
 
   // Edge-on, the same layers carry on in reverse order, each with its other side showing.
-  ending = last_moment(rise.marks.filter(mark => not mark.playing.is_empty()))
-  starting = first_moment(fall.marks.filter(mark => not mark.playing.is_empty()))
+  ending = last_moment(rise.paths.filter(path => not path.playing.is_empty()))
+  starting = first_moment(fall.paths.filter(path => not path.playing.is_empty()))
   for i, layer in ending.reversed() {
     expect starting[i].outline == layer.outline and face_of(starting[i].fill) != face_of(layer.fill)
   }
@@ -119,15 +119,15 @@ fn Audience.check_scene(edit self, takes: [Take], scene: Scene) -> Int {
     }
     :snipped(snip) => {
       // Nothing changes places as the scraps start to fall, and only they fall.
-      (scraps, marks) = (snip.scraps(), takes[1].with_class("paper"))
+      (scraps, paths) = (snip.scraps(), takes[1].with_class("paper"))
       places = probes((scene.after + scraps).map(facet => facet.on_table()))
         + scraps.map(scrap => scrap.on_table().tiles[0].center())
-      expect marks.all(mark => mark.playing.is_empty())
-      @compare_at(places, takes[1], first_moment(marks), scene.before)
+      expect paths.all(path => path.playing.is_empty())
+      @compare_at(places, takes[1], first_moment(paths), scene.before)
       @compare_at(
         places,
         takes[1],
-        first_moment(marks.filter(mark => not mark.is_fading)),
+        first_moment(paths.filter(path => not path.is_fading)),
         scene.after,
       )
       @check_rest(takes[2], scene.after)
@@ -137,7 +137,7 @@ fn Audience.check_scene(edit self, takes: [Take], scene: Scene) -> Int {
 }
 
 fn check_strokes(last: Take, class: Str, segments: [Segment]) {
-  strokes = last.with_class(class).flat_map(mark => mark.poses[0])
+  strokes = last.with_class(class).flat_map(path => path.poses[0])
   expect strokes.size == segments.size
   for i, segment in segments {
     expect distance(strokes[i][0], last.pixel(segment.from)) <= blur
@@ -146,9 +146,9 @@ fn check_strokes(last: Take, class: Str, segments: [Segment]) {
 }
 
 fn check_highlight(last: Take, obstacles: [Shape], stack: [Facet]) {
-  expect last.marks.map(mark => mark.class != "paper").is_sorted()
+  expect last.paths.map(path => path.class != "paper").is_sorted()
 
-  red = last.with_class("obstacle").flat_map(mark => mark.poses[0])
+  red = last.with_class("obstacle").flat_map(path => path.poses[0])
   for probe in probes(stack.map(facet => facet.on_table())) + probes(obstacles) {
     if not is_near_edge(red, last.pixel(probe)) {
       expect (windings(red, last.pixel(probe)) != 0) == obstacles.any(one => one.contains(probe))
@@ -267,11 +267,11 @@ fn piles_after_sliding(text: Str, slide: Point) -> List<Text?> {
   List.filled_by(120, i => {
     pixel = falling.pixel(point(F64(i % 12) * 4.5 + 1.0, F64(i / 12) * 11.0 - 50.0))
     var pile = ""
-    for mark in falling.with_class("paper") {
-      at = if mark.slides.is_empty() { pixel } else { pixel - slide }
-      if is_near_edge(mark.poses[0], at) { return none }
-      if windings(mark.poses[0], at) != 0 {
-        pile.add(if mark.is_fading { "scrap " } else { "kept " })
+    for path in falling.with_class("paper") {
+      at = if path.slides.is_empty() { pixel } else { pixel - slide }
+      if is_near_edge(path.poses[0], at) { return none }
+      if windings(path.poses[0], at) != 0 {
+        pile.add(if path.is_fading { "scrap " } else { "kept " })
       }
     }
 
@@ -301,8 +301,8 @@ test "a covered scrap doesn't slide through an opened crease, in it or in the pa
 
 // What becomes of each scrap of the last step, from the bottom up.
 fn fates(text: Str) -> Text {
-  scraps = last_fall(text).with_class("paper").filter(mark => mark.is_fading)
-  scraps.map(mark => if mark.slides.is_empty() { "fades" } else { "slides" }).join(" ")
+  scraps = last_fall(text).with_class("paper").filter(path => path.is_fading)
+  scraps.map(path => if path.slides.is_empty() { "fades" } else { "slides" }).join(" ")
 }
 
 test "a scrap fades where it lies if it would slide out through a folded edge, and only then" {

@@ -35,7 +35,8 @@ pub fn Paper.fold(
   flap = parts.leaving.map(facet => facet.moved_by(step))
   motion = Swing { axis, direction, still: parts.staying, flap }
   @facets = motion.landed()
-  @closed_folds = closed_folds.tidied(closed_folds.after(@closed_folds, step, motion), @facets)
+  @closed_folds =
+    closed_folds.pass_over_opened(closed_folds.add_or_cancel(@closed_folds, step, motion), @facets)
   motion
 }
 
@@ -86,7 +87,7 @@ pub fn Paper.open(edit self, step: Int, made_by: Int) -> Swing? {
   prove total_share(motion.still) + total_share(motion.flap) == total_share(@facets)
   @facets = motion.landed()
   @closed_folds.push(ClosedFold { ..ClosedFold.undoing(motion, step), opens: made_by })
-  @closed_folds = closed_folds.tidied(@closed_folds, @facets)
+  @closed_folds = closed_folds.pass_over_opened(@closed_folds, @facets)
   motion
 }
 
@@ -154,7 +155,7 @@ pub fn Paper.snip(edit self, cut: Cut) -> Snip {
   // A fold whose whole flap has been cut off has nothing left to open.
   @closed_folds.retain(closed => shaken.staying.any(facet => facet.folds.has(closed.step)))
   @facets = shaken.staying
-  @closed_folds = closed_folds.tidied(@closed_folds, @facets)
+  @closed_folds = closed_folds.pass_over_opened(@closed_folds, @facets)
   @scraps += snipped.leaving + shaken.leaving
   is_loose = divisions.map(division => division.stays.is_empty())
   Snip { cut_out: snipped.leaving, loose: shaken.leaving, is_loose }

@@ -7,14 +7,14 @@ import ./shape { Shape }
 
 // A facet that's within a hair of the place. `near` has just the tiles that are, on the table, and
 // `spot` is where the place is in the opened sheet.
-pub data Layer { facet: Facet, near: Shape, spot: Point }
+pub data Contact { facet: Facet, near: Shape, spot: Point }
 
 // The layers at the place that nothing covers there, as seen from that end of the stack.
-pub fn outermost(stack: [Facet], place: Point, end: End) -> List<Layer> {
+pub fn outermost(stack: [Facet], place: Point, end: End) -> List<Contact> {
   var layers = stack.filter_map(facet => {
     spot = facet.placement.inverse().apply(place)
     near = facet.shape.within(hair, of: spot)
-    if near.is_empty() { none } else { Layer { facet, near: near.placed(facet.placement), spot } }
+    if near.is_empty() { none } else { Contact { facet, near: near.placed(facet.placement), spot } }
   })
 
   if end is :top { layers.reverse() }
@@ -35,14 +35,14 @@ pub fn outermost(stack: [Facet], place: Point, end: End) -> List<Layer> {
 pub fn is_same_spot(one: Point, other: Point) -> Bool { distance(one, other) <= hair }
 
 // Layers that cross by a hair lie side by side, unless that's as wide as one of them is.
-fn Layer.is_stacked_with(self, other: Layer) -> Bool {
+fn Contact.is_stacked_with(self, other: Contact) -> Bool {
   is_centered = @near.tiles.any(tile => other.near.contains(tile.center()))
     or other.near.tiles.any(tile => @near.contains(tile.center()))
   crosses = @near.tiles.any(mine => other.near.tiles.any(one => mine.overlaps_by(tolerance, one)))
   is_centered or (crosses and @facet.on_table().overlaps(other.facet.on_table()))
 }
 
-fn Layer.is_flat_with(self, other: Layer) -> Bool {
+fn Contact.is_flat_with(self, other: Contact) -> Bool {
   turn = distance(@facet.placement.x_axis, other.facet.placement.x_axis)
   @facet.face == other.facet.face and is_same_spot(@spot, other.spot) and turn < flat_turn
 }

@@ -27,7 +27,7 @@ fn paper(view: Camera, layer: Silhouette, color: Color) -> Html {
 }
 
 // A pale edge makes a line show on the mat, and on paper of any color.
-pub fn marked(path: Str, class: Str) -> Html { "{halo(path)}<path class='{class}' d='{path}'/>" }
+pub fn haloed(path: Str, class: Str) -> Html { "{halo(path)}<path class='{class}' d='{path}'/>" }
 
 fn halo(path: Str) -> Html { "<path class='halo' d='{path}'/>" }
 
@@ -85,9 +85,9 @@ fn ring(pixel: Str) -> Html {
 pub fn grid(view: Camera) -> Html {
   reach = 2.0 * view.span()
   (low, high) = (view.center - point(reach, reach), view.center + point(reach, reach))
-  upright = marks(view, view.center.x, reach)
+  upright = ticks(view, view.center.x, reach)
     .map(x => Segment { from: point(x, low.y), to: point(x, high.y) })
-  level = marks(view, view.center.y, reach)
+  level = ticks(view, view.center.y, reach)
     .map(y => Segment { from: point(low.x, y), to: point(high.x, y) })
   "<path class='grid' d='{view.strokes(upright + level)}'/>"
 }
@@ -96,12 +96,12 @@ pub fn grid(view: Camera) -> Html {
 pub fn rulers(view: Camera) -> Html {
   reach = 0.45 * view.span()
   var labels: Html = ""
-  for x in marks(view, view.center.x, reach) {
+  for x in ticks(view, view.center.x, reach) {
     across = view.pixel(point(x, 0.0)).x.round()
     labels.add("<text x='{across}' y='{stage_size - 10.0}'>{decimal(x, 3)}</text>")
   }
 
-  for y in marks(view, view.center.y, reach) {
+  for y in ticks(view, view.center.y, reach) {
     down = view.pixel(point(0.0, y)).y.round()
     labels.add("<text x='20' y='{down + 4.0}'>{decimal(y, 3)}</text>")
   }
@@ -110,17 +110,17 @@ pub fn rulers(view: Camera) -> Html {
 }
 
 // Round numbers within `reach` of `middle`, spaced so that at most 14 fit on the stage.
-fn marks(view: Camera, middle: F64, reach: F64) -> List<F64> {
+fn ticks(view: Camera, middle: F64, reach: F64) -> List<F64> {
   least = view.span() / 14.0
   power = 10.0.pow(least.log10().floor())
   spacing = power * ([1.0, 2.0, 5.0].first_where(factor => power * factor >= least) else 10.0)
-  var found = List<F64>(), mark = ((middle - reach) / spacing).ceil() * spacing
-  while mark <= middle + reach {
-    found.push(mark)
-    mark += spacing
+  var found = List<F64>(), tick = ((middle - reach) / spacing).ceil() * spacing
+  while tick <= middle + reach {
+    found.push(tick)
+    tick += spacing
   }
 
   found
 }
 
-expect marks(Camera { center: point(0.0, 0.0), scale: 3.0 }, 5.0, 40.0) == [-20.0, 0.0, 20.0, 40.0]
+expect ticks(Camera { center: point(0.0, 0.0), scale: 3.0 }, 5.0, 40.0) == [-20.0, 0.0, 20.0, 40.0]

@@ -10,7 +10,7 @@ pub type Outline = List<List<Point>>
 pub data Period { start: Int = 0, end: Int = Int.max_value() }
 
 // A path on the stage. If it's animated, it has several poses and fills, spread over `playing`.
-pub data Mark {
+pub data DrawnPath {
   class: Text,
   shown: Period,
   poses: List<Outline>,
@@ -21,7 +21,7 @@ pub data Mark {
 }
 
 // One of the teacher's marks: its dot, or else its name. The frames are spread over `shown`.
-pub data Token {
+pub data MarkPart {
   name: Text? = none,
   shown: Period,
   places: List<Point>,
@@ -34,20 +34,26 @@ pub data Sighting { name: Text, at: Point, label: Point, is_hollow: Bool, is_fad
 
 data Label { shown: Period, at: Point, millimeters: F64 }
 
-// A time in which nothing appears or vanishes. The marks are in the order that they're painted.
-pub data Take { period: Period, marks: List<Mark>, tokens: List<Token>, origin: Point, scale: F64 }
+// A time in which nothing appears or vanishes. The paths are in the order that they're painted.
+pub data Take {
+  period: Period,
+  paths: List<DrawnPath>,
+  mark_parts: List<MarkPart>,
+  origin: Point,
+  scale: F64,
+}
 
 pub fn Take.pixel(self, at: Point) -> Point { @origin + point(at.x, -at.y) * @scale }
 
-pub fn Take.with_class(self, class: Str) -> List<Mark> {
-  @marks.filter(mark => mark.class == class)
+pub fn Take.with_class(self, class: Str) -> List<DrawnPath> {
+  @paths.filter(path => path.class == class)
 }
 
 // The marks that show at that part of the way through the take, from 0 to 1.
 pub fn Take.sightings(self, part: F64) -> List<Sighting> {
   (dots, names) =
-    (@tokens.filter(one => one.name is none), @tokens.filter(one => one.name is not none))
-  expect dots.size == names.size and @tokens.all(token => token.shown == @period)
+    (@mark_parts.filter(one => one.name is none), @mark_parts.filter(one => one.name is not none))
+  expect dots.size == names.size and @mark_parts.all(one => one.shown == @period)
   List.filled_by(dots.size, i => {
     expect frame(names[i].are_hollow, part) == frame(dots[i].are_hollow, part)
     Sighting {
@@ -112,8 +118,8 @@ const read_classes: List<Text> = ["paper", "obstacle", "rip", "crease valley", "
 
 data Reader {
   scopes: List<Scope> = [Scope {}],
-  marks: List<Mark> = [],
-  tokens: List<Token> = [],
+  paths: List<DrawnPath> = [],
+  mark_parts: List<MarkPart> = [],
   labels: List<Label> = [],
 }
 
@@ -128,7 +134,7 @@ fn Reader.read(edit self, tag: Str, text: Str) {
   if tag.starts_with("animateTransform ") and attribute(tag, "type") == "translate" {
     edit scope = @scopes[@scopes.size - 1]
     scope.shifts = points((attribute(tag, "values") else "").replace(";", " "))
-    if scope.class.starts_with("mark") { @tokens[@tokens.size - 1].places = scope.shifts }
+    if scope.class.starts_with("mark") { @mark_parts[@mark_parts.size - 1].places = scope.shifts }
     return
   }
 
@@ -138,7 +144,7 @@ fn Reader.read(edit self, tag: Str, text: Str) {
   if is_on_stage and tag.starts_with("path ") and read_classes.any(one => one == class) {
     poses: List<Outline> = if attribute(tag, "d") is some(path) { [outline(path)] } else { [] }
     fills: List<Color> = if attribute(tag, "fill") is some(fill) { [color(fill)] } else { [] }
-    @marks.push(Mark {
+    @paths.push(DrawnPath {
       class,
       shown: scope.shown,
       poses,
@@ -149,7 +155,7 @@ fn Reader.read(edit self, tag: Str, text: Str) {
   } else if is_on_stage and class.starts_with("mark") {
     // It's only ever shifted, so a name is upright.
     shift = attribute(tag, "transform")?.strip_prefix("translate(") else panic("it's shifted")
-    @tokens.push(Token {
+    @mark_parts.push(MarkPart {
       name: if tag.starts_with("text ") { text } else { none },
       shown: scope.shown,
       places: points(shift.trim_suffix(")")),
@@ -183,19 +189,19 @@ fn Reader.animate(edit self, tag: Str) {
     scope.shown.start = max(scope.shown.start, period.end)
   } else if name == "class" {
     expect period == scope.shown
-    @tokens[@tokens.size - 1].are_hollow = values.map(class => class == "mark hollow")
+    @mark_parts[@mark_parts.size - 1].are_hollow = values.map(class => class == "mark hollow")
   } else if name == "opacity" and scope.class.starts_with("mark") {
-    @tokens[@tokens.size - 1].is_fading = true
+    @mark_parts[@mark_parts.size - 1].is_fading = true
   } else if name == "opacity" {
     scope.is_fading = true
     scope.slides = scope.shifts
   } else if scope.class == "paper" {
-    edit mark = @marks[@marks.size - 1]
-    mark.playing.push(period)
+    edit path = @paths[@paths.size - 1]
+    path.playing.push(period)
     if name == "d" {
-      mark.poses = values.map(outline)
+      path.poses = values.map(outline)
     } else {
-      mark.fills = values.map(fill => color(fill))
+      path.fills = values.map(fill => color(fill))
     }
   }
 }
@@ -214,8 +220,14 @@ fn Reader.take_during(self, period: Period) -> Take {
     across.sum(label => label.at.x - label.millimeters * scale) / F64(across.size),
     up.sum(label => label.at.y - 4.0 + label.millimeters * scale) / F64(up.size),
   )
-  marks = @marks.filter(mark => mark.shown.has(period.start))
-  Take { period, marks, tokens: @tokens.filter(one => one.shown.has(period.start)), origin, scale }
+  paths = @paths.filter(path => path.shown.has(period.start))
+  Take {
+    period,
+    paths,
+    mark_parts: @mark_parts.filter(one => one.shown.has(period.start)),
+    origin,
+    scale,
+  }
 }
 
 // The whole film. The last take never ends.
@@ -227,8 +239,8 @@ pub fn watch(svg: Str) -> List<Take> {
   }
 
   expect reader.scopes.size == 1
-  paper = reader.marks.filter(mark => mark.class == "paper")
-  times = Set.of(paper.flat_map(mark => [mark.shown.start, mark.shown.end]) + [0]).keys().sorted()
+  paper = reader.paths.filter(path => path.class == "paper")
+  times = Set.of(paper.flat_map(path => [path.shown.start, path.shown.end]) + [0]).keys().sorted()
   List.filled_by(times.size - 1, i => reader.take_during(Period {
     start: times[i],
     end: times[i + 1],
