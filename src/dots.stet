@@ -19,7 +19,7 @@ pub fn Dot.of(mark: Mark, stack: [Facet]) -> Dot? {
 // A dot at one moment, in pixels, with the box that its name is in.
 data Pose { at: Point, box: Bounds, is_hollow: Bool }
 
-fn Pose.class(self) -> Text {
+fn Pose.class(self) -> Literal {
   if @is_hollow { "mark hollow" } else { "mark" }
 }
 
@@ -47,7 +47,7 @@ fn Picture.add(edit self, dot: Dot, track: [Pose], span: Span?) {
   var stretch: Html = "", travel: Html = "", follow: Html = ""
   if span is some(playing) {
     fading: Html = if dot.is_fading { smil.fade(playing) } else { "" }
-    effects: Html = "{fading}{smil.hollow_out(playing, track.map(pose => pose.is_hollow))}"
+    effects: Html = "{fading}{smil.restyle(playing, track.map(pose => pose.class()))}"
     stretch = "{fading}{smil.restroke(playing, track.map(pose => pose.leader()))}"
     travel = "{effects}{smil.shift(playing, track.map(pose => pose.at))}"
     follow = "{effects}{smil.shift(playing, track.map(pose => pose.box.center()))}"

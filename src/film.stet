@@ -10,7 +10,7 @@ import ./flight { Flight }
 import ./guide
 import ./lesson { Lesson }
 import ./marks { Mark }
-import ./plan { Marking, Plan, Step }
+import ./plan { Plan, Step }
 import ./refusal { Refusal }
 import ./scene { Move, Scene }
 import ./section
@@ -39,19 +39,23 @@ pub fn write(done: Lesson) -> Text {
   }
 
   reel.marks = done.marks
-  match done.ending {
+  last = match done.ending {
     :opened(opening, pattern) => {
       for scene in opening {
         reel.play(scene, "Opening out", wording.instruction(scene.move), 600ms)
       }
 
-      reel.finish(opened_sheet(done, pattern), done.paper.facets, repeats: true)
+      opened_sheet(done, pattern)
     }
-    :refused(step, move, why) =>
-      reel.finish(refused_step(done, step, move, why), done.paper.facets, repeats: false)
+    :refused(step, move, why) => {
+      heading = "Step {done.scenes.size + 1} is refused"
+      refusal_shot(done, heading, wording.caption(step, move), move, why)
+    }
     :mark_refused(marking, why) =>
-      reel.finish(refused_mark(done, marking, why), done.paper.facets, repeats: false)
+      refusal_shot(done, "A mark is refused", "Mark {marking.name}", none, why)
   }
+
+  reel.finish(last, done.paper.facets, repeats: done.ending is :opened(_, _))
 
   // The clip hides what's off the stage, when the window isn't the picture's shape.
   picture: Html = """
@@ -160,7 +164,8 @@ fn opened_sheet(done: Lesson, pattern: [Crease]) -> Shot {
   }
 }
 
-fn refused_step(done: Lesson, step: Step, move: Move?, why: Refusal) -> Shot {
+// `move` is what was tried, if it's a step whose points were found.
+fn refusal_shot(done: Lesson, heading: Str, caption: Str, move: Move?, why: Refusal) -> Shot {
   facets = done.paper.facets
   reach = move.map(found => guide.reach(found, facets)) else table_corners(facets)
   view = Camera.framing(reach + why.places())
@@ -173,23 +178,8 @@ fn refused_step(done: Lesson, step: Step, move: Move?, why: Refusal) -> Shot {
       aim,
     ]),
     card: Card {
-      heading: "Step {done.scenes.size + 1} is refused",
-      caption: wording.caption(step, move),
-      detail: "This can't be done: {why.reason()}.",
-      is_warning: true,
-    },
-  }
-}
-
-fn refused_mark(done: Lesson, marking: Marking, why: Refusal) -> Shot {
-  facets = done.paper.facets
-  view = Camera.framing(table_corners(facets) + why.places())
-  Shot {
-    view,
-    picture: "{stage.stack(view, silhouettes(facets), done.plan)}{stage.obstacle(view, why)}",
-    card: Card {
-      heading: "A mark is refused",
-      caption: "Mark {marking.name}",
+      heading,
+      caption,
       detail: "This can't be done: {why.reason()}.",
       is_warning: true,
     },

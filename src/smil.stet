@@ -54,10 +54,8 @@ pub fn restroke(span: Span, pixels: [Segment]) -> Html {
   animation("animate attributeName='d'", span, pixels.map(camera.stroke))
 }
 
-// Says at each frame whether a mark is hollow.
-pub fn hollow_out(span: Span, are_hollow: [Bool]) -> Html {
-  classes: List<Text> = are_hollow.map(is_hollow => if is_hollow { "mark hollow" } else { "mark" })
-  animation("animate attributeName='class'", span, classes)
+pub fn restyle(span: Span, classes: [Literal]) -> Html {
+  animation("animate attributeName='class'", span, classes.map(class => "{class}"))
 }
 
 pub fn shift(span: Span, pixels: [Point]) -> Html {
@@ -74,7 +72,8 @@ fn animation(tag: Literal, span: Span, values: [Text]) -> Html {
 }
 
 // Html's templates take no data in these attributes, so this skips their escaping. That's safe as
-// long as the values are made in this module from numbers and colors, and never from text.
+// long as the values are made in this module from numbers, colors and literals, and never from
+// text.
 fn element(tag: Literal, begin: Str, length: Duration, values: [Text]) -> Html {
   markup.any_html("<{tag} begin='{begin}' dur='{length.ms()}ms' values='{values.join(";")}'/>")
 }
