@@ -48,14 +48,7 @@ pub fn find_or_refuse(fold: ClosedFold, stack: [Facet], ready: [Facet]) -> Close
   if hinges.any(hinge => hinge.is_reversed(stack)) { return none }
 
   // If only its flap is left, undoing it turns the paper over.
-  Hinge { by_held: found, .. } = hinges.max_by(one => {
-    hinges.sum(other => if is_same_swing(other.by_held, one.by_held) {
-      other.along.length()
-    } else {
-      0.0
-    })
-  }) else return fold
-
+  found = longest_straight(hinges) else return fold
   bent = hinges.filter(hinge => not is_same_swing(hinge.by_held, found))
   check_untorn(
     bent.filter(
@@ -100,6 +93,14 @@ fn hinges_of(fold: ClosedFold, stack: [Facet], ready: [Facet]) -> List<Hinge>? {
   }
 
   hinges
+}
+
+// The swing that would open the most of the crease.
+fn longest_straight(hinges: [Hinge]) -> ClosedFold? {
+  stretches = hinges.map(hinge => (hinge.by_held, hinge.along.length()))
+  stretches.max_by(((one, _)) => {
+    stretches.sum(((other, length)) => if is_same_swing(other, one) { length } else { 0.0 })
+  })?.0
 }
 
 // If the flap is on the wrong side of the paper, it has been opened and folded the other way.
